@@ -1,0 +1,3 @@
+# ownedheap
+A hierarchical allocator. Every block has a parent, whole branches are freed or handed over
+together, and any branch can carry a byte limit.
