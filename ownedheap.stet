@@ -2,3 +2,132 @@
 // together, and any branch can carry a byte limit. A branch is a block and everything under it.
 
 pub module
+
+import ./family
+import ./gaps { Gaps }
+import ./header { header_size }
+import ./spans { Offset, Span, grain, nowhere }
+import ./totals
+
+// A region has room for at least the root's header and label, and its offsets fit in 32 bits.
+pub const min_capacity = header_size + grain
+pub const max_capacity = spans.max_span
+
+pub type Capacity = Int where min_capacity <= it <= max_capacity
+
+// Totals don't count labels, so a long one would be a way to hold memory that nobody sees.
+pub const max_label_size = 255
+
+// A handle for a block. Once the block is freed, the handle never refers to anything again.
+// Nothing ties it to one heap, so use it only with the heap that it came from.
+pub type Block { at: Offset, serial: u64 }
+
+pub Block is Equal
+
+// Why a call was refused. A call that's refused has changed nothing.
+pub type Refusal = freed | no_room | label_too_long
+
+Refusal is Shown {
+  fn text(self) -> Text {
+    match self {
+      :freed => "the block has been freed"
+      :no_room => "no gap in the heap is large enough"
+      :label_too_long => "a label can't be longer than {max_label_size} bytes"
+    }
+  }
+}
+
+// It's unique so that a region is never copied by accident.
+pub unique type OwnedHeap {
+  region: List<u8>,
+  gaps: Gaps,
+
+  // A bit for each grain, set where a block starts. An old handle may point into bytes that a
+  // caller has since written, so what looks like a header in the region isn't proof of one.
+  starts: List<u8>,
+
+  last_serial: u64,
+
+  // The block that all the others are under. It has no bytes and no parent.
+  pub readonly root: Block,
+}
+
+// Makes a heap with a region of `capacity` bytes, rounded down to a multiple of 16. It never grows.
+pub fn OwnedHeap.new(capacity: Capacity) -> OwnedHeap {
+  grains = capacity / grain
+  var region = List.filled(grains * grain, u8(0))
+  var gaps = Gaps.new(edit region)
+  at = gaps.reserve(edit region, min_capacity) else panic("every Capacity has room for the root")
+  header.create(edit region, at, serial: 0, size: 0, label: "root")
+
+  starts = List.filled(grains.ceil_div(8), u8(0))
+  var heap = OwnedHeap { region, gaps, starts, last_serial: 0, root: Block { at, serial: 0 } }
+  heap.starts[start_index(at)] |= start_bit(at)
+  heap
+}
+
+// Returns a new block of `size` zeros under `parent`.
+pub fn OwnedHeap.allocate(edit self, parent: Block, size: Size, label: Str = "") -> Block
+    fails Refusal {
+  claim if fails { identical(self, old self) }
+  claim never allocates
+
+  owner = @locate(parent)
+  if label.size > max_label_size { fail :label_too_long }
+  span = header.span_for(size, label.size) else fail :no_room
+  at = @gaps.reserve(edit @region, span) else fail :no_room
+
+  @last_serial += 1
+  @starts[start_index(at)] |= start_bit(at)
+  header.create(edit @region, at, @last_serial, size, label)
+  family.link(edit @region, at, owner)
+  totals.add(edit @region, owner, nowhere, size)
+  Block { at, serial: @last_serial }
+}
+
+// Returns false once the block has been freed.
+pub fn OwnedHeap.has(self, block: Block) -> Bool {
+  @starts.get(start_index(block.at)) is some(bits)
+    and (bits & start_bit(block.at)) != 0
+    and header.serial_of(@region, block.at) == block.serial
+}
+
+// Returns the block's own bytes, to read or to change in place.
+pub fn OwnedHeap.bytes(self, block: Block) -> edit [u8] fails Refusal {
+  header.bytes_of(edit @region, @locate(block))
+}
+
+pub fn OwnedHeap.view(self, block: Block) -> View fails Refusal {
+  View { region: @region, at: @locate(block) }
+}
+
+// How much of the region no block covers. It may be in several gaps.
+pub fn OwnedHeap.free_bytes(self) -> Size { @gaps.free_bytes }
+
+fn OwnedHeap.locate(self, block: Block) -> Offset fails Refusal {
+  if not @has(block) { fail :freed }
+  block.at
+}
+
+fn start_index(at: Offset) -> Size { at / grain / 8 }
+fn start_bit(at: Offset) -> u8 { u8(1) << (at / grain % 8) }
+
+fn block_at(region: [u8], at: Offset) -> Block {
+  Block { at, serial: header.serial_of(region, at) }
+}
+
+// Reads one block. It borrows the heap, and copies nothing.
+pub type View { region: [u8], at: Offset }
+
+pub fn View.block(self) -> Block { block_at(@region, @at) }
+pub fn View.label(self) -> Str { header.label_of(@region, @at) }
+pub fn View.bytes(self) -> [u8] { header.bytes_of(@region, @at) }
+
+// The block's own bytes plus its children's totals.
+pub fn View.total(self) -> Size { header.get(@region, @at, :total) }
+
+// Only the root has none.
+pub fn View.parent(self) -> Block? {
+  parent = header.get(@region, @at, :parent)
+  if parent == nowhere { none } else { block_at(@region, parent) }
+}

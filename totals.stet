@@ -1,0 +1,13 @@
+// Keeps the totals along a path, which runs from `first` up through its ancestors, and ends just
+// below `stop`. If `stop` is `nowhere`, the path includes the root.
+
+import ./header { get, set }
+import ./spans { Offset }
+
+pub fn add(edit region: [u8], first: Offset, stop: Offset, change: Int) {
+  var at = first
+  while at != stop {
+    set(edit region, at, :total, get(region, at, :total) + change)
+    at = get(region, at, :parent)
+  }
+}
