@@ -12,3 +12,32 @@ pub fn link(edit region: [u8], child: Offset, parent: Offset) {
   set(edit region, parent, :newest_child, child)
   if older != nowhere { set(edit region, older, :newer_sibling, child) }
 }
+
+// Takes a block out of its parent's children.
+pub fn unlink(edit region: [u8], child: Offset) {
+  older = get(region, child, :older_sibling)
+  newer = get(region, child, :newer_sibling)
+  if older != nowhere { set(edit region, older, :newer_sibling, newer) }
+  if newer != nowhere {
+    set(edit region, newer, :older_sibling, older)
+  } else {
+    set(edit region, get(region, child, :parent), :newest_child, older)
+  }
+}
+
+// Returns where a children-first walk of a branch starts.
+pub fn newest_leaf(region: [u8], top: Offset) -> Offset {
+  var at = top
+  loop {
+    child = get(region, at, :newest_child)
+    if child == nowhere { return at }
+    at = child
+  }
+}
+
+// Returns the block after `at` in a children-first walk. It reads no block that came before `at`,
+// so those may have been freed.
+pub fn next_children_first(region: [u8], at: Offset) -> Offset {
+  older = get(region, at, :older_sibling)
+  if older == nowhere { get(region, at, :parent) } else { newest_leaf(region, older) }
+}

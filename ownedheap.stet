@@ -25,12 +25,13 @@ pub type Block { at: Offset, serial: u64 }
 pub Block is Equal
 
 // Why a call was refused. A call that's refused has changed nothing.
-pub type Refusal = freed | no_room | label_too_long
+pub type Refusal = freed | is_root | no_room | label_too_long
 
 Refusal is Shown {
   fn text(self) -> Text {
     match self {
       :freed => "the block has been freed"
+      :is_root => "the root can't be freed"
       :no_room => "no gap in the heap is large enough"
       :label_too_long => "a label can't be longer than {max_label_size} bytes"
     }
@@ -83,6 +84,53 @@ pub fn OwnedHeap.allocate(edit self, parent: Block, size: Size, label: Str = "")
   family.link(edit @region, at, owner)
   totals.add(edit @region, owner, nowhere, size)
   Block { at, serial: @last_serial }
+}
+
+// Frees a block and everything under it. Each block is shown to `report` just before it goes:
+// children before their parent, and newer siblings before older ones. Its view is as it was when
+// this call began.
+pub fn OwnedHeap.free(edit self, block: Block, report: fn(View)) fails Refusal {
+  claim fails == (not (old self).has(block) or block == old @root)
+  claim if fails { identical(self, old self) }
+  claim never allocates
+
+  top = @locate(block)
+  if block == @root { fail :is_root }
+
+  parent = header.get(@region, top, :parent)
+  totals.add(edit @region, parent, nowhere, -header.get(@region, top, :total))
+  family.unlink(edit @region, top)
+  @release_descendants(top, report)
+  @release(top, report)
+}
+
+// Like `free`, but keeps the block itself. Given the root, it empties the heap.
+pub fn OwnedHeap.free_children(edit self, block: Block, report: fn(View)) fails Refusal {
+  claim fails == not (old self).has(block)
+  claim if fails { identical(self, old self) }
+  claim never allocates
+
+  top = @locate(block)
+  held_below = header.get(@region, top, :total) - header.get(@region, top, :size)
+  totals.add(edit @region, top, nowhere, -held_below)
+  @release_descendants(top, report)
+  header.set(edit @region, top, :newest_child, nowhere)
+}
+
+// The links and totals inside the branch aren't kept up, since all of it is going.
+fn OwnedHeap.release_descendants(edit self, top: Offset, report: fn(View)) {
+  var at = family.newest_leaf(@region, top)
+  while at != top {
+    next = family.next_children_first(@region, at)
+    @release(at, report)
+    at = next
+  }
+}
+
+fn OwnedHeap.release(edit self, at: Offset, report: fn(View)) {
+  report(View { region: @region, at })
+  @starts[start_index(at)] &= ~start_bit(at)
+  @gaps.release(edit @region, at)
 }
 
 // Returns false once the block has been freed.

@@ -40,6 +40,58 @@ test "a label can have 255 bytes, and no more" {
   expect heap.view(block).label() == "x".repeat(255)
 }
 
+test "freeing reports a whole branch, children first, and leaves the rest" {
+  var heap = OwnedHeap.new(1024)
+  older = heap.allocate(heap.root, 1)
+  connection = heap.allocate(heap.root, 2, "connection")
+  newer = heap.allocate(heap.root, 4)
+  session = heap.allocate(connection, 8, "session")
+  name = heap.allocate(session, 16, "name")
+  buffer = heap.allocate(connection, 32, "buffer")
+
+  var reports = List<Text>()
+  heap.free(connection, gone => reports.push("{gone.label()} {gone.total()}"))
+  expect reports == ["buffer 32", "name 16", "session 24", "connection 58"]
+  expect not [connection, session, name, buffer].any(block => heap.has(block))
+  expect totals_of(heap, [heap.root, older, newer]) == [5, 1, 4]
+}
+
+test "the root can be emptied, but not freed" {
+  var heap = OwnedHeap.new(1024), count = 0
+  _ = heap.allocate(heap.allocate(heap.root, 5), 6)
+  expect heap.free(heap.root, _ => { count += 1 }) fails :is_root
+  heap.free_children(heap.root, _ => { count += 1 })
+  expect count == 2 and heap.view(heap.root).total() == 0
+  expect heap.free_bytes() == 1024 - min_capacity
+}
+
+test "a block that takes a freed one's place gets neither its bytes nor its handle" {
+  var heap = OwnedHeap.new(1024)
+  secret = heap.allocate(heap.root, 6)
+  heap.bytes(secret).copy_from("sesame")
+  heap.free(secret, _ => {})
+
+  successor = heap.allocate(heap.root, 6)
+  expect successor.at == secret.at and heap.bytes(successor) == [0; 6]
+  expect heap.bytes(secret) fails :freed
+  expect heap.allocate(secret, 1) fails :freed
+  expect heap.free(secret, _ => {}) fails :freed
+  expect heap.free_children(secret, _ => {}) fails :freed
+}
+
+test "bytes that look like a freed block's header don't revive its handle" {
+  var heap = OwnedHeap.new(1024)
+  victim = heap.allocate(heap.root, 16)
+  forgery = copy heap.region[victim.at..victim.at + header_size]
+  heap.free(victim, _ => {})
+
+  packet = heap.allocate(heap.root, 256)
+  start = victim.at - packet.at - header_size
+  heap.bytes(packet)[start..start + header_size].copy_from(forgery)
+  expect header.serial_of(heap.region, victim.at) == victim.serial
+  expect not heap.has(victim)
+}
+
 fn totals_of(heap: OwnedHeap, blocks: [Block]) -> List<Int> {
   blocks.map(block => heap.view(block).total())
 }
