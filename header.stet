@@ -19,7 +19,11 @@ pub table Field | position: Int {
 }
 
 // The header's 64-bit fields.
+const limit_position = 16
 const serial_position = 40
+
+// It's larger than any Size.
+const no_limit = u64.max_value()
 
 pub inline fn get(region: [u8], at: Offset, field: Field) -> Span {
   region.load_le32(at + field.position)
@@ -48,6 +52,7 @@ pub fn create(edit region: [u8], at: Offset, serial: u64, size: Span, label: Str
   set(edit region, at, :older_sibling, nowhere)
   set(edit region, at, :newer_sibling, nowhere)
   set(edit region, at, :label_size, label.size)
+  set_limit(edit region, at, none)
   region.store_le64(at + serial_position, serial)
 
   label_start = at + header_size + size
@@ -65,4 +70,14 @@ pub fn bytes_of(region: [u8], at: Offset) -> edit [u8] {
 pub fn label_of(region: [u8], at: Offset) -> Str {
   start = at + header_size + get(region, at, :size)
   region[start..start + get(region, at, :label_size)].utf8() else panic("a label comes from a Str")
+}
+
+pub fn limit_of(region: [u8], at: Offset) -> Size? {
+  Size.of(region.load_le64(at + limit_position))
+}
+
+pub fn set_limit(edit region: [u8], at: Offset, limit: Size?) {
+  claim limit_of(region, at) == limit
+
+  region.store_le64(at + limit_position, if limit is some(bytes) { u64(bytes) } else { no_limit })
 }

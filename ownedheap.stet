@@ -25,13 +25,19 @@ pub type Block { at: Offset, serial: u64 }
 pub Block is Equal
 
 // Why a call was refused. A call that's refused has changed nothing.
-pub type Refusal = freed | is_root | no_room | label_too_long
+pub type Refusal =
+  | freed
+  | is_root
+  | over_limit(Block)  // The nearest block whose limit is in the way.
+  | no_room
+  | label_too_long
 
 Refusal is Shown {
   fn text(self) -> Text {
     match self {
       :freed => "the block has been freed"
       :is_root => "the root can't be freed"
+      :over_limit(_) => "a branch would hold more than its limit"
       :no_room => "no gap in the heap is large enough"
       :label_too_long => "a label can't be longer than {max_label_size} bytes"
     }
@@ -75,6 +81,7 @@ pub fn OwnedHeap.allocate(edit self, parent: Block, size: Size, label: Str = "")
 
   owner = @locate(parent)
   if label.size > max_label_size { fail :label_too_long }
+  @check_limits(owner, nowhere, size)
   span = header.span_for(size, label.size) else fail :no_room
   at = @gaps.reserve(edit @region, span) else fail :no_room
 
@@ -84,6 +91,16 @@ pub fn OwnedHeap.allocate(edit self, parent: Block, size: Size, label: Str = "")
   family.link(edit @region, at, owner)
   totals.add(edit @region, owner, nowhere, size)
   Block { at, serial: @last_serial }
+}
+
+// Limits a branch's total, or with none lifts its limit. A limit below the total is refused.
+pub fn OwnedHeap.set_limit(edit self, block: Block, limit: Size?) fails Refusal {
+  claim if fails { identical(self, old self) }
+  claim never allocates
+
+  at = @locate(block)
+  if limit is some(bytes) and header.get(@region, at, :total) > bytes { fail :over_limit(block) }
+  header.set_limit(edit @region, at, limit)
 }
 
 // Frees a block and everything under it. Each block is shown to `report` just before it goes:
@@ -157,6 +174,12 @@ fn OwnedHeap.locate(self, block: Block) -> Offset fails Refusal {
   block.at
 }
 
+fn OwnedHeap.check_limits(self, first: Offset, stop: Offset, extra: Size) fails Refusal {
+  if totals.first_over_limit(@region, first, stop, extra) is some(at) {
+    fail :over_limit(block_at(@region, at))
+  }
+}
+
 fn start_index(at: Offset) -> Size { at / grain / 8 }
 fn start_bit(at: Offset) -> u8 { u8(1) << (at / grain % 8) }
 
@@ -173,6 +196,8 @@ pub fn View.bytes(self) -> [u8] { header.bytes_of(@region, @at) }
 
 // The block's own bytes plus its children's totals.
 pub fn View.total(self) -> Size { header.get(@region, @at, :total) }
+
+pub fn View.limit(self) -> Size? { header.limit_of(@region, @at) }
 
 // Only the root has none.
 pub fn View.parent(self) -> Block? {

@@ -92,6 +92,36 @@ test "bytes that look like a freed block's header don't revive its handle" {
   expect not heap.has(victim)
 }
 
+test "a limit covers the whole branch, up to its last byte" {
+  var heap = OwnedHeap.new(1024)
+  connection = heap.allocate(heap.root, 10)
+  heap.set_limit(connection, 100)
+  session = heap.allocate(connection, 20)
+  heap.set_limit(session, 200)
+
+  expect heap.allocate(session, 181) fails Refusal.over_limit(session)
+  expect heap.allocate(session, 71) fails Refusal.over_limit(connection)
+  buffer = heap.allocate(session, 70)
+  _ = heap.allocate(buffer, 0)
+  _ = heap.allocate(heap.root, 200)
+
+  heap.free(buffer, _ => {})
+  _ = heap.allocate(connection, 70)
+}
+
+test "a limit can be lowered as far as the total, raised or lifted" {
+  var heap = OwnedHeap.new(1024)
+  block = heap.allocate(heap.root, 10)
+  expect heap.set_limit(heap.root, 9) fails :over_limit(_)
+  heap.set_limit(heap.root, 10)
+  expect heap.allocate(block, 1) fails :over_limit(_)
+
+  limit: Size? = each(some(11), some(1 << 32), some(1 << 56), none)
+  heap.set_limit(heap.root, limit)
+  expect heap.view(heap.root).limit() == limit
+  _ = heap.allocate(block, 1)
+}
+
 fn totals_of(heap: OwnedHeap, blocks: [Block]) -> List<Int> {
   blocks.map(block => heap.view(block).total())
 }

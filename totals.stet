@@ -11,3 +11,17 @@ pub fn add(edit region: [u8], first: Offset, stop: Offset, change: Int) {
     at = get(region, at, :parent)
   }
 }
+
+// Returns the lowest block on the path that `extra` more bytes would put over its limit.
+pub fn first_over_limit(region: [u8], first: Offset, stop: Offset, extra: Size) -> Offset? {
+  var at = first
+  while at != stop {
+    if header.limit_of(region, at) is some(limit) and get(region, at, :total) + extra > limit {
+      return at
+    }
+
+    at = get(region, at, :parent)
+  }
+
+  none
+}
