@@ -41,3 +41,27 @@ pub fn next_children_first(region: [u8], at: Offset) -> Offset {
   older = get(region, at, :older_sibling)
   if older == nowhere { get(region, at, :parent) } else { newest_leaf(region, older) }
 }
+
+// Returns the lowest block whose branch has both blocks, which may be one of the two.
+pub fn common_ancestor(region: [u8], first: Offset, second: Offset) -> Offset {
+  var left = first, right = second
+  difference = depth_of(region, first) - depth_of(region, second)
+  for _ in 0..difference { left = get(region, left, :parent) }
+  for _ in 0..-difference { right = get(region, right, :parent) }
+  while left != right {
+    left = get(region, left, :parent)
+    right = get(region, right, :parent)
+  }
+
+  left
+}
+
+fn depth_of(region: [u8], block: Offset) -> Int {
+  var depth = 0, at = get(region, block, :parent)
+  while at != nowhere {
+    depth += 1
+    at = get(region, at, :parent)
+  }
+
+  depth
+}

@@ -28,6 +28,7 @@ pub Block is Equal
 pub type Refusal =
   | freed
   | is_root
+  | own_ancestor
   | over_limit(Block)  // The nearest block whose limit is in the way.
   | no_room
   | label_too_long
@@ -37,6 +38,7 @@ Refusal is Shown {
     match self {
       :freed => "the block has been freed"
       :is_root => "the root can't be freed"
+      :own_ancestor => "a block can't be moved into its own branch"
       :over_limit(_) => "a branch would hold more than its limit"
       :no_room => "no gap in the heap is large enough"
       :label_too_long => "a label can't be longer than {max_label_size} bytes"
@@ -91,6 +93,28 @@ pub fn OwnedHeap.allocate(edit self, parent: Block, size: Size, label: Str = "")
   family.link(edit @region, at, owner)
   totals.add(edit @region, owner, nowhere, size)
   Block { at, serial: @last_serial }
+}
+
+// Makes a block, with everything under it, the newest child of `new_parent`. No bytes move, and
+// every handle stays valid.
+pub fn OwnedHeap.transfer(edit self, block: Block, new_parent: Block) fails Refusal {
+  claim if fails { identical(self, old self) }
+  claim never allocates
+
+  top = @locate(block)
+  receiver = @locate(new_parent)
+  common = family.common_ancestor(@region, top, receiver)
+  if common == top { fail :own_ancestor }
+
+  // From `common` up, the totals count the branch already, so a move inside a full one is fine.
+  total = header.get(@region, top, :total)
+  @check_limits(receiver, common, total)
+
+  giver = header.get(@region, top, :parent)
+  totals.add(edit @region, giver, common, -total)
+  totals.add(edit @region, receiver, common, total)
+  family.unlink(edit @region, top)
+  family.link(edit @region, top, receiver)
 }
 
 // Limits a branch's total, or with none lifts its limit. A limit below the total is refused.

@@ -122,6 +122,51 @@ test "a limit can be lowered as far as the total, raised or lifted" {
   _ = heap.allocate(block, 1)
 }
 
+test "a branch that's handed over takes its total along, and outlives its old owner" {
+  var heap = OwnedHeap.new(1024)
+  giver = heap.allocate(heap.root, 1)
+  receiver = heap.allocate(heap.root, 2)
+  session = heap.allocate(giver, 10)
+  name = heap.allocate(session, 3)
+  heap.bytes(name).copy_from("ada")
+
+  heap.transfer(session, receiver)
+  expect totals_of(heap, [heap.root, giver, receiver, session]) == [16, 1, 15, 13]
+  heap.free(giver, _ => {})
+  expect heap.view(session).parent() == receiver and heap.bytes(name) == "ada".bytes
+}
+
+test "a block can move up its own line, but never down it" {
+  var heap = OwnedHeap.new(1024)
+  var line: List<Block> = [heap.root]
+  for depth in 0..4 { line.push(heap.allocate(line[depth], 1)) }
+
+  moved = each(0..5)
+  target = each(0..5)
+  if target >= moved {
+    expect heap.transfer(line[moved], line[target]) fails :own_ancestor
+  } else {
+    heap.transfer(line[moved], line[target])
+    expect heap.view(line[moved]).parent() == line[target]
+  }
+}
+
+test "a transfer only has to fit the limits that it comes under" {
+  var heap = OwnedHeap.new(1024)
+  full = heap.allocate(heap.root, 0)
+  session = heap.allocate(full, 0)
+  inside = heap.allocate(full, 50)
+  outside = heap.allocate(heap.root, 0)
+  _ = heap.allocate(outside, 1)
+  heap.set_limit(full, 50)
+  heap.set_limit(heap.root, 51)
+
+  heap.transfer(inside, session)
+  expect heap.transfer(outside, session) fails Refusal.over_limit(full)
+  heap.set_limit(full, 51)
+  heap.transfer(outside, session)
+}
+
 fn totals_of(heap: OwnedHeap, blocks: [Block]) -> List<Int> {
   blocks.map(block => heap.view(block).total())
 }
