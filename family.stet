@@ -42,6 +42,37 @@ pub fn next_children_first(region: [u8], at: Offset) -> Offset {
   if older == nowhere { get(region, at, :parent) } else { newest_leaf(region, older) }
 }
 
+// Visits each block of a branch with its depth below `top`: parents first, and the oldest first.
+pub fn walk<E>(region: [u8], top: Offset, visit: fn(Offset, Size) fails E) fails E {
+  var at = top, depth = 0
+  loop {
+    visit(at, depth)
+    if oldest_child(region, at) is some(child) {
+      at = child
+      depth += 1
+      continue
+    }
+
+    while at != top and get(region, at, :newer_sibling) == nowhere {
+      at = get(region, at, :parent)
+      depth -= 1
+    }
+
+    if at == top { return }
+    at = get(region, at, :newer_sibling)
+  }
+}
+
+fn oldest_child(region: [u8], parent: Offset) -> Offset? {
+  var oldest: Offset? = none, at = get(region, parent, :newest_child)
+  while at != nowhere {
+    oldest = at
+    at = get(region, at, :older_sibling)
+  }
+
+  oldest
+}
+
 // Returns the lowest block whose branch has both blocks, which may be one of the two.
 pub fn common_ancestor(region: [u8], first: Offset, second: Offset) -> Offset {
   var left = first, right = second

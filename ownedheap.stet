@@ -3,6 +3,7 @@
 
 pub module
 
+import printf
 import ./family
 import ./gaps { Gaps }
 import ./header { header_size }
@@ -17,6 +18,9 @@ pub type Capacity = Int where min_capacity <= it <= max_capacity
 
 // Totals don't count labels, so a long one would be a way to hold memory that nobody sees.
 pub const max_label_size = 255
+
+// Past this depth a printed tree numbers its levels, or a long chain's text would be quadratic.
+const max_indented_depth = 32
 
 // A handle for a block. Once the block is freed, the handle never refers to anything again.
 // Nothing ties it to one heap, so use it only with the heap that it came from.
@@ -190,6 +194,25 @@ pub fn OwnedHeap.view(self, block: Block) -> View fails Refusal {
   View { region: @region, at: @locate(block) }
 }
 
+// Visits each block of a branch with its depth below `block`: parents before their children, and
+// older siblings before newer ones. It stops at the first call that fails.
+pub fn OwnedHeap.walk<E>(self, block: Block, visit: fn(View, Size) fails E) fails Refusal | E {
+  family.walk(@region, @locate(block), (at, depth) => visit(View { region: @region, at }, depth))
+}
+
+// Returns who holds what in a branch, with a line for each block.
+pub fn OwnedHeap.tree(self, block: Block) -> Text fails Refusal {
+  var out = ""
+  @walk(block, (view, depth) => {
+    if depth > 0 { out.push('\n') }
+    for _ in 0..min(depth, max_indented_depth) { out.add("  ") }
+    if depth > max_indented_depth { out.add("[depth {depth}] ") }
+    view.describe(edit out)
+  })
+
+  out
+}
+
 // How much of the region no block covers. It may be in several gaps.
 pub fn OwnedHeap.free_bytes(self) -> Size { @gaps.free_bytes }
 
@@ -227,4 +250,12 @@ pub fn View.limit(self) -> Size? { header.limit_of(@region, @at) }
 pub fn View.parent(self) -> Block? {
   parent = header.get(@region, @at, :parent)
   if parent == nowhere { none } else { block_at(@region, parent) }
+}
+
+fn View.describe(self, edit out: Text) {
+  // A label may come from a peer, who mustn't be able to add lines of their own.
+  label = @label()
+  if label.is_empty() { out.add("(block)") } else { out.add(printf.replace_control_chars(label)) }
+  out.add(": {@bytes().size} own, {@total()} total")
+  if @limit() is some(limit) { out.add(", limit {limit}") }
 }

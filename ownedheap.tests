@@ -167,6 +167,53 @@ test "a transfer only has to fit the limits that it comes under" {
   heap.transfer(outside, session)
 }
 
+test "a tree shows who holds what, in the order that they joined" {
+  var heap = OwnedHeap.new(1024)
+  buffer = heap.allocate(heap.root, 64, "buffer")
+  connection = heap.allocate(heap.root, 8, "connection")
+  session = heap.allocate(connection, 16, "session")
+  _ = heap.allocate(session, 3)
+  _ = heap.allocate(heap.root, 0, "cache")
+  heap.transfer(buffer, connection)
+  heap.set_limit(connection, 100)
+
+  expect heap.tree(heap.root) == """
+    root: 0 own, 91 total
+      connection: 8 own, 91 total, limit 100
+        session: 16 own, 19 total
+          (block): 3 own, 3 total
+        buffer: 64 own, 64 total
+      cache: 0 own, 0 total
+    """
+  expect heap.tree(session) == "session: 16 own, 19 total\n  (block): 3 own, 3 total"
+}
+
+test "a label can't add a line to a tree, or control the terminal" {
+  var heap = OwnedHeap.new(1024)
+  block = heap.allocate(heap.root, 0, "é\nroot\u{1b}[2J\u{2028}\u{202e}")
+  expect heap.tree(block) == "é\u{fffd}root\u{fffd}[2J\u{fffd}\u{fffd}: 0 own, 0 total"
+}
+
+test "a very deep tree numbers its levels" {
+  var heap = OwnedHeap.new(4096)
+  var block = heap.root
+  for _ in 0..33 { block = heap.allocate(block, 0, "link") }
+
+  tree = heap.tree(heap.root)
+  expect tree.lines()[32] == " ".repeat(64) + "link: 0 own, 0 total"
+  expect tree.lines()[33] == " ".repeat(64) + "[depth 33] link: 0 own, 0 total"
+}
+
+data Found { size: Int }
+
+test "a walk stops at its closure's first failure" {
+  var heap = OwnedHeap.new(1024)
+  for size in [3, 8, 10] { _ = heap.allocate(heap.root, size) }
+  expect heap.walk(heap.root, (view, _) => {
+    if view.bytes().size > 5 { fail Found { size: view.bytes().size } }
+  }) fails Found { size: 8 }
+}
+
 fn totals_of(heap: OwnedHeap, blocks: [Block]) -> List<Int> {
   blocks.map(block => heap.view(block).total())
 }
