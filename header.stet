@@ -60,7 +60,11 @@ pub fn create(edit region: [u8], at: Offset, serial: u64, size: Span, label: Str
   region[label_start..label_start + label.size].copy_from(label)
 }
 
-pub fn serial_of(region: [u8], at: Offset) -> u64 { region.load_le64(at + serial_position) }
+pub fn serial_of(region: [u8], at: Offset) -> u64 {
+  require at + header_size <= region.size
+
+  region.load_le64(at + serial_position)
+}
 
 pub fn bytes_of(region: [u8], at: Offset) -> edit [u8] {
   start = at + header_size

@@ -1,3 +1,6 @@
+import random
+import ./model { Model, Outcome }
+
 test "a block has its own bytes, a label and a parent" {
   var heap = OwnedHeap.new(1024)
   session = heap.allocate(heap.root, 2, "séance")
@@ -216,4 +219,156 @@ test "a walk stops at its closure's first failure" {
 
 fn totals_of(heap: OwnedHeap, blocks: [Block]) -> List<Int> {
   blocks.map(block => heap.view(block).total())
+}
+
+// A heap and the model, side by side. The model knows a block by its position in `blocks`.
+type Pair { heap: OwnedHeap, model: Model, blocks: List<Block> }
+
+fn Pair.new(capacity: Capacity) -> Pair {
+  heap = OwnedHeap.new(capacity)
+  root = heap.root
+  Pair { heap, model: Model {}, blocks: [root] }
+}
+
+fn Pair.id_of(self, block: Block) -> Int { @blocks.find(block) else panic("an unknown block") }
+
+fn Pair.outcome_of(edit self, call: fn(edit OwnedHeap) fails Refusal) -> Outcome {
+  call(edit @heap) catch refusal {
+    return match refusal {
+      :freed => :freed
+      :is_root => :is_root
+      :own_ancestor => :own_ancestor
+      :over_limit(block) => :over_limit(@id_of(block))
+      :no_room => :no_room
+      :label_too_long => panic("every label here is short enough")
+    }
+  }
+
+  :done
+}
+
+// The distance between each live block and the next, which is negative if they overlap.
+fn Pair.spaces(self) -> List<Int> {
+  var spaces = List<Int>(), end = 0
+  for id in @model.branch(model.root).sorted_by(id => @blocks[id].at) {
+    node = @model.nodes[id]
+    spaces.push(@blocks[id].at - end)
+    end = @blocks[id].at + (48 + node.bytes.size + node.label.size).round_up(16)
+  }
+
+  spaces + [@heap.region.size - end]
+}
+
+fn Pair.allocate(edit self, parent: Int, bytes: [u8], label: Str) {
+  has_room = @spaces().any(space => space >= 48 + bytes.size + label.size)
+  owner = @blocks[parent]
+  var made = List<Block>()
+  outcome = @outcome_of((edit heap) => {
+    block = heap.allocate(owner, bytes.size, label)
+    expect heap.bytes(block).all(byte => byte == 0)
+    heap.bytes(block).copy_from(bytes)
+    made.push(block)
+  })
+
+  expect outcome == @model.allocate(parent, bytes, label, has_room)
+  @blocks.append(made)
+}
+
+// Picks a live block, or now and then any block that there has been.
+fn Pair.pick(self, edit rng: random.Rng) -> Int {
+  live = @model.branch(model.root)
+  if rng.chance(0.05) { rng.below(@blocks.size) } else { live[rng.below(live.size)] }
+}
+
+fn Pair.take_random_step(edit self, edit rng: random.Rng) {
+  id = @pick(edit rng)
+  block = @blocks[id]
+  var reports = List<(Block, List<u8>)>(), freed = List<Int>()
+  match rng.below(32) {
+    0 | 1 => {
+      outcome = @outcome_of((edit heap) => {
+        heap.free(block, gone => reports.push((gone.block(), copy gone.bytes())))
+      })
+
+      expect outcome == @model.free(id, edit freed)
+    }
+    2 => {
+      outcome = @outcome_of((edit heap) => {
+        heap.free_children(block, gone => reports.push((gone.block(), copy gone.bytes())))
+      })
+
+      expect outcome == @model.free_children(id, edit freed)
+    }
+    3..=5 => {
+      limit = if rng.chance(0.4) { none } else { Size.of(@model.total(id) + rng.below(12) - 2) }
+      outcome = @outcome_of((edit heap) => heap.set_limit(block, limit))
+      expect outcome == @model.set_limit(id, limit)
+    }
+    6..=15 => {
+      parent = @pick(edit rng)
+      receiver = @blocks[parent]
+      outcome = @outcome_of((edit heap) => heap.transfer(block, receiver))
+      expect outcome == @model.transfer(id, parent)
+    }
+    else => {
+      size = rng.below(if rng.chance(0.8) { 6 } else { 1500 })
+      label = "x".repeat(rng.below(20))
+      @allocate(id, rng.bytes(size), label)
+    }
+  }
+
+  expect reports == freed.map(gone => (@blocks[gone], @model.nodes[gone].bytes))
+}
+
+fn Pair.expect_agreement(self) {
+  for id, node in @model.nodes {
+    expect @heap.has(@blocks[id]) == node.is_live
+    if not node.is_live { continue }
+    view = @heap.view(@blocks[id])
+    expect view.parent() == node.parent.map(parent => @blocks[parent])
+    expect view.bytes() == node.bytes and view.label() == node.label
+    expect view.total() == @model.total(id) and view.limit() == node.limit
+  }
+
+  var visited = List<Block>()
+  @heap.walk(@heap.root, (view, _) => visited.push(view.block()))
+  expect visited == @model.branch(model.root).map(id => @blocks[id])
+
+  spaces = @spaces()
+  expect spaces.all(space => space >= 0) and spaces.sum() == @heap.free_bytes()
+}
+
+// Checks the spec's rules on the heap alone, in case the model shares a mistake with it.
+fn expect_rules(heap: OwnedHeap, blocks: [Block]) {
+  live = blocks.filter(block => heap.has(block))
+  var held = Map<Block, Int>()
+  for block in live {
+    var holder: Block? = block, steps = 0
+    while holder is some(ancestor) {
+      expect steps < live.size  // Only a cycle could make the line this long.
+      held.get_or_insert(ancestor, 0) += heap.bytes(block).size
+      holder = heap.view(ancestor).parent()
+      steps += 1
+    }
+  }
+
+  for block, bytes in held {
+    expect heap.view(block).total() == bytes
+    if heap.view(block).limit() is some(limit) { expect bytes <= limit }
+  }
+}
+
+test "any calls keep the rules, and agree with a plain model" (seed: u32, is_tight: Bool) {
+  capacity = if is_tight { 2048 } else { 16_384 }
+  var pair = Pair.new(capacity), rng = random.new(seed)
+  for _ in 0..150 {
+    pair.take_random_step(edit rng)
+    expect_rules(pair.heap, pair.blocks)
+    pair.expect_agreement()
+  }
+
+  // All the space comes back, in one piece.
+  pair.heap.free_children(pair.heap.root, _ => {})
+  pair.heap.set_limit(pair.heap.root, none)
+  _ = pair.heap.allocate(pair.heap.root, capacity - min_capacity - header_size)
 }
