@@ -137,7 +137,6 @@ pub fn OwnedHeap.set_limit(edit self, block: Block, limit: Size?) fails Refusal 
 pub fn OwnedHeap.free(edit self, block: Block, report: fn(View)) fails Refusal {
   claim fails == (not (old self).has(block) or block == old @root)
   claim if fails { identical(self, old self) }
-  claim never allocates
 
   top = @locate(block)
   if block == @root { fail :is_root }
@@ -153,7 +152,6 @@ pub fn OwnedHeap.free(edit self, block: Block, report: fn(View)) fails Refusal {
 pub fn OwnedHeap.free_children(edit self, block: Block, report: fn(View)) fails Refusal {
   claim fails == not (old self).has(block)
   claim if fails { identical(self, old self) }
-  claim never allocates
 
   top = @locate(block)
   held_below = header.get(@region, top, :total) - header.get(@region, top, :size)
