@@ -1,0 +1,65 @@
+// Runs the shapes and sizes that are too large for the other tests.
+import ownedheap { OwnedHeap }
+
+const block_count = 2_000_000
+
+fn check(holds: Bool, rule: Str) {
+  if not holds { panic("expected that {rule}") }
+}
+
+// This is far deeper than any stack, so it would crash a call that recursed.
+fn check_deep_chain(edit heap: OwnedHeap) {
+  bottom = heap.allocate(heap.root, 1)
+  var top = bottom
+  for _ in 1..block_count {
+    above = heap.allocate(heap.root, 1)
+    heap.transfer(top, above)
+    top = above
+  }
+
+  var deepest = 0
+  heap.walk(heap.root, (_, depth) => { deepest = depth })
+  check(deepest == block_count, "a walk reaches the bottom")
+
+  var refusals = 0
+  heap.set_limit(top, block_count)
+  _ = heap.allocate(bottom, 1) catch :over_limit(_) { refusals += 1 }
+  heap.transfer(top, bottom) catch :own_ancestor { refusals += 1 }
+  check(refusals == 2, "a limit and a cycle are both seen from the bottom")
+
+  var freed = 0
+  heap.free(top, gone => {
+    freed += 1
+    check(gone.total() == freed, "a chain is freed from the bottom up")
+  })
+
+  check(freed == block_count, "every link is reported")
+}
+
+fn check_wide_family(edit heap: OwnedHeap) {
+  parent = heap.allocate(heap.root, 0)
+  for number in 0..block_count {
+    child = heap.allocate(parent, 4)
+    heap.bytes(child).store_le32(0, u32(number))
+  }
+
+  check(heap.tree(parent).count("\n") == block_count, "every child is printed")
+
+  var left = block_count
+  heap.free_children(parent, gone => {
+    left -= 1
+    check(gone.bytes().load_le32(0) == left, "children are freed from the newest")
+  })
+
+  check(left == 0, "every child is reported")
+  heap.free(parent, _ => {})
+}
+
+fn main() {
+  // Blocks are cut from the region's end, so these have the largest offsets that there are.
+  var heap = OwnedHeap.new(ownedheap.max_capacity)
+  room = heap.free_bytes()
+  check_deep_chain(edit heap)
+  check_wide_family(edit heap)
+  check(heap.free_bytes() == room, "all the space comes back")
+}
