@@ -18,3 +18,17 @@
 6. My bytes are mine alone: no other block overlaps them, no handle of a freed block reaches them,
    and whoever gets the space next can't read them.
 7. Space that's freed can all be used again.
+
+## Other rules
+- The root is the one block with no parent. It can be limited or emptied, but not freed or moved.
+- A limit covers the block's own bytes too, and a total may equal it.
+- A transfer isn't checked against the limits that the branch is already under.
+- `:over_limit` names the nearest limit that's in the way, and comes before `:no_room`.
+- `:no_room` means that no one gap is large enough. The region never grows, and blocks never move.
+- A capacity is rounded down to a multiple of 16. One that's out of range panics.
+- A transferred block becomes its parent's newest child, even if the parent is the same.
+- Siblings are printed from the oldest, and freed from the newest.
+- `report` sees each block as it was when the freeing began. It can't fail or call the heap.
+- A label has at most 255 bytes, since no total counts it.
+- A tree prints an empty label as `(block)`, and a control character as U+FFFD. Past 32 levels it
+  stops indenting and prints each depth.
