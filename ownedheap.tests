@@ -280,21 +280,55 @@ fn Pair.pick(self, edit rng: random.Rng) -> Int {
   if rng.chance(0.05) { rng.below(@blocks.size) } else { live[rng.below(live.size)] }
 }
 
+// All that a view shows.
+data Snapshot {
+  block: Block,
+  parent: Block?,
+  label: Text,
+  bytes: List<u8>,
+  total: Int,
+  limit: Int?,
+}
+
+fn snapshot_of(view: View) -> Snapshot {
+  Snapshot {
+    block: view.block(),
+    parent: view.parent(),
+    label: view.label(),
+    bytes: view.bytes(),
+    total: view.total(),
+    limit: view.limit(),
+  }
+}
+
+// What a view of the block should show while the heap agrees with `state`.
+fn Pair.snapshot_in(self, state: Model, id: Int) -> Snapshot {
+  node = state.nodes[id]
+  Snapshot {
+    block: @blocks[id],
+    parent: node.parent.map(parent => @blocks[parent]),
+    label: node.label,
+    bytes: node.bytes,
+    total: state.total(id),
+    limit: node.limit,
+  }
+}
+
 fn Pair.take_random_step(edit self, edit rng: random.Rng) {
   id = @pick(edit rng)
   block = @blocks[id]
-  var reports = List<(Block, List<u8>)>(), freed = List<Int>()
+  before = copy @model
+  var reports = List<Snapshot>(), freed = List<Int>()
   match rng.below(32) {
     0 | 1 => {
-      outcome = @outcome_of((edit heap) => {
-        heap.free(block, gone => reports.push((gone.block(), copy gone.bytes())))
-      })
+      outcome =
+        @outcome_of((edit heap) => { heap.free(block, gone => reports.push(snapshot_of(gone))) })
 
       expect outcome == @model.free(id, edit freed)
     }
     2 => {
       outcome = @outcome_of((edit heap) => {
-        heap.free_children(block, gone => reports.push((gone.block(), copy gone.bytes())))
+        heap.free_children(block, gone => reports.push(snapshot_of(gone)))
       })
 
       expect outcome == @model.free_children(id, edit freed)
@@ -317,17 +351,15 @@ fn Pair.take_random_step(edit self, edit rng: random.Rng) {
     }
   }
 
-  expect reports == freed.map(gone => (@blocks[gone], @model.nodes[gone].bytes))
+  expect reports == freed.map(gone => @snapshot_in(before, gone))
 }
 
 fn Pair.expect_agreement(self) {
   for id, node in @model.nodes {
     expect @heap.has(@blocks[id]) == node.is_live
-    if not node.is_live { continue }
-    view = @heap.view(@blocks[id])
-    expect view.parent() == node.parent.map(parent => @blocks[parent])
-    expect view.bytes() == node.bytes and view.label() == node.label
-    expect view.total() == @model.total(id) and view.limit() == node.limit
+    if node.is_live {
+      expect snapshot_of(@heap.view(@blocks[id])) == @snapshot_in(@model, id)
+    }
   }
 
   var visited = List<Block>()
