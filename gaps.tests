@@ -65,3 +65,74 @@ test "chunks keep their bytes, and are only refused if there's no space" (seed: 
   for chunk in chunks { gaps.release(edit region, chunk.at) }
   expect gaps.reserve(edit region, 1 << 15) == 0
 }
+
+// The smallest span in each class, from class 1 up. It's worked out here without `class_of`.
+fn class_floors() -> List<Int> {
+  var floors = List<Int>(), span = 16, step = 16
+  while span < 1 << 32 {
+    floors.push(span)
+    span += step
+    if span == 64 * step { step *= 2 }
+  }
+
+  floors
+}
+
+test "a gap of any class is found by whatever fits it, and by nothing larger" {
+  floors = class_floors()
+  expect floors.size == class_count - 1
+
+  var region = List.filled(spans.max_span, u8(0))
+  for index, floor in floors {
+    ceiling = (floors.get(index + 1) else (1 << 32)) - grain
+    for gap in [floor, ceiling] {
+      var gaps = Gaps.new(edit region[..gap])
+      if gap < spans.max_span { expect gaps.reserve(edit region[..gap], gap + grain) is none }
+      for span in [grain, floor, gap] {
+        expect gaps.reserve(edit region[..gap], span) == gap - span
+        gaps.release(edit region[..gap], gap - span)
+      }
+    }
+  }
+}
+
+// Every doubling is as likely as any other, so that gaps land in all the words of the bitmap.
+fn random_span(edit rng: random.Rng) -> Span {
+  grains = 1 << rng.below(28)
+  grain * (grains + rng.below(grains))
+}
+
+test "chunks of every size share the largest region" (seed: u32) {
+  var rng = random.new(seed), region = List.filled(spans.max_span, u8(0)), chunks = List<Chunk>()
+  var gaps = Gaps.new(edit region)
+  for _ in 0..300 {
+    if chunks.is_empty() or rng.chance(0.6) {
+      // A span that's close to a gap's is the one that a wrong class would misjudge.
+      spaces = spaces_around(chunks, region.size)
+      near = spaces[rng.below(spaces.size)] + grain * (rng.below(3) - 1)
+      is_near = rng.chance(0.3) and grain <= near <= region.size
+      span = if is_near { near } else { random_span(edit rng) }
+      reserved = gaps.reserve(edit region, span)
+      expect (reserved is not none) == spaces.any(space => space >= span)
+      at = reserved else continue
+
+      // Only its ends are written, since filling gigabytes would be slow.
+      filler = u8(rng.below(256))
+      region[at + 4..at + grain].fill(filler)
+      region[at + span - 12..at + span].fill(filler)
+      chunks.push(Chunk { at, span, filler })
+    } else {
+      chunk = chunks.swap_remove(rng.below(chunks.size))
+      end = chunk.at + chunk.span
+      expect region[chunk.at + 4..chunk.at + grain] == [chunk.filler; 12]
+      expect region[end - 12..end] == [chunk.filler; 12]
+      gaps.release(edit region, chunk.at)
+    }
+
+    spaces = spaces_around(chunks, region.size)
+    expect spaces.all(space => space >= 0) and gaps.free_bytes == spaces.sum()
+  }
+
+  for chunk in chunks { gaps.release(edit region, chunk.at) }
+  expect gaps.reserve(edit region, spans.max_span) == 0
+}
