@@ -6,7 +6,13 @@
 //
 //   | tag | next gap | previous gap | ... | span |
 
+must only panic explicitly
+
+import ./chains { Chains }
 import ./spans { Class, Offset, Span, class_count, class_of, first_sure_class, grain, nowhere }
+import ./words { load, store, word }
+
+part proofs/gaps
 
 const is_gap: u32 = 1
 const follows_gap: u32 = 2
@@ -15,22 +21,35 @@ const next_field = 4
 const previous_field = 8
 const footer_size = 4
 
+// The span of each chunk of one kind, by its offset.
+pub type Chunks = SpecMap<Offset, Span>
+
 pub type Gaps {
   heads: [u32; class_count],
   filled_classes: [u32; class_count / 32],  // A bit for each class that has a gap.
   filled_words: u32,                        // A bit for each word of filled_classes that isn't 0.
   pub readonly free_bytes: Span,
+
+  pub readonly used: ProofOnly<Chunks>,
+  pub readonly free: ProofOnly<Chunks>,
+  lists: ProofOnly<Chains>,  // The gaps of each class.
 }
 
 // Makes the whole region one gap.
 pub fn Gaps.new(edit region: [u8]) -> Gaps {
   require region.size <= spans.max_span, region.size >= grain, region.size % grain == 0
+  claim result.is_valid(region)
+  claim every at: Offset { not result.used.has(at) }
+  claim result.free.get(0) == region.size
 
   var gaps = Gaps {
     heads: [u32(nowhere); class_count],
     filled_classes: [0; class_count / 32],
     filled_words: 0,
     free_bytes: region.size,
+    used: proof_only(Chunks()),
+    free: proof_only(Chunks()),
+    lists: proof_only(Chains.new()),
   }
 
   gaps.add(edit region, 0, region.size)
@@ -41,9 +60,21 @@ pub fn Gaps.new(edit region: [u8]) -> Gaps {
 // none if no gap is large enough.
 pub fn Gaps.reserve(edit self, edit region: [u8], span: Span) -> Offset? {
   require span >= grain, span % grain == 0
+  proved require @is_valid(region)
+  claim @is_valid(region)
   claim if result is none { identical(self, old self) and region == old region }
+  claim if result is none { (old self).has_no_gap_of(span) }
+  claim if result is some(at) {
+    not (old @used).has(at) and identical(@used, (old @used).with_entry(at, span))
+  }
+
+  claim keeps_contents(old @used, old region, region)
 
   gap = try @find(region, span)
+  proof chunk_facts(self, region, gap)
+  proof covered_without(@free, gap)
+  spec was = self
+  spec before = region
   gap_span = span_at(region, gap)
   rest = gap_span - span
 
@@ -55,107 +86,253 @@ pub fn Gaps.reserve(edit self, edit region: [u8], span: Span) -> Offset? {
   }
 
   at = gap + rest
-  region.store_le32(at, u32(span) | if rest == 0 { 0 } else { follows_gap })
+  spec cut = region
+  store(edit region, at, with_follows_gap(span, rest != 0))
 
   end = at + span
-  if end < region.size { region.store_le32(end, region.load_le32(end) & ~follows_gap) }
+  prove word(region, end) == word(before, end)
+  proof if end < region.size { chunk_facts(was, before, end) }
+  if end < region.size {
+    store(edit region, end, with_follows_gap(load(region, end), false))
+  }
+
+  proof links_stay(self, cut, region)
   @free_bytes -= span
+  prove not @used.has(at)
+  proof covered_with(@used, at, span)
+  @used = proof_only(@used.with_entry(at, span))
+  proof cutting_is_valid(was, before, self, region, gap, span)
+  prove @lists_agree(region)
   at
 }
 
 // Turns a chunk that `reserve` returned into free space.
 pub fn Gaps.release(edit self, edit region: [u8], at: Offset) {
+  proved require @is_valid(region) and @used.has(at)
+  claim @is_valid(region)
+  claim identical(@used, (old @used).without(at))
+  claim keeps_contents(@used, old region, region)
+
+  spec was = self
+  spec before = region
+  proof chunk_facts(self, region, at)
+  proof covered_without(@used, at)
+
   span = span_at(region, at)
   @free_bytes += span
+  @used = proof_only(@used.without(at))
 
   var end = at + span
   if end < region.size {
+    proof chunk_facts(was, before, end)
     if has_flag(region, end, is_gap) {
       span_after = span_at(region, end)
+      proof covered_without(@free, end)
       @remove(edit region, end, span_after)
       end += span_after
     } else {
-      region.store_le32(end, region.load_le32(end) | follows_gap)
+      store(edit region, end, with_follows_gap(load(region, end), true))
     }
   }
 
+  prove @lists_agree(region)
+  prove if was.used.get(end) is some(next_span) {
+    word(region, end) == next_span + follows_gap and end % grain == 0
+  }
+
+  prove word(region, at) == word(before, at)
+    and word(region, at - footer_size) == word(before, at - footer_size)
   if has_flag(region, at, follows_gap) {
-    span_before = Int(region.load_le32(at - footer_size))
+    span_before = load(region, at - footer_size)
     start = at - span_before
+    proof chunk_facts(was, before, start)
     @resize(edit region, start, span_before, end - start)
+    proof merging_is_valid(was, before, self, region, at, start, end)
   } else {
+    proof covered_with(@free, at, end - at)
     @add(edit region, at, end - at)
+    proof merging_is_valid(was, before, self, region, at, at, end)
   }
 }
 
-fn span_at(region: [u8], at: Offset) -> Span { region.load_le32(at) & ~(is_gap | follows_gap) }
-fn has_flag(region: [u8], at: Offset, flag: u32) -> Bool { (region.load_le32(at) & flag) != 0 }
+fn span_at(region: [u8], at: Offset) -> Span {
+  proved require at + 4 <= region.size
+  claim result == word(region, at) - word(region, at) % 4
+
+  u32(load(region, at)) & ~(is_gap | follows_gap)
+}
+
+fn has_flag(region: [u8], at: Offset, flag: u32) -> Bool {
+  proved require at + 4 <= region.size
+  claim if flag == is_gap { result == (word(region, at) % 2 == 1) }
+  claim if flag == follows_gap { result == (word(region, at) % 4 >= 2) }
+
+  (u32(load(region, at)) & flag) != 0
+}
+
+fn with_follows_gap(tag: Span, is_set: Bool) -> Span {
+  claim result == tag - tag % 4 + tag % 2 + if is_set { follows_gap } else { 0 }
+
+  if is_set { u32(tag) | follows_gap } else { u32(tag) & ~follows_gap }
+}
 
 fn Gaps.find(self, region: [u8], span: Span) -> Offset? {
   require span >= grain
+  proved require @is_valid(region) and span % grain == 0
+  claim if result is some(gap) {
+    @free.has(gap) and @free[gap] >= span
+  } else {
+    @has_no_gap_of(span)
+  }
+
+  prove every room: Span {
+    if room % grain == 0 {
+      (if class_of(room) >= first_sure_class(span) { room >= span })
+        and (if room >= span { class_of(room) >= class_of(span) })
+    }
+  } by {
+    spans.classes_are_in_order(span, room)
+  }
+
+  prove first_sure_class(span) <= class_of(span) + 1
 
   if @first_filled_from(first_sure_class(span)) is some(class) { return Int(@heads[class]) }
+
+  prove every other: Offset {
+    if @free.get(other) is some(room) and room >= span {
+      @lists.link(other).chain == class_of(span)
+    }
+  }
 
   // Only the span's own class is left. It's searched, so that nothing that fits is refused.
   var gap: Offset = @heads[class_of(span)]
   while gap != nowhere {
+    invariant gap == nowhere or @lists.link(gap).chain == class_of(span)
+    invariant every other: Offset {
+      if @free.get(other) is some(room) and room >= span {
+        gap != nowhere and @lists.link(other).age <= @lists.link(gap).age
+      }
+    }
+
+    decreases if gap == nowhere { 0 } else { @lists.link(gap).age + 1 }
+
     if span_at(region, gap) >= span { return gap }
-    gap = region.load_le32(gap + next_field)
+    gap = load(region, gap + next_field)
   }
 
   none
 }
 
 fn Gaps.first_filled_from(self, class: Int) -> Class? {
-  word = class / 32
-  classes = (try @filled_classes.get(word)) >> (class % 32)
+  proved require 0 <= class <= class_count and @marks_filled_classes()
+  claim if result is some(found) { found >= class and @heads[found] != nowhere }
+  claim if result is none {
+    every later in class..class_count { @heads[later] == nowhere }
+  }
+
+  index = class / 32
+  classes = (try @filled_classes.get(index)) >> (class % 32)
   if classes != 0 { return class + classes.trailing_zeros() }
 
-  later_words = @filled_words >> (word + 1)
+  later_words = @filled_words >> (index + 1)
   if later_words == 0 { return none }
-  later_word = word + 1 + later_words.trailing_zeros()
+  later_word = index + 1 + later_words.trailing_zeros()
   later_word * 32 + @filled_classes[later_word].trailing_zeros()
 }
 
 fn Gaps.resize(edit self, edit region: [u8], gap: Offset, span: Span, new_span: Span) {
+  proved require @lists_agree(region) and @free.get(gap) == span and fits(region, gap, new_span)
+  claim @lists_agree(region) and is_marked(region, gap, new_span)
+  claim every at: Offset {
+    @free.get(at) == if at == gap { some(new_span) } else { (old @free).get(at) }
+  }
+
+  claim covered(@free) == covered(old @free) - span + new_span
+  claim every at: Int {
+    if at != gap and at != gap + new_span - footer_size {
+      is_kept_or_link(@free, old region, region, at)
+    }
+  }
+
   if class_of(new_span) == class_of(span) {
     mark_gap(edit region, gap, new_span)
+    @free = proof_only(@free.with_entry(gap, new_span))
   } else {
+    proof covered_without(@free, gap)
     @remove(edit region, gap, span)
+    proof covered_with(@free, gap, new_span)
     @add(edit region, gap, new_span)
   }
 }
 
 fn mark_gap(edit region: [u8], gap: Offset, span: Span) {
-  region.store_le32(gap, u32(span) | is_gap)
-  region.store_le32(gap + span - footer_size, u32(span))
+  proved require fits(region, gap, span)
+  claim is_marked(region, gap, span)
+  claim every at: Int {
+    if at % 4 == 0 and at != gap and at != gap + span - footer_size {
+      word(region, at) == word(old region, at)
+    }
+  }
+
+  store(edit region, gap, u32(span) | is_gap)
+  store(edit region, gap + span - footer_size, span)
 }
 
 fn Gaps.add(edit self, edit region: [u8], gap: Offset, span: Span) {
-  class = class_of(span)
-  next: Offset = @heads[class]
-  mark_gap(edit region, gap, span)
-  region.store_le32(gap + next_field, u32(next))
-  region.store_le32(gap + previous_field, u32(nowhere))
-  if next != nowhere { region.store_le32(next + previous_field, u32(gap)) }
-
-  @heads[class] = u32(gap)
-  @filled_classes[class / 32] |= u32(1) << (class % 32)
-  @filled_words |= u32(1) << (class / 32)
-}
-
-fn Gaps.remove(edit self, edit region: [u8], gap: Offset, span: Span) {
-  next: Offset = region.load_le32(gap + next_field)
-  previous: Offset = region.load_le32(gap + previous_field)
-  if next != nowhere { region.store_le32(next + previous_field, u32(previous)) }
-  if previous != nowhere {
-    region.store_le32(previous + next_field, u32(next))
-    return
+  proved require @lists_agree(region) and not @free.has(gap) and fits(region, gap, span)
+  claim @lists_agree(region) and is_marked(region, gap, span)
+  claim identical(@free, (old @free).with_entry(gap, span))
+  claim every at: Int {
+    if at != gap and at != gap + span - footer_size {
+      is_kept_or_link(@free, old region, region, at)
+    }
   }
 
   class = class_of(span)
-  @heads[class] = u32(next)
-  if next == nowhere {
+  next: Offset = @heads[class]
+  mark_gap(edit region, gap, span)
+  store(edit region, gap + next_field, next)
+  store(edit region, gap + previous_field, nowhere)
+  if next != nowhere { store(edit region, next + previous_field, gap) }
+
+  @set_head(class, gap)
+  proof chains.joining_is_valid(@lists, gap, class)
+  @free = proof_only(@free.with_entry(gap, span))
+  @lists = proof_only(@lists.with_newest(gap, class))
+}
+
+fn Gaps.remove(edit self, edit region: [u8], gap: Offset, span: Span) {
+  proved require @lists_agree(region) and @free.get(gap) == span
+  claim @lists_agree(region)
+  claim identical(@free, (old @free).without(gap))
+  claim every at: Int { is_kept_or_link(@free, old region, region, at) }
+
+  next = load(region, gap + next_field)
+  previous = load(region, gap + previous_field)
+  if next != nowhere { store(edit region, next + previous_field, previous) }
+  if previous != nowhere {
+    store(edit region, previous + next_field, next)
+  } else {
+    @set_head(class_of(span), next)
+  }
+
+  proof chains.leaving_is_valid(@lists, gap)
+  @free = proof_only(@free.without(gap))
+  @lists = proof_only(@lists.without(gap))
+}
+
+fn Gaps.set_head(edit self, class: Class, gap: Offset) {
+  proved require @marks_filled_classes()
+  claim @marks_filled_classes()
+  claim every other in 0..class_count {
+    @heads[other] == if other == class { gap } else { Int((old @heads)[other]) }
+  }
+
+  @heads[class] = u32(gap)
+  if gap != nowhere {
+    @filled_classes[class / 32] |= u32(1) << (class % 32)
+    @filled_words |= u32(1) << (class / 32)
+  } else {
     @filled_classes[class / 32] &= ~(u32(1) << (class % 32))
     if @filled_classes[class / 32] == 0 { @filled_words &= ~(u32(1) << (class / 32)) }
   }

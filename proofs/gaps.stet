@@ -1,0 +1,271 @@
+// What's always true of a Gaps and its region, and why reserving and releasing keep it true.
+
+part of gaps
+
+pub spec fn Gaps.is_valid(self, region: [u8]) -> Bool {
+  opaque
+
+  @lists_agree(region)
+    and is_tiled(@used, @free, region.size)
+    and are_tagged(@used, @free, region)
+    and @free_bytes == covered(@free)
+    and covered(@used) + covered(@free) == region.size
+}
+
+pub spec fn covered(chunks: Chunks) -> Int { chunks.entry_list().sum(entry => entry.value) }
+
+pub spec fn Gaps.has_no_gap_of(self, span: Int) -> Bool {
+  every at: Offset {
+    if @free.get(at) is some(room) { room < span }
+  }
+}
+
+// Nothing but its tag has changed in any of these chunks.
+pub spec fn keeps_contents(chunks: Chunks, before: [u8], after: [u8]) -> Bool {
+  every start: Offset {
+    every at: Int {
+      if chunks.get(start) is some(span) and start < at < start + span and at % 4 == 0 {
+        word(after, at) == word(before, at)
+      }
+    }
+  }
+}
+
+spec fn fits(region: [u8], at: Int, span: Int) -> Bool {
+  at % grain == 0
+    and span % grain == 0
+    and span >= grain
+    and at + span <= region.size <= spans.max_span
+}
+
+spec fn span_of(used: Chunks, free: Chunks, at: Int) -> Int {
+  used.get(at) else free.get(at) else 0
+}
+
+// The chunks cover the region and don't overlap, and no gap follows another.
+spec fn is_tiled(used: Chunks, free: Chunks, size: Int) -> Bool {
+  opaque
+
+  size <= spans.max_span
+    and (used.has(0) or free.has(0))
+    and (every at: Offset {
+      if used.has(at) or free.has(at) {
+        span = span_of(used, free, at)
+        not (used.has(at) and free.has(at))
+          and at % grain == 0
+          and span % grain == 0
+          and span >= grain
+          and at + span <= size
+          and (at + span == size or used.has(at + span) or (used.has(at) and free.has(at + span)))
+      }
+    })
+    and every first: Offset {
+      every second: Offset {
+        if first < second and (used.has(second) or free.has(second)) {
+          first + span_of(used, free, first) <= second
+        }
+      }
+    }
+}
+
+// A gap has its span at both ends.
+spec fn is_marked(region: [u8], gap: Int, span: Int) -> Bool {
+  word(region, gap) == span + is_gap and word(region, gap + span - footer_size) == span
+}
+
+// Each tag has its chunk's span, and says `follows_gap` exactly when the chunk does.
+spec fn are_tagged(used: Chunks, free: Chunks, region: [u8]) -> Bool {
+  opaque
+
+  (every at: Offset {
+    if free.get(at) is some(span) {
+      is_marked(region, at, span)
+        and if used.get(at + span) is some(next_span) {
+          word(region, at + span) == next_span + follows_gap
+        }
+    }
+  })
+    and every at: Offset {
+      if used.get(at) is some(span) {
+        footer = word(region, at - footer_size)
+        word(region, at) == span
+          or (word(region, at) == span + follows_gap and free.get(at - footer) == footer)
+      }
+    }
+}
+
+// The heads, and the links in the gaps, are those of `lists`.
+spec fn Gaps.lists_agree(self, region: [u8]) -> Bool {
+  opaque
+
+  @lists.is_valid()
+    and @marks_filled_classes()
+    and (every class in 0..class_count { @heads[class] == @lists.newest(class) })
+    and every at: Offset {
+      link = @lists.link(at)
+      if @free.get(at) is some(span) {
+        fits(region, at, span)
+          and link.chain == class_of(span)
+          and word(region, at + next_field) == link.older
+          and word(region, at + previous_field) == link.newer
+      } else {
+        link.chain == nowhere
+      }
+    }
+}
+
+// The word at `at` is unchanged, unless it's one of a gap's links.
+spec fn is_kept_or_link(free: Chunks, before: [u8], after: [u8], at: Int) -> Bool {
+  at % 4 != 0
+    or word(after, at) == word(before, at)
+    or free.has(at - next_field)
+    or free.has(at - previous_field)
+}
+
+spec fn has_bit(bits: u32, index: Int) -> Bool { 0 <= index < 32 and ((bits >> index) & 1) == 1 }
+
+spec fn Gaps.marks_filled_classes(self) -> Bool {
+  opaque
+
+  (every class in 0..class_count {
+    has_bit(@filled_classes[class / 32], class % 32) == (@heads[class] != nowhere)
+  })
+    and every index in 0..32 {
+      has_bit(@filled_words, index) == (index < class_count / 32 and @filled_classes[index] != 0)
+    }
+}
+
+proof fn covered_with(chunks: Chunks, at: Offset, span: Span) {
+  claim covered(chunks.with_entry(at, span)) == covered(chunks) + span - (chunks.get(at) else 0)
+}
+
+proof fn covered_without(chunks: Chunks, at: Offset) {
+  claim covered(chunks.without(at)) == covered(chunks) - (chunks.get(at) else 0)
+  claim covered(chunks) >= (chunks.get(at) else 0)
+}
+
+// What `reserve` does: it cuts `span` bytes from the end of a gap.
+spec fn is_cut(was: Gaps, before: [u8], now: Gaps, after: [u8], gap: Offset, span: Span) -> Bool {
+  room = was.free.get(gap) else 0
+  rest = room - span
+  end = gap + room
+  span >= grain
+    and span % grain == 0
+    and rest >= 0
+    and after.size == before.size
+    and (every at: Offset {
+      now.used.get(at) == if at == gap + rest { some(span) } else { was.used.get(at) }
+    })
+    and (every at: Offset {
+      if at != gap { now.free.get(at) == was.free.get(at) }
+    })
+    and (if rest == 0 {
+      not now.free.has(gap)
+    } else {
+      now.free.get(gap) == rest and is_marked(after, gap, rest)
+    })
+    and word(after, gap + rest) == span + (if rest == 0 { 0 } else { follows_gap })
+    and (if was.used.get(end) is some(next_span) { word(after, end) == next_span })
+    and every at: Int {
+      gap <= at <= end or is_kept_or_link(was.free, before, after, at)
+    }
+}
+
+proof fn cutting_is_valid(
+  was: Gaps,
+  before: [u8],
+  now: Gaps,
+  after: [u8],
+  gap: Offset,
+  span: Span,
+) {
+  require is_tiled(was.used, was.free, before.size), are_tagged(was.used, was.free, before)
+  require is_cut(was, before, now, after, gap, span)
+  claim is_tiled(now.used, now.free, after.size)
+  claim are_tagged(now.used, now.free, after)
+  claim keeps_contents(was.used, before, after)
+}
+
+// What `release` does: it makes one gap of a chunk and the gaps on either side of it.
+spec fn is_merged(
+  was: Gaps,
+  before: [u8],
+  now: Gaps,
+  after: [u8],
+  chunk: Offset,
+  start: Offset,
+  end: Offset,
+) -> Bool {
+  next = chunk + (was.used.get(chunk) else 0)
+  was.used.has(chunk)
+    and after.size == before.size
+    and (if word(before, chunk) % 4 >= 2 {
+      start == chunk - word(before, chunk - footer_size)
+    } else {
+      start == chunk
+    })
+    and end == next + (was.free.get(next) else 0)
+    and (every at: Offset {
+      now.used.get(at) == if at == chunk { none } else { was.used.get(at) }
+    })
+    and (every at: Offset {
+      if at != start and at != next { now.free.get(at) == was.free.get(at) }
+    })
+    and now.free.get(start) == end - start
+    and not now.free.has(next)
+    and is_marked(after, start, end - start)
+    and (if was.used.get(end) is some(next_span) { word(after, end) == next_span + follows_gap })
+    and every at: Int {
+      start <= at <= end or is_kept_or_link(was.free, before, after, at)
+    }
+}
+
+proof fn merging_is_valid(
+  was: Gaps,
+  before: [u8],
+  now: Gaps,
+  after: [u8],
+  chunk: Offset,
+  start: Offset,
+  end: Offset,
+) {
+  require is_tiled(was.used, was.free, before.size), are_tagged(was.used, was.free, before)
+  require is_merged(was, before, now, after, chunk, start, end)
+  claim is_tiled(now.used, now.free, after.size)
+  claim are_tagged(now.used, now.free, after)
+  claim keeps_contents(now.used, before, after)
+}
+
+// What a chunk's own words say of it and of its neighbors.
+pub proof fn chunk_facts(gaps: Gaps, region: [u8], at: Offset) {
+  require gaps.is_valid(region), gaps.used.has(at) or gaps.free.has(at)
+
+  spec span = span_of(gaps.used, gaps.free, at)
+  spec footer = word(region, at - footer_size)
+  claim fits(region, at, span)
+  claim if gaps.free.has(at) {
+    word(region, at) == span + is_gap
+      and not gaps.used.has(at)
+      and not gaps.free.has(at + span)
+      and (at + span == region.size
+        or (gaps.used.get(at + span) is some(next)
+          and word(region, at + span) == next + follows_gap))
+  } else {
+    (word(region, at) == span
+        or (word(region, at) == span + follows_gap and gaps.free.get(at - footer) == footer))
+      and (at + span == region.size or gaps.used.has(at + span) or gaps.free.has(at + span))
+  }
+
+  claim not gaps.used.has(region.size) and not gaps.free.has(region.size)
+}
+
+proof fn links_stay(gaps: Gaps, before: [u8], after: [u8]) {
+  require gaps.lists_agree(before), after.size == before.size
+  require every at: Int {
+    if at % grain == next_field or at % grain == previous_field {
+      word(after, at) == word(before, at)
+    }
+  }
+
+  claim gaps.lists_agree(after)
+}
