@@ -1,0 +1,387 @@
+// How each change to a Tree changes its blocks' ancestors, and what its branches hold.
+
+part of tree
+
+// What a block's ancestors are, given its parent's.
+pub proof fn step_up(tree: Tree, at: Offset) {
+  require tree.is_valid()
+  claim every top: Offset {
+    tree.is_under(at, top) == (tree.has(at) and (at == top or tree.is_under(tree.parent(at), top)))
+  }
+
+  claim if tree.has(at) {
+    tree.depth(at) >= 0 and tree.depth(at) == tree.depth(tree.parent(at)) + 1 and at != nowhere
+  }
+
+  claim if tree.has(at) {
+    if at == tree.root { tree.parent(at) == nowhere } else { tree.has(tree.parent(at)) }
+  }
+
+  claim not tree.has(nowhere) and every top: Offset { not tree.is_under(nowhere, top) }
+}
+
+// A block's ancestors are there, and are higher than it. The root is one of them.
+pub proof fn line_of(tree: Tree, at: Offset) {
+  require tree.is_valid()
+  decreases max(tree.depth(at) + 1, 0)
+  claim every top: Offset {
+    if tree.is_under(at, top) {
+      tree.has(at) and tree.has(top) and (at == top or tree.depth(top) < tree.depth(at))
+    }
+  }
+
+  claim if tree.has(at) { tree.is_under(at, at) and tree.is_under(at, tree.root) }
+
+  step_up(tree, at)
+  if tree.has(at) { line_of(tree, tree.parent(at)) }
+}
+
+// The ancestors of `at` are those below `middle`, and then those of `middle`.
+pub proof fn line_through(tree: Tree, at: Offset, middle: Offset) {
+  require tree.is_valid(), tree.is_under(at, middle)
+  decreases max(tree.depth(at) + 1, 0)
+  claim every top: Offset {
+    if tree.is_under(middle, top) { tree.is_under(at, top) }
+  }
+
+  claim every top: Offset {
+    if tree.is_under(at, top) { tree.is_under(middle, top) or tree.is_under(top, middle) }
+  }
+
+  step_up(tree, at)
+  if at != middle { line_through(tree, tree.parent(at), middle) }
+}
+
+// The same as `line_of`, for every block.
+pub proof fn is_ordered(tree: Tree) {
+  require tree.is_valid()
+  claim every at: Offset { tree.has(at) == tree.is_under(at, at) } by { step_up(tree, at) }
+  claim every at: Offset {
+    every top: Offset {
+      if tree.is_under(at, top) {
+        tree.has(at) and tree.has(top) and (at == top or tree.depth(top) < tree.depth(at))
+      }
+    }
+  } by {
+    line_of(tree, at)
+  }
+}
+
+spec fn Tree.ancestors_before(self, at: Offset, end: Int) -> Int {
+  claim 0 <= result <= max(end, 0)
+
+  if not 0 < end <= offset_count { return 0 }
+  @ancestors_before(at, end - 1) + if @is_under(at, end - 1) { 1 } else { 0 }
+}
+
+proof fn one_more_ancestor(tree: Tree, at: Offset, end: Int) {
+  require tree.is_valid(), 0 <= end <= offset_count
+  claim tree.ancestors_before(at, end)
+    == if tree.has(at) {
+      tree.ancestors_before(tree.parent(at), end) + (if at < end { 1 } else { 0 })
+    } else {
+      0
+    }
+
+  step_up(tree, at)
+  line_of(tree, tree.parent(at))
+  if end > 0 { one_more_ancestor(tree, at, end - 1) }
+}
+
+// A block has one ancestor for each level, and there are only so many offsets.
+pub proof fn depth_is_bounded(tree: Tree, at: Offset) {
+  require tree.is_valid()
+  decreases max(tree.depth(at) + 1, 0)
+  claim tree.depth(at) + 1 == tree.ancestors_before(at, offset_count)
+  claim -1 <= tree.depth(at) < offset_count
+
+  step_up(tree, at)
+  one_more_ancestor(tree, at, offset_count)
+  if tree.has(at) { depth_is_bounded(tree, tree.parent(at)) }
+}
+
+proof fn held_before_fits(tree: Tree, top: Offset, end: Int, size: Int) {
+  require 0 <= end <= offset_count, size >= 0, tree.fits_in(offset_count)
+  require every at: Offset {
+    if at < end and tree.has(at) { at + tree.size(at) <= size }
+  }
+
+  claim tree.held_before(top, end) <= size
+
+  if end > 0 {
+    held_before_fits(tree, top, end - 1, if tree.has(end - 1) { end - 1 } else { size })
+  }
+}
+
+// No branch holds more than the region does.
+pub proof fn held_fits(tree: Tree, size: Span) {
+  require tree.fits_in(size)
+  claim every top: Offset { tree.held(top) <= size } by {
+    held_before_fits(tree, top, offset_count, size)
+  }
+}
+
+proof fn leaf_line(tree: Tree, leaf: Offset, parent: Offset, size: Span, at: Offset) {
+  require tree.is_valid(),
+    tree.with_leaf(leaf, parent, size).is_valid(),
+    tree.has(parent),
+    not tree.has(leaf)
+  decreases max(tree.with_leaf(leaf, parent, size).depth(at) + 1, 0)
+  claim every top: Offset {
+    tree.with_leaf(leaf, parent, size).is_under(at, top)
+      == if at == leaf { top == leaf or tree.is_under(parent, top) } else { tree.is_under(at, top) }
+  }
+
+  now = tree.with_leaf(leaf, parent, size)
+  step_up(tree, at)
+  step_up(now, at)
+  if now.has(at) { leaf_line(tree, leaf, parent, size, now.parent(at)) }
+}
+
+proof fn leaf_held(tree: Tree, leaf: Offset, parent: Offset, size: Span, top: Offset, end: Int) {
+  require tree.is_valid(),
+    tree.with_leaf(leaf, parent, size).is_valid(),
+    tree.has(parent),
+    not tree.has(leaf)
+  require 0 <= end <= offset_count
+  claim tree.with_leaf(leaf, parent, size).held_before(top, end)
+    == (if top == leaf { 0 } else { tree.held_before(top, end) })
+      + if leaf < end and (top == leaf or tree.is_under(parent, top)) { size } else { 0 }
+
+  if end > 0 {
+    leaf_line(tree, leaf, parent, size, end - 1)
+    line_of(tree, end - 1)
+    leaf_held(tree, leaf, parent, size, top, end - 1)
+  }
+}
+
+// A new block adds its size to its ancestors, and to no other branch.
+pub proof fn adding(tree: Tree, leaf: Offset, parent: Offset, size: Span) {
+  require tree.is_valid(), tree.has(parent), not tree.has(leaf), leaf != nowhere
+
+  spec now = tree.with_leaf(leaf, parent, size)
+  claim now.is_valid()
+  claim now.held(leaf) == size by { leaf_held(tree, leaf, parent, size, leaf, offset_count) }
+  claim every top: Offset {
+    if top != leaf {
+      now.held(top) == tree.held(top) + if tree.is_under(parent, top) { size } else { 0 }
+    }
+  } by {
+    leaf_held(tree, leaf, parent, size, top, offset_count)
+  }
+
+  prove tree.with_leaf(leaf, parent, size).is_valid()
+}
+
+proof fn pruned_line(tree: Tree, top: Offset, keeps_top: Bool, at: Offset) {
+  require tree.is_valid(), tree.pruned(top, keeps_top).is_valid()
+  decreases max(tree.depth(at) + 1, 0)
+  claim every above: Offset {
+    tree.pruned(top, keeps_top).is_under(at, above)
+      == (tree.is_under(at, above) and not tree.is_freed(at, top, keeps_top))
+  }
+
+  step_up(tree, at)
+  step_up(tree.pruned(top, keeps_top), at)
+  if tree.has(at) { pruned_line(tree, top, keeps_top, tree.parent(at)) }
+}
+
+proof fn pruned_held(tree: Tree, top: Offset, keeps_top: Bool, above: Offset, end: Int) {
+  require tree.is_valid(), tree.pruned(top, keeps_top).is_valid(), tree.has(top)
+  require not tree.is_freed(above, top, keeps_top), 0 <= end <= offset_count
+
+  spec gone = tree.held_before(top, end) - if keeps_top and top < end { tree.size(top) } else { 0 }
+  claim tree.pruned(top, keeps_top).held_before(above, end)
+    == tree.held_before(above, end) - if tree.is_under(top, above) { gone } else { 0 }
+
+  step_up(tree, top)
+  if end > 0 {
+    pruned_line(tree, top, keeps_top, end - 1)
+    if tree.is_under(end - 1, top) { line_through(tree, end - 1, top) }
+    pruned_held(tree, top, keeps_top, above, end - 1)
+  }
+}
+
+proof fn holds_itself(tree: Tree, top: Offset, end: Int) {
+  require tree.is_under(top, top), top < end <= offset_count
+  claim tree.held_before(top, end) >= tree.size(top)
+}
+
+// What's freed is taken from the ancestors of `top`, and from no other branch.
+pub proof fn pruning(tree: Tree, top: Offset, keeps_top: Bool) {
+  require tree.is_valid(), tree.has(top), keeps_top or top != tree.root
+
+  spec now = tree.pruned(top, keeps_top)
+  claim now.is_valid()
+  claim tree.freed_bytes(top, keeps_top) >= 0 by {
+    step_up(tree, top)
+    holds_itself(tree, top, offset_count)
+  }
+
+  claim every above: Offset {
+    if not tree.is_freed(above, top, keeps_top) {
+      now.held(above)
+        == tree.held(above)
+          - if tree.is_under(top, above) { tree.freed_bytes(top, keeps_top) } else { 0 }
+    }
+  } by {
+    pruned_held(tree, top, keeps_top, above, offset_count)
+  }
+
+  step_up(tree, tree.root)
+  line_of(tree, top)
+  prove every at: Offset {
+    if tree.has(at) and tree.is_under(tree.parent(at), top) { tree.is_below(at, top) }
+  } by {
+    step_up(tree, at)
+    line_of(tree, tree.parent(at))
+  }
+
+  prove tree.pruned(top, keeps_top).is_valid()
+}
+
+proof fn moved_line(tree: Tree, top: Offset, receiver: Offset, at: Offset) {
+  require tree.is_valid(),
+    tree.moved(top, receiver).is_valid(),
+    tree.has(receiver),
+    not tree.is_under(receiver, top)
+  decreases max(tree.moved(top, receiver).depth(at) + 1, 0)
+  claim every above: Offset {
+    tree.moved(top, receiver).is_under(at, above)
+      == if tree.is_under(at, top) and not tree.is_under(above, top) {
+        tree.is_under(receiver, above)
+      } else {
+        tree.is_under(at, above)
+      }
+  }
+
+  now = tree.moved(top, receiver)
+  step_up(tree, at)
+  step_up(now, at)
+  is_ordered(tree)
+  prove every above: Offset {
+    if tree.is_under(receiver, above) { not tree.is_under(above, top) }
+  } by {
+    line_through(tree, receiver, above)
+  }
+
+  if now.has(at) { moved_line(tree, top, receiver, now.parent(at)) }
+}
+
+proof fn moved_held(tree: Tree, top: Offset, receiver: Offset, above: Offset, end: Int) {
+  require tree.is_valid(),
+    tree.moved(top, receiver).is_valid(),
+    tree.has(receiver),
+    not tree.is_under(receiver, top)
+  require 0 <= end <= offset_count
+
+  spec moving = tree.held_before(top, end)
+  claim tree.moved(top, receiver).held_before(above, end)
+    == tree.held_before(above, end)
+      - (if tree.is_below(top, above) { moving } else { 0 })
+      + (if tree.is_under(receiver, above) { moving } else { 0 })
+
+  line_of(tree, top)
+  line_of(tree, above)
+  if tree.is_under(receiver, above) { line_through(tree, receiver, above) }
+  if end > 0 {
+    moved_line(tree, top, receiver, end - 1)
+    if tree.is_under(end - 1, top) { line_through(tree, end - 1, top) }
+    moved_held(tree, top, receiver, above, end - 1)
+  }
+}
+
+// A branch's bytes leave its old ancestors and come to its new ones.
+pub proof fn moving(tree: Tree, top: Offset, receiver: Offset) {
+  require tree.is_valid(), tree.has(top), tree.has(receiver), not tree.is_under(receiver, top)
+
+  spec now = tree.moved(top, receiver)
+  claim now.is_valid() and top != tree.root
+  claim every at: Offset {
+    now.has(at) == tree.has(at)
+      and now.size(at) == tree.size(at)
+      and now.parent(at) == if at == top { receiver } else { tree.parent(at) }
+  }
+
+  claim every above: Offset {
+    now.held(above)
+      == tree.held(above)
+        - (if tree.is_below(top, above) { tree.held(top) } else { 0 })
+        + (if tree.is_under(receiver, above) { tree.held(top) } else { 0 })
+  } by {
+    moved_held(tree, top, receiver, above, offset_count)
+  }
+
+  line_of(tree, receiver)
+  step_up(tree, receiver)
+  step_up(tree, tree.root)
+  is_ordered(tree)
+  prove every at: Offset {
+    tree.is_under(at, top) == (tree.has(at) and (at == top or tree.is_under(tree.parent(at), top)))
+  } by {
+    step_up(tree, at)
+  }
+
+  prove tree.moved(top, receiver).is_valid()
+}
+
+// The one child of `top` whose branch has `at`.
+spec fn Tree.child_toward(self, at: Offset, top: Offset) -> Offset {
+  decreases max(@depth(at), 0)
+
+  parent = @parent(at)
+  if parent != top and 0 <= @depth(parent) < @depth(at) { @child_toward(parent, top) } else { at }
+}
+
+proof fn one_child_leads_there(tree: Tree, at: Offset, top: Offset) {
+  require tree.is_valid(), tree.has(top)
+  decreases max(tree.depth(at) + 1, 0)
+  claim every child: Offset {
+    (tree.parent(child) == top and tree.is_under(at, child))
+      == (tree.is_below(at, top) and child == tree.child_toward(at, top))
+  }
+
+  step_up(tree, at)
+  step_up(tree, top)
+  line_of(tree, tree.parent(at))
+  if tree.has(at) { one_child_leads_there(tree, tree.parent(at), top) }
+}
+
+proof fn children_hold_the_rest(tree: Tree, top: Offset, children: [Offset], end: Int) {
+  require tree.is_valid(), tree.has(top), tree.are_children(children, top), 0 <= end <= offset_count
+  claim tree.held_before(top, end)
+    == (if top < end { tree.size(top) } else { 0 })
+      + children.sum(child => tree.held_before(child, end))
+
+  if end > 0 {
+    children_hold_the_rest(tree, top, children, end - 1)
+    one_child_leads_there(tree, end - 1, top)
+    step_up(tree, top)
+    one_more_block(
+      tree,
+      children,
+      end - 1,
+      tree.is_below(end - 1, top),
+      tree.child_toward(end - 1, top),
+    )
+  }
+}
+
+proof fn one_more_block(tree: Tree, children: [Offset], at: Offset, is_held: Bool, holder: Offset) {
+  require every child in children { tree.is_under(at, child) == (is_held and child == holder) }
+  claim children.sum(child => tree.held_before(child, at + 1))
+    == children.sum(child => tree.held_before(child, at))
+      + if is_held { children.count_of(holder) * tree.size(at) } else { 0 }
+
+  if children.size > 0 {
+    one_more_block(tree, children[..children.size - 1], at, is_held, holder)
+  }
+}
+
+// A branch holds its own bytes and what its children hold.
+pub proof fn held_adds_up(tree: Tree, top: Offset, children: [Offset]) {
+  require tree.is_valid(), tree.has(top), tree.are_children(children, top)
+  claim tree.held(top) == tree.size(top) + children.sum(child => tree.held(child))
+
+  children_hold_the_rest(tree, top, children, offset_count)
+}
