@@ -1,10 +1,30 @@
 // The links between blocks. Nothing here recurses or keeps a stack, so depth costs no memory.
 
-import ./header { get, set }
+must only panic explicitly
+
+import ./chains { Chains }
+import ./header { Field, are_apart, field_at, get, has_header, set, shows_parents }
 import ./spans { Offset, nowhere }
+import ./tree { Tree, depth_is_bounded, is_ordered, line_of, line_through, step_up }
+import ./words { word }
+
+part proofs/family
+
+// What the links stand for. Each block's children are the chain that has its offset.
+pub spec data Family { tree: Tree, siblings: Chains }
 
 // Makes a block that has no parent the newest child of `parent`.
-pub fn link(edit region: [u8], child: Offset, parent: Offset) {
+pub fn link(edit region: [u8], child: Offset, parent: Offset, family: ProofOnly<Family>) {
+  proved require family.is_linked(region) and family.tree.has(child) and family.tree.has(parent)
+  proved require not family.siblings.has(child)
+  claim Family { ..family, siblings: family.siblings.with_newest(child, parent) }.is_linked(region)
+  claim field_at(region, child, :parent) == parent
+  claim every place: Int {
+    place == child + Field.parent.position
+      or is_kept_or_link(family.tree, old region, region, place)
+  }
+
+  proof chains.joining_is_valid(family.siblings, child, parent)
   older = get(region, parent, :newest_child)
   set(edit region, child, :parent, parent)
   set(edit region, child, :older_sibling, older)
@@ -14,7 +34,13 @@ pub fn link(edit region: [u8], child: Offset, parent: Offset) {
 }
 
 // Takes a block out of its parent's children.
-pub fn unlink(edit region: [u8], child: Offset) {
+pub fn unlink(edit region: [u8], child: Offset, family: ProofOnly<Family>) {
+  proved require family.is_linked(region) and family.siblings.has(child)
+  proved require field_at(region, child, :parent) == family.siblings.link(child).chain
+  claim Family { ..family, siblings: family.siblings.without(child) }.is_linked(region)
+  claim every place: Int { is_kept_or_link(family.tree, old region, region, place) }
+
+  proof chains.leaving_is_valid(family.siblings, child)
   older = get(region, child, :older_sibling)
   newer = get(region, child, :newer_sibling)
   if older != nowhere { set(edit region, older, :newer_sibling, newer) }
@@ -26,46 +52,109 @@ pub fn unlink(edit region: [u8], child: Offset) {
 }
 
 // Returns where a children-first walk of a branch starts.
-pub fn newest_leaf(region: [u8], top: Offset) -> Offset {
+pub fn newest_leaf(region: [u8], top: Offset, family: ProofOnly<Family>) -> Offset {
+  proved require family.is_part_of_tree() and family.has(top)
+  proved require every at: Offset {
+    if family.has(at) and family.tree.is_under(at, top) {
+      has_header(region, at) and field_at(region, at, :newest_child) == family.siblings.newest(at)
+    }
+  }
+
+  claim family.is_newest_line(result, top) and family.siblings.newest(result) == nowhere
+
+  proof line_of(family.tree, top)
   var at = top
   loop {
+    invariant family.is_newest_line(at, top)
+    decreases (1 << 32) - family.tree.depth(at)
+
+    proof depth_is_bounded(family.tree, at)
     child = get(region, at, :newest_child)
     if child == nowhere { return at }
+    proof step_up(family.tree, child)
     at = child
   }
 }
 
 // Returns the block after `at` in a children-first walk. It reads no block that came before `at`,
 // so those may have been freed.
-pub fn next_children_first(region: [u8], at: Offset) -> Offset {
+pub fn next_children_first(
+  region: [u8],
+  at: Offset,
+  top: ProofOnly<Offset>,
+  family: ProofOnly<Family>,
+) -> Offset {
+  proved require family.is_freed_up_to(region, top, at) and at != top
+  claim family.without_link(at).is_freed_up_to(region, top, result)
+
+  proof freeing_a_leaf(family, region, top, at)
   older = get(region, at, :older_sibling)
-  if older == nowhere { get(region, at, :parent) } else { newest_leaf(region, older) }
+  if older == nowhere { return get(region, at, :parent) }
+  next = newest_leaf(region, older, proof_only(family.without_link(at)))
+  proof going_down(family, region, top, at, next)
+  next
 }
 
-// Visits each block of a branch with its depth below `top`: parents first, and the oldest first.
-pub fn walk<E>(region: [u8], top: Offset, visit: fn(Offset, Size) fails E) fails E {
-  var at = top, depth = 0
-  loop {
-    visit(at, depth)
-    if oldest_child(region, at) is some(child) {
-      at = child
-      depth += 1
-      continue
-    }
+// Returns the block after `current` in a walk of the branch of `top` that has parents first, and
+// the oldest first. With it comes its depth below `top`, given that of `current`.
+pub fn next_parents_first(
+  region: [u8],
+  top: Offset,
+  current: Offset,
+  current_depth: Size,
+  family: ProofOnly<Family>,
+  unseen: ProofOnly<SpecSet<Offset>>,
+) -> (Offset, Size)? {
+  spec tree = family.tree
 
-    while at != top and get(region, at, :newer_sibling) == nowhere {
-      at = get(region, at, :parent)
-      depth -= 1
-    }
-
-    if at == top { return }
-    at = get(region, at, :newer_sibling)
+  proved require family.is_shown(region) and family.is_walked_up_to(unseen, top, current)
+  proved require current_depth == tree.depth(current) - tree.depth(top)
+  claim if result is some((next, depth)) {
+    family.is_walked_up_to(unseen.without(current), top, next)
+      and depth == tree.depth(next) - tree.depth(top)
   }
+
+  proof walk_is_inside(family, unseen, top, current)
+  if oldest_child(region, current, family) is some(child) {
+    proof walk_goes_down(family, unseen, top, current, child)
+    return (child, current_depth + 1)
+  }
+
+  var at = current, depth = current_depth
+  while at != top and get(region, at, :newer_sibling) == nowhere {
+    invariant family.tree.is_under(current, at)
+      and family.tree.is_under(at, top)
+      and family.tree.has(at)
+    invariant depth == family.tree.depth(at) - family.tree.depth(top)
+    decreases family.tree.depth(at)
+
+    proof step_up(family.tree, at)
+    proof line_of(family.tree, family.tree.parent(at))
+    proof line_through(family.tree, current, at)
+    at = get(region, at, :parent)
+    depth -= 1
+  }
+
+  if at == top { return none }
+  proof walk_goes_across(family, unseen, top, current, at)
+  (get(region, at, :newer_sibling), depth)
 }
 
-fn oldest_child(region: [u8], parent: Offset) -> Offset? {
+fn oldest_child(region: [u8], parent: Offset, family: ProofOnly<Family>) -> Offset? {
+  proved require family.is_linked(region) and family.tree.has(parent)
+  claim if result is some(child) {
+    family.siblings.link(child).chain == parent and family.siblings.link(child).older == nowhere
+  }
+
   var oldest: Offset? = none, at = get(region, parent, :newest_child)
   while at != nowhere {
+    invariant at == nowhere or family.siblings.link(at).chain == parent
+    invariant if oldest is some(child) {
+      family.siblings.link(child).chain == parent and family.siblings.link(child).older == at
+    }
+
+    decreases if at == nowhere { 0 } else { family.siblings.link(at).age + 1 }
+
     oldest = at
     at = get(region, at, :older_sibling)
   }
@@ -74,12 +163,40 @@ fn oldest_child(region: [u8], parent: Offset) -> Offset? {
 }
 
 // Returns the lowest block whose branch has both blocks, which may be one of the two.
-pub fn common_ancestor(region: [u8], first: Offset, second: Offset) -> Offset {
+pub fn common_ancestor(
+  region: [u8],
+  first: Offset,
+  second: Offset,
+  tree: ProofOnly<Tree>,
+) -> Offset {
+  proved require shows_parents(region, tree) and tree.has(first) and tree.has(second)
+  claim tree.has(result) and have_ancestors_of(tree, first, second, result, result)
+
   var left = first, right = second
-  difference = depth_of(region, first) - depth_of(region, second)
-  for _ in 0..difference { left = get(region, left, :parent) }
-  for _ in 0..-difference { right = get(region, right, :parent) }
+  difference = depth_of(region, first, tree) - depth_of(region, second, tree)
+  for step in 0..difference {
+    invariant tree.has(left) and tree.depth(left) == tree.depth(first) - step
+    invariant have_ancestors_of(tree, first, second, left, second)
+
+    proof deeper_steps_up(tree, left, second)
+    left = get(region, left, :parent)
+  }
+
+  for step in 0..-difference {
+    invariant tree.has(right) and tree.depth(right) == tree.depth(second) - step
+    invariant have_ancestors_of(tree, first, second, left, right)
+
+    proof deeper_steps_up(tree, right, left)
+    right = get(region, right, :parent)
+  }
+
   while left != right {
+    invariant tree.has(left) and tree.has(right) and tree.depth(left) == tree.depth(right)
+    invariant have_ancestors_of(tree, first, second, left, right)
+    decreases tree.depth(left)
+
+    proof deeper_steps_up(tree, left, right)
+    proof deeper_steps_up(tree, right, tree.parent(left))
     left = get(region, left, :parent)
     right = get(region, right, :parent)
   }
@@ -87,9 +204,18 @@ pub fn common_ancestor(region: [u8], first: Offset, second: Offset) -> Offset {
   left
 }
 
-fn depth_of(region: [u8], block: Offset) -> Int {
+fn depth_of(region: [u8], block: Offset, tree: ProofOnly<Tree>) -> Int {
+  proved require shows_parents(region, tree) and tree.has(block)
+  claim result == tree.depth(block) and 0 <= result < 1 << 32
+
+  proof depth_is_bounded(tree, block)
+  proof step_up(tree, block)
   var depth = 0, at = get(region, block, :parent)
   while at != nowhere {
+    invariant (at == nowhere or tree.has(at)) and depth == tree.depth(block) - tree.depth(at) - 1
+    decreases tree.depth(at) + 1
+
+    proof step_up(tree, at)
     depth += 1
     at = get(region, at, :parent)
   }

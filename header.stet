@@ -2,7 +2,11 @@
 //
 //   | header | the caller's bytes | label | padding |
 
+must only panic explicitly
+
 import ./spans { Offset, Span, grain, nowhere }
+import ./tree { Tree }
+import ./words { double_word, load, load_double, store, store_double, word }
 
 pub const header_size = 48
 
@@ -19,18 +23,29 @@ pub table Field | position: Int {
 }
 
 // The header's 64-bit fields.
-const limit_position = 16
+pub const limit_position = 16
 const serial_position = 40
 
 // It's larger than any Size.
 const no_limit = u64.max_value()
 
-pub inline fn get(region: [u8], at: Offset, field: Field) -> Span {
-  region.load_le32(at + field.position)
+pub fn get(region: [u8], at: Offset, field: Field) -> Span {
+  proved require has_header(region, at)
+  claim result == field_at(region, at, field)
+
+  load(region, at + field.position)
 }
 
-pub inline fn set(edit region: [u8], at: Offset, field: Field, value: Span) {
-  region.store_le32(at + field.position, u32(value))
+pub fn set(edit region: [u8], at: Offset, field: Field, value: Span) {
+  proved require has_header(region, at)
+  claim field_at(region, at, field) == value
+  claim every other: Int {
+    if other % 4 == 0 and other != at + field.position {
+      word(region, other) == word(old region, other)
+    }
+  }
+
+  store(edit region, at + field.position, value)
 }
 
 // Returns the span of such a block, or none if no region could hold it.
@@ -39,12 +54,29 @@ pub fn span_for(size: Size, label_size: Size) -> Span? {
     span % grain == 0 and span >= header_size + size + label_size
   }
 
+  claim if result is some(span) {
+    span == exact_span(size, label_size)
+  } else {
+    exact_span(size, label_size) > spans.max_span
+  }
+
   Span.of((header_size + size + label_size).round_up(grain))
 }
 
 // Makes a chunk into a block that has no family yet. Its bytes are zeroed, since they may have
 // been someone else's.
 pub fn create(edit region: [u8], at: Offset, serial: u64, size: Span, label: Str) {
+  spec end = at + header_size + size + label.size
+
+  proved require has_header(region, at) and end <= region.size
+  claim field_at(region, at, :parent) == nowhere and field_at(region, at, :newest_child) == nowhere
+  claim field_at(region, at, :total) == size and limit_at(region, at) is none
+  claim field_at(region, at, :size) == size and field_at(region, at, :label_size) == label.size
+  claim body_at(region, at) == Body { serial, bytes: repeated_byte(0, size), label: label.bytes }
+  claim every other: Int {
+    if other % 4 == 0 and not at < other < end { word(region, other) == word(old region, other) }
+  }
+
   set(edit region, at, :parent, nowhere)
   set(edit region, at, :total, size)
   set(edit region, at, :size, size)
@@ -53,35 +85,154 @@ pub fn create(edit region: [u8], at: Offset, serial: u64, size: Span, label: Str
   set(edit region, at, :newer_sibling, nowhere)
   set(edit region, at, :label_size, label.size)
   set_limit(edit region, at, none)
-  region.store_le64(at + serial_position, serial)
+  store_double(edit region, at + serial_position, serial)
 
+  spec before = region
   label_start = at + header_size + size
   region[at + header_size..label_start].fill(0)
   region[label_start..label_start + label.size].copy_from(label)
+  proof words.other_words_stay(before, region, at + header_size, label_start + label.size)
 }
 
 pub fn serial_of(region: [u8], at: Offset) -> u64 {
-  require at + header_size <= region.size
+  proved require has_header(region, at)
+  claim result == body_at(region, at).serial
 
-  region.load_le64(at + serial_position)
+  load_double(region, at + serial_position)
 }
 
-pub fn bytes_of(region: [u8], at: Offset) -> edit [u8] {
+pub fn bytes_of(region: [u8], at: Offset) -> [u8] {
+  proved require has_body(region, at)
+  claim result == body_at(region, at).bytes
+
   start = at + header_size
   region[start..start + get(region, at, :size)]
 }
 
 pub fn label_of(region: [u8], at: Offset) -> Str {
+  proved require has_body(region, at)
+  claim result.bytes == body_at(region, at).label
+  claim never panics
+
   start = at + header_size + get(region, at, :size)
   region[start..start + get(region, at, :label_size)].utf8() else panic("a label comes from a Str")
 }
 
 pub fn limit_of(region: [u8], at: Offset) -> Size? {
-  Size.of(region.load_le64(at + limit_position))
+  proved require has_header(region, at)
+  claim result == limit_at(region, at)
+
+  Size.of(load_double(region, at + limit_position))
 }
 
 pub fn set_limit(edit region: [u8], at: Offset, limit: Size?) {
-  claim limit_of(region, at) == limit
+  proved require has_header(region, at)
+  claim limit_at(region, at) == limit
+  claim every other: Int {
+    if other % 4 == 0 and other != at + limit_position and other != at + limit_position + 4 {
+      word(region, other) == word(old region, other)
+    }
+  }
 
-  region.store_le64(at + limit_position, if limit is some(bytes) { u64(bytes) } else { no_limit })
+  store_double(
+    edit region,
+    at + limit_position,
+    if limit is some(bytes) { u64(bytes) } else { no_limit },
+  )
+}
+
+// The claims above are written in terms of these definitions.
+
+pub spec fn has_header(region: [u8], at: Int) -> Bool {
+  at % grain == 0 and at + header_size <= region.size <= spans.max_span
+}
+
+pub spec fn field_at(region: [u8], at: Int, field: Field) -> Span {
+  word(region, at + field.position)
+}
+
+pub spec fn limit_at(region: [u8], at: Int) -> Size? {
+  limit = double_word(region, at + limit_position)
+  if limit <= 1 << 56 { limit } else { none }
+}
+
+pub spec fn exact_span(size: Int, label_size: Int) -> Int {
+  (header_size + size + label_size + grain - 1) / grain * grain
+}
+
+// Where the block's label ends.
+pub spec fn end_of(region: [u8], at: Int) -> Int {
+  at + header_size + field_at(region, at, :size) + field_at(region, at, :label_size)
+}
+
+// The parts of a block that the heap never changes once it has made them.
+pub spec data Body { serial: u64, bytes: [u8], label: [u8] }
+
+pub spec fn body_at(region: [u8], at: Offset) -> Body {
+  opaque
+
+  serial = u64(double_word(region, at + serial_position))
+  label_start = at + header_size + field_at(region, at, :size)
+  end = end_of(region, at)
+  if end > region.size { return Body { serial, bytes: [], label: [] } }
+  Body { serial, bytes: region[at + header_size..label_start], label: region[label_start..end] }
+}
+
+pub spec fn has_body(region: [u8], at: Offset) -> Bool {
+  has_header(region, at)
+    and end_of(region, at) <= region.size
+    and is_utf8(body_at(region, at).label)
+}
+
+pub proof fn body_stays(before: [u8], after: [u8], at: Offset) {
+  require has_body(before, at), after.size == before.size, before.size % 4 == 0
+  require field_at(after, at, :size) == field_at(before, at, :size)
+  require every other: Int {
+    if other % 4 == 0 and at + Field.label_size.position <= other < end_of(before, at) {
+      word(after, other) == word(before, other)
+    }
+  }
+
+  claim body_at(after, at) == body_at(before, at) and end_of(after, at) == end_of(before, at)
+
+  label_start = at + header_size + field_at(before, at, :size)
+  words.bytes_stay(before, after, at + header_size, label_start)
+  words.bytes_stay(before, after, label_start, end_of(before, at))
+}
+
+// Each of the tree's blocks has a header, and no two headers overlap.
+pub spec fn are_apart(tree: Tree, size: Int) -> Bool {
+  size <= spans.max_span
+    and (every at: Offset {
+      if tree.has(at) { at % grain == 0 and at + header_size <= size }
+    })
+    and every first: Offset {
+      every second: Offset {
+        if tree.has(first) and tree.has(second) and first < second { first + header_size <= second }
+      }
+    }
+}
+
+// Each header names the parent that the tree does.
+pub spec fn shows_parents(region: [u8], tree: Tree) -> Bool {
+  tree.is_valid() and are_apart(tree, region.size) and every at: Offset {
+    if tree.has(at) { field_at(region, at, :parent) == tree.parent(at) }
+  }
+}
+
+pub proof fn only_bytes_change(before: [u8], after: [u8], at: Offset) {
+  spec start = at + header_size
+  spec end = start + field_at(before, at, :size)
+
+  require has_body(before, at), words.differ_within(before, after, start, end)
+
+  claim body_at(after, at) == Body { ..body_at(before, at), bytes: after[start..end] }
+  claim end_of(after, at) == end_of(before, at)
+
+  words.other_words_stay(
+    before,
+    after,
+    at + header_size,
+    at + header_size + field_at(before, at, :size),
+  )
 }

@@ -3,12 +3,22 @@
 
 pub module
 
+must only panic explicitly
+
 import printf
-import ./family
-import ./gaps { Gaps }
-import ./header { header_size }
+import ./chains { Chains }
+import ./family { Family }
+import ./gaps {
+  Chunks, Gaps, chunk_facts, chunk_was_written, chunks_are_apart, chunks_were_written,
+  gaps_are_smaller, keeps_contents,
+}
+import ./header { Body, Field, body_at, field_at, header_size, limit_at }
 import ./spans { Offset, Span, grain, nowhere }
 import ./totals
+import ./tree { Tree }
+import ./words { word }
+
+part arena, proofs/arena
 
 // A region has room for at least the root's header and label, and its offsets fit in 32 bits.
 pub const min_capacity = header_size + grain
@@ -25,6 +35,7 @@ const max_indented_depth = 32
 // A handle for a block. Once the block is freed, the handle never refers to anything again.
 // Nothing ties it to one heap, so use it only with the heap that it came from.
 pub type Block { at: Offset, serial: u64 }
+  claim @at % grain == 0
 
 pub Block is Equal
 
@@ -52,31 +63,17 @@ Refusal is Shown {
 
 // It's unique so that a region is never copied by accident.
 pub unique type OwnedHeap {
-  region: List<u8>,
-  gaps: Gaps,
-
-  // A bit for each grain, set where a block starts. An old handle may point into bytes that a
-  // caller has since written, so what looks like a header in the region isn't proof of one.
-  starts: List<u8>,
-
-  last_serial: u64,
+  arena: Arena,
 
   // The block that all the others are under. It has no bytes and no parent.
   pub readonly root: Block,
 }
+  claim @arena.is_valid() and @arena.block(@arena.tree().root) == @root
 
 // Makes a heap with a region of `capacity` bytes, rounded down to a multiple of 16. It never grows.
 pub fn OwnedHeap.new(capacity: Capacity) -> OwnedHeap {
-  grains = capacity / grain
-  var region = List.filled(grains * grain, u8(0))
-  var gaps = Gaps.new(edit region)
-  at = gaps.reserve(edit region, min_capacity) else panic("every Capacity has room for the root")
-  header.create(edit region, at, serial: 0, size: 0, label: "root")
-
-  starts = List.filled(grains.ceil_div(8), u8(0))
-  var heap = OwnedHeap { region, gaps, starts, last_serial: 0, root: Block { at, serial: 0 } }
-  heap.starts[start_index(at)] |= start_bit(at)
-  heap
+  (arena, at) = Arena.new(capacity / grain * grain)
+  OwnedHeap { arena, root: Block { at, serial: 0 } }
 }
 
 // Returns a new block of `size` zeros under `parent`.
@@ -88,15 +85,8 @@ pub fn OwnedHeap.allocate(edit self, parent: Block, size: Size, label: Str = "")
   owner = @locate(parent)
   if label.size > max_label_size { fail :label_too_long }
   @check_limits(owner, nowhere, size)
-  span = header.span_for(size, label.size) else fail :no_room
-  at = @gaps.reserve(edit @region, span) else fail :no_room
-
-  @last_serial += 1
-  @starts[start_index(at)] |= start_bit(at)
-  header.create(edit @region, at, @last_serial, size, label)
-  family.link(edit @region, at, owner)
-  totals.add(edit @region, owner, nowhere, size)
-  Block { at, serial: @last_serial }
+  at = @arena.allocate(owner, size, label) else fail :no_room
+  Block { at, serial: @arena.last_serial }
 }
 
 // Makes a block, with everything under it, the newest child of `new_parent`. No bytes move, and
@@ -107,18 +97,12 @@ pub fn OwnedHeap.transfer(edit self, block: Block, new_parent: Block) fails Refu
 
   top = @locate(block)
   receiver = @locate(new_parent)
-  common = family.common_ancestor(@region, top, receiver)
+  common = family.common_ancestor(@arena.region, top, receiver, proof_only(@arena.tree()))
   if common == top { fail :own_ancestor }
 
   // From `common` up, the totals count the branch already, so a move inside a full one is fine.
-  total = header.get(@region, top, :total)
-  @check_limits(receiver, common, total)
-
-  giver = header.get(@region, top, :parent)
-  totals.add(edit @region, giver, common, -total)
-  totals.add(edit @region, receiver, common, total)
-  family.unlink(edit @region, top)
-  family.link(edit @region, top, receiver)
+  @check_limits(receiver, common, header.get(@arena.region, top, :total))
+  @arena.move(top, receiver, common)
 }
 
 // Limits a branch's total, or with none lifts its limit. A limit below the total is refused.
@@ -127,8 +111,11 @@ pub fn OwnedHeap.set_limit(edit self, block: Block, limit: Size?) fails Refusal 
   claim never allocates
 
   at = @locate(block)
-  if limit is some(bytes) and header.get(@region, at, :total) > bytes { fail :over_limit(block) }
-  header.set_limit(edit @region, at, limit)
+  if limit is some(bytes) and header.get(@arena.region, at, :total) > bytes {
+    fail :over_limit(block)
+  }
+
+  @arena.set_limit(at, limit)
 }
 
 // Frees a block and everything under it. Each block is shown to `report` just before it goes:
@@ -140,12 +127,7 @@ pub fn OwnedHeap.free(edit self, block: Block, report: fn(View)) fails Refusal {
 
   top = @locate(block)
   if block == @root { fail :is_root }
-
-  parent = header.get(@region, top, :parent)
-  totals.add(edit @region, parent, nowhere, -header.get(@region, top, :total))
-  family.unlink(edit @region, top)
-  @release_descendants(top, report)
-  @release(top, report)
+  @arena.free(top, keeps_top: false, report)
 }
 
 // Like `free`, but keeps the block itself. Given the root, it empties the heap.
@@ -153,49 +135,57 @@ pub fn OwnedHeap.free_children(edit self, block: Block, report: fn(View)) fails 
   claim fails == not (old self).has(block)
   claim if fails { identical(self, old self) }
 
-  top = @locate(block)
-  held_below = header.get(@region, top, :total) - header.get(@region, top, :size)
-  totals.add(edit @region, top, nowhere, -held_below)
-  @release_descendants(top, report)
-  header.set(edit @region, top, :newest_child, nowhere)
-}
-
-// The links and totals inside the branch aren't kept up, since all of it is going.
-fn OwnedHeap.release_descendants(edit self, top: Offset, report: fn(View)) {
-  var at = family.newest_leaf(@region, top)
-  while at != top {
-    next = family.next_children_first(@region, at)
-    @release(at, report)
-    at = next
-  }
-}
-
-fn OwnedHeap.release(edit self, at: Offset, report: fn(View)) {
-  report(View { region: @region, at })
-  @starts[start_index(at)] &= ~start_bit(at)
-  @gaps.release(edit @region, at)
+  @arena.free(@locate(block), keeps_top: true, report)
 }
 
 // Returns false once the block has been freed.
 pub fn OwnedHeap.has(self, block: Block) -> Bool {
-  @starts.get(start_index(block.at)) is some(bits)
-    and (bits & start_bit(block.at)) != 0
-    and header.serial_of(@region, block.at) == block.serial
+  claim result == @arena.has(block)
+
+  is_start(@arena.starts, block.at) and header.serial_of(@arena.region, block.at) == block.serial
 }
 
 // Returns the block's own bytes, to read or to change in place.
 pub fn OwnedHeap.bytes(self, block: Block) -> edit [u8] fails Refusal {
-  header.bytes_of(edit @region, @locate(block))
+  (start, end) = @arena.bounds_of_bytes(@locate(block))
+
+  // This function is expanded in its callers, who would otherwise have to prove the bounds again.
+  if end > @arena.region.size { panic("a block's bytes are inside the region") }
+  @arena.region[start..end]
 }
 
 pub fn OwnedHeap.view(self, block: Block) -> View fails Refusal {
-  View { region: @region, at: @locate(block) }
+  at = @locate(block)
+  proof can_be_viewed(@arena, at)
+  View { region: @arena.region, at }
 }
 
 // Visits each block of a branch with its depth below `block`: parents before their children, and
 // older siblings before newer ones. It stops at the first call that fails.
 pub fn OwnedHeap.walk<E>(self, block: Block, visit: fn(View, Size) fails E) fails Refusal | E {
-  family.walk(@region, @locate(block), (at, depth) => visit(View { region: @region, at }, depth))
+  top = @locate(block)
+  spec var unseen = SpecSet<Offset>.of(range_list(0, 1 << 32))
+  proof family.walk_starts(@arena.family, unseen, top)
+  var at = top, depth: Size = 0
+  loop {
+    invariant @arena.family.is_walked_up_to(unseen, top, at)
+    invariant depth == @arena.tree().depth(at) - @arena.tree().depth(top)
+    decreases unseen.size()
+
+    proof family.walk_is_inside(@arena.family, unseen, top, at)
+    proof can_be_viewed(@arena, at)
+    visit(View { region: @arena.region, at }, depth)
+    (next, next_depth) = family.next_parents_first(
+      @arena.region,
+      top,
+      at,
+      depth,
+      @arena.family,
+      proof_only(unseen),
+    ) else return
+    spec unseen = unseen.without(at)
+    (at, depth) = (next, next_depth)
+  }
 }
 
 // Returns who holds what in a branch, with a line for each block.
@@ -212,7 +202,7 @@ pub fn OwnedHeap.tree(self, block: Block) -> Text fails Refusal {
 }
 
 // How much of the region no block covers. It may be in several gaps.
-pub fn OwnedHeap.free_bytes(self) -> Size { @gaps.free_bytes }
+pub fn OwnedHeap.free_bytes(self) -> Size { @arena.gaps.free_bytes }
 
 fn OwnedHeap.locate(self, block: Block) -> Offset fails Refusal {
   if not @has(block) { fail :freed }
@@ -220,20 +210,24 @@ fn OwnedHeap.locate(self, block: Block) -> Offset fails Refusal {
 }
 
 fn OwnedHeap.check_limits(self, first: Offset, stop: Offset, extra: Size) fails Refusal {
-  if totals.first_over_limit(@region, first, stop, extra) is some(at) {
-    fail :over_limit(block_at(@region, at))
+  proved require totals.is_path(@arena.tree(), first, stop)
+
+  if totals.first_over_limit(@arena.region, first, stop, extra, proof_only(@arena.tree()))
+      is some(at) {
+    proof tree.line_of(@arena.tree(), first)
+    fail :over_limit(block_at(@arena.region, at))
   }
 }
 
-fn start_index(at: Offset) -> Size { at / grain / 8 }
-fn start_bit(at: Offset) -> u8 { u8(1) << (at / grain % 8) }
-
 fn block_at(region: [u8], at: Offset) -> Block {
+  proved require header.has_header(region, at)
+
   Block { at, serial: header.serial_of(region, at) }
 }
 
 // Reads one block. It borrows the heap, and copies nothing.
 pub type View { region: [u8], at: Offset }
+  claim is_viewable(@region, @at)
 
 pub fn View.block(self) -> Block { block_at(@region, @at) }
 pub fn View.label(self) -> Str { header.label_of(@region, @at) }

@@ -85,13 +85,13 @@ test "a block that takes a freed one's place gets neither its bytes nor its hand
 test "bytes that look like a freed block's header don't revive its handle" {
   var heap = OwnedHeap.new(1024)
   victim = heap.allocate(heap.root, 16)
-  forgery = copy heap.region[victim.at..victim.at + header_size]
+  forgery = copy heap.arena.region[victim.at..victim.at + header_size]
   heap.free(victim, _ => {})
 
   packet = heap.allocate(heap.root, 256)
   start = victim.at - packet.at - header_size
   heap.bytes(packet)[start..start + header_size].copy_from(forgery)
-  expect header.serial_of(heap.region, victim.at) == victim.serial
+  expect header.serial_of(heap.arena.region, victim.at) == victim.serial
   expect not heap.has(victim)
 }
 
@@ -256,7 +256,7 @@ fn Pair.spaces(self) -> List<Int> {
     end = @blocks[id].at + (48 + node.bytes.size + node.label.size).round_up(16)
   }
 
-  spaces + [@heap.region.size - end]
+  spaces + [@heap.arena.region.size - end]
 }
 
 fn Pair.allocate(edit self, parent: Int, bytes: [u8], label: Str) {

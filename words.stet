@@ -9,14 +9,14 @@ pub spec fn word(region: [u8], at: Int) -> Span {
   if 0 <= at and at + 4 <= region.size { region.load_le32(at) } else { 0 }
 }
 
-pub inline fn load(region: [u8], at: Int) -> Span {
+pub fn load(region: [u8], at: Int) -> Span {
   proved require 0 <= at and at + 4 <= region.size
   claim result == word(region, at)
 
   region.load_le32(at)
 }
 
-pub inline fn store(edit region: [u8], at: Int, value: Span) {
+pub fn store(edit region: [u8], at: Int, value: Span) {
   proved require 0 <= at and at + 4 <= region.size and at % 4 == 0
   claim word(region, at) == value
   claim every other: Int {
@@ -24,4 +24,59 @@ pub inline fn store(edit region: [u8], at: Int, value: Span) {
   }
 
   region.store_le32(at, u32(value))
+}
+
+pub spec fn double_word(region: [u8], at: Int) -> Int {
+  word(region, at) + word(region, at + 4) * (1 << 32)
+}
+
+pub fn load_double(region: [u8], at: Int) -> u64 {
+  proved require 0 <= at and at + 8 <= region.size
+  claim result == double_word(region, at)
+
+  region.load_le64(at)
+}
+
+pub fn store_double(edit region: [u8], at: Int, value: u64) {
+  proved require 0 <= at and at + 8 <= region.size and at % 4 == 0
+  claim double_word(region, at) == value
+  claim every other: Int {
+    if other % 4 == 0 and other != at and other != at + 4 {
+      word(region, other) == word(old region, other)
+    }
+  }
+
+  region.store_le64(at, value)
+}
+
+// Only the bytes from `start` up to `end` differ.
+pub spec fn differ_within(before: [u8], after: [u8], start: Int, end: Int) -> Bool {
+  after.size == before.size
+    and every at in 0..before.size { start <= at < end or after[at] == before[at] }
+}
+
+pub proof fn other_words_stay(before: [u8], after: [u8], start: Int, end: Int) {
+  require differ_within(before, after, start, end)
+  claim every at: Int {
+    if at + 4 <= start or end <= at { word(after, at) == word(before, at) }
+  }
+}
+
+pub proof fn bytes_stay(before: [u8], after: [u8], start: Int, end: Int) {
+  require after.size == before.size,
+    before.size % 4 == 0,
+    0 <= start <= end <= before.size <= 1 << 32
+  require every at: Int {
+    if at % 4 == 0 and start - 4 < at < end { word(after, at) == word(before, at) }
+  }
+
+  claim after[start..end] == before[start..end]
+
+  prove every at in start..end { after[at] == before[at] } by { word_has_byte(before, after, at) }
+}
+
+proof fn word_has_byte(before: [u8], after: [u8], at: Int) {
+  require after.size == before.size, before.size % 4 == 0, 0 <= at < before.size <= 1 << 32
+  require word(after, at - at % 4) == word(before, at - at % 4)
+  claim after[at] == before[at]
 }

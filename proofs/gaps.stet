@@ -269,3 +269,67 @@ proof fn links_stay(gaps: Gaps, before: [u8], after: [u8]) {
 
   claim gaps.lists_agree(after)
 }
+
+pub proof fn gaps_are_smaller(gaps: Gaps, region: [u8]) {
+  require gaps.is_valid(region)
+  claim gaps.has_no_gap_of(spans.max_span + 1)
+}
+
+pub proof fn chunks_are_apart(gaps: Gaps, region: [u8]) {
+  require gaps.is_valid(region)
+  claim every first: Offset {
+    every second: Offset {
+      if gaps.used.get(first) is some(span) and gaps.used.has(second) and first < second {
+        first + span <= second
+      }
+    }
+  }
+
+  claim every at: Offset {
+    if gaps.used.get(at) is some(span) { fits(region, at, span) }
+  }
+}
+
+// Whether `place` is in the part of a reserved chunk that's the caller's to write.
+pub spec fn Gaps.is_inside(self, chunk: Int, place: Int) -> Bool {
+  @used.get(chunk) is some(span) and chunk < place < chunk + span
+}
+
+// Writing inside reserved chunks doesn't disturb the gaps.
+pub proof fn chunks_were_written(gaps: Gaps, before: [u8], after: [u8]) {
+  require gaps.is_valid(before), after.size == before.size
+  require every place: Int {
+    place % 4 != 0
+      or word(after, place) == word(before, place)
+      or any chunk: Offset { gaps.is_inside(chunk, place) }
+  }
+
+  claim gaps.is_valid(after)
+
+  prove every at: Offset {
+    if gaps.used.has(at) { word(after, at) == word(before, at) }
+  }
+
+  prove every at: Offset {
+    every place: Int {
+      if gaps.free.get(at) is some(span) and at <= place < at + span and place % 4 == 0 {
+        word(after, place) == word(before, place)
+      }
+    }
+  }
+
+  prove gaps.lists_agree(after)
+  prove are_tagged(gaps.used, gaps.free, after)
+}
+
+pub proof fn chunk_was_written(gaps: Gaps, before: [u8], after: [u8], chunk: Offset) {
+  require gaps.is_valid(before), after.size == before.size, gaps.used.has(chunk)
+  require every place: Int {
+    place % 4 != 0 or word(after, place) == word(before, place) or gaps.is_inside(chunk, place)
+  }
+
+  claim gaps.is_valid(after) and keeps_contents(gaps.used.without(chunk), before, after)
+
+  chunks_are_apart(gaps, before)
+  chunks_were_written(gaps, before, after)
+}

@@ -121,7 +121,7 @@ pub proof fn held_fits(tree: Tree, size: Span) {
   }
 }
 
-proof fn leaf_line(tree: Tree, leaf: Offset, parent: Offset, size: Span, at: Offset) {
+pub proof fn leaf_line(tree: Tree, leaf: Offset, parent: Offset, size: Span, at: Offset) {
   require tree.is_valid(),
     tree.with_leaf(leaf, parent, size).is_valid(),
     tree.has(parent),
@@ -384,4 +384,10 @@ pub proof fn held_adds_up(tree: Tree, top: Offset, children: [Offset]) {
   claim tree.held(top) == tree.size(top) + children.sum(child => tree.held(child))
 
   children_hold_the_rest(tree, top, children, offset_count)
+}
+
+pub proof fn lone_root_is_empty(root: Offset) {
+  claim Tree.new(root).held(root) == 0
+
+  prove every end in 0..=offset_count { Tree.new(root).held_before(root, end) == 0 }
 }

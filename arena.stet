@@ -1,0 +1,327 @@
+// The heap's state, and the changes to it. These take offsets, and come after a call has been
+// checked. They aren't OwnedHeap's methods, since its rules don't hold partway through a change.
+
+part of ownedheap
+
+type Arena {
+  region: List<u8>,
+  gaps: Gaps,
+
+  // A bit for each grain, set where a block starts. An old handle may point into bytes that a
+  // caller has since written, so what looks like a header in the region isn't proof of one.
+  starts: List<u8>,
+
+  last_serial: u64,
+  family: ProofOnly<Family>,
+}
+
+// Returns an arena that has only a root, and that root's offset.
+fn Arena.new(size: Capacity) -> (Arena, Offset) {
+  proved require size % grain == 0
+  spec arena = result.0
+  spec root = result.1
+
+  claim arena.is_valid() and arena.region.size == size and arena.tree() == Tree.new(root)
+  claim root % grain == 0 and limit_at(arena.region, root) is none
+  claim body_at(arena.region, root) == Body { serial: 0, bytes: [], label: "root".bytes }
+
+  var region = List.filled(size, u8(0))
+  var gaps = Gaps.new(edit region)
+  var starts = List.filled((size / grain).ceil_div(8), u8(0))
+  proof starts_empty(region, gaps, starts)
+  at = place_block(edit region, edit gaps, edit starts, serial: 0, size: 0, label: "root")
+    else panic("every Capacity has room for the root")
+
+  family: ProofOnly<Family> = proof_only(Family { tree: Tree.new(at), siblings: Chains.new() })
+  made = Arena { region, gaps, starts, last_serial: 0, family }
+  proof only_root_is_valid(made, at)
+  (made, at)
+}
+
+// Returns the offset of a new child of `owner`, or none if no gap is large enough.
+fn Arena.allocate(edit self, owner: Offset, size: Size, label: Str) -> Offset? {
+  proved require @is_valid() and @tree().has(owner)
+  proved require every above: Offset {
+    if @tree().is_under(owner, above) { @can_take(above, size) }
+  }
+
+  claim @is_valid()
+  claim if result is none {
+    identical(self, old self) and @gaps.has_no_gap_of(header.exact_span(size, label.size))
+  }
+
+  claim if result is some(at) {
+    at % grain == 0
+      and size < 1 << 32
+      and not (old self).tree().has(at)
+      and @tree() == (old self).tree().with_leaf(at, owner, size)
+      and @last_serial == old @last_serial + 1
+      and limit_at(@region, at) is none
+      and body_at(@region, at)
+        == Body { serial: @last_serial, bytes: repeated_byte(0, size), label: label.bytes }
+  }
+
+  claim every at: Offset {
+    if (old self).tree().has(at) { is_kept(old @region, @region, at) }
+  }
+
+  spec was = self
+  serial = @last_serial.checked_add(1) else serials_ran_out()
+  at = try place_block(edit @region, edit @gaps, edit @starts, serial, size, label)
+  @last_serial = serial
+  @family = proof_only(Family { ..@family, tree: @tree().with_leaf(at, owner, size) })
+  spec placed = self
+  proof was_placed(was, placed, at, owner, size)
+
+  family.link(edit @region, at, owner, @family)
+  @family = proof_only(Family { ..@family, siblings: @family.siblings.with_newest(at, owner) })
+  spec linked = self
+  proof was_relinked(placed, linked, at)
+
+  proof path_of_leaf(was, linked, at, owner, size)
+  prove linked.family.is_shown(linked.region)
+  prove every other: Offset {
+    if was.tree().has(other) { is_kept_with_total(was.region, @region, other) }
+  }
+
+  prove every above: Offset {
+    if @tree().has(above) {
+      field_at(@region, above, :total) + (if @tree().is_under(owner, above) { size } else { 0 })
+        == @tree().held(above)
+    }
+  }
+
+  totals.add(edit @region, owner, nowhere, size, proof_only(@tree()))
+  proof was_recounted(linked, self)
+  at
+}
+
+// At a billion allocations a second, that would take over 500 years.
+fn serials_ran_out() -> never { panic("a heap can't make more than 2^64 blocks") }
+
+// Makes `top` the newest child of `receiver`. `common` is the lowest block that's above both.
+fn Arena.move(edit self, top: Offset, receiver: Offset, common: Offset) {
+  proved require @is_valid()
+    and @tree().has(top)
+    and @tree().has(receiver)
+    and @tree().has(common)
+    and common != top
+  proved require family.have_ancestors_of(@tree(), top, receiver, common, common)
+  proved require every above: Offset {
+    if totals.is_on_path(@tree(), receiver, common, above) { @can_take(above, @tree().held(top)) }
+  }
+
+  claim @is_valid() and @tree() == (old self).tree().moved(top, receiver)
+  claim every at: Offset {
+    if @tree().has(at) { is_kept(old @region, @region, at) }
+  }
+
+  spec was = self
+  proof paths_of_move(was, top, receiver, common)
+  total = header.get(@region, top, :total)
+  giver = header.get(@region, top, :parent)
+  totals.add(edit @region, giver, common, -total, proof_only(@tree()))
+  spec given = self
+  proof was_recounted(was, given)
+  totals.add(edit @region, receiver, common, total, proof_only(@tree()))
+  spec counted = self
+  proof was_recounted(given, counted)
+  prove counted.counts(was.tree().moved(top, receiver))
+
+  family.unlink(edit @region, top, @family)
+  @family = proof_only(@family.without_link(top))
+  spec unlinked = self
+  proof was_relinked(counted, unlinked, top)
+  family.link(edit @region, top, receiver, @family)
+  @family = proof_only(Family { ..@family, siblings: @family.siblings.with_newest(top, receiver) })
+  proof was_relinked(unlinked, self, top)
+  proof same_blocks_are_linked(@family, @region, @tree().moved(top, receiver))
+  @family = proof_only(Family { ..@family, tree: @tree().moved(top, receiver) })
+}
+
+fn Arena.set_limit(edit self, at: Offset, limit: Size?) {
+  proved require @is_valid() and @tree().has(at)
+  proved require if limit is some(bytes) { @tree().held(at) <= bytes }
+  claim @is_valid()
+    and limit_at(@region, at) == limit
+    and body_at(@region, at) == body_at(old @region, at)
+  claim every other: Offset {
+    if @tree().has(other) and other != at { is_kept(old @region, @region, other) }
+  }
+
+  spec was = self
+  header.set_limit(edit @region, at, limit)
+  proof was_limited(was, self, at)
+}
+
+// Frees the branch of `top`, or only what's below it.
+fn Arena.free(edit self, top: Offset, keeps_top: Bool, report: fn(View)) {
+  proved require @is_valid() and @tree().has(top) and (keeps_top or top != @tree().root)
+  claim @is_valid() and @tree() == (old self).tree().pruned(top, keeps_top)
+  claim every at: Offset {
+    if @tree().has(at) { is_kept(old @region, @region, at) }
+  }
+
+  spec was = self
+  proof path_of_freeing(was, top, keeps_top)
+  first = if keeps_top { top } else { header.get(@region, top, :parent) }
+  bytes_kept = if keeps_top { header.get(@region, top, :size) } else { 0 }
+  totals.add(
+    edit @region,
+    first,
+    nowhere,
+    bytes_kept - header.get(@region, top, :total),
+    proof_only(@tree()),
+  )
+  spec counted = self
+  proof was_recounted(was, counted)
+  prove counted.counts(was.tree().pruned(top, keeps_top))
+
+  @release_descendants(top, report)
+  proof tree.pruning(was.tree(), top, true)
+  if keeps_top { return }
+
+  spec emptied = self
+  family.unlink(edit @region, top, @family)
+  @family = proof_only(@family.without_link(top))
+  spec unlinked = self
+  proof was_relinked(emptied, unlinked, top)
+  proof leaf_can_be_viewed(unlinked, top)
+  @release(top, report)
+  @family = proof_only(Family { ..@family, tree: was.tree().pruned(top, false) })
+  proof top_was_released(unlinked, self, top)
+}
+
+// The links and totals inside the branch aren't kept up, since all of it is going.
+fn Arena.release_descendants(edit self, top: Offset, report: fn(View)) {
+  proved require @is_sound() and @family.is_shown(@region) and @tree().has(top)
+  claim @is_sound() and @family.is_shown(@region) and @tree() == (old self).tree().pruned(top, true)
+  claim every at: Offset {
+    if @tree().has(at) { is_kept_with_total(old @region, @region, at) }
+  }
+
+  spec was = self
+  proof family.freeing_starts(@family, @region)
+  var at = family.newest_leaf(@region, top, @family)
+  proof family.first_leaf(@family, @region, top, at)
+  while at != top {
+    invariant @is_freed_up_to(was, top, at)
+    decreases @gaps.used.size()
+
+    spec before = self
+    proof can_be_released(was, before, top, at)
+    next = family.next_children_first(@region, at, proof_only(top), @family)
+    @release(at, report)
+    @family = proof_only(@family.without_link(at))
+    proof was_released(was, before, self, top, at, next)
+    at = next
+  }
+
+  spec emptied = self
+  proof can_be_released(was, emptied, top, top)
+  header.set(edit @region, top, :newest_child, nowhere)
+  @family = proof_only(Family { ..@family, tree: @tree().pruned(top, true) })
+  proof was_emptied(was, emptied, self, top)
+}
+
+fn Arena.release(edit self, at: Offset, report: fn(View)) {
+  proved require @is_laid_out() and @gaps.used.has(at) and is_viewable(@region, at)
+  claim @is_laid_out() and identical(@gaps.used, (old @gaps.used).without(at))
+  claim every other: Offset {
+    if @gaps.used.has(other) { is_untouched(old @region, @region, other) }
+  }
+
+  spec was = self
+  report(View { region: @region, at })
+  set_start(edit @starts, at, false)
+  @gaps.release(edit @region, at)
+  proof contents_stay(was.region, was.gaps, was.starts, @gaps.used, @region)
+}
+
+// Reserves a chunk, and makes it a block that has no family yet.
+fn place_block(
+  edit region: [u8],
+  edit gaps: Gaps,
+  edit starts: [u8],
+  serial: u64,
+  size: Size,
+  label: Str,
+) -> Offset? {
+  proved require is_laid_out(region, gaps, starts)
+  claim is_laid_out(region, gaps, starts)
+  claim if result is none {
+    region == old region
+      and identical(gaps, old gaps)
+      and starts == old starts
+      and gaps.has_no_gap_of(header.exact_span(size, label.size))
+  }
+
+  claim if result is some(at) {
+    not (old gaps.used).has(at)
+      and (every other: Offset {
+        gaps.used.has(other) == (other == at or (old gaps.used).has(other))
+      })
+      and is_new(region, at, size)
+      and body_at(region, at) == Body { serial, bytes: repeated_byte(0, size), label: label.bytes }
+  }
+
+  claim every other: Offset {
+    if (old gaps.used).has(other) { is_untouched(old region, region, other) }
+  }
+
+  spec first_region = region
+  spec first_gaps = gaps
+  proof gaps_are_smaller(gaps, region)
+  span = try header.span_for(size, label.size)
+  at = try gaps.reserve(edit region, span)
+  spec reserved = region
+  proof chunk_facts(gaps, region, at)
+  header.create(edit region, at, serial, size, label)
+  proof chunk_was_written(gaps, reserved, region, at)
+  proof contents_stay(first_region, first_gaps, starts, first_gaps.used, region)
+  set_start(edit starts, at, true)
+  at
+}
+
+// Returns where a block's own bytes start and end. Whatever is written there breaks no rule.
+fn Arena.bounds_of_bytes(self, at: Offset) -> (Size, Size) {
+  proved require @is_valid() and @tree().has(at)
+  claim result.0 == at + header_size
+  claim result.0 <= result.1
+  claim result.1 <= @region.size
+  claim @region[result.0..result.1] == body_at(@region, at).bytes
+  claim every written: List<u8> {
+    if words.differ_within(@region, written, result.0, result.1) {
+      was_written(self, Arena { ..self, region: written }, at)
+    }
+  } by {
+    writing_is_safe(self, written, at)
+  }
+
+  start = at + header_size
+  (start, start + header.get(@region, at, :size))
+}
+
+fn is_start(starts: [u8], at: Offset) -> Bool {
+  claim result == has_start(starts, at)
+
+  starts.get(start_index(at)) is some(bits) and (bits & start_bit(at)) != 0
+}
+
+fn set_start(edit starts: [u8], at: Offset, is_set: Bool) {
+  proved require at % grain == 0 and at < starts.size * 8 * grain
+  claim every other: Offset {
+    if other % grain == 0 {
+      has_start(starts, other) == if other == at { is_set } else { has_start(old starts, other) }
+    }
+  }
+
+  if is_set {
+    starts[start_index(at)] |= start_bit(at)
+  } else {
+    starts[start_index(at)] &= ~start_bit(at)
+  }
+}
+
+fn start_index(at: Offset) -> Size { at / grain / 8 }
+fn start_bit(at: Offset) -> u8 { u8(1) << (at / grain % 8) }

@@ -1,0 +1,585 @@
+// What's always true of an Arena, and why each step of a change leads back to it.
+
+part of ownedheap
+
+spec fn Arena.tree(self) -> Tree { @family.tree }
+
+spec fn Arena.is_valid(self) -> Bool {
+  @is_sound() and @family.is_shown(@region) and @counts(@tree())
+}
+
+// The reserved chunks are the tree's blocks.
+spec fn Arena.is_sound(self) -> Bool {
+  @is_laid_out() and every at: Offset {
+    @tree().has(at) == @gaps.used.has(at)
+      and if @tree().has(at) {
+        field_at(@region, at, :size) == @tree().size(at)
+          and body_at(@region, at).serial <= @last_serial
+      }
+  }
+}
+
+// Each header has the total that `tree` gives it, which is within its limit.
+spec fn Arena.counts(self, tree: Tree) -> Bool {
+  every at: Offset {
+    if tree.has(at) {
+      field_at(@region, at, :total) == tree.held(at) and not totals.is_too_full(@region, at, 0)
+    }
+  }
+}
+
+spec fn Arena.is_laid_out(self) -> Bool { is_laid_out(@region, @gaps, @starts) }
+
+// Each reserved chunk is a whole block, and has its bit in `starts`.
+spec fn is_laid_out(region: [u8], gaps: Gaps, starts: [u8]) -> Bool {
+  opaque
+
+  gaps.is_valid(region)
+    and region.size % grain == 0
+    and region.size <= starts.size * 8 * grain
+    and (every at: Offset {
+      if at % grain == 0 { has_start(starts, at) == gaps.used.has(at) }
+    })
+    and every at: Offset {
+      if gaps.used.get(at) is some(span) { fills_chunk(region, at, span) }
+    }
+}
+
+spec fn fills_chunk(region: [u8], at: Offset, span: Int) -> Bool {
+  header.has_body(region, at)
+    and span % grain == 0
+    and at + span - grain < header.end_of(region, at) <= at + span
+}
+
+spec fn has_start(starts: [u8], at: Offset) -> Bool {
+  opaque
+
+  starts.get(at / grain / 8) is some(bits) and ((bits >> (at / grain % 8)) & 1) == 1
+}
+
+spec fn Arena.has(self, block: Block) -> Bool { @block(block.at) == block }
+
+spec fn Arena.block(self, at: Offset) -> Block? {
+  if @tree().has(at) and at % grain == 0 {
+    Block { at, serial: body_at(@region, at).serial }
+  } else {
+    none
+  }
+}
+
+spec fn Arena.can_take(self, at: Offset, extra: Int) -> Bool {
+  not totals.is_too_full(@region, at, extra)
+}
+
+spec fn is_viewable(region: [u8], at: Offset) -> Bool {
+  parent = field_at(region, at, :parent)
+  header.has_body(region, at) and (parent == nowhere or header.has_header(region, parent))
+}
+
+spec fn is_new(region: [u8], at: Offset, size: Int) -> Bool {
+  field_at(region, at, :size) == size
+    and field_at(region, at, :total) == size
+    and field_at(region, at, :parent) == nowhere
+    and field_at(region, at, :newest_child) == nowhere
+    and limit_at(region, at) is none
+}
+
+// The block has the same serial, bytes, label and limit.
+spec fn is_kept(before: [u8], after: [u8], at: Offset) -> Bool {
+  body_at(after, at) == body_at(before, at) and limit_at(after, at) == limit_at(before, at)
+}
+
+spec fn is_kept_with_total(before: [u8], after: [u8], at: Offset) -> Bool {
+  is_kept(before, after, at) and has_same(before, after, at, :total)
+}
+
+spec fn is_untouched(before: [u8], after: [u8], at: Offset) -> Bool {
+  is_kept_with_total(before, after, at)
+    and family.have_same_links(before, after, at)
+    and has_same(before, after, at, :parent)
+    and has_same(before, after, at, :size)
+}
+
+spec fn has_same(before: [u8], after: [u8], at: Offset, field: Field) -> Bool {
+  field_at(after, at, field) == field_at(before, at, field)
+}
+
+// Only the region, and the model of it, may differ.
+spec fn Arena.has_chunks_of(self, was: Arena) -> Bool {
+  identical(@gaps, was.gaps)
+    and @starts == was.starts
+    and @last_serial == was.last_serial
+    and @region.size == was.region.size
+}
+
+proof fn starts_empty(region: [u8], gaps: Gaps, starts: [u8]) {
+  require gaps.is_valid(region), region.size % grain == 0, region.size <= starts.size * 8 * grain
+  require every at: Offset { not gaps.used.has(at) }, every bits in starts { bits == 0 }
+  claim is_laid_out(region, gaps, starts)
+}
+
+proof fn blocks_are_apart(arena: Arena) {
+  require arena.is_sound()
+  claim header.are_apart(arena.tree(), arena.region.size)
+    and arena.tree().fits_in(arena.region.size)
+
+  chunks_are_apart(arena.gaps, arena.region)
+}
+
+proof fn totals_fit(arena: Arena) {
+  require arena.is_sound()
+  claim every at: Offset { arena.tree().held(at) < 1 << 32 }
+
+  blocks_are_apart(arena)
+  tree.held_fits(arena.tree(), arena.region.size)
+}
+
+proof fn only_root_is_valid(arena: Arena, root: Offset) {
+  require arena.is_laid_out(),
+    arena.family == Family { tree: Tree.new(root), siblings: Chains.new() }
+  require every at: Offset { arena.gaps.used.has(at) == (at == root) }
+  require is_new(arena.region, root, 0), body_at(arena.region, root).serial == 0
+  claim arena.is_valid() and root % grain == 0
+
+  prove arena.is_sound()
+
+  blocks_are_apart(arena)
+  tree.lone_root_is_empty(root)
+}
+
+proof fn contents_stay(before: [u8], gaps: Gaps, starts: [u8], kept: Chunks, after: [u8]) {
+  require is_laid_out(before, gaps, starts),
+    after.size == before.size,
+    keeps_contents(kept, before, after)
+  require every at: Offset {
+    if kept.has(at) { kept.get(at) == gaps.used.get(at) }
+  }
+
+  claim every at: Offset {
+    if kept.get(at) is some(span) {
+      is_untouched(before, after, at) and fills_chunk(after, at, span)
+    }
+  } by {
+    block_stays(before, after, at, kept[at])
+  }
+}
+
+proof fn block_stays(before: [u8], after: [u8], at: Offset, span: Int) {
+  require fills_chunk(before, at, span), after.size == before.size, before.size % grain == 0
+  require every place: Int {
+    if place % 4 == 0 and at < place < at + span { word(after, place) == word(before, place) }
+  }
+
+  claim is_untouched(before, after, at) and fills_chunk(after, at, span)
+
+  header.body_stays(before, after, at)
+}
+
+// Whether `place` is a field that may change while its block is there.
+spec fn is_changeable(chunks: Chunks, place: Int) -> Bool {
+  any at: Offset {
+    chunks.has(at)
+      and at < place < at + Field.label_size.position
+      and place != at + Field.size.position
+  }
+}
+
+proof fn headers_were_edited(was: Arena, now: Arena) {
+  require was.is_laid_out(), now.has_chunks_of(was)
+  require every place: Int {
+    place % 4 != 0
+      or word(now.region, place) == word(was.region, place)
+      or is_changeable(was.gaps.used, place)
+  }
+
+  claim now.is_laid_out()
+  claim every at: Offset {
+    if was.gaps.used.has(at) {
+      body_at(now.region, at) == body_at(was.region, at)
+        and has_same(was.region, now.region, at, :size)
+    }
+  }
+
+  chunks_are_apart(was.gaps, was.region)
+  chunks_were_written(was.gaps, was.region, now.region)
+  prove every at: Offset {
+    if was.gaps.used.has(at) {
+      body_at(now.region, at) == body_at(was.region, at)
+        and has_same(was.region, now.region, at, :size)
+        and header.end_of(now.region, at) == header.end_of(was.region, at)
+    }
+  } by {
+    header.body_stays(was.region, now.region, at)
+  }
+}
+
+proof fn was_relinked(was: Arena, now: Arena, child: Offset) {
+  require was.is_sound(), now.has_chunks_of(was), now.tree() == was.tree(), was.tree().has(child)
+  require every place: Int {
+    place == child + Field.parent.position
+      or family.is_kept_or_link(was.tree(), was.region, now.region, place)
+  }
+
+  claim now.is_sound()
+  claim every at: Offset {
+    if was.tree().has(at) {
+      is_kept_with_total(was.region, now.region, at)
+        and (at == child or has_same(was.region, now.region, at, :parent))
+    }
+  }
+
+  claim if family.is_kept_or_link(
+    was.tree(),
+    was.region,
+    now.region,
+    child + Field.parent.position,
+  ) {
+    has_same(was.region, now.region, child, :parent)
+  }
+
+  blocks_are_apart(was)
+  headers_were_edited(was, now)
+}
+
+proof fn was_recounted(was: Arena, now: Arena) {
+  require was.is_sound(),
+    was.family.is_shown(was.region),
+    now.has_chunks_of(was),
+    now.family == was.family
+  require every place: Int {
+    place % 4 != 0
+      or word(now.region, place) == word(was.region, place)
+      or was.tree().has(place - Field.total.position)
+  }
+
+  claim now.is_sound() and now.family.is_shown(now.region)
+  claim every at: Offset {
+    if was.tree().has(at) { is_kept(was.region, now.region, at) }
+  }
+
+  headers_were_edited(was, now)
+  prove every at: Offset {
+    if was.tree().has(at) {
+      family.have_same_links(was.region, now.region, at)
+        and has_same(was.region, now.region, at, :parent)
+    }
+  }
+}
+
+proof fn was_limited(was: Arena, now: Arena, limited: Offset) {
+  require was.is_valid(), now.has_chunks_of(was), now.family == was.family, was.tree().has(limited)
+  require if limit_at(now.region, limited) is some(limit) { was.tree().held(limited) <= limit }
+  require every place: Int {
+    place % 4 != 0
+      or word(now.region, place) == word(was.region, place)
+      or place == limited + header.limit_position
+      or place == limited + header.limit_position + 4
+  }
+
+  claim now.is_valid() and body_at(now.region, limited) == body_at(was.region, limited)
+  claim every at: Offset {
+    if was.tree().has(at) and at != limited { is_kept(was.region, now.region, at) }
+  }
+
+  headers_were_edited(was, now)
+  prove every at: Offset {
+    if was.tree().has(at) {
+      family.have_same_links(was.region, now.region, at)
+        and has_same(was.region, now.region, at, :parent)
+        and has_same(was.region, now.region, at, :total)
+        and (at == limited or limit_at(now.region, at) == limit_at(was.region, at))
+    }
+  }
+}
+
+proof fn was_placed(was: Arena, now: Arena, leaf: Offset, owner: Offset, size: Span) {
+  require was.is_valid(), now.is_laid_out(), was.tree().has(owner), not was.gaps.used.has(leaf)
+  require now.family == Family { ..was.family, tree: was.tree().with_leaf(leaf, owner, size) }
+  require every at: Offset {
+    now.gaps.used.has(at) == (at == leaf or was.gaps.used.has(at))
+  }
+
+  require every at: Offset {
+    if was.gaps.used.has(at) { is_untouched(was.region, now.region, at) }
+  }
+
+  require is_new(now.region, leaf, size),
+    body_at(now.region, leaf).serial == now.last_serial,
+    now.last_serial > was.last_serial
+  claim now.is_sound() and now.family.is_linked(now.region) and not now.family.siblings.has(leaf)
+  claim leaf % grain == 0 and header.are_apart(now.tree(), now.region.size)
+
+  prove now.is_sound()
+
+  blocks_are_apart(now)
+}
+
+proof fn path_of_leaf(before: Arena, after: Arena, leaf: Offset, owner: Offset, size: Span) {
+  spec was = before.tree()
+  spec now = after.tree()
+
+  require was.is_valid(),
+    after.is_sound(),
+    was.has(owner),
+    not was.has(leaf),
+    leaf != nowhere,
+    now == was.with_leaf(leaf, owner, size)
+
+  claim now.is_valid() and now.held(leaf) == size
+  claim every at: Offset {
+    now.is_under(owner, at) == was.is_under(owner, at)
+      and not now.is_under(nowhere, at)
+      and now.held(at) < 1 << 32
+      and (was.has(at) or not was.is_under(owner, at))
+      and (at == leaf
+        or now.held(at) == was.held(at) + if was.is_under(owner, at) { size } else { 0 })
+  }
+
+  tree.adding(before.tree(), leaf, owner, size)
+  tree.leaf_line(before.tree(), leaf, owner, size, owner)
+  tree.line_of(before.tree(), owner)
+  tree.step_up(after.tree(), leaf)
+  totals_fit(after)
+}
+
+proof fn paths_of_move(arena: Arena, top: Offset, receiver: Offset, common: Offset) {
+  spec was = arena.tree()
+  spec now = was.moved(top, receiver)
+  spec giver = was.parent(top)
+
+  require arena.is_valid(), was.has(top), was.has(receiver), was.has(common), common != top
+  require family.have_ancestors_of(was, top, receiver, common, common)
+
+  claim now.is_valid()
+    and was.has(giver)
+    and was.is_under(giver, common)
+    and was.is_under(receiver, common)
+    and not was.is_under(receiver, top)
+  claim every at: Offset {
+    now.has(at) == was.has(at)
+      and now.size(at) == was.size(at)
+      and now.parent(at) == if at == top { receiver } else { was.parent(at) }
+  }
+
+  claim every at: Offset {
+    loses = totals.is_on_path(was, giver, common, at)
+    gains = totals.is_on_path(was, receiver, common, at)
+    not (loses and gains)
+      and (was.has(at) or not (loses or gains))
+      and now.held(at) < 1 << 32
+      and now.held(at)
+        == was.held(at) + if gains { was.held(top) } else if loses { -was.held(top) } else { 0 }
+  }
+
+  tree.is_ordered(arena.tree())
+  tree.step_up(arena.tree(), top)
+  prove not arena.tree().is_under(receiver, top)
+  tree.moving(arena.tree(), top, receiver)
+  blocks_are_apart(arena)
+  tree.held_fits(arena.tree().moved(top, receiver), arena.region.size)
+}
+
+proof fn same_blocks_are_linked(family: Family, region: [u8], tree: Tree) {
+  require family.is_linked(region), every at: Offset { tree.has(at) == family.tree.has(at) }
+  claim Family { ..family, tree }.is_linked(region)
+}
+
+proof fn path_of_freeing(arena: Arena, top: Offset, keeps_top: Bool) {
+  spec was = arena.tree()
+  spec now = was.pruned(top, keeps_top)
+  spec first = if keeps_top { top } else { was.parent(top) }
+
+  require arena.is_valid(), was.has(top), keeps_top or top != was.root
+
+  claim now.is_valid()
+    and was.has(first)
+    and now.has(first)
+    and was.freed_bytes(top, keeps_top) >= 0
+  claim every at: Offset {
+    if was.is_under(first, at) { now.has(at) }
+  }
+
+  claim every at: Offset {
+    not was.is_under(nowhere, at)
+      and if now.has(at) {
+        now.held(at)
+          == was.held(at)
+            - if was.is_under(first, at) { was.freed_bytes(top, keeps_top) } else { 0 }
+      }
+  }
+
+  claim was.is_under(top, top)
+
+  tree.is_ordered(arena.tree())
+  tree.step_up(arena.tree(), top)
+  tree.pruning(arena.tree(), top, keeps_top)
+}
+
+// A freeing that began with `was` has got as far as `at`, and has changed nothing that's left.
+spec fn Arena.is_freed_up_to(self, was: Arena, top: Offset, at: Offset) -> Bool {
+  @is_laid_out()
+    and @family.is_freed_up_to(@region, top, at)
+    and @tree() == was.tree()
+    and @last_serial == was.last_serial
+    and @region.size == was.region.size
+    and every other: Offset {
+      @gaps.used.has(other) == @family.has(other)
+        and if @family.has(other) { is_untouched(was.region, @region, other) }
+    }
+}
+
+proof fn can_be_released(was: Arena, now: Arena, top: Offset, at: Offset) {
+  require now.is_freed_up_to(was, top, at)
+  claim now.gaps.used.has(at) and is_viewable(now.region, at)
+}
+
+proof fn was_released(
+  was: Arena,
+  before: Arena,
+  now: Arena,
+  top: Offset,
+  at: Offset,
+  next: Offset,
+) {
+  require before.is_freed_up_to(was, top, at),
+    at != top,
+    now.is_laid_out(),
+    now.family == before.family.without_link(at)
+  require now.family.is_freed_up_to(before.region, top, next),
+    identical(now.gaps.used, before.gaps.used.without(at))
+  require now.last_serial == before.last_serial, now.region.size == before.region.size
+  require every other: Offset {
+    if now.gaps.used.has(other) { is_untouched(before.region, now.region, other) }
+  }
+
+  claim now.is_freed_up_to(was, top, next)
+
+  tree.step_up(was.tree(), at)
+  prove before.family.siblings.has(at) and at != was.tree().root
+  prove every other: Offset {
+    now.family.has(other) == (before.family.has(other) and other != at)
+  }
+
+  prove now.family.is_freed_up_to(now.region, top, next)
+}
+
+proof fn was_emptied(was: Arena, before: Arena, now: Arena, top: Offset) {
+  require was.is_sound(),
+    was.tree().has(top),
+    before.is_freed_up_to(was, top, top),
+    now.has_chunks_of(before)
+  require now.family == Family { ..before.family, tree: was.tree().pruned(top, true) }
+  require field_at(now.region, top, :newest_child) == nowhere
+  require every place: Int {
+    place % 4 != 0
+      or word(now.region, place) == word(before.region, place)
+      or place == top + Field.newest_child.position
+  }
+
+  claim now.is_sound() and now.family.is_shown(now.region)
+  claim every at: Offset {
+    if now.tree().has(at) { is_kept_with_total(was.region, now.region, at) }
+  }
+
+  prove before.family.is_part_of_tree()
+    and before.family.has(top)
+    and header.are_apart(was.tree(), now.region.size)
+
+  tree.pruning(was.tree(), top, true)
+  prove every at: Offset {
+    if was.tree().is_below(at, top) { not before.family.has(at) }
+  } by {
+    family.descendants_are_gone(before.family, top, at)
+  }
+
+  prove every at: Offset { now.tree().has(at) == before.family.has(at) }
+  headers_were_edited(before, now)
+  prove every at: Offset {
+    if now.tree().has(at) {
+      is_kept_with_total(before.region, now.region, at)
+        and has_same(before.region, now.region, at, :parent)
+        and has_same(before.region, now.region, at, :older_sibling)
+        and has_same(before.region, now.region, at, :newer_sibling)
+        and (at == top or has_same(before.region, now.region, at, :newest_child))
+    }
+  }
+
+  prove now.family.is_linked(now.region)
+}
+
+proof fn leaf_can_be_viewed(arena: Arena, at: Offset) {
+  require arena.is_sound(),
+    arena.tree().is_valid(),
+    arena.tree().has(at),
+    field_at(arena.region, at, :parent) == arena.tree().parent(at)
+  claim is_viewable(arena.region, at)
+
+  tree.step_up(arena.tree(), at)
+}
+
+proof fn can_be_viewed(arena: Arena, at: Offset) {
+  require arena.is_valid(), arena.tree().has(at)
+  claim is_viewable(arena.region, at)
+
+  leaf_can_be_viewed(arena, at)
+}
+
+proof fn top_was_released(was: Arena, now: Arena, top: Offset) {
+  require was.is_sound(),
+    was.family.is_linked(was.region),
+    header.shows_parents(was.region, was.tree())
+  require now.is_laid_out(),
+    identical(now.gaps.used, was.gaps.used.without(top)),
+    now.tree().is_valid()
+  require now.family.siblings == was.family.siblings,
+    now.last_serial == was.last_serial,
+    now.region.size == was.region.size
+  require every at: Offset {
+    now.tree().node(at) == if at == top { none } else { was.tree().node(at) }
+  }
+
+  require now.family.is_whole()
+  require every at: Offset {
+    if now.gaps.used.has(at) { is_untouched(was.region, now.region, at) }
+  }
+
+  claim now.is_sound() and now.family.is_shown(now.region)
+}
+
+// A caller has written to the bytes of the block at `at`, and that has changed nothing else.
+spec fn was_written(was: Arena, now: Arena, at: Offset) -> Bool {
+  start = at + header_size
+  end = start + was.tree().size(at)
+  now.is_valid()
+    and end <= now.region.size
+    and limit_at(now.region, at) == limit_at(was.region, at)
+    and body_at(now.region, at) == Body { ..body_at(was.region, at), bytes: now.region[start..end] }
+    and every other: Offset {
+      if was.tree().has(other) and other != at { is_kept(was.region, now.region, other) }
+    }
+}
+
+proof fn writing_is_safe(arena: Arena, written: List<u8>, at: Offset) {
+  require arena.is_valid(), arena.tree().has(at)
+  require words.differ_within(
+    arena.region,
+    written,
+    at + header_size,
+    at + header_size + arena.tree().size(at),
+  )
+  claim was_written(arena, Arena { ..arena, region: written }, at)
+
+  now = Arena { ..arena, region: written }
+  words.other_words_stay(
+    arena.region,
+    written,
+    at + header_size,
+    at + header_size + arena.tree().size(at),
+  )
+  chunk_was_written(arena.gaps, arena.region, written, at)
+  contents_stay(arena.region, arena.gaps, arena.starts, arena.gaps.used.without(at), written)
+  header.only_bytes_change(arena.region, written, at)
+  prove now.is_laid_out()
+  prove family.have_same_links(arena.region, written, at)
+  prove now.family.is_linked(written)
+}
