@@ -10,7 +10,7 @@ import ./chains { Chains }
 import ./family { Family }
 import ./gaps {
   Chunks, Gaps, chunk_facts, chunk_was_written, chunks_are_apart, chunks_were_written,
-  gaps_are_smaller, keeps_contents,
+  clear_space_is_one_gap, gaps_are_smaller, keeps_contents,
 }
 import ./header { Body, Field, body_at, field_at, header_size, limit_at }
 import ./spans { Offset, Span, grain, nowhere }
@@ -18,7 +18,7 @@ import ./totals
 import ./tree { Tree }
 import ./words { word }
 
-part arena, proofs/arena
+part arena, facts, proofs/arena
 
 // A region has room for at least the root's header and label, and its offsets fit in 32 bits.
 pub const min_capacity = header_size + grain
@@ -70,44 +70,166 @@ pub unique type OwnedHeap {
 }
   claim @arena.is_valid() and @arena.block(@arena.tree().root) == @root
 
+  // A freed block's handle never refers to anything again. proved.stet covers writes by `bytes`.
+  claim every pub method except [bytes] {
+    @root == old @root and @capacity() == (old self).capacity() and every block: Block {
+      if (old self).has_expired(block) { @has_expired(block) }
+    }
+  }
+
 // Makes a heap with a region of `capacity` bytes, rounded down to a multiple of 16. It never grows.
 pub fn OwnedHeap.new(capacity: Capacity) -> OwnedHeap {
+  claim capacity - grain < result.capacity() <= capacity
+  claim every block: Block {
+    result.facts(block)
+      == if block == result.root {
+        some(Facts { parent: none, label: "root".bytes, bytes: [], total: 0, limit: none })
+      } else {
+        none
+      }
+  }
+
   (arena, at) = Arena.new(capacity / grain * grain)
+  proof tree.lone_root_is_empty(at)
   OwnedHeap { arena, root: Block { at, serial: 0 } }
 }
 
 // Returns a new block of `size` zeros under `parent`.
 pub fn OwnedHeap.allocate(edit self, parent: Block, size: Size, label: Str = "") -> Block
     fails Refusal {
+  spec was = old self
+
+  // It's only refused for a reason that's true, and then changes nothing.
   claim if fails { identical(self, old self) }
+  claim not fails :is_root and not fails :own_ancestor
+  claim (fails :freed) == not was.has(parent)
+  claim (fails :label_too_long) == (was.has(parent) and label.size > max_label_size)
+  claim if fails :over_limit(full) { was.is_under(parent, full) and was.is_too_full(full, size) }
+  claim if fails :no_room { not was.has_room_for(size, label.size) }
+
+  // A limit that's in the way refuses it, unless a nearer one does.
+  claim every above: Block {
+    if was.is_under(parent, above)
+        and was.is_too_full(above, size)
+        and label.size <= max_label_size {
+      fails :over_limit(full) and was.is_under(full, above)
+    }
+  }
+
+  // The block is new, and all that changes in the others is its ancestors' totals.
+  claim if succeeds {
+    not was.has(result)
+      and not was.has_expired(result)
+      and @facts(result) == Facts {
+        parent,
+        label: label.bytes,
+        bytes: repeated_byte(0, size),
+        total: size,
+        limit: none,
+      }
+  }
+
+  claim if succeeds {
+    every other: Block {
+      other == result
+        or @facts(other)
+          == plus(was.facts(other), if was.is_under(parent, other) { size } else { 0 })
+    }
+  }
+
   claim never allocates
 
   owner = @locate(parent)
   if label.size > max_label_size { fail :label_too_long }
   @check_limits(owner, nowhere, size)
-  at = @arena.allocate(owner, size, label) else fail :no_room
+  spec before = @arena
+  at = @arena.allocate(owner, size, label) else {
+    proof no_gap_is_no_room(@arena, size, label.size)
+    fail :no_room
+  }
+
+  proof tree.adding(before.tree(), at, owner, size)
+  prove every other: Offset {
+    if before.tree().has(other) {
+      @arena.block(@arena.tree().parent(other)) == before.block(before.tree().parent(other))
+    }
+  } by {
+    tree.step_up(before.tree(), other)
+  }
+
   Block { at, serial: @arena.last_serial }
 }
 
 // Makes a block, with everything under it, the newest child of `new_parent`. No bytes move, and
 // every handle stays valid.
 pub fn OwnedHeap.transfer(edit self, block: Block, new_parent: Block) fails Refusal {
+  spec was = old self
+  spec moving = was.total(block)
+
+  // It's only refused for a reason that's true, and then changes nothing.
   claim if fails { identical(self, old self) }
+  claim not fails :is_root and not fails :no_room and not fails :label_too_long
+  claim (fails :freed) == not (was.has(block) and was.has(new_parent))
+  claim (fails :own_ancestor) == was.is_under(new_parent, block)
+  claim if fails :over_limit(full) {
+    was.is_under(new_parent, full)
+      and not was.is_under(block, full)
+      and was.is_too_full(full, moving)
+  }
+
+  // A limit that's in the way refuses it, unless a nearer one does.
+  claim every above: Block {
+    if was.is_under(new_parent, above)
+        and not was.is_under(block, above)
+        and was.is_too_full(above, moving) {
+      fails :own_ancestor or (fails :over_limit(full) and was.is_under(full, above))
+    }
+  }
+
+  // The block has its new parent, and all that changes in the others is the totals above it.
+  claim if succeeds {
+    was.facts(block) is some(facts) and @facts(block) == Facts { ..facts, parent: new_parent }
+  }
+
+  claim if succeeds {
+    every other: Block {
+      lost = if was.is_under(block, other) { moving } else { 0 }
+      gained = if was.is_under(new_parent, other) { moving } else { 0 }
+      other == block or @facts(other) == plus(was.facts(other), gained - lost)
+    }
+  }
+
   claim never allocates
 
   top = @locate(block)
   receiver = @locate(new_parent)
   common = family.common_ancestor(@arena.region, top, receiver, proof_only(@arena.tree()))
+  proof tree.is_ordered(@arena.tree())
+  prove (common == top) == @arena.tree().is_under(receiver, top)
   if common == top { fail :own_ancestor }
 
   // From `common` up, the totals count the branch already, so a move inside a full one is fine.
   @check_limits(receiver, common, header.get(@arena.region, top, :total))
+  spec before = @arena
   @arena.move(top, receiver, common)
+  proof tree.moving(before.tree(), top, receiver)
+  prove every at: Offset { @arena.block(at) == before.block(at) }
 }
 
 // Limits a branch's total, or with none lifts its limit. A limit below the total is refused.
 pub fn OwnedHeap.set_limit(edit self, block: Block, limit: Size?) fails Refusal {
+  spec was = old self
+
   claim if fails { identical(self, old self) }
+  claim if not was.has(block) {
+    fails :freed
+  } else if limit is some(bytes) and bytes < was.total(block) {
+    fails :over_limit(full) and full == block
+  } else {
+    succeeds and was.facts(block) is some(facts) and @facts(block) == Facts { ..facts, limit }
+  }
+
+  claim every other: Block { other == block or @facts(other) == was.facts(other) }
   claim never allocates
 
   at = @locate(block)
@@ -122,25 +244,60 @@ pub fn OwnedHeap.set_limit(edit self, block: Block, limit: Size?) fails Refusal 
 // children before their parent, and newer siblings before older ones. Its view is as it was when
 // this call began.
 pub fn OwnedHeap.free(edit self, block: Block, report: fn(View)) fails Refusal {
+  spec was = old self
+
   claim fails == (not (old self).has(block) or block == old @root)
   claim if fails { identical(self, old self) }
+  claim if fails {
+    if was.has(block) { fails :is_root } else { fails :freed }
+  }
+
+  // The whole branch goes, and all that changes in the others is its ancestors' totals.
+  claim if succeeds {
+    every other: Block {
+      if was.is_under(other, block) {
+        @has_expired(other)
+      } else {
+        @facts(other)
+          == plus(was.facts(other), if was.is_under(block, other) { -was.total(block) } else { 0 })
+      }
+    }
+  }
 
   top = @locate(block)
   if block == @root { fail :is_root }
+  spec before = @arena
   @arena.free(top, keeps_top: false, report)
+  proof facts_after_freeing(before, @arena, top, false)
 }
 
 // Like `free`, but keeps the block itself. Given the root, it empties the heap.
 pub fn OwnedHeap.free_children(edit self, block: Block, report: fn(View)) fails Refusal {
-  claim fails == not (old self).has(block)
-  claim if fails { identical(self, old self) }
+  spec was = old self
+  spec freed = was.total(block) - (was.facts(block)?.bytes.size else 0)
 
-  @arena.free(@locate(block), keeps_top: true, report)
+  claim fails == not (old self).has(block)
+  claim if fails { fails :freed and identical(self, old self) }
+  claim if succeeds {
+    every other: Block {
+      if was.is_under(other, block) and other != block {
+        @has_expired(other)
+      } else {
+        @facts(other) == plus(was.facts(other), if was.is_under(block, other) { -freed } else { 0 })
+      }
+    }
+  }
+
+  top = @locate(block)
+  spec before = @arena
+  proof shows_its_facts(@arena, top)
+  @arena.free(top, keeps_top: true, report)
+  proof facts_after_freeing(before, @arena, top, true)
 }
 
 // Returns false once the block has been freed.
 pub fn OwnedHeap.has(self, block: Block) -> Bool {
-  claim result == @arena.has(block)
+  claim result == (@facts(block) is not none)
 
   is_start(@arena.starts, block.at) and header.serial_of(@arena.region, block.at) == block.serial
 }
@@ -155,7 +312,14 @@ pub fn OwnedHeap.bytes(self, block: Block) -> edit [u8] fails Refusal {
 }
 
 pub fn OwnedHeap.view(self, block: Block) -> View fails Refusal {
+  claim if @facts(block) is some(facts) {
+    succeeds and result.facts() == facts and result.block() == block
+  } else {
+    fails :freed
+  }
+
   at = @locate(block)
+  proof shows_its_facts(@arena, at)
   proof can_be_viewed(@arena, at)
   View { region: @arena.region, at }
 }
@@ -230,16 +394,36 @@ pub type View { region: [u8], at: Offset }
   claim is_viewable(@region, @at)
 
 pub fn View.block(self) -> Block { block_at(@region, @at) }
-pub fn View.label(self) -> Str { header.label_of(@region, @at) }
-pub fn View.bytes(self) -> [u8] { header.bytes_of(@region, @at) }
+
+pub fn View.label(self) -> Str {
+  claim result.bytes == @facts().label
+
+  header.label_of(@region, @at)
+}
+
+pub fn View.bytes(self) -> [u8] {
+  claim result == @facts().bytes
+
+  header.bytes_of(@region, @at)
+}
 
 // The block's own bytes plus its children's totals.
-pub fn View.total(self) -> Size { header.get(@region, @at, :total) }
+pub fn View.total(self) -> Size {
+  claim result == @facts().total
 
-pub fn View.limit(self) -> Size? { header.limit_of(@region, @at) }
+  header.get(@region, @at, :total)
+}
+
+pub fn View.limit(self) -> Size? {
+  claim result == @facts().limit
+
+  header.limit_of(@region, @at)
+}
 
 // Only the root has none.
 pub fn View.parent(self) -> Block? {
+  claim result == @facts().parent
+
   parent = header.get(@region, @at, :parent)
   if parent == nowhere { none } else { block_at(@region, parent) }
 }

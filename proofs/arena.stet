@@ -583,3 +583,48 @@ proof fn writing_is_safe(arena: Arena, written: List<u8>, at: Offset) {
   prove family.have_same_links(arena.region, written, at)
   prove now.family.is_linked(written)
 }
+
+proof fn no_gap_is_no_room(arena: Arena, size: Size, label_size: Size) {
+  require arena.is_sound(), arena.gaps.has_no_gap_of(header.exact_span(size, label_size))
+  claim every start: Offset {
+    not arena.is_clear(start, start + header_size + size + label_size)
+  } by {
+    prove every at: Offset {
+      if arena.gaps.used.get(at) is some(span) { fills_chunk(arena.region, at, span) }
+    }
+
+    clear_space_is_one_gap(arena.gaps, arena.region, start, header.exact_span(size, label_size))
+  }
+}
+
+proof fn shows_its_facts(arena: Arena, at: Offset) {
+  require arena.is_valid(), arena.tree().has(at)
+  claim facts_shown(arena.region, at) == arena.facts(at)
+  claim body_at(arena.region, at).bytes.size == arena.tree().size(at)
+
+  tree.step_up(arena.tree(), at)
+  can_be_viewed(arena, at)
+}
+
+proof fn facts_after_freeing(was: Arena, now: Arena, top: Offset, keeps_top: Bool) {
+  require was.tree().is_valid(), was.tree().has(top), keeps_top or top != was.tree().root
+  require now.tree() == was.tree().pruned(top, keeps_top)
+  require every at: Offset {
+    if now.tree().has(at) { is_kept(was.region, now.region, at) }
+  }
+
+  claim every at: Offset {
+    now.block(at) == if was.tree().is_freed(at, top, keeps_top) { none } else { was.block(at) }
+  }
+
+  claim every at: Offset {
+    change = if was.tree().is_under(top, at) { -was.tree().freed_bytes(top, keeps_top) } else { 0 }
+    if now.tree().has(at) { plus(was.facts(at), change) == now.facts(at) }
+  } by {
+    tree.step_up(now.tree(), at)
+  }
+
+  claim now.tree().has(was.tree().root)
+
+  tree.pruning(was.tree(), top, keeps_top)
+}

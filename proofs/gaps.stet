@@ -333,3 +333,38 @@ pub proof fn chunk_was_written(gaps: Gaps, before: [u8], after: [u8], chunk: Off
   chunks_are_apart(gaps, before)
   chunks_were_written(gaps, before, after)
 }
+
+// The chunk that covers a place, found by going along from the chunk at `at`.
+spec fn chunk_over(gaps: Gaps, at: Int, place: Int) -> Int {
+  decreases max(place - at, 0)
+
+  end = at + span_of(gaps.used, gaps.free, at)
+  if at < end <= place { chunk_over(gaps, end, place) } else { at }
+}
+
+proof fn every_place_is_covered(gaps: Gaps, size: Int, at: Offset, place: Offset) {
+  spec chunk = chunk_over(gaps, at, place)
+
+  require is_tiled(gaps.used, gaps.free, size),
+    gaps.used.has(at) or gaps.free.has(at),
+    at <= place < size
+  decreases place - at
+
+  claim 0 <= chunk <= place < chunk + span_of(gaps.used, gaps.free, chunk)
+
+  end = at + span_of(gaps.used, gaps.free, at)
+  if end <= place { every_place_is_covered(gaps, size, end, place) }
+}
+
+// Free space is never split: a stretch that no chunk is reserved in lies within one gap.
+pub proof fn clear_space_is_one_gap(gaps: Gaps, region: [u8], start: Offset, span: Int) {
+  require gaps.is_valid(region), span > 0, start + span <= region.size
+  require every at: Offset {
+    if gaps.used.get(at) is some(taken) { start + span <= at or at + taken <= start }
+  }
+
+  claim not gaps.has_no_gap_of(span)
+
+  every_place_is_covered(gaps, region.size, 0, start)
+  chunk_facts(gaps, region, chunk_over(gaps, 0, start))
+}

@@ -1,0 +1,75 @@
+// The words in which the heap's claims are written. None of this is compiled.
+
+part of ownedheap
+
+// All that there is to know of a block. `view` is proved to show exactly this.
+pub spec data Facts { parent: Block?, label: [u8], bytes: [u8], total: Int, limit: Size? }
+
+// It's none if the block isn't there.
+pub spec fn OwnedHeap.facts(self, block: Block) -> Facts? {
+  if @arena.has(block) { @arena.facts(block.at) } else { none }
+}
+
+spec fn Arena.facts(self, at: Offset) -> Facts {
+  Facts {
+    parent: @block(@tree().parent(at)),
+    label: body_at(@region, at).label,
+    bytes: body_at(@region, at).bytes,
+    total: @tree().held(at),
+    limit: limit_at(@region, at),
+  }
+}
+
+pub spec fn View.facts(self) -> Facts { facts_shown(@region, @at) }
+
+spec fn facts_shown(region: [u8], at: Offset) -> Facts {
+  parent = field_at(region, at, :parent)
+  Facts {
+    parent: if parent % grain == 0 {
+      Block { at: parent, serial: body_at(region, parent).serial }
+    } else {
+      none
+    },
+    label: body_at(region, at).label,
+    bytes: body_at(region, at).bytes,
+    total: field_at(region, at, :total),
+    limit: limit_at(region, at),
+  }
+}
+
+// The same facts, apart from a change in the total.
+pub spec fn plus(facts: Facts?, change: Int) -> Facts? {
+  if facts is some(known) { Facts { ..known, total: known.total + change } } else { none }
+}
+
+pub spec fn OwnedHeap.total(self, block: Block) -> Int { @facts(block)?.total else 0 }
+
+// Whether `block` is in the branch of `top`, which includes `top` itself.
+pub spec fn OwnedHeap.is_under(self, block: Block, top: Block) -> Bool {
+  @arena.has(block) and @arena.has(top) and @arena.tree().is_under(block.at, top.at)
+}
+
+// Whether `extra` more bytes would put the block over its limit.
+pub spec fn OwnedHeap.is_too_full(self, block: Block, extra: Int) -> Bool {
+  @facts(block) is some(facts) and facts.limit is some(limit) and facts.total + extra > limit
+}
+
+// Whether the heap has given out this handle's serial number, and its block is no longer there.
+pub spec fn OwnedHeap.has_expired(self, block: Block) -> Bool {
+  block.serial <= @arena.last_serial and not @arena.has(block)
+}
+
+pub spec fn OwnedHeap.capacity(self) -> Int { @arena.region.size }
+
+// Whether the region has a stretch that no block covers, and that such a block would fit in.
+pub spec fn OwnedHeap.has_room_for(self, size: Int, label_size: Int) -> Bool {
+  any start: Offset {
+    @arena.is_clear(start, start + header_size + size + label_size)
+  }
+}
+
+spec fn Arena.is_clear(self, start: Int, end: Int) -> Bool {
+  start % grain == 0 and end <= @region.size and every at: Offset {
+    if @tree().has(at) { end <= at or header.end_of(@region, at) <= start }
+  }
+}
