@@ -18,7 +18,7 @@ import ./totals
 import ./tree { Tree }
 import ./words { word }
 
-part arena, facts, proofs/arena
+part arena, facts, rules, proofs/arena
 
 // A region has room for at least the root's header and label, and its offsets fit in 32 bits.
 pub const min_capacity = header_size + grain

@@ -1,5 +1,5 @@
 // This file is only here for its proofs, and the package's users can't import it.
-import ./ownedheap { Block, OwnedHeap }
+import ./ownedheap { Block, Facts, OwnedHeap, Refusal }
 
 // Freeing allocates nothing of its own. On `free` itself, this claim would also forbid a caller's
 // `report` to allocate.
@@ -14,4 +14,76 @@ pub fn count_freed(edit heap: OwnedHeap, block: Block, keeps_block: Bool) -> Int
   }
 
   count
+}
+
+// Whatever is written in a block's bytes is read back, and changes nothing else.
+pub fn overwrite(edit heap: OwnedHeap, block: Block, contents: [u8]) fails Refusal {
+  spec was = old heap
+
+  proved require if was.facts(block) is some(facts) { contents.size == facts.bytes.size }
+  claim if was.facts(block) is some(facts) {
+    succeeds and heap.facts(block) == Facts { ..facts, bytes: contents }
+  } else {
+    fails :freed and identical(heap, was)
+  }
+
+  claim every other: Block {
+    (other == block or heap.facts(other) == was.facts(other))
+      and heap.has_expired(other) == was.has_expired(other)
+  }
+
+  heap.bytes(block).copy_from(contents)
+}
+
+// The bytes that `bytes` lends are the block's.
+pub fn read(heap: OwnedHeap, block: Block) -> List<u8> fails Refusal {
+  claim if heap.facts(block) is some(facts) {
+    succeeds and result == facts.bytes
+  } else {
+    fails :freed
+  }
+
+  copy heap.bytes(block)
+}
+
+pub type Call =
+  | allocate(Block, Size, Text)
+  | transfer(Block, Block)
+  | set_limit(Block, Size?)
+  | free(Block)
+  | free_children(Block)
+  | fill(Block, u8)
+
+// Once a block has been freed, no calls bring back its handle, or that of anything under it.
+pub fn free_then_call(edit heap: OwnedHeap, block: Block, calls: [Call]) fails Refusal {
+  claim if succeeds {
+    every gone: Block {
+      if (old heap).is_under(gone, block) { not heap.has(gone) }
+    }
+  }
+
+  spec was = heap
+  heap.free(block, _ => {})
+  for call in calls {
+    invariant every gone: Block {
+      if was.is_under(gone, block) { heap.has_expired(gone) }
+    }
+
+    make_call(edit heap, call) catch _ {}
+  }
+}
+
+fn make_call(edit heap: OwnedHeap, call: Call) fails Refusal {
+  claim every block: Block {
+    if (old heap).has_expired(block) { heap.has_expired(block) }
+  }
+
+  match call {
+    :allocate(parent, size, label) => _ = heap.allocate(parent, size, label)
+    :transfer(block, parent) => heap.transfer(block, parent)
+    :set_limit(block, limit) => heap.set_limit(block, limit)
+    :free(block) => heap.free(block, _ => {})
+    :free_children(block) => heap.free_children(block, _ => {})
+    :fill(block, byte) => heap.bytes(block).fill(byte)
+  }
 }

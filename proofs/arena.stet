@@ -628,3 +628,9 @@ proof fn facts_after_freeing(was: Arena, now: Arena, top: Offset, keeps_top: Boo
 
   tree.pruning(was.tree(), top, keeps_top)
 }
+
+proof fn counts_by_offset(arena: Arena, blocks: [Block], at: Offset) {
+  require every block in blocks { arena.has(block) }
+  claim blocks.map(block => block.at).count_of(at)
+    == if arena.block(at) is some(block) { blocks.count_of(block) } else { 0 }
+}
