@@ -162,7 +162,7 @@ fn Arena.free(edit self, top: Offset, keeps_top: Bool, report: fn(View)) {
     if @tree().has(at) { is_kept(old @region, @region, at) }
   }
 
-  spec was = self
+  was: ProofOnly<Arena> = proof_only(self)
   proof path_of_freeing(was, top, keeps_top)
   first = if keeps_top { top } else { header.get(@region, top, :parent) }
   bytes_kept = if keeps_top { header.get(@region, top, :size) } else { 0 }
@@ -176,8 +176,9 @@ fn Arena.free(edit self, top: Offset, keeps_top: Bool, report: fn(View)) {
   spec counted = self
   proof was_recounted(was, counted)
   prove counted.counts(was.tree().pruned(top, keeps_top))
+  proof tree.is_ordered(was.tree())
 
-  @release_descendants(top, report)
+  @release_descendants(top, report, was)
   proof tree.pruning(was.tree(), top, true)
   if keeps_top { return }
 
@@ -187,14 +188,29 @@ fn Arena.free(edit self, top: Offset, keeps_top: Bool, report: fn(View)) {
   spec unlinked = self
   proof was_relinked(emptied, unlinked, top)
   proof leaf_can_be_viewed(unlinked, top)
-  @release(top, report)
+  proof is_due(was, unlinked, top)
+  prove every child: Offset {
+    if was.tree().parent(child) == top { was.tree().is_below(child, top) }
+  } by {
+    tree.step_up(was.tree(), child)
+  }
+
+  @release(top, report, was)
   @family = proof_only(Family { ..@family, tree: was.tree().pruned(top, false) })
   proof top_was_released(unlinked, self, top)
 }
 
 // The links and totals inside the branch aren't kept up, since all of it is going.
-fn Arena.release_descendants(edit self, top: Offset, report: fn(View)) {
+fn Arena.release_descendants(edit self, top: Offset, report: fn(View), began: ProofOnly<Arena>) {
   proved require @is_sound() and @family.is_shown(@region) and @tree().has(top)
+  proved require began.is_valid() and began.tree() == @tree()
+  proved require every at: Offset {
+    if @tree().has(at) {
+      is_kept(began.region, @region, at)
+        and if @tree().is_below(at, top) { has_same(began.region, @region, at, :total) }
+    }
+  }
+
   claim @is_sound() and @family.is_shown(@region) and @tree() == (old self).tree().pruned(top, true)
   claim every at: Offset {
     if @tree().has(at) { is_kept_with_total(old @region, @region, at) }
@@ -211,7 +227,8 @@ fn Arena.release_descendants(edit self, top: Offset, report: fn(View)) {
     spec before = self
     proof can_be_released(was, before, top, at)
     next = family.next_children_first(@region, at, proof_only(top), @family)
-    @release(at, report)
+    proof leaf_is_due(began, was, before, top, at)
+    @release(at, report, began)
     @family = proof_only(@family.without_link(at))
     proof was_released(was, before, self, top, at, next)
     at = next
@@ -224,8 +241,16 @@ fn Arena.release_descendants(edit self, top: Offset, report: fn(View)) {
   proof was_emptied(was, emptied, self, top)
 }
 
-fn Arena.release(edit self, at: Offset, report: fn(View)) {
+fn Arena.release(edit self, at: Offset, report: fn(View), began: ProofOnly<Arena>) {
   proved require @is_laid_out() and @gaps.used.has(at) and is_viewable(@region, at)
+
+  // `report` sees the block as it was when the freeing began, and only once its children have gone.
+  proved require facts_shown(@region, at) == began.facts(at)
+    and body_at(@region, at).serial == body_at(began.region, at).serial
+  proved require every child: Offset {
+    if began.tree().parent(child) == at { not @gaps.used.has(child) }
+  }
+
   claim @is_laid_out() and identical(@gaps.used, (old @gaps.used).without(at))
   claim every other: Offset {
     if @gaps.used.has(other) { is_untouched(old @region, @region, other) }

@@ -433,6 +433,41 @@ proof fn can_be_released(was: Arena, now: Arena, top: Offset, at: Offset) {
   claim now.gaps.used.has(at) and is_viewable(now.region, at)
 }
 
+proof fn is_due(began: Arena, now: Arena, at: Offset) {
+  spec parent = began.tree().parent(at)
+
+  require began.is_valid(), began.tree().has(at), is_kept_with_total(began.region, now.region, at)
+  require has_same(began.region, now.region, at, :parent), is_kept(began.region, now.region, parent)
+
+  claim facts_shown(now.region, at) == began.facts(at)
+
+  shows_its_facts(began, at)
+}
+
+proof fn leaf_is_due(began: Arena, was: Arena, now: Arena, top: Offset, at: Offset) {
+  require began.is_valid(), began.tree() == was.tree(), now.is_freed_up_to(was, top, at), at != top
+  require every other: Offset {
+    if was.tree().has(other) {
+      is_kept(began.region, was.region, other)
+        and if was.tree().is_below(other, top) { has_same(began.region, was.region, other, :total) }
+    }
+  }
+
+  claim facts_shown(now.region, at) == began.facts(at) and is_kept(began.region, now.region, at)
+  claim every child: Offset {
+    if began.tree().parent(child) == at { not now.gaps.used.has(child) }
+  }
+
+  prove now.family.is_part_of_tree()
+    and now.family.is_newest_line(at, top)
+    and now.family.siblings.newest(at) == nowhere
+
+  tree.step_up(was.tree(), at)
+  prove now.family.has(was.tree().parent(at))
+    and field_at(now.region, at, :parent) == was.tree().parent(at)
+  is_due(began, now, at)
+}
+
 proof fn was_released(
   was: Arena,
   before: Arena,
