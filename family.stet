@@ -1,10 +1,8 @@
 // The links between blocks. Nothing here recurses or keeps a stack, so depth costs no memory.
 
-must only panic explicitly
-
 import ./chains { Chains }
 import ./header { Field, are_apart, field_at, get, has_header, set, shows_parents }
-import ./spans { Offset, nowhere }
+import ./spans { Offset, Span, nowhere }
 import ./tree { Tree, depth_is_bounded, is_ordered, line_of, line_through, step_up }
 import ./words { word }
 
@@ -210,7 +208,7 @@ fn depth_of(region: [u8], block: Offset, tree: ProofOnly<Tree>) -> Int {
 
   proof depth_is_bounded(tree, block)
   proof step_up(tree, block)
-  var depth = 0, at = get(region, block, :parent)
+  var depth: Span = 0, at = get(region, block, :parent)
   while at != nowhere {
     invariant (at == nowhere or tree.has(at)) and depth == tree.depth(block) - tree.depth(at) - 1
     decreases tree.depth(at) + 1

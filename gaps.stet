@@ -6,8 +6,6 @@
 //
 //   | tag | next gap | previous gap | ... | span |
 
-must only panic explicitly
-
 import ./chains { Chains }
 import ./spans { Class, Offset, Span, class_count, class_of, first_sure_class, grain, nowhere }
 import ./words { load, store, word }
@@ -179,6 +177,7 @@ fn with_follows_gap(tag: Span, is_set: Bool) -> Span {
 fn Gaps.find(self, region: [u8], span: Span) -> Offset? {
   require span >= grain
   proved require @is_valid(region) and span % grain == 0
+  claim terminates
   claim if result is some(gap) {
     @free.has(gap) and @free[gap] >= span
   } else {
@@ -216,6 +215,7 @@ fn Gaps.find(self, region: [u8], span: Span) -> Offset? {
 
     decreases if gap == nowhere { 0 } else { @lists.link(gap).age + 1 }
 
+    prove @lists.links_well(gap) and word(region, gap + next_field) == @lists.link(gap).older
     if span_at(region, gap) >= span { return gap }
     gap = load(region, gap + next_field)
   }

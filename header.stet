@@ -2,8 +2,6 @@
 //
 //   | header | the caller's bytes | label | padding |
 
-must only panic explicitly
-
 import ./spans { Offset, Span, grain, nowhere }
 import ./tree { Tree }
 import ./words { double_word, load, load_double, store, store_double, word }
@@ -95,6 +93,7 @@ pub fn create(edit region: [u8], at: Offset, serial: u64, size: Span, label: Str
 }
 
 pub fn serial_of(region: [u8], at: Offset) -> u64 {
+  require at + header_size <= region.size
   proved require has_header(region, at)
   claim result == body_at(region, at).serial
 

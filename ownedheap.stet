@@ -79,6 +79,8 @@ pub unique type OwnedHeap {
 
 // Makes a heap with a region of `capacity` bytes, rounded down to a multiple of 16. It never grows.
 pub fn OwnedHeap.new(capacity: Capacity) -> OwnedHeap {
+  claim never panics
+  claim terminates
   claim capacity - grain < result.capacity() <= capacity
   claim every block: Block {
     result.facts(block)
@@ -138,6 +140,8 @@ pub fn OwnedHeap.allocate(edit self, parent: Block, size: Size, label: Str = "")
   }
 
   claim never allocates
+  claim never panics except [serials_ran_out]
+  claim terminates
 
   owner = @locate(parent)
   if label.size > max_label_size { fail :label_too_long }
@@ -200,6 +204,8 @@ pub fn OwnedHeap.transfer(edit self, block: Block, new_parent: Block) fails Refu
   }
 
   claim never allocates
+  claim never panics
+  claim terminates
 
   top = @locate(block)
   receiver = @locate(new_parent)
@@ -231,6 +237,8 @@ pub fn OwnedHeap.set_limit(edit self, block: Block, limit: Size?) fails Refusal 
 
   claim every other: Block { other == block or @facts(other) == was.facts(other) }
   claim never allocates
+  claim never panics
+  claim terminates
 
   at = @locate(block)
   if limit is some(bytes) and header.get(@arena.region, at, :total) > bytes {
@@ -354,6 +362,8 @@ pub fn OwnedHeap.walk<E>(self, block: Block, visit: fn(View, Size) fails E) fail
 
 // Returns who holds what in a branch, with a line for each block.
 pub fn OwnedHeap.tree(self, block: Block) -> Text fails Refusal {
+  claim terminates
+
   var out = ""
   @walk(block, (view, depth) => {
     if depth > 0 { out.push('\n') }
@@ -366,7 +376,11 @@ pub fn OwnedHeap.tree(self, block: Block) -> Text fails Refusal {
 }
 
 // How much of the region no block covers. It may be in several gaps.
-pub fn OwnedHeap.free_bytes(self) -> Size { @arena.gaps.free_bytes }
+pub fn OwnedHeap.free_bytes(self) -> Size {
+  claim result == @capacity() - gaps.covered(@arena.gaps.used)
+
+  @arena.gaps.free_bytes
+}
 
 fn OwnedHeap.locate(self, block: Block) -> Offset fails Refusal {
   if not @has(block) { fail :freed }

@@ -1,19 +1,35 @@
 // This file is only here for its proofs, and the package's users can't import it.
-import ./ownedheap { Block, Facts, OwnedHeap, Refusal }
+import ./ownedheap { Block, Facts, OwnedHeap, Refusal, View }
 
-// Freeing allocates nothing of its own. On `free` itself, this claim would also forbid a caller's
-// `report` to allocate.
+// Freeing ends, and doesn't allocate or panic by itself. On `free`, these claims would also bind a
+// caller's `report`.
 pub fn count_freed(edit heap: OwnedHeap, block: Block, keeps_block: Bool) -> Int {
   claim never allocates
+  claim never panics
+  claim terminates
 
   var count = 0
   if keeps_block {
-    heap.free_children(block, _ => { count += 1 })
+    heap.free_children(block, _ => { count +%= 1 })
   } else {
-    heap.free(block, _ => { count += 1 })
+    heap.free(block, _ => { count +%= 1 })
   }
 
   count
+}
+
+// The same goes for a walk, and for all that a view can be asked.
+pub fn look_at_branch(heap: OwnedHeap, block: Block) fails Refusal {
+  claim never allocates
+  claim never panics
+  claim terminates
+
+  look_at(heap.view(block))
+  heap.walk(block, (view, _) => look_at(view))
+}
+
+fn look_at(view: View) {
+  _ = (view.block(), view.parent(), view.label(), view.bytes(), view.total(), view.limit())
 }
 
 // Whatever is written in a block's bytes is read back, and changes nothing else.
@@ -31,6 +47,8 @@ pub fn overwrite(edit heap: OwnedHeap, block: Block, contents: [u8]) fails Refus
     (other == block or heap.facts(other) == was.facts(other))
       and heap.has_expired(other) == was.has_expired(other)
   }
+
+  claim never panics
 
   heap.bytes(block).copy_from(contents)
 }

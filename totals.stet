@@ -1,8 +1,6 @@
 // Keeps the totals along a path, which runs from `first` up through its ancestors, and ends just
 // below `stop`. If `stop` is `nowhere`, the path includes the root.
 
-must only panic explicitly
-
 import ./header { Field, field_at, get, limit_at, set, shows_parents }
 import ./spans { Offset, nowhere }
 import ./tree { Tree, line_of, line_through, step_up }
