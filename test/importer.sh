@@ -1,0 +1,49 @@
+#!/bin/sh
+# Adds the package to a new program, and releases that. An importer checks generic and inline code
+# again for its own closures and failures, so a guard that's proved here can still stop its release.
+set -eu
+
+package=$(pwd)
+folder=$(mktemp -d)
+trap 'rm -rf "$folder"' EXIT
+cd "$folder"
+stet new app tool empty > /dev/null
+cd app
+
+stet add "$package" local/ownedheap > added.txt 2>&1
+cat added.txt
+if grep -q 'unproved guard' added.txt; then
+  echo "expected that adding the package reports no unproved guard"
+  exit 1
+fi
+
+rm -f src/main.tests
+cat > src/main.stet <<'END'
+import local/ownedheap { OwnedHeap }
+
+data TooDeep {}
+
+fn labels_seen() -> List<Text> {
+  claim terminates
+
+  var heap = OwnedHeap.new(4096), labels = List<Text>()
+  connection = heap.allocate(heap.root, 8, "connection")
+  name = heap.allocate(heap.root, 3, "name")
+  heap.bytes(name).copy_from("ada")
+  heap.set_limit(connection, 11)
+  heap.transfer(name, connection)
+  heap.walk(heap.root, (view, depth) => {
+    if depth > 2 { fail TooDeep {} }
+    labels.push(view.label())
+  })
+
+  heap.free_children(connection, gone => labels.push(gone.label()))
+  heap.free(connection, gone => labels.push(gone.label()))
+  labels
+}
+
+fn main() { Console.print(labels_seen().join(" ")) }
+END
+
+stet release
+test "$(out/main)" = "root connection name name connection"
