@@ -20,6 +20,10 @@ pub fn Model.total(self, id: Int) -> Int {
   @nodes[id].bytes.size + @nodes[id].children.sum(child => @total(child))
 }
 
+pub fn Model.depth(self, id: Int) -> Int {
+  if @nodes[id].parent is some(parent) { @depth(parent) + 1 } else { 0 }
+}
+
 // Lists a branch with parents first. The reverse is the order in which it's freed.
 pub fn Model.branch(self, id: Int) -> List<Int> {
   var ids: List<Int> = [id]

@@ -354,6 +354,13 @@ fn Pair.take_random_step(edit self, edit rng: random.Rng) {
   expect reports == freed.map(gone => @snapshot_in(before, gone))
 }
 
+fn Pair.expect_walk(self, top: Int) {
+  var visited = List<(Block, Int)>()
+  @heap.walk(@blocks[top], (view, depth) => visited.push((view.block(), depth)))
+  expect visited
+    == @model.branch(top).map(id => (@blocks[id], @model.depth(id) - @model.depth(top)))
+}
+
 fn Pair.expect_agreement(self) {
   for id, node in @model.nodes {
     expect @heap.has(@blocks[id]) == node.is_live
@@ -362,9 +369,7 @@ fn Pair.expect_agreement(self) {
     }
   }
 
-  var visited = List<Block>()
-  @heap.walk(@heap.root, (view, _) => visited.push(view.block()))
-  expect visited == @model.branch(model.root).map(id => @blocks[id])
+  @expect_walk(model.root)
 
   spaces = @spaces()
   expect spaces.all(space => space >= 0) and spaces.sum() == @heap.free_bytes()
@@ -397,6 +402,8 @@ test "any calls keep the rules, and agree with a plain model" (seed: u32, is_tig
     pair.take_random_step(edit rng)
     expect_rules(pair.heap, pair.blocks)
     pair.expect_agreement()
+    live = pair.model.branch(model.root)
+    pair.expect_walk(live[rng.below(live.size)])
   }
 
   // All the space comes back, in one piece.
