@@ -28,7 +28,6 @@ fn Arena.new(size: Capacity) -> (Arena, Offset) {
   var region = List.filled(size, u8(0))
   var gaps = Gaps.new(edit region)
   var starts = List.filled((size / grain).ceil_div(8), u8(0))
-  proof starts_empty(region, gaps, starts)
   at = place_block(edit region, edit gaps, edit starts, serial: 0, size: 0, label: "root")
     else panic("every Capacity has room for the root")
 
@@ -191,8 +190,6 @@ fn Arena.free(edit self, top: Offset, keeps_top: Bool, report: fn(View)) {
   proof is_due(was, unlinked, top)
   prove every child: Offset {
     if was.tree().parent(child) == top { was.tree().is_below(child, top) }
-  } by {
-    tree.step_up(was.tree(), child)
   }
 
   @release(top, report, was)
@@ -219,8 +216,8 @@ fn Arena.release_descendants(edit self, top: Offset, report: fn(View), began: Pr
   spec was = self
   proof family.freeing_starts(@family, @region)
   var at = family.newest_leaf(@region, top, @family)
-  proof family.first_leaf(@family, @region, top, at)
   while at != top {
+    // Only blocks below `top` have gone, and the headers of the rest are untouched.
     invariant @is_freed_up_to(was, top, at)
     decreases @gaps.used.size()
 
@@ -235,7 +232,6 @@ fn Arena.release_descendants(edit self, top: Offset, report: fn(View), began: Pr
   }
 
   spec emptied = self
-  proof can_be_released(was, emptied, top, top)
   header.set(edit @region, top, :newest_child, nowhere)
   @family = proof_only(Family { ..@family, tree: @tree().pruned(top, true) })
   proof was_emptied(was, emptied, self, top)
@@ -296,7 +292,6 @@ fn place_block(
 
   spec first_region = region
   spec first_gaps = gaps
-  proof gaps_are_smaller(gaps, region)
   span = try header.span_for(size, label.size)
   at = try gaps.reserve(edit region, span)
   spec reserved = region

@@ -60,7 +60,6 @@ pub fn newest_leaf(region: [u8], top: Offset, family: ProofOnly<Family>) -> Offs
 
   claim family.is_newest_line(result, top) and family.siblings.newest(result) == nowhere
 
-  proof line_of(family.tree, top)
   var at = top
   loop {
     invariant family.is_newest_line(at, top)
@@ -174,6 +173,8 @@ pub fn common_ancestor(
   difference = depth_of(region, first, tree) - depth_of(region, second, tree)
   for step in 0..difference {
     invariant tree.has(left) and tree.depth(left) == tree.depth(first) - step
+
+    // Going up from the deeper block passes no ancestor that the two share.
     invariant have_ancestors_of(tree, first, second, left, second)
 
     proof deeper_steps_up(tree, left, second)
@@ -182,7 +183,6 @@ pub fn common_ancestor(
 
   for step in 0..-difference {
     invariant tree.has(right) and tree.depth(right) == tree.depth(second) - step
-    invariant have_ancestors_of(tree, first, second, left, right)
 
     proof deeper_steps_up(tree, right, left)
     right = get(region, right, :parent)
@@ -207,13 +207,11 @@ fn depth_of(region: [u8], block: Offset, tree: ProofOnly<Tree>) -> Int {
   claim result == tree.depth(block) and 0 <= result < 1 << 32
 
   proof depth_is_bounded(tree, block)
-  proof step_up(tree, block)
   var depth: Span = 0, at = get(region, block, :parent)
   while at != nowhere {
     invariant (at == nowhere or tree.has(at)) and depth == tree.depth(block) - tree.depth(at) - 1
     decreases tree.depth(at) + 1
 
-    proof step_up(tree, at)
     depth += 1
     at = get(region, at, :parent)
   }

@@ -97,7 +97,6 @@ pub fn Gaps.reserve(edit self, edit region: [u8], span: Span) -> Offset? {
   proof links_stay(self, cut, region)
   @free_bytes -= span
   prove not @used.has(at)
-  proof covered_with(@used, at, span)
   @used = proof_only(@used.with_entry(at, span))
   proof cutting_is_valid(was, before, self, region, gap, span)
   prove @lists_agree(region)

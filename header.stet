@@ -195,7 +195,6 @@ pub proof fn body_stays(before: [u8], after: [u8], at: Offset) {
   claim body_at(after, at) == body_at(before, at) and end_of(after, at) == end_of(before, at)
 
   label_start = at + header_size + field_at(before, at, :size)
-  words.bytes_stay(before, after, at + header_size, label_start)
   words.bytes_stay(before, after, label_start, end_of(before, at))
 }
 
@@ -227,11 +226,4 @@ pub proof fn only_bytes_change(before: [u8], after: [u8], at: Offset) {
 
   claim body_at(after, at) == Body { ..body_at(before, at), bytes: after[start..end] }
   claim end_of(after, at) == end_of(before, at)
-
-  words.other_words_stay(
-    before,
-    after,
-    at + header_size,
-    at + header_size + field_at(before, at, :size),
-  )
 }

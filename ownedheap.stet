@@ -10,7 +10,7 @@ import ./chains { Chains }
 import ./family { Family }
 import ./gaps {
   Chunks, Gaps, chunk_facts, chunk_was_written, chunks_are_apart, chunks_were_written,
-  clear_space_is_one_gap, gaps_are_smaller, keeps_contents,
+  clear_space_is_one_gap, keeps_contents,
 }
 import ./header { Body, Field, body_at, field_at, header_size, limit_at }
 import ./spans { Offset, Span, grain, nowhere }
@@ -157,8 +157,6 @@ pub fn OwnedHeap.allocate(edit self, parent: Block, size: Size, label: Str = "")
     if before.tree().has(other) {
       @arena.block(@arena.tree().parent(other)) == before.block(before.tree().parent(other))
     }
-  } by {
-    tree.step_up(before.tree(), other)
   }
 
   Block { at, serial: @arena.last_serial }
@@ -211,7 +209,6 @@ pub fn OwnedHeap.transfer(edit self, block: Block, new_parent: Block) fails Refu
   receiver = @locate(new_parent)
   common = family.common_ancestor(@arena.region, top, receiver, proof_only(@arena.tree()))
   proof tree.is_ordered(@arena.tree())
-  prove (common == top) == @arena.tree().is_under(receiver, top)
   if common == top { fail :own_ancestor }
 
   // From `common` up, the totals count the branch already, so a move inside a full one is fine.
@@ -327,8 +324,6 @@ pub fn OwnedHeap.view(self, block: Block) -> View fails Refusal {
   }
 
   at = @locate(block)
-  proof shows_its_facts(@arena, at)
-  proof can_be_viewed(@arena, at)
   View { region: @arena.region, at }
 }
 
@@ -340,11 +335,10 @@ pub fn OwnedHeap.walk<E>(self, block: Block, visit: fn(View, Size) fails E) fail
   proof family.walk_starts(@arena.family, unseen, top)
   var at = top, depth: Size = 0
   loop {
+    // Each step comes to a block that hasn't been seen, so the walk ends.
     invariant @arena.family.is_walked_up_to(unseen, top, at)
-    invariant depth == @arena.tree().depth(at) - @arena.tree().depth(top)
     decreases unseen.size()
 
-    proof family.walk_is_inside(@arena.family, unseen, top, at)
     proof can_be_viewed(@arena, at)
     visit(View { region: @arena.region, at }, depth)
     (next, next_depth) = family.next_parents_first(

@@ -27,7 +27,6 @@ pub proof fn branches_follow_parents(heap: OwnedHeap, block: Block, top: Block) 
       }
   }
 
-  tree.step_up(heap.arena.tree(), block.at)
   tree.line_of(heap.arena.tree(), block.at)
 }
 

@@ -29,7 +29,6 @@ pub fn add(edit region: [u8], first: Offset, stop: Offset, change: Int, tree: Pr
   proof line_of(tree, first)
   var at = first
   while at != stop {
-    invariant is_path(tree, at, stop)
     invariant every above: Offset {
       if tree.is_under(at, above) { tree.is_under(first, above) }
     }
@@ -54,7 +53,6 @@ pub fn add(edit region: [u8], first: Offset, stop: Offset, change: Int, tree: Pr
     prove not is_total_on_path(tree, first, stop, at + Field.parent.position)
     prove field_at(region, at, :parent) == tree.parent(at)
     set(edit region, at, :total, get(region, at, :total) + change)
-    prove field_at(region, at, :parent) == tree.parent(at)
     at = get(region, at, :parent)
   }
 }
@@ -85,6 +83,7 @@ pub fn first_over_limit(
       if tree.is_under(at, above) { tree.is_under(first, above) }
     }
 
+    // No block that's been passed was too full.
     invariant every above: Offset {
       if is_on_path(tree, first, stop, above) and is_too_full(region, above, extra) {
         tree.is_under(at, above)
@@ -134,8 +133,6 @@ proof fn path_goes_on(tree: Tree, at: Offset, stop: Offset) {
     if tree.is_under(at, above) { tree.has(above) }
   }
 
-  step_up(tree, at)
-  line_of(tree, at)
   line_of(tree, stop)
   line_of(tree, tree.parent(at))
 }

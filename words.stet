@@ -71,12 +71,4 @@ pub proof fn bytes_stay(before: [u8], after: [u8], start: Int, end: Int) {
   }
 
   claim after[start..end] == before[start..end]
-
-  prove every at in start..end { after[at] == before[at] } by { word_has_byte(before, after, at) }
-}
-
-proof fn word_has_byte(before: [u8], after: [u8], at: Int) {
-  require after.size == before.size, before.size % 4 == 0, 0 <= at < before.size <= 1 << 32
-  require word(after, at - at % 4) == word(before, at - at % 4)
-  claim after[at] == before[at]
 }

@@ -4,6 +4,7 @@ part of ownedheap
 
 spec fn Arena.tree(self) -> Tree { @family.tree }
 
+// The rule that every OwnedHeap keeps between calls.
 spec fn Arena.is_valid(self) -> Bool {
   @is_sound() and @family.is_shown(@region) and @counts(@tree())
 }
@@ -112,12 +113,6 @@ spec fn Arena.has_chunks_of(self, was: Arena) -> Bool {
     and @region.size == was.region.size
 }
 
-proof fn starts_empty(region: [u8], gaps: Gaps, starts: [u8]) {
-  require gaps.is_valid(region), region.size % grain == 0, region.size <= starts.size * 8 * grain
-  require every at: Offset { not gaps.used.has(at) }, every bits in starts { bits == 0 }
-  claim is_laid_out(region, gaps, starts)
-}
-
 proof fn blocks_are_apart(arena: Arena) {
   require arena.is_sound()
   claim header.are_apart(arena.tree(), arena.region.size)
@@ -141,12 +136,10 @@ proof fn only_root_is_valid(arena: Arena, root: Offset) {
   require is_new(arena.region, root, 0), body_at(arena.region, root).serial == 0
   claim arena.is_valid() and root % grain == 0
 
-  prove arena.is_sound()
-
-  blocks_are_apart(arena)
   tree.lone_root_is_empty(root)
 }
 
+// Reserving or releasing a chunk leaves the other blocks as they were.
 proof fn contents_stay(before: [u8], gaps: Gaps, starts: [u8], kept: Chunks, after: [u8]) {
   require is_laid_out(before, gaps, starts),
     after.size == before.size,
@@ -184,6 +177,7 @@ spec fn is_changeable(chunks: Chunks, place: Int) -> Bool {
   }
 }
 
+// Editing links, totals and limits disturbs no gap, and no block's bytes or label.
 proof fn headers_were_edited(was: Arena, now: Arena) {
   require was.is_laid_out(), now.has_chunks_of(was)
   require every place: Int {
@@ -258,12 +252,6 @@ proof fn was_recounted(was: Arena, now: Arena) {
   }
 
   headers_were_edited(was, now)
-  prove every at: Offset {
-    if was.tree().has(at) {
-      family.have_same_links(was.region, now.region, at)
-        and has_same(was.region, now.region, at, :parent)
-    }
-  }
 }
 
 proof fn was_limited(was: Arena, now: Arena, limited: Offset) {
@@ -292,6 +280,7 @@ proof fn was_limited(was: Arena, now: Arena, limited: Offset) {
   }
 }
 
+// A block that has just been placed is ready to be linked.
 proof fn was_placed(was: Arena, now: Arena, leaf: Offset, owner: Offset, size: Span) {
   require was.is_valid(), now.is_laid_out(), was.tree().has(owner), not was.gaps.used.has(leaf)
   require now.family == Family { ..was.family, tree: was.tree().with_leaf(leaf, owner, size) }
@@ -309,11 +298,10 @@ proof fn was_placed(was: Arena, now: Arena, leaf: Offset, owner: Offset, size: S
   claim now.is_sound() and now.family.is_linked(now.region) and not now.family.siblings.has(leaf)
   claim leaf % grain == 0 and header.are_apart(now.tree(), now.region.size)
 
-  prove now.is_sound()
-
   blocks_are_apart(now)
 }
 
+// A new leaf adds its size to the totals from its owner up.
 proof fn path_of_leaf(before: Arena, after: Arena, leaf: Offset, owner: Offset, size: Span) {
   spec was = before.tree()
   spec now = after.tree()
@@ -338,10 +326,10 @@ proof fn path_of_leaf(before: Arena, after: Arena, leaf: Offset, owner: Offset, 
   tree.adding(before.tree(), leaf, owner, size)
   tree.leaf_line(before.tree(), leaf, owner, size, owner)
   tree.line_of(before.tree(), owner)
-  tree.step_up(after.tree(), leaf)
   totals_fit(after)
 }
 
+// A move only changes the totals on the two paths that end below `common`.
 proof fn paths_of_move(arena: Arena, top: Offset, receiver: Offset, common: Offset) {
   spec was = arena.tree()
   spec now = was.moved(top, receiver)
@@ -373,7 +361,6 @@ proof fn paths_of_move(arena: Arena, top: Offset, receiver: Offset, common: Offs
 
   tree.is_ordered(arena.tree())
   tree.step_up(arena.tree(), top)
-  prove not arena.tree().is_under(receiver, top)
   tree.moving(arena.tree(), top, receiver)
   blocks_are_apart(arena)
   tree.held_fits(arena.tree().moved(top, receiver), arena.region.size)
@@ -384,6 +371,7 @@ proof fn same_blocks_are_linked(family: Family, region: [u8], tree: Tree) {
   claim Family { ..family, tree }.is_linked(region)
 }
 
+// What's freed comes off the totals from the lowest block that stays.
 proof fn path_of_freeing(arena: Arena, top: Offset, keeps_top: Bool) {
   spec was = arena.tree()
   spec now = was.pruned(top, keeps_top)
@@ -411,7 +399,6 @@ proof fn path_of_freeing(arena: Arena, top: Offset, keeps_top: Bool) {
   claim was.is_under(top, top)
 
   tree.is_ordered(arena.tree())
-  tree.step_up(arena.tree(), top)
   tree.pruning(arena.tree(), top, keeps_top)
 }
 
@@ -433,6 +420,7 @@ proof fn can_be_released(was: Arena, now: Arena, top: Offset, at: Offset) {
   claim now.gaps.used.has(at) and is_viewable(now.region, at)
 }
 
+// A block whose header and parent are untouched is shown as it was when the freeing began.
 proof fn is_due(began: Arena, now: Arena, at: Offset) {
   spec parent = began.tree().parent(at)
 
@@ -440,8 +428,6 @@ proof fn is_due(began: Arena, now: Arena, at: Offset) {
   require has_same(began.region, now.region, at, :parent), is_kept(began.region, now.region, parent)
 
   claim facts_shown(now.region, at) == began.facts(at)
-
-  shows_its_facts(began, at)
 }
 
 proof fn leaf_is_due(began: Arena, was: Arena, now: Arena, top: Offset, at: Offset) {
@@ -462,12 +448,10 @@ proof fn leaf_is_due(began: Arena, was: Arena, now: Arena, top: Offset, at: Offs
     and now.family.is_newest_line(at, top)
     and now.family.siblings.newest(at) == nowhere
 
-  tree.step_up(was.tree(), at)
-  prove now.family.has(was.tree().parent(at))
-    and field_at(now.region, at, :parent) == was.tree().parent(at)
   is_due(began, now, at)
 }
 
+// One step of a freeing.
 proof fn was_released(
   was: Arena,
   before: Arena,
@@ -498,6 +482,7 @@ proof fn was_released(
   prove now.family.is_freed_up_to(now.region, top, next)
 }
 
+// Once all that's below `top` has gone, no stale link is left but its own.
 proof fn was_emptied(was: Arena, before: Arena, now: Arena, top: Offset) {
   require was.is_sound(),
     was.tree().has(top),
@@ -548,15 +533,11 @@ proof fn leaf_can_be_viewed(arena: Arena, at: Offset) {
     arena.tree().has(at),
     field_at(arena.region, at, :parent) == arena.tree().parent(at)
   claim is_viewable(arena.region, at)
-
-  tree.step_up(arena.tree(), at)
 }
 
 proof fn can_be_viewed(arena: Arena, at: Offset) {
   require arena.is_valid(), arena.tree().has(at)
   claim is_viewable(arena.region, at)
-
-  leaf_can_be_viewed(arena, at)
 }
 
 proof fn top_was_released(was: Arena, now: Arena, top: Offset) {
@@ -615,19 +596,15 @@ proof fn writing_is_safe(arena: Arena, written: List<u8>, at: Offset) {
   contents_stay(arena.region, arena.gaps, arena.starts, arena.gaps.used.without(at), written)
   header.only_bytes_change(arena.region, written, at)
   prove now.is_laid_out()
-  prove family.have_same_links(arena.region, written, at)
   prove now.family.is_linked(written)
 }
 
+// If no gap is large enough, then nor is any stretch between the blocks.
 proof fn no_gap_is_no_room(arena: Arena, size: Size, label_size: Size) {
   require arena.is_sound(), arena.gaps.has_no_gap_of(header.exact_span(size, label_size))
   claim every start: Offset {
     not arena.is_clear(start, start + header_size + size + label_size)
   } by {
-    prove every at: Offset {
-      if arena.gaps.used.get(at) is some(span) { fills_chunk(arena.region, at, span) }
-    }
-
     clear_space_is_one_gap(arena.gaps, arena.region, start, header.exact_span(size, label_size))
   }
 }
@@ -638,7 +615,6 @@ proof fn shows_its_facts(arena: Arena, at: Offset) {
   claim body_at(arena.region, at).bytes.size == arena.tree().size(at)
 
   tree.step_up(arena.tree(), at)
-  can_be_viewed(arena, at)
 }
 
 proof fn facts_after_freeing(was: Arena, now: Arena, top: Offset, keeps_top: Bool) {
@@ -655,8 +631,6 @@ proof fn facts_after_freeing(was: Arena, now: Arena, top: Offset, keeps_top: Boo
   claim every at: Offset {
     change = if was.tree().is_under(top, at) { -was.tree().freed_bytes(top, keeps_top) } else { 0 }
     if now.tree().has(at) { plus(was.facts(at), change) == now.facts(at) }
-  } by {
-    tree.step_up(now.tree(), at)
   }
 
   claim now.tree().has(was.tree().root)

@@ -61,7 +61,6 @@ proof fn deeper_steps_up(tree: Tree, at: Offset, other: Offset) {
     and tree.depth(at) > 0
   claim have_ancestors_of(tree, at, other, tree.parent(at), other)
 
-  step_up(tree, at)
   line_of(tree, other)
 }
 
@@ -117,6 +116,7 @@ pub spec fn Family.is_freed_up_to(self, region: [u8], top: Offset, at: Offset) -
     }
 }
 
+// After a leaf, its parent is next, unless it has an older sibling.
 proof fn freeing_a_leaf(family: Family, region: [u8], top: Offset, at: Offset) {
   require family.is_freed_up_to(region, top, at), at != top
 
@@ -152,6 +152,7 @@ proof fn freeing_a_leaf(family: Family, region: [u8], top: Offset, at: Offset) {
   }
 }
 
+// In that case, the older sibling's newest leaf is next.
 proof fn going_down(family: Family, region: [u8], top: Offset, at: Offset, next: Offset) {
   require family.is_freed_up_to(region, top, at),
     at != top,
@@ -219,7 +220,6 @@ pub proof fn walk_is_inside(family: Family, unseen: SpecSet<Offset>, top: Offset
   claim 0 <= tree.depth(top) <= tree.depth(at) < 1 << 32
 
   line_of(family.tree, at)
-  step_up(family.tree, top)
   depth_is_bounded(family.tree, at)
 }
 
@@ -237,13 +237,7 @@ proof fn walk_goes_down(
 
   tree = family.tree
   is_ordered(tree)
-  step_up(tree, child)
   step_up(tree, at)
-  prove every other: Offset {
-    if tree.parent(other) == at { tree.is_below(other, top) and other != at }
-  } by {
-    step_up(tree, other)
-  }
 }
 
 proof fn walk_goes_across(
@@ -284,16 +278,6 @@ pub proof fn freeing_starts(family: Family, region: [u8]) {
   }
 }
 
-pub proof fn first_leaf(family: Family, region: [u8], top: Offset, at: Offset) {
-  require family.is_shown(region),
-    family.tree.has(top),
-    family.is_newest_line(at, top),
-    family.siblings.newest(at) == nowhere
-  claim family.is_freed_up_to(region, top, at)
-
-  freeing_starts(family, region)
-}
-
 pub spec fn have_same_links(before: [u8], after: [u8], at: Offset) -> Bool {
   field_at(after, at, :newest_child) == field_at(before, at, :newest_child)
     and field_at(after, at, :older_sibling) == field_at(before, at, :older_sibling)
@@ -308,6 +292,5 @@ pub proof fn descendants_are_gone(family: Family, top: Offset, at: Offset) {
   decreases max(family.tree.depth(at), 0)
   claim not family.has(at)
 
-  step_up(family.tree, at)
   if family.tree.parent(at) != top { descendants_are_gone(family, top, family.tree.parent(at)) }
 }

@@ -270,11 +270,6 @@ proof fn links_stay(gaps: Gaps, before: [u8], after: [u8]) {
   claim gaps.lists_agree(after)
 }
 
-pub proof fn gaps_are_smaller(gaps: Gaps, region: [u8]) {
-  require gaps.is_valid(region)
-  claim gaps.has_no_gap_of(spans.max_span + 1)
-}
-
 pub proof fn chunks_are_apart(gaps: Gaps, region: [u8]) {
   require gaps.is_valid(region)
   claim every first: Offset {
@@ -330,7 +325,6 @@ pub proof fn chunk_was_written(gaps: Gaps, before: [u8], after: [u8], chunk: Off
 
   claim gaps.is_valid(after) and keeps_contents(gaps.used.without(chunk), before, after)
 
-  chunks_are_apart(gaps, before)
   chunks_were_written(gaps, before, after)
 }
 
@@ -366,5 +360,4 @@ pub proof fn clear_space_is_one_gap(gaps: Gaps, region: [u8], start: Offset, spa
   claim not gaps.has_no_gap_of(span)
 
   every_place_is_covered(gaps, region.size, 0, start)
-  chunk_facts(gaps, region, chunk_over(gaps, 0, start))
 }

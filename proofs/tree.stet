@@ -32,7 +32,6 @@ pub proof fn line_of(tree: Tree, at: Offset) {
 
   claim if tree.has(at) { tree.is_under(at, at) and tree.is_under(at, tree.root) }
 
-  step_up(tree, at)
   if tree.has(at) { line_of(tree, tree.parent(at)) }
 }
 
@@ -48,14 +47,13 @@ pub proof fn line_through(tree: Tree, at: Offset, middle: Offset) {
     if tree.is_under(at, top) { tree.is_under(middle, top) or tree.is_under(top, middle) }
   }
 
-  step_up(tree, at)
   if at != middle { line_through(tree, tree.parent(at), middle) }
 }
 
 // The same as `line_of`, for every block.
 pub proof fn is_ordered(tree: Tree) {
   require tree.is_valid()
-  claim every at: Offset { tree.has(at) == tree.is_under(at, at) } by { step_up(tree, at) }
+  claim every at: Offset { tree.has(at) == tree.is_under(at, at) }
   claim every at: Offset {
     every top: Offset {
       if tree.is_under(at, top) {
@@ -83,7 +81,6 @@ proof fn one_more_ancestor(tree: Tree, at: Offset, end: Int) {
       0
     }
 
-  step_up(tree, at)
   line_of(tree, tree.parent(at))
   if end > 0 { one_more_ancestor(tree, at, end - 1) }
 }
@@ -95,7 +92,6 @@ pub proof fn depth_is_bounded(tree: Tree, at: Offset) {
   claim tree.depth(at) + 1 == tree.ancestors_before(at, offset_count)
   claim -1 <= tree.depth(at) < offset_count
 
-  step_up(tree, at)
   one_more_ancestor(tree, at, offset_count)
   if tree.has(at) { depth_is_bounded(tree, tree.parent(at)) }
 }
@@ -133,8 +129,6 @@ pub proof fn leaf_line(tree: Tree, leaf: Offset, parent: Offset, size: Span, at:
   }
 
   now = tree.with_leaf(leaf, parent, size)
-  step_up(tree, at)
-  step_up(now, at)
   if now.has(at) { leaf_line(tree, leaf, parent, size, now.parent(at)) }
 }
 
@@ -169,8 +163,6 @@ pub proof fn adding(tree: Tree, leaf: Offset, parent: Offset, size: Span) {
   } by {
     leaf_held(tree, leaf, parent, size, top, offset_count)
   }
-
-  prove tree.with_leaf(leaf, parent, size).is_valid()
 }
 
 proof fn pruned_line(tree: Tree, top: Offset, keeps_top: Bool, at: Offset) {
@@ -181,8 +173,6 @@ proof fn pruned_line(tree: Tree, top: Offset, keeps_top: Bool, at: Offset) {
       == (tree.is_under(at, above) and not tree.is_freed(at, top, keeps_top))
   }
 
-  step_up(tree, at)
-  step_up(tree.pruned(top, keeps_top), at)
   if tree.has(at) { pruned_line(tree, top, keeps_top, tree.parent(at)) }
 }
 
@@ -194,17 +184,11 @@ proof fn pruned_held(tree: Tree, top: Offset, keeps_top: Bool, above: Offset, en
   claim tree.pruned(top, keeps_top).held_before(above, end)
     == tree.held_before(above, end) - if tree.is_under(top, above) { gone } else { 0 }
 
-  step_up(tree, top)
   if end > 0 {
     pruned_line(tree, top, keeps_top, end - 1)
     if tree.is_under(end - 1, top) { line_through(tree, end - 1, top) }
     pruned_held(tree, top, keeps_top, above, end - 1)
   }
-}
-
-proof fn holds_itself(tree: Tree, top: Offset, end: Int) {
-  require tree.is_under(top, top), top < end <= offset_count
-  claim tree.held_before(top, end) >= tree.size(top)
 }
 
 // What's freed is taken from the ancestors of `top`, and from no other branch.
@@ -213,10 +197,7 @@ pub proof fn pruning(tree: Tree, top: Offset, keeps_top: Bool) {
 
   spec now = tree.pruned(top, keeps_top)
   claim now.is_valid()
-  claim tree.freed_bytes(top, keeps_top) >= 0 by {
-    step_up(tree, top)
-    holds_itself(tree, top, offset_count)
-  }
+  claim tree.freed_bytes(top, keeps_top) >= 0
 
   claim every above: Offset {
     if not tree.is_freed(above, top, keeps_top) {
@@ -228,16 +209,11 @@ pub proof fn pruning(tree: Tree, top: Offset, keeps_top: Bool) {
     pruned_held(tree, top, keeps_top, above, offset_count)
   }
 
-  step_up(tree, tree.root)
-  line_of(tree, top)
   prove every at: Offset {
     if tree.has(at) and tree.is_under(tree.parent(at), top) { tree.is_below(at, top) }
   } by {
-    step_up(tree, at)
     line_of(tree, tree.parent(at))
   }
-
-  prove tree.pruned(top, keeps_top).is_valid()
 }
 
 proof fn moved_line(tree: Tree, top: Offset, receiver: Offset, at: Offset) {
@@ -256,8 +232,6 @@ proof fn moved_line(tree: Tree, top: Offset, receiver: Offset, at: Offset) {
   }
 
   now = tree.moved(top, receiver)
-  step_up(tree, at)
-  step_up(now, at)
   is_ordered(tree)
   prove every above: Offset {
     if tree.is_under(receiver, above) { not tree.is_under(above, top) }
@@ -313,16 +287,7 @@ pub proof fn moving(tree: Tree, top: Offset, receiver: Offset) {
   }
 
   line_of(tree, receiver)
-  step_up(tree, receiver)
-  step_up(tree, tree.root)
   is_ordered(tree)
-  prove every at: Offset {
-    tree.is_under(at, top) == (tree.has(at) and (at == top or tree.is_under(tree.parent(at), top)))
-  } by {
-    step_up(tree, at)
-  }
-
-  prove tree.moved(top, receiver).is_valid()
 }
 
 // The one child of `top` whose branch has `at`.
@@ -341,8 +306,6 @@ proof fn one_child_leads_there(tree: Tree, at: Offset, top: Offset) {
       == (tree.is_below(at, top) and child == tree.child_toward(at, top))
   }
 
-  step_up(tree, at)
-  step_up(tree, top)
   line_of(tree, tree.parent(at))
   if tree.has(at) { one_child_leads_there(tree, tree.parent(at), top) }
 }
@@ -356,7 +319,6 @@ proof fn children_hold_the_rest(tree: Tree, top: Offset, children: [Offset], end
   if end > 0 {
     children_hold_the_rest(tree, top, children, end - 1)
     one_child_leads_there(tree, end - 1, top)
-    step_up(tree, top)
     one_more_block(
       tree,
       children,
@@ -386,8 +348,4 @@ pub proof fn held_adds_up(tree: Tree, top: Offset, children: [Offset]) {
   children_hold_the_rest(tree, top, children, offset_count)
 }
 
-pub proof fn lone_root_is_empty(root: Offset) {
-  claim Tree.new(root).held(root) == 0
-
-  prove every end in 0..=offset_count { Tree.new(root).held_before(root, end) == 0 }
-}
+pub proof fn lone_root_is_empty(root: Offset) { claim Tree.new(root).held(root) == 0 }
