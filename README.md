@@ -63,22 +63,59 @@ In bench/main.stet, among 1,000 connections, allocating and freeing a block took
 transfer 16 ns. A chain 89 million deep, which fills the largest region, was freed in 2 seconds.
 
 ## What's proved
-- A refused `allocate`, `transfer`, `set_limit`, `free` or `free_children` leaves every byte of the
-  heap as it was.
-- Those five calls allocate no memory outside the region, apart from what your `report` does.
-- `free` is refused exactly when `has` is false or the block is the root, and `free_children`
-  exactly when `has` is false.
-- The size classes that gaps are sorted into are in order of size.
+These hold for a heap of any size, after any calls, and whatever you write in your blocks. They're
+proved of the real headers and free lists, down to the region's bytes.
 
-The proofs about freeing are checked for the `report` functions that this project passes.
+**The spec's rules** (rules.stet)
+- No block is its own ancestor, and every block is under the root.
+- No branch holds more than its limit.
+- A total is the block's own bytes plus its children's totals.
+- No two blocks overlap.
+
+**Each call** (ownedheap.stet)
+- `allocate`, `transfer`, `set_limit`, `free` and `free_children` are only refused for a reason
+  that's true, and then leave every byte of the heap as it was. `:over_limit` names the nearest
+  limit in the way. `:no_room` means that no stretch between the blocks is large enough, so freed
+  space can all be used again.
+- When one succeeds, it does what the table above says, and changes no other block's parent, label,
+  bytes or limit. The only totals that change are those above what came, moved or went.
+- A new block is all zeros. Freeing frees the whole branch, and nothing else.
+- `has` says whether the block is there, and `view` shows the facts that these rules are about.
+- `free_bytes` is the region's size, less what the blocks take of it.
+
+**Handles and bytes** (proved.stet)
+- A freed block's handle stays dead, whatever is called or written afterward.
+- What you write by `bytes` is read back, and changes no other block.
+
+**Running**
+- Those five calls, `walk` and `view` always end, allocate nothing outside the region, and don't
+  recurse or panic. The one exception is that a heap's 2^64th allocation panics.
+- `tree` always ends. Every offset, index and sum in the package is in range.
+- As each block is freed, its children have gone, and its view is as it was when the freeing began.
+
+### Where the proofs stop
+- They don't cover what your `report` or `visit` does, or a heap whose `report` has panicked. Those
+  about freeing and walking are checked for the functions that this project passes.
+- A handle from another heap breaks no rule, but may be taken for one of this heap's blocks.
+- Running out of memory, in `new` or `tree`, isn't covered. Nor is how long a call takes.
+- `stet add` reports 4 calls of `panic`, and 7 loops that may not terminate, since it doesn't use
+  the claims. Three of those panics are never reached, and the fourth is the exception above. To
+  have your own release prove that the loops end, write `claim terminates` on your function.
+  `must terminate` doesn't use the claims either, and so rejects the package.
+- Your first release takes some seconds longer, since it proves the package's offsets again.
 
 ## What's only tested
 These are checked after each of thousands of random calls, against a plain model:
-- No block becomes its own ancestor, no branch exceeds its limit, and a total is always the block's
-  own bytes plus its children's totals.
-- A call is refused only when it has to be.
-- Freeing reports each block of the branch once, children first, and frees nothing else.
-- Blocks start as zeros and never overlap, old handles stay dead, and freed space all comes back.
+- `report` is called once for each block of the branch, with newer siblings before older ones.
+- `walk` visits each block once, in order, with its depth. A transferred block becomes the newest.
 
-Nothing in the package recurses, and test/large.stet frees a chain two million deep. Offsets into
-the region are checked at run time, so one that's out of bounds would panic.
+The model also checks the proved rules, in case a claim is wrong. Examples check the text of `tree`.
+gaps.tests puts a gap in every size class, and reserves random chunks in the largest region.
+test/large.stet frees a chain two million deep, and test/importer.sh releases a program that has
+added the package.
+
+## Changing it
+The proofs rest on two models that are never compiled. tree.stet says who owns whom, and
+chains.stet stands for the lists of siblings and of gaps. `Arena.is_valid`, in proofs/arena.stet,
+says that the region agrees with them, and facts.stet has the words that the claims use. To read a
+file without its proofs, run `stet doc FILE --code`.
