@@ -77,9 +77,10 @@ proved of the real headers and free lists, down to the region's bytes.
   that's true, and then leave every byte of the heap as it was. `:over_limit` names the nearest
   limit in the way. `:no_room` means that no stretch between the blocks is large enough, so freed
   space can all be used again.
-- When one succeeds, it does what the table above says, and changes no other block's parent, label,
-  bytes or limit. The only totals that change are those above what came, moved or went.
-- A new block is all zeros. Freeing frees the whole branch, and nothing else.
+- A new block is all zeros, and has the parent, size and label that were asked for. A transfer sets
+  the block's parent, and `set_limit` its limit. Freeing frees the whole branch, and nothing else.
+- None of them changes another block's parent, label, bytes or limit. The only totals that change
+  are those above what came, moved or went.
 - `has` says whether the block is there, and `view` shows the facts that these rules are about.
 - `free_bytes` is the region's size, less what the blocks take of it.
 
@@ -98,7 +99,7 @@ proved of the real headers and free lists, down to the region's bytes.
   about freeing and walking are checked for the functions that this project passes.
 - A handle from another heap breaks no rule, but may be taken for one of this heap's blocks.
 - Running out of memory, in `new` or `tree`, isn't covered. Nor is how long a call takes.
-- `stet add` reports 4 calls of `panic`, and 7 loops that may not terminate, since it doesn't use
+- `stet add` reports 4 calls of `panic`, and 9 loops that may not terminate, since it doesn't use
   the claims. Three of those panics are never reached, and the fourth is the exception above. To
   have your own release prove that the loops end, write `claim terminates` on your function.
   `must terminate` doesn't use the claims either, and so rejects the package.
