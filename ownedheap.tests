@@ -197,6 +197,14 @@ test "a label can't add a line to a tree, or control the terminal" {
   expect heap.tree(block) == "é\u{fffd}root\u{fffd}[2J\u{fffd}\u{fffd}: 0 own, 0 total"
 }
 
+test "a label that starts with spaces doesn't pass its block off as a sibling's child" {
+  var honest = OwnedHeap.new(1024), forged = OwnedHeap.new(1024)
+  _ = honest.allocate(honest.allocate(honest.root, 0, "admin"), 0, "upload")
+  _ = forged.allocate(forged.root, 0, "admin")
+  _ = forged.allocate(forged.root, 0, "  upload")
+  expect forged.tree(forged.root) != honest.tree(honest.root)
+}
+
 test "a very deep tree numbers its levels" {
   var heap = OwnedHeap.new(4096)
   var block = heap.root
