@@ -1,4 +1,5 @@
 import random
+import unicode
 import ./model { Model, Outcome }
 
 test "a block has its own bytes, a label and a parent" {
@@ -213,6 +214,56 @@ test "a very deep tree numbers its levels" {
   tree = heap.tree(heap.root)
   expect tree.lines()[32] == " ".repeat(64) + "link: 0 own, 0 total"
   expect tree.lines()[33] == " ".repeat(64) + "[depth 33] link: 0 own, 0 total"
+}
+
+// Braille and hieroglyphs have blanks that Unicode counts as a symbol and as letters.
+fn looks_blank(c: Char) -> Bool {
+  c.is_space()
+    or unicode.is_default_ignorable(c)
+    or unicode.char_width(c) == 0
+    or c is '\u{2800}' | '\u{13441}' | '\u{13442}'
+}
+
+// The depth that a person would read from a line of a tree.
+fn apparent_depth(line: Str) -> Int? {
+  (margin, rest) = unicode.split_prefix_where(line, looks_blank)
+  if rest.strip_prefix("[depth ") is some(number) { return number.cut(']').0.to_int() }
+  columns = unicode.display_width(margin)
+  if columns % 2 == 0 { columns / 2 } else { none }
+}
+
+type LabelPart = indent | blank(u32) | depth(u8) | text(Text)
+
+const blanks: List<Char> = all_blanks()
+
+fn all_blanks() -> List<Char> {
+  var found = List<Char>()
+  for code in 0..0x14000 {
+    if Char.of(u32(code)) is some(c) and looks_blank(c) { found.push(c) }
+  }
+
+  found
+}
+
+test "whatever its label, a block is shown at its depth" (parts: List<LabelPart>) {
+  texts = parts.map(part => match part {
+    :indent => "  "
+    :blank(choice) => "{blanks[choice % blanks.size]}"
+    :depth(depth) => "[depth {depth}] "
+    :text(text) => text
+  })
+
+  label = copy texts.join("").first_bytes(max_label_size)
+  var heap = OwnedHeap.new(1 << 14)
+  var block = heap.root
+  for _ in 0..40 { block = heap.allocate(block, 0, label) }
+
+  tree = heap.tree(heap.root)
+  expect tree.lines().size == 41
+  for depth, line in tree.lines() {
+    expect apparent_depth(line) == depth
+    expect depth == 0 or line.contains(printf.replace_control_chars(label))
+  }
 }
 
 data Found { size: Int }
