@@ -32,3 +32,5 @@
 - A label has at most 255 bytes, since no total counts it.
 - A tree prints an empty label as `(block)`, and a control character as U+FFFD. Past 32 levels it
   stops indenting and prints each depth.
+- A tree puts a label in quotes unless it starts with an ASCII letter or digit, so that it can't
+  pass for an indent or a depth.

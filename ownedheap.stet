@@ -437,9 +437,15 @@ pub fn View.parent(self) -> Block? {
 }
 
 fn View.describe(self, edit out: Text) {
-  // A label may come from a peer, who mustn't be able to add lines of their own.
-  label = @label()
-  if label.is_empty() { out.add("(block)") } else { out.add(printf.replace_control_chars(label)) }
+  out.add(printed_label(@label()))
   out.add(": {@bytes().size} own, {@total()} total")
   if @limit() is some(limit) { out.add(", limit {limit}") }
+}
+
+// A label may come from a peer, who mustn't be able to add lines, or to change a line's depth. Too
+// many characters look blank to list them, so a label is quoted unless it's sure to start visibly.
+fn printed_label(label: Str) -> Text {
+  first = label.get(0) else return "(block)"
+  safe = printf.replace_control_chars(label)
+  if first.is_letter() or first.is_digit() { safe } else { "\"{safe}\"" }
 }

@@ -195,7 +195,7 @@ test "a tree shows who holds what, in the order that they joined" {
 test "a label can't add a line to a tree, or control the terminal" {
   var heap = OwnedHeap.new(1024)
   block = heap.allocate(heap.root, 0, "é\nroot\u{1b}[2J\u{2028}\u{202e}")
-  expect heap.tree(block) == "é\u{fffd}root\u{fffd}[2J\u{fffd}\u{fffd}: 0 own, 0 total"
+  expect heap.tree(block) == "\"é\u{fffd}root\u{fffd}[2J\u{fffd}\u{fffd}\": 0 own, 0 total"
 }
 
 test "a label that starts with spaces doesn't pass its block off as a sibling's child" {
@@ -204,6 +204,22 @@ test "a label that starts with spaces doesn't pass its block off as a sibling's 
   _ = forged.allocate(forged.root, 0, "admin")
   _ = forged.allocate(forged.root, 0, "  upload")
   expect forged.tree(forged.root) != honest.tree(honest.root)
+}
+
+test "a label is quoted unless it starts with an ASCII letter or digit" {
+  var heap = OwnedHeap.new(1024)
+  for label in ["séance", "10.0.0.7", " padded", "(block)", ""] {
+    _ = heap.allocate(heap.root, 0, label)
+  }
+
+  expect heap.tree(heap.root) == """
+    root: 0 own, 0 total
+      séance: 0 own, 0 total
+      10.0.0.7: 0 own, 0 total
+      " padded": 0 own, 0 total
+      "(block)": 0 own, 0 total
+      (block): 0 own, 0 total
+    """
 }
 
 test "a very deep tree numbers its levels" {
