@@ -330,6 +330,8 @@ pub fn OwnedHeap.view(self, block: Block) -> View fails Refusal {
 // Visits each block of a branch with its depth below `block`: parents before their children, and
 // older siblings before newer ones. It stops at the first call that fails.
 pub fn OwnedHeap.walk<E>(self, block: Block, visit: fn(View, Size) fails E) fails Refusal | E {
+  claim if not @has(block) { fails Refusal.freed }
+
   top = @locate(block)
   spec var unseen = SpecSet<Offset>.of(range_list(0, 1 << 32))
   proof family.walk_starts(@arena.family, unseen, top)
@@ -356,6 +358,7 @@ pub fn OwnedHeap.walk<E>(self, block: Block, visit: fn(View, Size) fails E) fail
 
 // Returns who holds what in a branch, with a line for each block.
 pub fn OwnedHeap.tree(self, block: Block) -> Text fails Refusal {
+  claim if @has(block) { succeeds } else { fails :freed }
   claim terminates
 
   var out = ""

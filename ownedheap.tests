@@ -81,6 +81,9 @@ test "a block that takes a freed one's place gets neither its bytes nor its hand
   expect heap.allocate(secret, 1) fails :freed
   expect heap.free(secret, _ => {}) fails :freed
   expect heap.free_children(secret, _ => {}) fails :freed
+  expect heap.view(secret) fails :freed
+  expect heap.walk(secret, (_, _) => panic("a freed handle has nothing to visit")) fails :freed
+  expect heap.tree(secret) fails :freed
 }
 
 test "bytes that look like a freed block's header don't revive its handle" {
