@@ -79,6 +79,8 @@ proved of the real headers and free lists, down to the region's bytes.
   space can all be used again.
 - A new block is all zeros, and has the parent, size and label that were asked for. A transfer sets
   the block's parent, and `set_limit` its limit. Freeing frees the whole branch, and nothing else.
+- `report` is called once for each block that's freed, after its children, and for no other. Each
+  view is as it was when the freeing began.
 - None of them changes another block's parent, label, bytes or limit. The only totals that change
   are those above what came, moved or went.
 - `has` says whether the block is there, and `view` shows the facts that these rules are about.
@@ -92,11 +94,11 @@ proved of the real headers and free lists, down to the region's bytes.
 - Those five calls, `walk` and `view` always end, allocate nothing outside the region, and don't
   recurse or panic. The one exception is that a heap's 2^64th allocation panics.
 - `tree` always ends. Every offset, index and sum in the package is in range.
-- As each block is freed, its children have gone, and its view is as it was when the freeing began.
 
 ### Where the proofs stop
 - They don't cover what your `report` or `visit` does, or a heap whose `report` has panicked. Those
   about freeing and walking are checked for the functions that this project passes.
+- What's proved of `report` is proved of `report_block`, a one-line helper that makes all its calls.
 - A handle from another heap breaks no rule, but may be taken for one of this heap's blocks.
 - Running out of memory, in `new` or `tree`, isn't covered. Nor is how long a call takes.
 - `stet add` reports 4 calls of `panic`, and 9 loops that may not terminate, since it doesn't use
@@ -107,7 +109,7 @@ proved of the real headers and free lists, down to the region's bytes.
 
 ## What's only tested
 These are checked after each of thousands of random calls, against a plain model:
-- `report` is called once for each block of the branch, with newer siblings before older ones.
+- Newer siblings are reported before older ones.
 - `walk` visits each block once, in order, with its depth. A transferred block becomes the newest.
 
 The model also checks the proved rules, in case a claim is wrong. Examples check the text of `tree`.

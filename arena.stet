@@ -161,6 +161,12 @@ fn Arena.free(edit self, top: Offset, keeps_top: Bool, report: fn(View)) {
     if @tree().has(at) { is_kept(old @region, @region, at) }
   }
 
+  claim every at: Offset {
+    is_reported(at) == (old self).tree().is_freed(at, top, keeps_top)
+  } except [report]
+
+  claim before report_block(region, at, _) { (old self).may_report(region, at) } except [report]
+
   was: ProofOnly<Arena> = proof_only(self)
   proof path_of_freeing(was, top, keeps_top)
   first = if keeps_top { top } else { header.get(@region, top, :parent) }
@@ -192,7 +198,7 @@ fn Arena.free(edit self, top: Offset, keeps_top: Bool, report: fn(View)) {
     if was.tree().parent(child) == top { was.tree().is_below(child, top) }
   }
 
-  @release(top, report, was)
+  @release(top, report)
   @family = proof_only(Family { ..@family, tree: was.tree().pruned(top, false) })
   proof top_was_released(unlinked, self, top)
 }
@@ -213,19 +219,26 @@ fn Arena.release_descendants(edit self, top: Offset, report: fn(View), began: Pr
     if @tree().has(at) { is_kept_with_total(old @region, @region, at) }
   }
 
+  claim every at: Offset { is_reported(at) == (old self).tree().is_below(at, top) } except [report]
+  claim before report_block(region, at, _) { began.may_report(region, at) } except [report]
+
   spec was = self
   proof family.freeing_starts(@family, @region)
   var at = family.newest_leaf(@region, top, @family)
   while at != top {
     // Only blocks below `top` have gone, and the headers of the rest are untouched.
     invariant @is_freed_up_to(was, top, at)
+    invariant every other: Offset {
+      is_reported(other) == (was.tree().has(other) and not @gaps.used.has(other))
+    }
+
     decreases @gaps.used.size()
 
     spec before = self
     proof can_be_released(was, before, top, at)
     next = family.next_children_first(@region, at, proof_only(top), @family)
     proof leaf_is_due(began, was, before, top, at)
-    @release(at, report, began)
+    @release(at, report)
     @family = proof_only(@family.without_link(at))
     proof was_released(was, before, self, top, at, next)
     at = next
@@ -237,26 +250,25 @@ fn Arena.release_descendants(edit self, top: Offset, report: fn(View), began: Pr
   proof was_emptied(was, emptied, self, top)
 }
 
-fn Arena.release(edit self, at: Offset, report: fn(View), began: ProofOnly<Arena>) {
+fn Arena.release(edit self, at: Offset, report: fn(View)) {
   proved require @is_laid_out() and @gaps.used.has(at) and is_viewable(@region, at)
-
-  // `report` sees the block as it was when the freeing began, and only once its children have gone.
-  proved require facts_shown(@region, at) == began.facts(at)
-    and body_at(@region, at).serial == body_at(began.region, at).serial
-  proved require every child: Offset {
-    if began.tree().parent(child) == at { not @gaps.used.has(child) }
-  }
-
   claim @is_laid_out() and identical(@gaps.used, (old @gaps.used).without(at))
   claim every other: Offset {
     if @gaps.used.has(other) { is_untouched(old @region, @region, other) }
   }
 
   spec was = self
-  report(View { region: @region, at })
+  report_block(@region, at, report)
   set_start(edit @starts, at, false)
   @gaps.release(edit @region, at)
   proof contents_stay(was.region, was.gaps, was.starts, @gaps.used, @region)
+}
+
+// A claim can't name a closure's calls, so `report` is only ever called through this.
+fn report_block(region: [u8], at: Offset, report: fn(View)) {
+  proved require is_viewable(region, at)
+
+  report(View { region, at })
 }
 
 // Reserves a chunk, and makes it a block that has no family yet.

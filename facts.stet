@@ -73,3 +73,17 @@ spec fn Arena.is_clear(self, start: Int, end: Int) -> Bool {
     if @tree().has(at) { end <= at or header.end_of(@region, at) <= start }
   }
 }
+
+// Whether the call has shown `report` the block at this offset yet.
+spec fn is_reported(at: Offset) -> Bool { report_block(at: at) called }
+
+// Whether a freeing that began with this arena may now show `report` the block at `at`: it looks as
+// it did then, it hasn't been reported yet, and all its children have.
+spec fn Arena.may_report(self, region: [u8], at: Offset) -> Bool {
+  @block(at) == Block { at, serial: body_at(region, at).serial }
+    and facts_shown(region, at) == @facts(at)
+    and not is_reported(at)
+    and every child: Offset {
+      if @tree().parent(child) == at { is_reported(child) }
+    }
+}

@@ -269,6 +269,12 @@ pub fn OwnedHeap.free(edit self, block: Block, report: fn(View)) fails Refusal {
     }
   }
 
+  // Each block that goes is reported once, after its children, and no other is.
+  claim before report_block(region, at, _) { (old @arena).may_report(region, at) } except [report]
+  claim every other: Block {
+    if was.has(other) { is_reported(other.at) == not @has(other) }
+  } except [report]
+
   top = @locate(block)
   if block == @root { fail :is_root }
   spec before = @arena
@@ -292,6 +298,12 @@ pub fn OwnedHeap.free_children(edit self, block: Block, report: fn(View)) fails 
       }
     }
   }
+
+  // Each block that goes is reported once, after its children, and no other is.
+  claim before report_block(region, at, _) { (old @arena).may_report(region, at) } except [report]
+  claim every other: Block {
+    if was.has(other) { is_reported(other.at) == not @has(other) }
+  } except [report]
 
   top = @locate(block)
   spec before = @arena

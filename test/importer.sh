@@ -37,7 +37,13 @@ fn labels_seen() -> List<Text> {
     labels.push(view.label())
   })
 
-  heap.free_children(connection, gone => labels.push(gone.label()))
+  // What's claimed of one freeing mustn't rule out another, of a second heap, inside its `report`.
+  var other = OwnedHeap.new(4096)
+  heap.free_children(connection, gone => {
+    labels.push(gone.label())
+    other.free_children(other.root, _ => {}) catch _ {}
+  })
+
   heap.free(connection, gone => labels.push(gone.label()))
   labels
 }
