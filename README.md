@@ -83,6 +83,8 @@ proved of the real headers and free lists, down to the region's bytes.
   view is as it was when the freeing began.
 - None of them changes another block's parent, label, bytes or limit. The only totals that change
   are those above what came, moved or went.
+- `walk` visits each block of the branch once, after its parent, with its depth, and no other block.
+  It may only stop short by failing. `view`, `walk` and `tree` refuse a freed handle.
 - `has` says whether the block is there, and `view` shows the facts that these rules are about.
 - `free_bytes` is the region's size, less what the blocks take of it.
 
@@ -98,7 +100,8 @@ proved of the real headers and free lists, down to the region's bytes.
 ### Where the proofs stop
 - They don't cover what your `report` or `visit` does, or a heap whose `report` has panicked. Those
   about freeing and walking are checked for the functions that this project passes.
-- What's proved of `report` is proved of `report_block`, a one-line helper that makes all its calls.
+- The claims about `report` and `visit` are about the one-line helpers that call them. Only tests
+  would catch a mistake in those, or a call that went round them.
 - A handle from another heap breaks no rule, but may be taken for one of this heap's blocks.
 - Running out of memory, in `new` or `tree`, isn't covered. Nor is how long a call takes.
 - `stet add` reports 4 calls of `panic`, and 9 loops that may not terminate, since it doesn't use
@@ -110,12 +113,13 @@ proved of the real headers and free lists, down to the region's bytes.
 ## What's only tested
 These are checked after each of thousands of random calls, against a plain model:
 - Newer siblings are reported before older ones.
-- `walk` visits each block once, in order, with its depth. A transferred block becomes the newest.
+- `walk` takes older siblings first, and finishes each one's branch before the next. A transferred
+  block becomes the newest.
 
-The model also checks the proved rules, in case a claim is wrong. Examples check the text of `tree`.
-gaps.tests puts a gap in every size class, and reserves random chunks in the largest region.
-test/large.stet frees a chain two million deep, and test/importer.sh releases a program that has
-added the package.
+The model also checks the proved rules, in case a claim is wrong. Examples check the text of `tree`,
+and generated labels that none can change a line's depth. gaps.tests puts a gap in every size class,
+and reserves random chunks in the largest region. test/large.stet frees a chain two million deep,
+and test/importer.sh releases a program that has added the package.
 
 ## Changing it
 The proofs rest on two models that are never compiled. tree.stet says who owns whom, and

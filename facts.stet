@@ -87,3 +87,15 @@ spec fn Arena.may_report(self, region: [u8], at: Offset) -> Bool {
       if @tree().parent(child) == at { is_reported(child) }
     }
 }
+
+// Whether the call has shown `visit` the block at this offset yet.
+spec fn is_visited(at: Offset) -> Bool { visit_block(at: at) called }
+
+// Whether a walk from `top` may now show `visit` the block at `at`, with that depth.
+spec fn Arena.may_visit(self, top: Offset, region: [u8], at: Offset, depth: Int) -> Bool {
+  region == @region
+    and @tree().is_under(at, top)
+    and depth == @tree().depth(at) - @tree().depth(top)
+    and not is_visited(at)
+    and (at == top or is_visited(@tree().parent(at)))
+}

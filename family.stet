@@ -105,26 +105,38 @@ pub fn next_parents_first(
   spec tree = family.tree
 
   proved require family.is_shown(region) and family.is_walked_up_to(unseen, top, current)
+  proved require family.has_skipped_none(unseen, top, current)
   proved require current_depth == tree.depth(current) - tree.depth(top)
   claim if result is some((next, depth)) {
     family.is_walked_up_to(unseen.without(current), top, next)
+      and family.has_skipped_none(unseen.without(current), top, next)
       and depth == tree.depth(next) - tree.depth(top)
+  }
+
+  claim if result is none {
+    every other: Offset {
+      if tree.is_under(other, top) { other == current or not unseen.has(other) }
+    }
   }
 
   proof walk_is_inside(family, unseen, top, current)
   if oldest_child(region, current, family) is some(child) {
     proof walk_goes_down(family, unseen, top, current, child)
+    proof going_down_skips_none(family, unseen, top, current, child)
     return (child, current_depth + 1)
   }
 
+  proof is_ordered(family.tree)
   var at = current, depth = current_depth
   while at != top and get(region, at, :newer_sibling) == nowhere {
     invariant family.tree.is_under(current, at)
       and family.tree.is_under(at, top)
       and family.tree.has(at)
     invariant depth == family.tree.depth(at) - family.tree.depth(top)
+    invariant family.is_done_below(unseen, current, at)
     decreases family.tree.depth(at)
 
+    proof going_up_skips_none(family, unseen, top, current, at)
     proof step_up(family.tree, at)
     proof line_of(family.tree, family.tree.parent(at))
     proof line_through(family.tree, current, at)
@@ -132,7 +144,17 @@ pub fn next_parents_first(
     depth -= 1
   }
 
-  if at == top { return none }
+  if at == top {
+    prove every other: Offset {
+      if tree.is_under(other, top) { other == current or not unseen.has(other) }
+    } by {
+      ending_skips_none(family, unseen, top, current, other)
+    }
+
+    return none
+  }
+
+  proof going_across_skips_none(family, unseen, top, current, at)
   proof walk_goes_across(family, unseen, top, current, at)
   (get(region, at, :newer_sibling), depth)
 }
@@ -143,11 +165,15 @@ fn oldest_child(region: [u8], parent: Offset, family: ProofOnly<Family>) -> Offs
     family.siblings.link(child).chain == parent and family.siblings.link(child).older == nowhere
   }
 
+  claim (result is none) == (family.siblings.newest(parent) == nowhere)
+
   var oldest: Offset? = none, at = get(region, parent, :newest_child)
   while at != nowhere {
     invariant at == nowhere or family.siblings.link(at).chain == parent
     invariant if oldest is some(child) {
       family.siblings.link(child).chain == parent and family.siblings.link(child).older == at
+    } else {
+      at == family.siblings.newest(parent)
     }
 
     decreases if at == nowhere { 0 } else { family.siblings.link(at).age + 1 }

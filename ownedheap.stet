@@ -344,6 +344,17 @@ pub fn OwnedHeap.view(self, block: Block) -> View fails Refusal {
 pub fn OwnedHeap.walk<E>(self, block: Block, visit: fn(View, Size) fails E) fails Refusal | E {
   claim if not @has(block) { fails Refusal.freed }
 
+  // Each block of the branch is visited once, after its parent, and no other is.
+  claim before visit_block(region, at, depth, _) {
+    @has(block) and @arena.may_visit(block.at, region, at, depth)
+  } except [visit]
+
+  claim if succeeds {
+    every other: Block {
+      if @is_under(other, block) { is_visited(other.at) }
+    }
+  } except [visit]
+
   top = @locate(block)
   spec var unseen = SpecSet<Offset>.of(range_list(0, 1 << 32))
   proof family.walk_starts(@arena.family, unseen, top)
@@ -351,10 +362,13 @@ pub fn OwnedHeap.walk<E>(self, block: Block, visit: fn(View, Size) fails E) fail
   loop {
     // Each step comes to a block that hasn't been seen, so the walk ends.
     invariant @arena.family.is_walked_up_to(unseen, top, at)
+    invariant @arena.family.has_skipped_none(unseen, top, at)
+    invariant every other: Offset { is_visited(other) == not unseen.has(other) }
     decreases unseen.size()
 
     proof can_be_viewed(@arena, at)
-    visit(View { region: @arena.region, at }, depth)
+    proof family.walk_is_inside(@arena.family, unseen, top, at)
+    visit_block(@arena.region, at, depth, visit)
     (next, next_depth) = family.next_parents_first(
       @arena.region,
       top,
@@ -366,6 +380,13 @@ pub fn OwnedHeap.walk<E>(self, block: Block, visit: fn(View, Size) fails E) fail
     spec unseen = unseen.without(at)
     (at, depth) = (next, next_depth)
   }
+}
+
+// A claim can't name a closure's calls, so `visit` is only ever called through this.
+fn visit_block<E>(region: [u8], at: Offset, depth: Size, visit: fn(View, Size) fails E) fails E {
+  proved require is_viewable(region, at)
+
+  visit(View { region, at }, depth)
 }
 
 // Returns who holds what in a branch, with a line for each block.

@@ -199,6 +199,43 @@ pub spec fn Family.is_walked_up_to(self, unseen: SpecSet<Offset>, top: Offset, a
     }
 }
 
+// The walk has passed nothing by: an unseen block whose parent has been seen is `at`, or else a
+// newer sibling of a block on the line down to `at`.
+pub spec fn Family.has_skipped_none(
+  self,
+  unseen: SpecSet<Offset>,
+  top: Offset,
+  at: Offset,
+) -> Bool {
+  opaque
+
+  (at == top or not unseen.has(top)) and every other: Offset {
+    parent = @tree.parent(other)
+    if @tree.is_below(other, top) and unseen.has(other) and not unseen.has(parent) and other != at {
+      @tree.is_below(at, parent) and every above: Offset {
+        if @tree.is_under(at, above) and @tree.parent(above) == parent {
+          @is_newer_sibling(other, above)
+        }
+      }
+    }
+  }
+}
+
+// No block on the line from `current` up to `above` has a child left to see, but for `current`.
+spec fn Family.is_done_below(
+  self,
+  unseen: SpecSet<Offset>,
+  current: Offset,
+  above: Offset,
+) -> Bool {
+  every other: Offset {
+    parent = @tree.parent(other)
+    if @tree.is_under(current, parent) and @tree.is_under(parent, above) and other != current {
+      not unseen.has(other)
+    }
+  }
+}
+
 spec fn Family.is_newer_sibling(self, newer: Offset, older: Offset) -> Bool {
   @tree.parent(newer) == @tree.parent(older)
     and @siblings.link(newer).age > @siblings.link(older).age
@@ -206,7 +243,7 @@ spec fn Family.is_newer_sibling(self, newer: Offset, older: Offset) -> Bool {
 
 pub proof fn walk_starts(family: Family, unseen: SpecSet<Offset>, top: Offset) {
   require family.tree.is_valid(), family.tree.has(top), every at: Offset { unseen.has(at) }
-  claim family.is_walked_up_to(unseen, top, top)
+  claim family.is_walked_up_to(unseen, top, top) and family.has_skipped_none(unseen, top, top)
 
   is_ordered(family.tree)
 }
@@ -218,6 +255,7 @@ pub proof fn walk_is_inside(family: Family, unseen: SpecSet<Offset>, top: Offset
 
   claim tree.has(at) and tree.is_under(at, at) and tree.is_under(at, top) and unseen.has(at)
   claim 0 <= tree.depth(top) <= tree.depth(at) < 1 << 32
+  claim at == top or not unseen.has(tree.parent(at))
 
   line_of(family.tree, at)
   depth_is_bounded(family.tree, at)
@@ -265,6 +303,86 @@ proof fn walk_goes_across(
   step_up(tree, at)
   line_through(tree, at, above)
   prove family.is_newer_sibling(newer, above)
+}
+
+proof fn going_down_skips_none(
+  family: Family,
+  unseen: SpecSet<Offset>,
+  top: Offset,
+  at: Offset,
+  child: Offset,
+) {
+  require family.tree.is_valid(), family.siblings.is_valid(), family.is_whole()
+  require family.tree.is_under(at, top), family.has_skipped_none(unseen, top, at)
+  require family.tree.parent(child) == at, family.siblings.link(child).older == nowhere
+  claim family.has_skipped_none(unseen.without(at), top, child)
+
+  tree = family.tree
+  is_ordered(tree)
+  step_up(tree, at)
+  step_up(tree, child)
+}
+
+proof fn going_up_skips_none(
+  family: Family,
+  unseen: SpecSet<Offset>,
+  top: Offset,
+  at: Offset,
+  above: Offset,
+) {
+  require family.tree.is_valid(), family.siblings.is_valid(), family.is_whole()
+  require family.is_walked_up_to(unseen, top, at), family.has_skipped_none(unseen, top, at)
+  require family.tree.is_under(at, above), family.tree.is_below(above, top)
+  require family.is_done_below(unseen, at, above), family.siblings.link(above).newer == nowhere
+  claim family.is_done_below(unseen, at, family.tree.parent(above))
+
+  tree = family.tree
+  is_ordered(tree)
+  step_up(tree, above)
+  line_through(tree, at, above)
+}
+
+proof fn going_across_skips_none(
+  family: Family,
+  unseen: SpecSet<Offset>,
+  top: Offset,
+  at: Offset,
+  above: Offset,
+) {
+  require family.tree.is_valid(), family.siblings.is_valid(), family.is_whole()
+  require family.has_skipped_none(unseen, top, at), family.is_done_below(unseen, at, above)
+  require family.tree.is_under(at, above),
+    family.tree.is_below(above, top),
+    family.siblings.link(above).newer != nowhere
+  claim family.has_skipped_none(unseen.without(at), top, family.siblings.link(above).newer)
+
+  tree = family.tree
+  newer = family.siblings.link(above).newer
+  is_ordered(tree)
+  step_up(tree, above)
+  step_up(tree, newer)
+  line_through(tree, at, above)
+  prove family.is_newer_sibling(newer, above)
+}
+
+// Once the walk is back at its top, it has seen the whole branch.
+proof fn ending_skips_none(
+  family: Family,
+  unseen: SpecSet<Offset>,
+  top: Offset,
+  at: Offset,
+  other: Offset,
+) {
+  require family.tree.is_valid(), family.tree.is_under(at, top), family.tree.is_under(other, top)
+  require family.has_skipped_none(unseen, top, at), family.is_done_below(unseen, at, top)
+  decreases max(family.tree.depth(other), 0)
+  claim other == at or not unseen.has(other)
+
+  step_up(family.tree, other)
+  line_of(family.tree, at)
+  if other != top {
+    ending_skips_none(family, unseen, top, at, family.tree.parent(other))
+  }
 }
 
 pub proof fn freeing_starts(family: Family, region: [u8]) {
