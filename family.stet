@@ -68,7 +68,6 @@ pub fn newest_leaf(region: [u8], top: Offset, family: ProofOnly<Family>) -> Offs
     proof depth_is_bounded(family.tree, at)
     child = get(region, at, :newest_child)
     if child == nowhere { return at }
-    proof step_up(family.tree, child)
     at = child
   }
 }
@@ -138,7 +137,6 @@ pub fn next_parents_first(
 
     proof going_up_skips_none(family, unseen, top, current, at)
     proof step_up(family.tree, at)
-    proof line_of(family.tree, family.tree.parent(at))
     proof line_through(family.tree, current, at)
     at = get(region, at, :parent)
     depth -= 1

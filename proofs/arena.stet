@@ -447,8 +447,6 @@ proof fn leaf_is_due(began: Arena, was: Arena, now: Arena, top: Offset, at: Offs
   prove now.family.is_part_of_tree()
     and now.family.is_newest_line(at, top)
     and now.family.siblings.newest(at) == nowhere
-
-  is_due(began, now, at)
 }
 
 // One step of a freeing.
@@ -613,8 +611,6 @@ proof fn shows_its_facts(arena: Arena, at: Offset) {
   require arena.is_valid(), arena.tree().has(at)
   claim facts_shown(arena.region, at) == arena.facts(at)
   claim body_at(arena.region, at).bytes.size == arena.tree().size(at)
-
-  tree.step_up(arena.tree(), at)
 }
 
 proof fn facts_after_freeing(was: Arena, now: Arena, top: Offset, keeps_top: Bool) {

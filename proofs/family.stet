@@ -319,8 +319,6 @@ proof fn going_down_skips_none(
 
   tree = family.tree
   is_ordered(tree)
-  step_up(tree, at)
-  step_up(tree, child)
 }
 
 proof fn going_up_skips_none(
@@ -338,7 +336,6 @@ proof fn going_up_skips_none(
 
   tree = family.tree
   is_ordered(tree)
-  step_up(tree, above)
   line_through(tree, at, above)
 }
 
@@ -378,8 +375,6 @@ proof fn ending_skips_none(
   decreases max(family.tree.depth(other), 0)
   claim other == at or not unseen.has(other)
 
-  step_up(family.tree, other)
-  line_of(family.tree, at)
   if other != top {
     ending_skips_none(family, unseen, top, at, family.tree.parent(other))
   }
