@@ -3,10 +3,21 @@
 ## Open questions
 - **Should a limit count headers too?** SPEC.md speaks of a block's "own bytes", which is taken to
   mean the bytes that the caller asked for, so 100 bytes fit under a limit of 100. Headers, labels
-  and padding aren't counted. A branch of very many tiny or empty blocks can therefore take much
-  more of the region than its limit says.
+  and padding aren't counted. So a limit doesn't keep one branch from starving the rest: one that's
+  limited to 0 bytes can fill the whole region with empty blocks. Counting all that a block takes
+  would stop that, but would add at least 48 bytes a block to each total.
 - **May a limit be set below what a branch already holds?** It's refused, so that a total is never
   over its limit. To stop a branch from growing, set its limit to its total.
+- **Should a heap refuse another heap's handle?** It can't tell. Two heaps of one size give out the
+  same handles, so a mixed-up handle, even a freed one, can read or free a stranger's block. To
+  refuse it, each heap needs an id, which the caller would pass to `new`, or which `new` would draw
+  from the `Random` port.
+- **Should finding room always be quick?** Nothing that fits is refused, so when no gap is clearly
+  large enough, those of nearly the right size are searched. With a million of them, in a 1 GiB
+  heap, each refusal took 70 ms. Skipping that search would take constant time, but could refuse a
+  block of over 1 KiB that only a gap of up to 3% more would hold.
+- **Should depth be limited?** It isn't. An allocation or a transfer visits every ancestor, so a
+  service that lets a peer nest blocks has to bound that itself.
 
 ## Rules that must always hold
 1. No block ever becomes its own ancestor.
@@ -15,9 +26,10 @@
 4. A branch's total is always its own bytes plus its children's totals.
 5. Freeing a block frees its whole branch and nothing else. Each block is reported once, after its
    children, and it takes no more memory however deep the branch is.
-6. My bytes are mine alone: no other block overlaps them, no handle of a freed block reaches them,
-   and whoever gets the space next can't read them.
+6. My bytes are mine alone: no other block overlaps them, no handle that their heap has freed
+   reaches them, and whoever gets the space next can't read them.
 7. Space that's freed can all be used again.
+8. A printed tree shows each block under its real owner, whatever the labels are.
 
 ## Other rules
 - The root is the one block with no parent. It can be limited or emptied, but not freed or moved.

@@ -56,8 +56,8 @@ A call that can't be done fails with a `Refusal`: `:over_limit(block)`, `:own_an
 - A freed block's handle is refused from then on. Use a handle only with the heap that it came from.
 - An allocation visits every ancestor, so build a very deep chain from the bottom up, by transfers.
   From the top down, 50,000 levels took 12 seconds.
-- Finding room takes constant time, unless the heap is so full that only gaps of nearly the wanted
-  size are left. Those are then searched one by one.
+- Finding room takes constant time, unless no gap is clearly larger than the block. Those of nearly
+  its size are then searched one by one. That can happen in a fragmented heap that's mostly free.
 
 In bench/main.stet, among 1,000 connections, allocating and freeing a block took about 70 ns, and a
 transfer 16 ns. A chain 89 million deep, which fills the largest region, was freed in 2 seconds.
@@ -102,7 +102,8 @@ proved of the real headers and free lists, down to the region's bytes.
   about freeing and walking are checked for the functions that this project passes.
 - The claims about `report` and `visit` are about the one-line helpers that call them. Only tests
   would catch a mistake in those, or a call that went round them.
-- A handle from another heap breaks no rule, but may be taken for one of this heap's blocks.
+- A handle from another heap can't corrupt this one, but is easily taken for one of its blocks,
+  which the call then reads, changes or frees.
 - Running out of memory, in `new` or `tree`, isn't covered. Nor is how long a call takes.
 - `stet add` reports 4 calls of `panic`, and 9 loops that may not terminate, since it doesn't use
   the claims. Three of those panics are never reached, and the fourth is the exception above. To
