@@ -79,10 +79,10 @@ proved of the real headers and free lists, down to the region's bytes.
   space can all be used again.
 - A new block is all zeros, and has the parent, size and label that were asked for. A transfer sets
   the block's parent, and `set_limit` its limit. Freeing frees the whole branch, and nothing else.
-- `report` is called once for each block that's freed, after its children, and for no other. Each
-  view is as it was when the freeing began.
 - None of them changes another block's parent, label, bytes or limit. The only totals that change
   are those above what came, moved or went.
+- `report` is called once for each block that's freed, after its children, and for no other. Each
+  view is as it was when the freeing began.
 - `walk` visits each block of the branch once, after its parent, with its depth, and no other block.
   It may only stop short by failing. `view`, `walk` and `tree` refuse a freed handle.
 - `has` says whether the block is there, and `view` shows the facts that these rules are about.
@@ -118,9 +118,9 @@ These are checked after each of thousands of random calls, against a plain model
   block becomes the newest.
 
 The model also checks the proved rules, in case a claim is wrong. Examples check the text of `tree`,
-and generated labels that none can change a line's depth. gaps.tests puts a gap in every size class,
-and reserves random chunks in the largest region. test/large.stet frees a chain two million deep,
-and test/importer.sh releases a program that has added the package.
+and generated labels try to change a line's depth. gaps.tests puts a gap in every size class, and
+reserves random chunks in the largest region. test/large.stet frees a chain two million deep, and
+test/importer.sh releases a program that has added the package.
 
 ## Changing it
 The proofs rest on two models that are never compiled. tree.stet says who owns whom, and
