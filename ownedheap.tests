@@ -116,6 +116,17 @@ test "a limit covers the whole branch, up to its last byte" {
   _ = heap.allocate(connection, 70)
 }
 
+test "a limited branch can't crowd out its neighbors with empty blocks" {
+  var heap = OwnedHeap.new(1 << 20)
+  peer = heap.allocate(heap.root, 0, "peer")
+  heap.set_limit(peer, 4096)
+  for _ in 0..63 { _ = heap.allocate(peer, 0, "empty header") }
+
+  expect heap.allocate(peer, 0, "empty header") fails Refusal.over_limit(peer)
+  expect totals_of(heap, [peer, heap.root]) == [4096, 4160] and heap.free_bytes() == 1_044_416
+  _ = heap.allocate(heap.root, 1_000_000)
+}
+
 test "a limit can be lowered as far as the total, raised or lifted" {
   var heap = OwnedHeap.new(1024)
   block = heap.allocate(heap.root, 10)
