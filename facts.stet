@@ -61,6 +61,11 @@ pub spec fn OwnedHeap.has_expired(self, block: Block) -> Bool {
 
 pub spec fn OwnedHeap.capacity(self) -> Int { @arena.region.size }
 
+// How much of the region is reserved for the blocks of a branch. It doesn't look at any total.
+pub spec fn OwnedHeap.taken_by(self, top: Block) -> Int {
+  gaps.covered(@arena.gaps.used.filter((at, _) => @arena.tree().is_under(at, top.at)))
+}
+
 // Whether the region has a stretch that no block covers, and that such a block would fit in.
 pub spec fn OwnedHeap.has_room_for(self, size: Int, label_size: Int) -> Bool {
   any start: Offset {

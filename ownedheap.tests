@@ -127,6 +127,30 @@ test "a limited branch can't crowd out its neighbors with empty blocks" {
   _ = heap.allocate(heap.root, 1_000_000)
 }
 
+data Request { size: u8, label: Text, is_transferred: Bool }
+
+test "whatever a branch is given, it takes no more than its limit" (requests: List<Request>) {
+  var heap = OwnedHeap.new(4096)
+  room = heap.free_bytes()
+  peer = heap.allocate(heap.root, 0)
+  limit = each(48, 300, 1024)
+  heap.set_limit(peer, limit)
+
+  for request in requests {
+    label = request.label.first_bytes(max_label_size)
+    if request.is_transferred {
+      gift = heap.allocate(heap.root, request.size, label)
+      heap.transfer(gift, peer) catch :over_limit(_) {
+        heap.free(gift, _ => {})
+      }
+    } else {
+      _ = heap.allocate(peer, request.size, label) catch :over_limit(_) {}
+    }
+
+    expect room - heap.free_bytes() <= limit
+  }
+}
+
 test "a limit can be lowered as far as the total, raised or lifted" {
   var heap = OwnedHeap.new(1024)
   block = heap.allocate(heap.root, 10)

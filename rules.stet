@@ -35,6 +35,16 @@ pub proof fn no_total_is_over_its_limit(heap: OwnedHeap, block: Block) {
   claim if heap.facts(block) is some(facts) and facts.limit is some(limit) { facts.total <= limit }
 }
 
+// A limit protects the neighbors: a branch never takes more of the region than its limit.
+pub proof fn no_branch_takes_more_than_its_limit(heap: OwnedHeap, block: Block) {
+  claim if heap.facts(block)?.limit is some(limit) { heap.taken_by(block) <= limit }
+}
+
+// Each byte of the region is either free or counted in the root's total.
+pub proof fn every_byte_is_counted(heap: OwnedHeap) {
+  claim heap.total(heap.root) + heap.free_bytes() == heap.capacity()
+}
+
 // A total is the block's own bytes plus its children's totals.
 pub proof fn totals_add_up(heap: OwnedHeap, block: Block, children: [Block]) {
   require every other: Block {
