@@ -1,11 +1,6 @@
 # Notes
 
 ## Open questions
-- **Should a limit count headers too?** SPEC.md speaks of a block's "own bytes", which is taken to
-  mean the bytes that the caller asked for, so 100 bytes fit under a limit of 100. Headers, labels
-  and padding aren't counted. So a limit doesn't keep one branch from starving the rest: one that's
-  limited to 0 bytes can fill the whole region with empty blocks. Counting all that a block takes
-  would stop that, but would add at least 48 bytes a block to each total.
 - **May a limit be set below what a branch already holds?** It's refused, so that a total is never
   over its limit. To stop a branch from growing, set its limit to its total.
 - **Should a heap refuse another heap's handle?** It can't tell. Two heaps of one size give out the
@@ -21,27 +16,31 @@
 
 ## Rules that must always hold
 1. No block ever becomes its own ancestor.
-2. No branch ever holds more than its limit, and nothing that fits every limit is refused for one.
+2. A branch never takes more of the region than its limit, whatever its blocks' sizes and labels.
+   Nothing that fits every limit is refused for one.
 3. A call that's refused changes nothing.
-4. A branch's total is always its own bytes plus its children's totals.
+4. A branch's total is always its own bytes plus its children's totals. A block's own bytes are all
+   that it takes of the region.
 5. Freeing a block frees its whole branch and nothing else. Each block is reported once, after its
    children, and it takes no more memory however deep the branch is.
 6. My bytes are mine alone: no other block overlaps them, no handle that their heap has freed
    reaches them, and whoever gets the space next can't read them.
 7. Space that's freed can all be used again.
 8. A printed tree shows each block under its real owner, whatever the labels are.
+9. The root's total plus `free_bytes()` is always the region's size.
 
 ## Other rules
 - The root is the one block with no parent. It can be limited or emptied, but not freed or moved.
 - A limit covers the block's own bytes too, and a total may equal it.
 - A transfer isn't checked against the limits that the branch is already under.
-- `:over_limit` names the nearest limit that's in the way, and comes before `:no_room`.
+- `:over_limit` names the nearest limit that's in the way, and comes before `:no_room`, even for a
+  size that no region could hold.
 - `:no_room` means that no one gap is large enough. The region never grows, and blocks never move.
 - A capacity is rounded down to a multiple of 16. One that's out of range panics.
 - A transferred block becomes its parent's newest child, even if the parent is the same.
 - Siblings are printed from the oldest, and freed from the newest.
 - `report` sees each block as it was when the freeing began. It can't fail or call the heap.
-- A label has at most 255 bytes, since no total counts it.
+- A label has at most 255 bytes.
 - A tree prints an empty label as `(block)`, and a control character as U+FFFD. Past 32 levels it
   stops indenting and prints each depth.
 - A tree puts a label in quotes unless it starts with an ASCII letter or digit, so that it can't

@@ -22,9 +22,9 @@ fn main() {
 ```
 ```text
 refused: a branch would hold more than its limit
-root: 0 own, 67 total
-  connection: 64 own, 67 total, limit 4096
-    name: 3 own, 3 total
+root: 64 own, 256 total
+  connection: 128 own, 192 total, limit 4096
+    name: 64 own, 64 total
 freed name
 freed connection
 ```
@@ -37,8 +37,8 @@ demo/main.stet also hands a session from one connection to another. Build and ru
 |-|-|-|
 | `OwnedHeap.new(capacity)` | Makes a region of 64 bytes to just under 4 GiB, with a `root` block | |
 | `allocate(parent, size, label)` | Returns a `Block` of zeros. The label is optional | Depth and size |
-| `bytes(block)` | The block's bytes, to read or change in place | |
-| `view(block)` | Has `block()`, `parent()`, `label()`, `bytes()`, `total()` and `limit()` | |
+| `bytes(block)` | The block's `size` bytes, to read or change in place | |
+| `view(block)` | Has `block()`, `parent()`, `label()`, `bytes()`, `own()`, `total()` and `limit()` | |
 | `has(block)` | Says whether the block is still there | |
 | `set_limit(block, limit)` | Limits the branch's total. `none` lifts the limit | |
 | `transfer(block, new_parent)` | Hands a branch over. Its handles stay valid | Depth |
@@ -51,8 +51,9 @@ demo/main.stet also hands a session from one connection to another. Build and ru
 A call that can't be done fails with a `Refusal`: `:over_limit(block)`, `:own_ancestor`, `:no_room`,
 `:freed`, `:is_root` or `:label_too_long`.
 
-- Totals and limits count the bytes that you ask for. A block also takes a 48-byte header and its
-  label from the region, rounded up to 16, so a limit doesn't bound how many empty blocks there are.
+- Totals and limits count each block's *own bytes*, which are all that it takes of the region:
+  **48 + its size + its label's bytes, rounded up to a multiple of 16.** The root's are 64. A limit
+  covers the block that carries it too, so the connection above needs one of at least 128 + 64.
 - A freed block's handle is refused from then on. Use a handle only with the heap that it came from.
 - An allocation visits every ancestor, so build a very deep chain from the bottom up, by transfers.
   From the top down, 50,000 levels took 12 seconds.

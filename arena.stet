@@ -15,13 +15,16 @@ type Arena {
   family: ProofOnly<Family>,
 }
 
+// The root takes a header, and one grain for its label.
+const root_span = header_size + grain
+
 // Returns an arena that has only a root, and that root's offset.
 fn Arena.new(size: Capacity) -> (Arena, Offset) {
   proved require size % grain == 0
   spec arena = result.0
   spec root = result.1
 
-  claim arena.is_valid() and arena.region.size == size and arena.tree() == Tree.new(root)
+  claim arena.is_valid() and arena.region.size == size and arena.tree() == Tree.new(root, root_span)
   claim root % grain == 0 and limit_at(arena.region, root) is none
   claim body_at(arena.region, root) == Body { serial: 0, bytes: [], label: "root".bytes }
 
@@ -31,7 +34,8 @@ fn Arena.new(size: Capacity) -> (Arena, Offset) {
   at = place_block(edit region, edit gaps, edit starts, serial: 0, size: 0, label: "root")
     else panic("every Capacity has room for the root")
 
-  family: ProofOnly<Family> = proof_only(Family { tree: Tree.new(at), siblings: Chains.new() })
+  family: ProofOnly<Family> =
+    proof_only(Family { tree: Tree.new(at, root_span), siblings: Chains.new() })
   made = Arena { region, gaps, starts, last_serial: 0, family }
   proof only_root_is_valid(made, at)
   (made, at)
@@ -39,21 +43,21 @@ fn Arena.new(size: Capacity) -> (Arena, Offset) {
 
 // Returns the offset of a new child of `owner`, or none if no gap is large enough.
 fn Arena.allocate(edit self, owner: Offset, size: Size, label: Str) -> Offset? {
+  spec span = header.exact_span(size, label.size)
+
   proved require @is_valid() and @tree().has(owner)
   proved require every above: Offset {
-    if @tree().is_under(owner, above) { @can_take(above, size) }
+    if @tree().is_under(owner, above) { @can_take(above, span) }
   }
 
   claim @is_valid()
-  claim if result is none {
-    identical(self, old self) and @gaps.has_no_gap_of(header.exact_span(size, label.size))
-  }
+  claim if result is none { identical(self, old self) and @gaps.has_no_gap_of(span) }
 
   claim if result is some(at) {
     at % grain == 0
-      and size < 1 << 32
+      and span < 1 << 32
       and not (old self).tree().has(at)
-      and @tree() == (old self).tree().with_leaf(at, owner, size)
+      and @tree() == (old self).tree().with_leaf(at, owner, span)
       and @last_serial == old @last_serial + 1
       and limit_at(@region, at) is none
       and body_at(@region, at)
@@ -68,16 +72,16 @@ fn Arena.allocate(edit self, owner: Offset, size: Size, label: Str) -> Offset? {
   serial = @last_serial.checked_add(1) else serials_ran_out()
   at = try place_block(edit @region, edit @gaps, edit @starts, serial, size, label)
   @last_serial = serial
-  @family = proof_only(Family { ..@family, tree: @tree().with_leaf(at, owner, size) })
+  @family = proof_only(Family { ..@family, tree: @tree().with_leaf(at, owner, span) })
   spec placed = self
-  proof was_placed(was, placed, at, owner, size)
+  proof was_placed(was, placed, at, owner, span)
 
   family.link(edit @region, at, owner, @family)
   @family = proof_only(Family { ..@family, siblings: @family.siblings.with_newest(at, owner) })
   spec linked = self
   proof was_relinked(placed, linked, at)
 
-  proof path_of_leaf(was, linked, at, owner, size)
+  proof path_of_leaf(was, linked, at, owner, span)
   prove linked.family.is_shown(linked.region)
   prove every other: Offset {
     if was.tree().has(other) { is_kept_with_total(was.region, @region, other) }
@@ -85,12 +89,12 @@ fn Arena.allocate(edit self, owner: Offset, size: Size, label: Str) -> Offset? {
 
   prove every above: Offset {
     if @tree().has(above) {
-      field_at(@region, above, :total) + (if @tree().is_under(owner, above) { size } else { 0 })
+      field_at(@region, above, :total) + (if @tree().is_under(owner, above) { span } else { 0 })
         == @tree().held(above)
     }
   }
 
-  totals.add(edit @region, owner, nowhere, size, proof_only(@tree()))
+  totals.add(edit @region, owner, nowhere, header.span_for(size, label.size), proof_only(@tree()))
   proof was_recounted(linked, self)
   at
 }
@@ -170,7 +174,7 @@ fn Arena.free(edit self, top: Offset, keeps_top: Bool, report: fn(View)) {
   was: ProofOnly<Arena> = proof_only(self)
   proof path_of_freeing(was, top, keeps_top)
   first = if keeps_top { top } else { header.get(@region, top, :parent) }
-  bytes_kept = if keeps_top { header.get(@region, top, :size) } else { 0 }
+  bytes_kept = if keeps_top { header.span_of(@region, top) } else { 0 }
   totals.add(
     edit @region,
     first,
@@ -280,21 +284,22 @@ fn place_block(
   size: Size,
   label: Str,
 ) -> Offset? {
+  spec wanted = header.exact_span(size, label.size)
+
   proved require is_laid_out(region, gaps, starts)
   claim is_laid_out(region, gaps, starts)
   claim if result is none {
     region == old region
       and identical(gaps, old gaps)
       and starts == old starts
-      and gaps.has_no_gap_of(header.exact_span(size, label.size))
+      and gaps.has_no_gap_of(wanted)
   }
 
   claim if result is some(at) {
     not (old gaps.used).has(at)
-      and (every other: Offset {
-        gaps.used.has(other) == (other == at or (old gaps.used).has(other))
-      })
-      and is_new(region, at, size)
+      and wanted < 1 << 32
+      and identical(gaps.used, (old gaps.used).with_entry(at, wanted))
+      and is_new(region, at, wanted)
       and body_at(region, at) == Body { serial, bytes: repeated_byte(0, size), label: label.bytes }
   }
 
@@ -304,7 +309,7 @@ fn place_block(
 
   spec first_region = region
   spec first_gaps = gaps
-  span = try header.span_for(size, label.size)
+  span = try Span.of(header.span_for(size, label.size))
   at = try gaps.reserve(edit region, span)
   spec reserved = region
   proof chunk_facts(gaps, region, at)
@@ -315,7 +320,7 @@ fn place_block(
   at
 }
 
-// Returns where a block's own bytes start and end. Whatever is written there breaks no rule.
+// Returns where a block's bytes start and end. Whatever is written there breaks no rule.
 fn Arena.bounds_of_bytes(self, at: Offset) -> (Size, Size) {
   proved require @is_valid() and @tree().has(at)
   claim result.0 == at + header_size

@@ -5,6 +5,11 @@ part of ownedheap
 // All that there is to know of a block. `view` is proved to show exactly this.
 pub spec data Facts { parent: Block?, label: [u8], bytes: [u8], total: Int, limit: Size? }
 
+// What a block counts for in totals and limits. README.md promises these very numbers.
+pub spec fn own_bytes(size: Int, label_size: Int) -> Int { (48 + size + label_size + 15) / 16 * 16 }
+
+pub spec fn Facts.own(self) -> Int { own_bytes(@bytes.size, @label.size) }
+
 // It's none if the block isn't there.
 pub spec fn OwnedHeap.facts(self, block: Block) -> Facts? {
   if @arena.has(block) { @arena.facts(block.at) } else { none }

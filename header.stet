@@ -46,19 +46,12 @@ pub fn set(edit region: [u8], at: Offset, field: Field, value: Span) {
   store(edit region, at + field.position, value)
 }
 
-// Returns the span of such a block, or none if no region could hold it.
-pub fn span_for(size: Size, label_size: Size) -> Span? {
-  claim if result is some(span) {
-    span % grain == 0 and span >= header_size + size + label_size
-  }
+// Returns all that such a block would take, which may be more than any region has.
+pub fn span_for(size: Size, label_size: Size) -> Int {
+  claim result % grain == 0 and result >= header_size + size + label_size
+  claim result == exact_span(size, label_size)
 
-  claim if result is some(span) {
-    span == exact_span(size, label_size)
-  } else {
-    exact_span(size, label_size) > spans.max_span
-  }
-
-  Span.of((header_size + size + label_size).round_up(grain))
+  (header_size + size + label_size).round_up(grain)
 }
 
 // Makes a chunk into a block that has no family yet. Its bytes are zeroed, since they may have
@@ -68,7 +61,8 @@ pub fn create(edit region: [u8], at: Offset, serial: u64, size: Span, label: Str
 
   proved require has_header(region, at) and end <= region.size
   claim field_at(region, at, :parent) == nowhere and field_at(region, at, :newest_child) == nowhere
-  claim field_at(region, at, :total) == size and limit_at(region, at) is none
+  claim field_at(region, at, :total) == exact_span(size, label.size)
+    and limit_at(region, at) is none
   claim field_at(region, at, :size) == size and field_at(region, at, :label_size) == label.size
   claim body_at(region, at) == Body { serial, bytes: repeated_byte(0, size), label: label.bytes }
   claim every other: Int {
@@ -76,7 +70,7 @@ pub fn create(edit region: [u8], at: Offset, serial: u64, size: Span, label: Str
   }
 
   set(edit region, at, :parent, nowhere)
-  set(edit region, at, :total, size)
+  set(edit region, at, :total, span_for(size, label.size))
   set(edit region, at, :size, size)
   set(edit region, at, :newest_child, nowhere)
   set(edit region, at, :older_sibling, nowhere)
@@ -98,6 +92,15 @@ pub fn serial_of(region: [u8], at: Offset) -> u64 {
   claim result == body_at(region, at).serial
 
   load_double(region, at + serial_position)
+}
+
+pub fn span_of(region: [u8], at: Offset) -> Span {
+  spec body = body_at(region, at)
+
+  proved require has_body(region, at)
+  claim result == exact_span(body.bytes.size, body.label.size)
+
+  span_for(get(region, at, :size), get(region, at, :label_size))
 }
 
 pub fn bytes_of(region: [u8], at: Offset) -> [u8] {

@@ -16,8 +16,10 @@ pub data Node {
 pub data Model { nodes: List<Node> = [Node { parent: none, label: "root" }] }
 pub type Outcome = done | freed | is_root | own_ancestor | over_limit(Int) | no_room
 
+pub fn Node.own(self) -> Int { (48 + @bytes.size + @label.size).round_up(16) }
+
 pub fn Model.total(self, id: Int) -> Int {
-  @nodes[id].bytes.size + @nodes[id].children.sum(child => @total(child))
+  @nodes[id].own() + @nodes[id].children.sum(child => @total(child))
 }
 
 pub fn Model.depth(self, id: Int) -> Int {

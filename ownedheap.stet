@@ -1,5 +1,6 @@
 // A hierarchical allocator. Every block has a parent, whole branches are freed or handed over
 // together, and any branch can carry a byte limit. A branch is a block and everything under it.
+// Totals and limits count all that a block takes of the region, which is called its own bytes.
 
 pub module
 
@@ -20,13 +21,12 @@ import ./words { word }
 
 part arena, facts, rules, proofs/arena
 
-// A region has room for at least the root's header and label, and its offsets fit in 32 bits.
-pub const min_capacity = header_size + grain
+// A region has room for at least the root, and its offsets fit in 32 bits.
+pub const min_capacity = root_span
 pub const max_capacity = spans.max_span
 
 pub type Capacity = Int where min_capacity <= it <= max_capacity
 
-// Totals don't count labels, so a long one would be a way to hold memory that nobody sees.
 pub const max_label_size = 255
 
 // Past this depth a printed tree numbers its levels, or a long chain's text would be quadratic.
@@ -85,14 +85,14 @@ pub fn OwnedHeap.new(capacity: Capacity) -> OwnedHeap {
   claim every block: Block {
     result.facts(block)
       == if block == result.root {
-        some(Facts { parent: none, label: "root".bytes, bytes: [], total: 0, limit: none })
+        some(Facts { parent: none, label: "root".bytes, bytes: [], total: 64, limit: none })
       } else {
         none
       }
   }
 
   (arena, at) = Arena.new(capacity / grain * grain)
-  proof tree.lone_root_is_empty(at)
+  proof tree.lone_root_holds_itself(at, root_span)
   OwnedHeap { arena, root: Block { at, serial: 0 } }
 }
 
@@ -100,19 +100,20 @@ pub fn OwnedHeap.new(capacity: Capacity) -> OwnedHeap {
 pub fn OwnedHeap.allocate(edit self, parent: Block, size: Size, label: Str = "") -> Block
     fails Refusal {
   spec was = old self
+  spec own = own_bytes(size, label.size)
 
   // It's only refused for a reason that's true, and then changes nothing.
   claim if fails { identical(self, old self) }
   claim not fails :is_root and not fails :own_ancestor
   claim (fails :freed) == not was.has(parent)
   claim (fails :label_too_long) == (was.has(parent) and label.size > max_label_size)
-  claim if fails :over_limit(full) { was.is_under(parent, full) and was.is_too_full(full, size) }
+  claim if fails :over_limit(full) { was.is_under(parent, full) and was.is_too_full(full, own) }
   claim if fails :no_room { not was.has_room_for(size, label.size) }
 
   // A limit that's in the way refuses it, unless a nearer one does.
   claim every above: Block {
     if was.is_under(parent, above)
-        and was.is_too_full(above, size)
+        and was.is_too_full(above, own)
         and label.size <= max_label_size {
       fails :over_limit(full) and was.is_under(full, above)
     }
@@ -126,7 +127,7 @@ pub fn OwnedHeap.allocate(edit self, parent: Block, size: Size, label: Str = "")
         parent,
         label: label.bytes,
         bytes: repeated_byte(0, size),
-        total: size,
+        total: own,
         limit: none,
       }
   }
@@ -135,7 +136,7 @@ pub fn OwnedHeap.allocate(edit self, parent: Block, size: Size, label: Str = "")
     every other: Block {
       other == result
         or @facts(other)
-          == plus(was.facts(other), if was.is_under(parent, other) { size } else { 0 })
+          == plus(was.facts(other), if was.is_under(parent, other) { own } else { 0 })
     }
   }
 
@@ -145,14 +146,14 @@ pub fn OwnedHeap.allocate(edit self, parent: Block, size: Size, label: Str = "")
 
   owner = @locate(parent)
   if label.size > max_label_size { fail :label_too_long }
-  @check_limits(owner, nowhere, size)
+  @check_limits(owner, nowhere, header.span_for(size, label.size))
   spec before = @arena
   at = @arena.allocate(owner, size, label) else {
     proof no_gap_is_no_room(@arena, size, label.size)
     fail :no_room
   }
 
-  proof tree.adding(before.tree(), at, owner, size)
+  proof tree.adding(before.tree(), at, owner, own)
   prove every other: Offset {
     if before.tree().has(other) {
       @arena.block(@arena.tree().parent(other)) == before.block(before.tree().parent(other))
@@ -285,7 +286,7 @@ pub fn OwnedHeap.free(edit self, block: Block, report: fn(View)) fails Refusal {
 // Like `free`, but keeps the block itself. Given the root, it empties the heap.
 pub fn OwnedHeap.free_children(edit self, block: Block, report: fn(View)) fails Refusal {
   spec was = old self
-  spec freed = was.total(block) - (was.facts(block)?.bytes.size else 0)
+  spec freed = was.total(block) - (was.facts(block)?.own() else 0)
 
   claim fails == not (old self).has(block)
   claim if fails { fails :freed and identical(self, old self) }
@@ -319,7 +320,7 @@ pub fn OwnedHeap.has(self, block: Block) -> Bool {
   is_start(@arena.starts, block.at) and header.serial_of(@arena.region, block.at) == block.serial
 }
 
-// Returns the block's own bytes, to read or to change in place.
+// Returns the bytes that were asked for, to read or to change in place.
 pub fn OwnedHeap.bytes(self, block: Block) -> edit [u8] fails Refusal {
   (start, end) = @arena.bounds_of_bytes(@locate(block))
 
@@ -417,7 +418,7 @@ fn OwnedHeap.locate(self, block: Block) -> Offset fails Refusal {
   block.at
 }
 
-fn OwnedHeap.check_limits(self, first: Offset, stop: Offset, extra: Size) fails Refusal {
+fn OwnedHeap.check_limits(self, first: Offset, stop: Offset, extra: Int) fails Refusal {
   proved require totals.is_path(@arena.tree(), first, stop)
 
   if totals.first_over_limit(@arena.region, first, stop, extra, proof_only(@arena.tree()))
@@ -451,6 +452,13 @@ pub fn View.bytes(self) -> [u8] {
   header.bytes_of(@region, @at)
 }
 
+// All that the block takes of the region: its header, its bytes, its label and its padding.
+pub fn View.own(self) -> Size {
+  claim result == @facts().own()
+
+  header.span_of(@region, @at)
+}
+
 // The block's own bytes plus its children's totals.
 pub fn View.total(self) -> Size {
   claim result == @facts().total
@@ -474,7 +482,7 @@ pub fn View.parent(self) -> Block? {
 
 fn View.describe(self, edit out: Text) {
   out.add(printed_label(@label()))
-  out.add(": {@bytes().size} own, {@total()} total")
+  out.add(": {@own()} own, {@total()} total")
   if @limit() is some(limit) { out.add(", limit {limit}") }
 }
 

@@ -14,12 +14,30 @@ test "a block has its own bytes, a label and a parent" {
   expect heap.view(name).parent() == session and heap.view(heap.root).parent() is none
 }
 
+test "a block's own bytes are all that it takes of the region" {
+  (size, label, own) = each(
+    (0, "", 48),
+    (1, "", 64),
+    (16, "", 64),
+    (17, "", 80),
+    (14, "é", 64),
+    (15, "é", 80),
+    (0, "x".repeat(255), 304),
+  )
+
+  var heap = OwnedHeap.new(1 << 20)
+  room = heap.free_bytes()
+  block = heap.allocate(heap.root, size, label)
+  expect heap.view(block).own() == own and room - heap.free_bytes() == own
+  expect heap.bytes(block).size == size
+}
+
 test "an allocation counts toward each ancestor's total, and no other" {
   var heap = OwnedHeap.new(1024)
   first = heap.allocate(heap.root, 1)
   second = heap.allocate(heap.root, 20)
   buffer = heap.allocate(first, 300)
-  expect totals_of(heap, [heap.root, first, second, buffer]) == [321, 301, 20, 300]
+  expect totals_of(heap, [heap.root, first, second, buffer]) == [560, 416, 80, 352]
 }
 
 test "a region can be filled to its last byte" {
@@ -55,9 +73,9 @@ test "freeing reports a whole branch, children first, and leaves the rest" {
 
   var reports = List<Text>()
   heap.free(connection, gone => reports.push("{gone.label()} {gone.total()}"))
-  expect reports == ["buffer 32", "name 16", "session 24", "connection 58"]
+  expect reports == ["buffer 96", "name 80", "session 144", "connection 304"]
   expect not [connection, session, name, buffer].any(block => heap.has(block))
-  expect totals_of(heap, [heap.root, older, newer]) == [5, 1, 4]
+  expect totals_of(heap, [heap.root, older, newer]) == [192, 64, 64]
 }
 
 test "the root can be emptied, but not freed" {
@@ -65,7 +83,7 @@ test "the root can be emptied, but not freed" {
   _ = heap.allocate(heap.allocate(heap.root, 5), 6)
   expect heap.free(heap.root, _ => { count += 1 }) fails :is_root
   heap.free_children(heap.root, _ => { count += 1 })
-  expect count == 2 and heap.view(heap.root).total() == 0
+  expect count == 2 and heap.view(heap.root).total() == 64
   expect heap.free_bytes() == 1024 - min_capacity
 }
 
@@ -102,18 +120,18 @@ test "bytes that look like a freed block's header don't revive its handle" {
 test "a limit covers the whole branch, up to its last byte" {
   var heap = OwnedHeap.new(1024)
   connection = heap.allocate(heap.root, 10)
-  heap.set_limit(connection, 100)
+  heap.set_limit(connection, 320)
   session = heap.allocate(connection, 20)
-  heap.set_limit(session, 200)
+  heap.set_limit(session, 400)
 
-  expect heap.allocate(session, 181) fails Refusal.over_limit(session)
-  expect heap.allocate(session, 71) fails Refusal.over_limit(connection)
-  buffer = heap.allocate(session, 70)
+  expect heap.allocate(session, 273) fails Refusal.over_limit(session)
+  expect heap.allocate(session, 129) fails Refusal.over_limit(connection)
+  buffer = heap.allocate(session, 80)
   _ = heap.allocate(buffer, 0)
   _ = heap.allocate(heap.root, 200)
 
   heap.free(buffer, _ => {})
-  _ = heap.allocate(connection, 70)
+  _ = heap.allocate(connection, 128)
 }
 
 test "a limited branch can't crowd out its neighbors with empty blocks" {
@@ -154,14 +172,38 @@ test "whatever a branch is given, it takes no more than its limit" (requests: Li
 test "a limit can be lowered as far as the total, raised or lifted" {
   var heap = OwnedHeap.new(1024)
   block = heap.allocate(heap.root, 10)
-  expect heap.set_limit(heap.root, 9) fails :over_limit(_)
-  heap.set_limit(heap.root, 10)
+  expect heap.set_limit(heap.root, 127) fails :over_limit(_)
+  heap.set_limit(heap.root, 128)
   expect heap.allocate(block, 1) fails :over_limit(_)
 
-  limit: Size? = each(some(11), some(1 << 32), some(1 << 56), none)
+  limit: Size? = each(some(192), some(1 << 32), some(1 << 56), none)
   heap.set_limit(heap.root, limit)
   expect heap.view(heap.root).limit() == limit
   _ = heap.allocate(block, 1)
+}
+
+test "a limit counts its own block's header, and comes before a lack of room" {
+  var heap = OwnedHeap.new(1 << 20)
+  block = heap.allocate(heap.root, 100)
+  for limit in [100, 159] {
+    expect heap.set_limit(block, limit) fails Refusal.over_limit(block)
+  }
+
+  heap.set_limit(block, 160)
+  for size in [0, 1 << 40] {
+    expect heap.allocate(block, size) fails Refusal.over_limit(block)
+  }
+
+  expect heap.allocate(heap.root, 1 << 40) fails :no_room
+}
+
+test "the largest limit is exact, even for sizes that no region could hold" {
+  var heap = OwnedHeap.new(1024)
+  root = heap.root
+  heap.set_limit(root, 1 << 56)
+  expect heap.allocate(root, (1 << 56) - 112) fails :no_room
+  expect heap.allocate(root, (1 << 56) - 111) fails Refusal.over_limit(root)
+  expect heap.allocate(root, 1 << 56, "x".repeat(255)) fails Refusal.over_limit(root)
 }
 
 test "a branch that's handed over takes its total along, and outlives its old owner" {
@@ -173,7 +215,7 @@ test "a branch that's handed over takes its total along, and outlives its old ow
   heap.bytes(name).copy_from("ada")
 
   heap.transfer(session, receiver)
-  expect totals_of(heap, [heap.root, giver, receiver, session]) == [16, 1, 15, 13]
+  expect totals_of(heap, [heap.root, giver, receiver, session]) == [320, 64, 192, 128]
   heap.free(giver, _ => {})
   expect heap.view(session).parent() == receiver and heap.bytes(name) == "ada".bytes
 }
@@ -200,13 +242,49 @@ test "a transfer only has to fit the limits that it comes under" {
   inside = heap.allocate(full, 50)
   outside = heap.allocate(heap.root, 0)
   _ = heap.allocate(outside, 1)
-  heap.set_limit(full, 50)
-  heap.set_limit(heap.root, 51)
+  heap.set_limit(full, 208)
+  heap.set_limit(heap.root, 384)
 
   heap.transfer(inside, session)
   expect heap.transfer(outside, session) fails Refusal.over_limit(full)
-  heap.set_limit(full, 51)
+  heap.set_limit(full, 320)
   heap.transfer(outside, session)
+}
+
+test "a transfer of empty blocks counts their headers" {
+  var heap = OwnedHeap.new(1 << 20)
+  a = heap.allocate(heap.root, 0, "a")
+  b = heap.allocate(heap.root, 0, "b")
+  for _ in 0..2 { _ = heap.allocate(b, 0) }
+  expect totals_of(heap, [heap.root, b]) == [288, 160]
+
+  heap.set_limit(a, 223)
+  expect heap.transfer(b, a) fails Refusal.over_limit(a)
+  heap.set_limit(a, 224)
+  heap.transfer(b, a)
+  expect totals_of(heap, [heap.root, a]) == [288, 224]
+
+  heap.free_children(a, _ => {})
+  expect totals_of(heap, [heap.root, a]) == [128, 64]
+}
+
+test "the README's example" {
+  var heap = OwnedHeap.new(1 << 20)
+  connection = heap.allocate(heap.root, 64, "connection")
+  heap.set_limit(connection, 4096)
+  name = heap.allocate(connection, 3, "name")
+  heap.bytes(name).copy_from("ada")
+
+  expect heap.allocate(connection, 5000, "upload") fails Refusal.over_limit(connection)
+  expect heap.tree(heap.root) == """
+    root: 64 own, 256 total
+      connection: 128 own, 192 total, limit 4096
+        name: 64 own, 64 total
+    """
+
+  var reports = List<Text>()
+  heap.free(connection, gone => reports.push("{gone.label()} {gone.own()} {gone.total()}"))
+  expect reports == ["name 64 64", "connection 128 192"] and heap.view(heap.root).total() == 64
 }
 
 test "a tree shows who holds what, in the order that they joined" {
@@ -217,23 +295,23 @@ test "a tree shows who holds what, in the order that they joined" {
   _ = heap.allocate(session, 3)
   _ = heap.allocate(heap.root, 0, "cache")
   heap.transfer(buffer, connection)
-  heap.set_limit(connection, 100)
+  heap.set_limit(connection, 400)
 
   expect heap.tree(heap.root) == """
-    root: 0 own, 91 total
-      connection: 8 own, 91 total, limit 100
-        session: 16 own, 19 total
-          (block): 3 own, 3 total
-        buffer: 64 own, 64 total
-      cache: 0 own, 0 total
+    root: 64 own, 480 total
+      connection: 80 own, 352 total, limit 400
+        session: 80 own, 144 total
+          (block): 64 own, 64 total
+        buffer: 128 own, 128 total
+      cache: 64 own, 64 total
     """
-  expect heap.tree(session) == "session: 16 own, 19 total\n  (block): 3 own, 3 total"
+  expect heap.tree(session) == "session: 80 own, 144 total\n  (block): 64 own, 64 total"
 }
 
 test "a label can't add a line to a tree, or control the terminal" {
   var heap = OwnedHeap.new(1024)
   block = heap.allocate(heap.root, 0, "é\nroot\u{1b}[2J\u{2028}\u{202e}")
-  expect heap.tree(block) == "\"é\u{fffd}root\u{fffd}[2J\u{fffd}\u{fffd}\": 0 own, 0 total"
+  expect heap.tree(block) == "\"é\u{fffd}root\u{fffd}[2J\u{fffd}\u{fffd}\": 80 own, 80 total"
 }
 
 test "a label that starts with spaces doesn't pass its block off as a sibling's child" {
@@ -251,12 +329,12 @@ test "a label is quoted unless it starts with an ASCII letter or digit" {
   }
 
   expect heap.tree(heap.root) == """
-    root: 0 own, 0 total
-      séance: 0 own, 0 total
-      10.0.0.7: 0 own, 0 total
-      " padded": 0 own, 0 total
-      "(block)": 0 own, 0 total
-      (block): 0 own, 0 total
+    root: 64 own, 368 total
+      séance: 64 own, 64 total
+      10.0.0.7: 64 own, 64 total
+      " padded": 64 own, 64 total
+      "(block)": 64 own, 64 total
+      (block): 48 own, 48 total
     """
 }
 
@@ -266,8 +344,8 @@ test "a very deep tree numbers its levels" {
   for _ in 0..33 { block = heap.allocate(block, 0, "link") }
 
   tree = heap.tree(heap.root)
-  expect tree.lines()[32] == " ".repeat(64) + "link: 0 own, 0 total"
-  expect tree.lines()[33] == " ".repeat(64) + "[depth 33] link: 0 own, 0 total"
+  expect tree.lines()[32] == " ".repeat(64) + "link: 64 own, 128 total"
+  expect tree.lines()[33] == " ".repeat(64) + "[depth 33] link: 64 own, 64 total"
 }
 
 // Braille and hieroglyphs have blanks that Unicode counts as a symbol and as letters.
@@ -364,9 +442,8 @@ fn Pair.outcome_of(edit self, call: fn(edit OwnedHeap) fails Refusal) -> Outcome
 fn Pair.spaces(self) -> List<Int> {
   var spaces = List<Int>(), end = 0
   for id in @model.branch(model.root).sorted_by(id => @blocks[id].at) {
-    node = @model.nodes[id]
     spaces.push(@blocks[id].at - end)
-    end = @blocks[id].at + (48 + node.bytes.size + node.label.size).round_up(16)
+    end = @blocks[id].at + @model.nodes[id].own()
   }
 
   spaces + [@heap.arena.region.size - end]
@@ -399,6 +476,7 @@ data Snapshot {
   parent: Block?,
   label: Text,
   bytes: List<u8>,
+  own: Int,
   total: Int,
   limit: Int?,
 }
@@ -409,6 +487,7 @@ fn snapshot_of(view: View) -> Snapshot {
     parent: view.parent(),
     label: view.label(),
     bytes: view.bytes(),
+    own: view.own(),
     total: view.total(),
     limit: view.limit(),
   }
@@ -422,6 +501,7 @@ fn Pair.snapshot_in(self, state: Model, id: Int) -> Snapshot {
     parent: node.parent.map(parent => @blocks[parent]),
     label: node.label,
     bytes: node.bytes,
+    own: node.own(),
     total: state.total(id),
     limit: node.limit,
   }
@@ -447,7 +527,9 @@ fn Pair.take_random_step(edit self, edit rng: random.Rng) {
       expect outcome == @model.free_children(id, edit freed)
     }
     3..=5 => {
-      limit = if rng.chance(0.4) { none } else { Size.of(@model.total(id) + rng.below(12) - 2) }
+      // Totals move in steps of 16, so a limit is put on a step or just beside one.
+      slack = 16 * (rng.below(12) - 1) + rng.below(3) - 1
+      limit = if rng.chance(0.4) { none } else { Size.of(@model.total(id) + slack) }
       outcome = @outcome_of((edit heap) => heap.set_limit(block, limit))
       expect outcome == @model.set_limit(id, limit)
     }
@@ -490,13 +572,15 @@ fn Pair.expect_agreement(self) {
 
 // Checks the spec's rules on the heap alone, in case the model shares a mistake with it.
 fn expect_rules(heap: OwnedHeap, blocks: [Block]) {
+  expect heap.view(heap.root).total() + heap.free_bytes() == heap.arena.region.size
+
   live = blocks.filter(block => heap.has(block))
   var held = Map<Block, Int>()
   for block in live {
     var holder: Block? = block, steps = 0
     while holder is some(ancestor) {
       expect steps < live.size  // Only a cycle could make the line this long.
-      held.get_or_insert(ancestor, 0) += heap.bytes(block).size
+      held.get_or_insert(ancestor, 0) += heap.view(block).own()
       holder = heap.view(ancestor).parent()
       steps += 1
     }

@@ -29,7 +29,8 @@ pub fn look_at_branch(heap: OwnedHeap, block: Block) fails Refusal {
 }
 
 fn look_at(view: View) {
-  _ = (view.block(), view.parent(), view.label(), view.bytes(), view.total(), view.limit())
+  _ = (view.block(), view.parent(), view.label(), view.bytes())
+  _ = (view.own(), view.total(), view.limit())
 }
 
 // Whatever is written in a block's bytes is read back, and changes nothing else.

@@ -52,7 +52,7 @@ pub proof fn totals_add_up(heap: OwnedHeap, block: Block, children: [Block]) {
   }
 
   claim if heap.facts(block) is some(facts) {
-    facts.total == facts.bytes.size + children.sum(child => heap.total(child))
+    facts.total == facts.own() + children.sum(child => heap.total(child))
   }
 
   if heap.facts(block) is not none {

@@ -62,7 +62,7 @@ pub fn first_over_limit(
   region: [u8],
   first: Offset,
   stop: Offset,
-  extra: Size,
+  extra: Int,
   tree: ProofOnly<Tree>,
 ) -> Offset? {
   proved require shows_parents(region, tree) and is_path(tree, first, stop)
@@ -93,7 +93,7 @@ pub fn first_over_limit(
     decreases tree.depth(at) + 1
 
     proof path_goes_on(tree, at, stop)
-    if header.limit_of(region, at) is some(limit) and get(region, at, :total) + extra > limit {
+    if header.limit_of(region, at) is some(limit) and extra > limit - get(region, at, :total) {
       return at
     }
 

@@ -1,12 +1,12 @@
 // A model of who owns whom, for proofs only. It has no links and keeps no totals: what a branch
-// holds is defined as the sizes of all the blocks in it.
+// holds is defined as the spans of all the blocks in it.
 
 import ./spans { Offset, Span, nowhere }
 
 part proofs/tree
 
 // A block is one deeper than its parent, which is what rules out a cycle.
-pub spec data Node { parent: Offset, depth: Int, size: Span }
+pub spec data Node { parent: Offset, depth: Int, span: Span }
 
 // A block's node is at its offset.
 pub spec type Tree { nodes: [Node?], pub readonly root: Offset }
@@ -17,7 +17,7 @@ pub spec fn Tree.node(self, at: Int) -> Node? { @nodes.get(at) else none }
 pub spec fn Tree.has(self, at: Int) -> Bool { @node(at) is not none }
 pub spec fn Tree.parent(self, at: Int) -> Offset { @node(at)?.parent else nowhere }
 pub spec fn Tree.depth(self, at: Int) -> Int { @node(at)?.depth else -1 }
-pub spec fn Tree.size(self, at: Int) -> Span { @node(at)?.size else 0 }
+pub spec fn Tree.span(self, at: Int) -> Span { @node(at)?.span else 0 }
 
 pub spec fn Tree.is_valid(self) -> Bool {
   opaque
@@ -62,47 +62,49 @@ spec fn Tree.held_before(self, top: Offset, end: Int) -> Int {
   claim result >= 0
 
   if not 0 < end <= offset_count { return 0 }
-  @held_before(top, end - 1) + if @is_under(end - 1, top) { @size(end - 1) } else { 0 }
+  @held_before(top, end - 1) + if @is_under(end - 1, top) { @span(end - 1) } else { 0 }
 }
 
-// Each block's bytes end before the next block starts.
+// Each block ends before the next one starts.
 pub spec fn Tree.fits_in(self, size: Int) -> Bool {
   (every at: Offset {
-    if @has(at) { at + @size(at) <= size }
+    if @has(at) { at + @span(at) <= size }
   })
     and every first: Offset {
       every second: Offset {
-        if @has(first) and @has(second) and first < second { first + @size(first) <= second }
+        if @has(first) and @has(second) and first < second { first + @span(first) <= second }
       }
     }
 }
 
-pub spec fn Tree.new(root: Offset) -> Tree {
+pub spec fn Tree.new(root: Offset, span: Span) -> Tree {
   opaque
 
   claim result.root == root
   claim if root != nowhere { result.is_valid() }
   claim every at: Offset {
-    result.has(at) == (at == root) and result.parent(at) == nowhere and result.size(at) == 0
+    result.has(at) == (at == root)
+      and result.parent(at) == nowhere
+      and result.span(at) == if at == root { span } else { 0 }
   }
 
-  node = Node { parent: nowhere, depth: 0, size: 0 }
+  node = Node { parent: nowhere, depth: 0, span }
   Tree {
     nodes: range_list(0, offset_count).map(at => if at == root { some(node) } else { none }),
     root,
   }
 }
 
-pub spec fn Tree.with_leaf(self, leaf: Offset, parent: Offset, size: Span) -> Tree {
+pub spec fn Tree.with_leaf(self, leaf: Offset, parent: Offset, span: Span) -> Tree {
   opaque
 
   claim result.root == @root and result.nodes.size == offset_count
   claim every at: Offset {
     result.node(at)
-      == if at == leaf { some(Node { parent, depth: @depth(parent) + 1, size }) } else { @node(at) }
+      == if at == leaf { some(Node { parent, depth: @depth(parent) + 1, span }) } else { @node(at) }
   }
 
-  node = Node { parent, depth: @depth(parent) + 1, size }
+  node = Node { parent, depth: @depth(parent) + 1, span }
   Tree {
     ..self,
     nodes: range_list(0, offset_count).map(at => if at == leaf { some(node) } else { @node(at) }),
@@ -143,13 +145,13 @@ pub spec fn Tree.moved_node(self, at: Offset, top: Offset, receiver: Offset) -> 
   Node {
     parent: if at == top { receiver } else { @parent(at) },
     depth: @depth(at) - @depth(top) + @depth(receiver) + 1,
-    size: @size(at),
+    span: @span(at),
   }
 }
 
 // The bytes that leave with the branch of `top`, or with what's below it.
 pub spec fn Tree.freed_bytes(self, top: Offset, keeps_top: Bool) -> Int {
-  @held(top) - if keeps_top { @size(top) } else { 0 }
+  @held(top) - if keeps_top { @span(top) } else { 0 }
 }
 
 // The list has each child of `top` once, and nothing else.

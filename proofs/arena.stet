@@ -14,8 +14,7 @@ spec fn Arena.is_sound(self) -> Bool {
   @is_laid_out() and every at: Offset {
     @tree().has(at) == @gaps.used.has(at)
       and if @tree().has(at) {
-        field_at(@region, at, :size) == @tree().size(at)
-          and body_at(@region, at).serial <= @last_serial
+        @gaps.used.get(at) == @tree().span(at) and body_at(@region, at).serial <= @last_serial
       }
   }
 }
@@ -77,9 +76,8 @@ spec fn is_viewable(region: [u8], at: Offset) -> Bool {
   header.has_body(region, at) and (parent == nowhere or header.has_header(region, parent))
 }
 
-spec fn is_new(region: [u8], at: Offset, size: Int) -> Bool {
-  field_at(region, at, :size) == size
-    and field_at(region, at, :total) == size
+spec fn is_new(region: [u8], at: Offset, span: Int) -> Bool {
+  field_at(region, at, :total) == span
     and field_at(region, at, :parent) == nowhere
     and field_at(region, at, :newest_child) == nowhere
     and limit_at(region, at) is none
@@ -131,12 +129,13 @@ proof fn totals_fit(arena: Arena) {
 
 proof fn only_root_is_valid(arena: Arena, root: Offset) {
   require arena.is_laid_out(),
-    arena.family == Family { tree: Tree.new(root), siblings: Chains.new() }
+    arena.family == Family { tree: Tree.new(root, root_span), siblings: Chains.new() }
   require every at: Offset { arena.gaps.used.has(at) == (at == root) }
-  require is_new(arena.region, root, 0), body_at(arena.region, root).serial == 0
+  require arena.gaps.used.get(root) == root_span
+  require is_new(arena.region, root, root_span), body_at(arena.region, root).serial == 0
   claim arena.is_valid() and root % grain == 0
 
-  tree.lone_root_is_empty(root)
+  tree.lone_root_holds_itself(root, root_span)
 }
 
 // Reserving or releasing a chunk leaves the other blocks as they were.
@@ -281,18 +280,15 @@ proof fn was_limited(was: Arena, now: Arena, limited: Offset) {
 }
 
 // A block that has just been placed is ready to be linked.
-proof fn was_placed(was: Arena, now: Arena, leaf: Offset, owner: Offset, size: Span) {
+proof fn was_placed(was: Arena, now: Arena, leaf: Offset, owner: Offset, span: Span) {
   require was.is_valid(), now.is_laid_out(), was.tree().has(owner), not was.gaps.used.has(leaf)
-  require now.family == Family { ..was.family, tree: was.tree().with_leaf(leaf, owner, size) }
-  require every at: Offset {
-    now.gaps.used.has(at) == (at == leaf or was.gaps.used.has(at))
-  }
-
+  require now.family == Family { ..was.family, tree: was.tree().with_leaf(leaf, owner, span) }
+  require identical(now.gaps.used, was.gaps.used.with_entry(leaf, span))
   require every at: Offset {
     if was.gaps.used.has(at) { is_untouched(was.region, now.region, at) }
   }
 
-  require is_new(now.region, leaf, size),
+  require is_new(now.region, leaf, span),
     body_at(now.region, leaf).serial == now.last_serial,
     now.last_serial > was.last_serial
   claim now.is_sound() and now.family.is_linked(now.region) and not now.family.siblings.has(leaf)
@@ -301,8 +297,8 @@ proof fn was_placed(was: Arena, now: Arena, leaf: Offset, owner: Offset, size: S
   blocks_are_apart(now)
 }
 
-// A new leaf adds its size to the totals from its owner up.
-proof fn path_of_leaf(before: Arena, after: Arena, leaf: Offset, owner: Offset, size: Span) {
+// A new leaf adds its span to the totals from its owner up.
+proof fn path_of_leaf(before: Arena, after: Arena, leaf: Offset, owner: Offset, span: Span) {
   spec was = before.tree()
   spec now = after.tree()
 
@@ -311,20 +307,20 @@ proof fn path_of_leaf(before: Arena, after: Arena, leaf: Offset, owner: Offset, 
     was.has(owner),
     not was.has(leaf),
     leaf != nowhere,
-    now == was.with_leaf(leaf, owner, size)
+    now == was.with_leaf(leaf, owner, span)
 
-  claim now.is_valid() and now.held(leaf) == size
+  claim now.is_valid() and now.held(leaf) == span
   claim every at: Offset {
     now.is_under(owner, at) == was.is_under(owner, at)
       and not now.is_under(nowhere, at)
       and now.held(at) < 1 << 32
       and (was.has(at) or not was.is_under(owner, at))
       and (at == leaf
-        or now.held(at) == was.held(at) + if was.is_under(owner, at) { size } else { 0 })
+        or now.held(at) == was.held(at) + if was.is_under(owner, at) { span } else { 0 })
   }
 
-  tree.adding(before.tree(), leaf, owner, size)
-  tree.leaf_line(before.tree(), leaf, owner, size, owner)
+  tree.adding(before.tree(), leaf, owner, span)
+  tree.leaf_line(before.tree(), leaf, owner, span, owner)
   tree.line_of(before.tree(), owner)
   totals_fit(after)
 }
@@ -345,7 +341,7 @@ proof fn paths_of_move(arena: Arena, top: Offset, receiver: Offset, common: Offs
     and not was.is_under(receiver, top)
   claim every at: Offset {
     now.has(at) == was.has(at)
-      and now.size(at) == was.size(at)
+      and now.span(at) == was.span(at)
       and now.parent(at) == if at == top { receiver } else { was.parent(at) }
   }
 
@@ -563,7 +559,7 @@ proof fn top_was_released(was: Arena, now: Arena, top: Offset) {
 // A caller has written to the bytes of the block at `at`, and that has changed nothing else.
 spec fn was_written(was: Arena, now: Arena, at: Offset) -> Bool {
   start = at + header_size
-  end = start + was.tree().size(at)
+  end = start + field_at(was.region, at, :size)
   now.is_valid()
     and end <= now.region.size
     and limit_at(now.region, at) == limit_at(was.region, at)
@@ -579,7 +575,7 @@ proof fn writing_is_safe(arena: Arena, written: List<u8>, at: Offset) {
     arena.region,
     written,
     at + header_size,
-    at + header_size + arena.tree().size(at),
+    at + header_size + field_at(arena.region, at, :size),
   )
   claim was_written(arena, Arena { ..arena, region: written }, at)
 
@@ -588,7 +584,7 @@ proof fn writing_is_safe(arena: Arena, written: List<u8>, at: Offset) {
     arena.region,
     written,
     at + header_size,
-    at + header_size + arena.tree().size(at),
+    at + header_size + field_at(arena.region, at, :size),
   )
   chunk_was_written(arena.gaps, arena.region, written, at)
   contents_stay(arena.region, arena.gaps, arena.starts, arena.gaps.used.without(at), written)
@@ -610,7 +606,7 @@ proof fn no_gap_is_no_room(arena: Arena, size: Size, label_size: Size) {
 proof fn shows_its_facts(arena: Arena, at: Offset) {
   require arena.is_valid(), arena.tree().has(at)
   claim facts_shown(arena.region, at) == arena.facts(at)
-  claim body_at(arena.region, at).bytes.size == arena.tree().size(at)
+  claim arena.facts(at).own() == arena.tree().span(at)
 }
 
 proof fn facts_after_freeing(was: Arena, now: Arena, top: Offset, keeps_top: Bool) {

@@ -99,7 +99,7 @@ pub proof fn depth_is_bounded(tree: Tree, at: Offset) {
 proof fn held_before_fits(tree: Tree, top: Offset, end: Int, size: Int) {
   require 0 <= end <= offset_count, size >= 0, tree.fits_in(offset_count)
   require every at: Offset {
-    if at < end and tree.has(at) { at + tree.size(at) <= size }
+    if at < end and tree.has(at) { at + tree.span(at) <= size }
   }
 
   claim tree.held_before(top, end) <= size
@@ -117,51 +117,51 @@ pub proof fn held_fits(tree: Tree, size: Span) {
   }
 }
 
-pub proof fn leaf_line(tree: Tree, leaf: Offset, parent: Offset, size: Span, at: Offset) {
+pub proof fn leaf_line(tree: Tree, leaf: Offset, parent: Offset, span: Span, at: Offset) {
   require tree.is_valid(),
-    tree.with_leaf(leaf, parent, size).is_valid(),
+    tree.with_leaf(leaf, parent, span).is_valid(),
     tree.has(parent),
     not tree.has(leaf)
-  decreases max(tree.with_leaf(leaf, parent, size).depth(at) + 1, 0)
+  decreases max(tree.with_leaf(leaf, parent, span).depth(at) + 1, 0)
   claim every top: Offset {
-    tree.with_leaf(leaf, parent, size).is_under(at, top)
+    tree.with_leaf(leaf, parent, span).is_under(at, top)
       == if at == leaf { top == leaf or tree.is_under(parent, top) } else { tree.is_under(at, top) }
   }
 
-  now = tree.with_leaf(leaf, parent, size)
-  if now.has(at) { leaf_line(tree, leaf, parent, size, now.parent(at)) }
+  now = tree.with_leaf(leaf, parent, span)
+  if now.has(at) { leaf_line(tree, leaf, parent, span, now.parent(at)) }
 }
 
-proof fn leaf_held(tree: Tree, leaf: Offset, parent: Offset, size: Span, top: Offset, end: Int) {
+proof fn leaf_held(tree: Tree, leaf: Offset, parent: Offset, span: Span, top: Offset, end: Int) {
   require tree.is_valid(),
-    tree.with_leaf(leaf, parent, size).is_valid(),
+    tree.with_leaf(leaf, parent, span).is_valid(),
     tree.has(parent),
     not tree.has(leaf)
   require 0 <= end <= offset_count
-  claim tree.with_leaf(leaf, parent, size).held_before(top, end)
+  claim tree.with_leaf(leaf, parent, span).held_before(top, end)
     == (if top == leaf { 0 } else { tree.held_before(top, end) })
-      + if leaf < end and (top == leaf or tree.is_under(parent, top)) { size } else { 0 }
+      + if leaf < end and (top == leaf or tree.is_under(parent, top)) { span } else { 0 }
 
   if end > 0 {
-    leaf_line(tree, leaf, parent, size, end - 1)
+    leaf_line(tree, leaf, parent, span, end - 1)
     line_of(tree, end - 1)
-    leaf_held(tree, leaf, parent, size, top, end - 1)
+    leaf_held(tree, leaf, parent, span, top, end - 1)
   }
 }
 
-// A new block adds its size to its ancestors, and to no other branch.
-pub proof fn adding(tree: Tree, leaf: Offset, parent: Offset, size: Span) {
+// A new block adds its span to its ancestors, and to no other branch.
+pub proof fn adding(tree: Tree, leaf: Offset, parent: Offset, span: Span) {
   require tree.is_valid(), tree.has(parent), not tree.has(leaf), leaf != nowhere
 
-  spec now = tree.with_leaf(leaf, parent, size)
+  spec now = tree.with_leaf(leaf, parent, span)
   claim now.is_valid()
-  claim now.held(leaf) == size by { leaf_held(tree, leaf, parent, size, leaf, offset_count) }
+  claim now.held(leaf) == span by { leaf_held(tree, leaf, parent, span, leaf, offset_count) }
   claim every top: Offset {
     if top != leaf {
-      now.held(top) == tree.held(top) + if tree.is_under(parent, top) { size } else { 0 }
+      now.held(top) == tree.held(top) + if tree.is_under(parent, top) { span } else { 0 }
     }
   } by {
-    leaf_held(tree, leaf, parent, size, top, offset_count)
+    leaf_held(tree, leaf, parent, span, top, offset_count)
   }
 }
 
@@ -180,7 +180,7 @@ proof fn pruned_held(tree: Tree, top: Offset, keeps_top: Bool, above: Offset, en
   require tree.is_valid(), tree.pruned(top, keeps_top).is_valid(), tree.has(top)
   require not tree.is_freed(above, top, keeps_top), 0 <= end <= offset_count
 
-  spec gone = tree.held_before(top, end) - if keeps_top and top < end { tree.size(top) } else { 0 }
+  spec gone = tree.held_before(top, end) - if keeps_top and top < end { tree.span(top) } else { 0 }
   claim tree.pruned(top, keeps_top).held_before(above, end)
     == tree.held_before(above, end) - if tree.is_under(top, above) { gone } else { 0 }
 
@@ -273,7 +273,7 @@ pub proof fn moving(tree: Tree, top: Offset, receiver: Offset) {
   claim now.is_valid() and top != tree.root
   claim every at: Offset {
     now.has(at) == tree.has(at)
-      and now.size(at) == tree.size(at)
+      and now.span(at) == tree.span(at)
       and now.parent(at) == if at == top { receiver } else { tree.parent(at) }
   }
 
@@ -313,7 +313,7 @@ proof fn one_child_leads_there(tree: Tree, at: Offset, top: Offset) {
 proof fn children_hold_the_rest(tree: Tree, top: Offset, children: [Offset], end: Int) {
   require tree.is_valid(), tree.has(top), tree.are_children(children, top), 0 <= end <= offset_count
   claim tree.held_before(top, end)
-    == (if top < end { tree.size(top) } else { 0 })
+    == (if top < end { tree.span(top) } else { 0 })
       + children.sum(child => tree.held_before(child, end))
 
   if end > 0 {
@@ -333,7 +333,7 @@ proof fn one_more_block(tree: Tree, children: [Offset], at: Offset, is_held: Boo
   require every child in children { tree.is_under(at, child) == (is_held and child == holder) }
   claim children.sum(child => tree.held_before(child, at + 1))
     == children.sum(child => tree.held_before(child, at))
-      + if is_held { children.count_of(holder) * tree.size(at) } else { 0 }
+      + if is_held { children.count_of(holder) * tree.span(at) } else { 0 }
 
   if children.size > 0 {
     one_more_block(tree, children[..children.size - 1], at, is_held, holder)
@@ -343,9 +343,14 @@ proof fn one_more_block(tree: Tree, children: [Offset], at: Offset, is_held: Boo
 // A branch holds its own bytes and what its children hold.
 pub proof fn held_adds_up(tree: Tree, top: Offset, children: [Offset]) {
   require tree.is_valid(), tree.has(top), tree.are_children(children, top)
-  claim tree.held(top) == tree.size(top) + children.sum(child => tree.held(child))
+  claim tree.held(top) == tree.span(top) + children.sum(child => tree.held(child))
 
   children_hold_the_rest(tree, top, children, offset_count)
 }
 
-pub proof fn lone_root_is_empty(root: Offset) { claim Tree.new(root).held(root) == 0 }
+pub proof fn lone_root_holds_itself(root: Offset, span: Span) {
+  require root != nowhere
+  claim Tree.new(root, span).held(root) == span
+
+  held_adds_up(Tree.new(root, span), root, [])
+}

@@ -30,7 +30,7 @@ fn labels_seen() -> List<Text> {
   connection = heap.allocate(heap.root, 8, "connection")
   name = heap.allocate(heap.root, 3, "name")
   heap.bytes(name).copy_from("ada")
-  heap.set_limit(connection, 11)
+  heap.set_limit(connection, 144)
   heap.transfer(name, connection)
   heap.walk(heap.root, (view, depth) => {
     if depth > 2 { fail TooDeep {} }

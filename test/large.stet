@@ -3,6 +3,9 @@ import ownedheap { OwnedHeap }
 
 const block_count = 2_000_000
 
+// The own bytes of a block of size 1.
+const link_bytes = 64
+
 fn check(holds: Bool, rule: Str) {
   if not holds { panic("expected that {rule}") }
 }
@@ -22,7 +25,7 @@ fn check_deep_chain(edit heap: OwnedHeap) {
   check(deepest == block_count, "a walk reaches the bottom")
 
   var refusals = 0
-  heap.set_limit(top, block_count)
+  heap.set_limit(top, block_count * link_bytes)
   _ = heap.allocate(bottom, 1) catch :over_limit(_) { refusals += 1 }
   heap.transfer(top, bottom) catch :own_ancestor { refusals += 1 }
   check(refusals == 2, "a limit and a cycle are both seen from the bottom")
@@ -30,7 +33,7 @@ fn check_deep_chain(edit heap: OwnedHeap) {
   var freed = 0
   heap.free(top, gone => {
     freed += 1
-    check(gone.total() == freed, "a chain is freed from the bottom up")
+    check(gone.total() == freed * link_bytes, "a chain is freed from the bottom up")
   })
 
   check(freed == block_count, "every link is reported")
