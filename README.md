@@ -69,8 +69,9 @@ proved of the real headers and free lists, down to the region's bytes.
 
 **The spec's rules** (rules.stet)
 - No block is its own ancestor, and every block is under the root.
-- No branch holds more than its limit.
-- A total is the block's own bytes plus its children's totals.
+- No total is over its limit, and no branch takes more of the region than its limit.
+- A total is the block's own bytes, by the formula above, plus its children's totals.
+- The root's total plus `free_bytes()` is the region's size.
 - No two blocks overlap.
 
 **Each call** (ownedheap.stet)

@@ -175,6 +175,7 @@ fn Arena.free(edit self, top: Offset, keeps_top: Bool, report: fn(View)) {
   proof path_of_freeing(was, top, keeps_top)
   first = if keeps_top { top } else { header.get(@region, top, :parent) }
   bytes_kept = if keeps_top { header.span_of(@region, top) } else { 0 }
+  prove if keeps_top { bytes_kept == @tree().span(top) } by { shows_its_facts(was, top) }
   totals.add(
     edit @region,
     first,

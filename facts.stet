@@ -68,7 +68,11 @@ pub spec fn OwnedHeap.capacity(self) -> Int { @arena.region.size }
 
 // How much of the region is reserved for the blocks of a branch. It doesn't look at any total.
 pub spec fn OwnedHeap.taken_by(self, top: Block) -> Int {
-  gaps.covered(@arena.gaps.used.filter((at, _) => @arena.tree().is_under(at, top.at)))
+  gaps.covered(@arena.chunks_under(top.at))
+}
+
+spec fn Arena.chunks_under(self, top: Offset) -> Chunks {
+  @gaps.used.filter((at, _) => @tree().is_under(at, top))
 }
 
 // Whether the region has a stretch that no block covers, and that such a block would fit in.

@@ -38,11 +38,20 @@ pub proof fn no_total_is_over_its_limit(heap: OwnedHeap, block: Block) {
 // A limit protects the neighbors: a branch never takes more of the region than its limit.
 pub proof fn no_branch_takes_more_than_its_limit(heap: OwnedHeap, block: Block) {
   claim if heap.facts(block)?.limit is some(limit) { heap.taken_by(block) <= limit }
+
+  tree.held_is_covered(heap.arena.tree(), block.at, heap.arena.chunks_under(block.at))
 }
 
 // Each byte of the region is either free or counted in the root's total.
 pub proof fn every_byte_is_counted(heap: OwnedHeap) {
   claim heap.total(heap.root) + heap.free_bytes() == heap.capacity()
+
+  model = heap.arena.tree()
+  prove every at: Offset { model.is_under(at, model.root) == model.has(at) } by {
+    tree.line_of(model, at)
+  }
+
+  tree.held_is_covered(model, model.root, heap.arena.gaps.used)
 }
 
 // A total is the block's own bytes plus its children's totals.

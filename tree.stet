@@ -1,6 +1,7 @@
 // A model of who owns whom, for proofs only. It has no links and keeps no totals: what a branch
 // holds is defined as the spans of all the blocks in it.
 
+import ./gaps { Chunks, covered, covered_without }
 import ./spans { Offset, Span, nowhere }
 
 part proofs/tree

@@ -139,7 +139,7 @@ proof fn covered_with(chunks: Chunks, at: Offset, span: Span) {
   claim covered(chunks.with_entry(at, span)) == covered(chunks) + span - (chunks.get(at) else 0)
 }
 
-proof fn covered_without(chunks: Chunks, at: Offset) {
+pub proof fn covered_without(chunks: Chunks, at: Offset) {
   claim covered(chunks.without(at)) == covered(chunks) - (chunks.get(at) else 0)
   claim covered(chunks) >= (chunks.get(at) else 0)
 }

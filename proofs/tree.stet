@@ -117,6 +117,32 @@ pub proof fn held_fits(tree: Tree, size: Span) {
   }
 }
 
+proof fn held_before_is_covered(tree: Tree, top: Offset, chunks: Chunks, end: Int) {
+  require 0 <= end <= offset_count
+  require every at: Offset {
+    chunks.get(at) == if at < end and tree.is_under(at, top) { some(tree.span(at)) } else { none }
+  }
+
+  decreases end
+  claim tree.held_before(top, end) == covered(chunks)
+
+  if end > 0 {
+    covered_without(chunks, end - 1)
+    held_before_is_covered(tree, top, chunks.without(end - 1), end - 1)
+  }
+}
+
+// A branch holds just what its blocks' chunks cover.
+pub proof fn held_is_covered(tree: Tree, top: Offset, chunks: Chunks) {
+  require every at: Offset {
+    chunks.get(at) == if tree.is_under(at, top) { some(tree.span(at)) } else { none }
+  }
+
+  claim tree.held(top) == covered(chunks)
+
+  held_before_is_covered(tree, top, chunks, offset_count)
+}
+
 pub proof fn leaf_line(tree: Tree, leaf: Offset, parent: Offset, span: Span, at: Offset) {
   require tree.is_valid(),
     tree.with_leaf(leaf, parent, span).is_valid(),
