@@ -27,6 +27,9 @@ pub const max_capacity = spans.max_span
 
 pub type Capacity = Int where min_capacity <= it <= max_capacity
 
+// Tells one heap's handles from another's.
+pub type HeapId = Int where 0 <= it < 1 << 32
+
 pub const max_label_size = 255
 
 // Past this depth a printed tree numbers its levels, or a long chain's text would be quadratic.
@@ -78,7 +81,7 @@ pub unique type OwnedHeap {
   }
 
 // Makes a heap with a region of `capacity` bytes, rounded down to a multiple of 16. It never grows.
-pub fn OwnedHeap.new(capacity: Capacity) -> OwnedHeap {
+pub fn OwnedHeap.new(capacity: Capacity, _id: HeapId = 0) -> OwnedHeap {
   claim never panics
   claim terminates
   claim capacity - grain < result.capacity() <= capacity

@@ -117,6 +117,14 @@ test "bytes that look like a freed block's header don't revive its handle" {
   expect not heap.has(victim)
 }
 
+test "a heap doesn't take another heap's block for its own" {
+  var first = OwnedHeap.new(1024, 1), second = OwnedHeap.new(1024, 2)
+  theirs = first.allocate(first.root, 4)
+  ours = second.allocate(second.root, 4)
+  expect not second.has(theirs)
+  expect theirs != ours and first.root != second.root
+}
+
 test "a limit covers the whole branch, up to its last byte" {
   var heap = OwnedHeap.new(1024)
   connection = heap.allocate(heap.root, 10)
