@@ -4,6 +4,7 @@
 part of ownedheap
 
 type Arena {
+  heap_id: HeapId,
   region: List<u8>,
   gaps: Gaps,
 
@@ -19,13 +20,13 @@ type Arena {
 const root_span = header_size + grain
 
 // Returns an arena that has only a root, and that root's offset.
-fn Arena.new(size: Capacity) -> (Arena, Offset) {
+fn Arena.new(size: Capacity, heap_id: HeapId) -> (Arena, Offset) {
   proved require size % grain == 0
   spec arena = result.0
   spec root = result.1
 
   claim arena.is_valid() and arena.region.size == size and arena.tree() == Tree.new(root, root_span)
-  claim root % grain == 0 and limit_at(arena.region, root) is none
+  claim arena.heap_id == heap_id and root % grain == 0 and limit_at(arena.region, root) is none
   claim body_at(arena.region, root) == Body { serial: 0, bytes: [], label: "root".bytes }
 
   var region = List.filled(size, u8(0))
@@ -36,7 +37,7 @@ fn Arena.new(size: Capacity) -> (Arena, Offset) {
 
   family: ProofOnly<Family> =
     proof_only(Family { tree: Tree.new(at, root_span), siblings: Chains.new() })
-  made = Arena { region, gaps, starts, last_serial: 0, family }
+  made = Arena { heap_id, region, gaps, starts, last_serial: 0, family }
   proof only_root_is_valid(made, at)
   (made, at)
 }

@@ -64,6 +64,10 @@ pub spec fn OwnedHeap.has_expired(self, block: Block) -> Bool {
   block.serial <= @arena.last_serial and not @arena.has(block)
 }
 
+// Whether the handle could have come from this heap, be its block live or freed.
+pub spec fn OwnedHeap.knows(self, block: Block) -> Bool { @arena.has(block) or @has_expired(block) }
+
+pub spec fn OwnedHeap.id(self) -> HeapId { @arena.heap_id }
 pub spec fn OwnedHeap.capacity(self) -> Int { @arena.region.size }
 
 // How much of the region is reserved for the blocks of a branch. It doesn't look at any total.

@@ -75,16 +75,19 @@ pub unique type OwnedHeap {
 
   // A freed block's handle never refers to anything again. proved.stet covers writes by `bytes`.
   claim every pub method except [bytes] {
-    @root == old @root and @capacity() == (old self).capacity() and every block: Block {
-      if (old self).has_expired(block) { @has_expired(block) }
-    }
+    @root == old @root
+      and @id() == (old self).id()
+      and @capacity() == (old self).capacity()
+      and every block: Block {
+        if (old self).has_expired(block) { @has_expired(block) }
+      }
   }
 
 // Makes a heap with a region of `capacity` bytes, rounded down to a multiple of 16. It never grows.
-pub fn OwnedHeap.new(capacity: Capacity, _id: HeapId = 0) -> OwnedHeap {
+pub fn OwnedHeap.new(capacity: Capacity, id: HeapId = 0) -> OwnedHeap {
   claim never panics
   claim terminates
-  claim capacity - grain < result.capacity() <= capacity
+  claim capacity - grain < result.capacity() <= capacity and result.id() == id
   claim every block: Block {
     result.facts(block)
       == if block == result.root {
@@ -94,7 +97,7 @@ pub fn OwnedHeap.new(capacity: Capacity, _id: HeapId = 0) -> OwnedHeap {
       }
   }
 
-  (arena, at) = Arena.new(capacity / grain * grain)
+  (arena, at) = Arena.new(capacity / grain * grain, id)
   proof tree.lone_root_holds_itself(at, root_span)
   OwnedHeap { arena, root: Block { at, serial: 0 } }
 }
