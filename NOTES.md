@@ -3,10 +3,6 @@
 ## Open questions
 - **May a limit be set below what a branch already holds?** It's refused, so that a total is never
   over its limit. To stop a branch from growing, set its limit to its total.
-- **Should a heap refuse another heap's handle?** It can't tell. Two heaps of one size give out the
-  same handles, so a mixed-up handle, even a freed one, can read or free a stranger's block. To
-  refuse it, each heap needs an id, which the caller would pass to `new`, or which `new` would draw
-  from the `Random` port.
 - **Should finding room always be quick?** Nothing that fits is refused, so when no gap is clearly
   large enough, those of nearly the right size are searched. With a million of them, in a 1 GiB
   heap, each refusal took 70 ms. Skipping that search would take constant time, but could refuse a
@@ -24,7 +20,8 @@
 5. Freeing a block frees its whole branch and nothing else. Each block is reported once, after its
    children, and it takes no more memory however deep the branch is.
 6. My bytes are mine alone: no other block overlaps them, no handle that their heap has freed
-   reaches them, and whoever gets the space next can't read them.
+   reaches them, and whoever gets the space next can't read them. A handle never reads, changes,
+   moves or frees anything in a heap with a different id.
 7. Space that's freed can all be used again.
 8. A printed tree shows each block under its real owner, whatever the labels are.
 9. The root's total plus `free_bytes()` is always the region's size.

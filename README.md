@@ -35,11 +35,11 @@ demo/main.stet also hands a session from one connection to another. Build and ru
 ## Calls
 | Call | What it does | Its time grows with |
 |-|-|-|
-| `OwnedHeap.new(capacity)` | Makes a region of 64 bytes to just under 4 GiB, with a `root` block | |
+| `OwnedHeap.new(capacity, id)` | Makes a region of 64 bytes to just under 4 GiB, with a `root` block. The id is optional | |
 | `allocate(parent, size, label)` | Returns a `Block` of zeros. The label is optional | Depth and size |
 | `bytes(block)` | The block's `size` bytes, to read or change in place | |
 | `view(block)` | Has `block()`, `parent()`, `label()`, `bytes()`, `own()`, `total()` and `limit()` | |
-| `has(block)` | Says whether the block is still there | |
+| `has(block)` | Says whether the block is in this heap, and not freed | |
 | `set_limit(block, limit)` | Limits the branch's total. `none` lifts the limit | |
 | `transfer(block, new_parent)` | Hands a branch over. Its handles stay valid | Depth |
 | `free(block, report)` | Frees a branch, and shows `report` each block's view, children first | Depth and blocks |
@@ -49,12 +49,17 @@ demo/main.stet also hands a session from one connection to another. Build and ru
 | `free_bytes()` | How much of the region is unused | |
 
 A call that can't be done fails with a `Refusal`: `:over_limit(block)`, `:own_ancestor`, `:no_room`,
-`:freed`, `:is_root` or `:label_too_long`.
+`:freed`, `:is_root`, `:label_too_long` or `:other_heap`.
 
 - Totals and limits count each block's *own bytes*, which are all that it takes of the region:
   **48 + its size + its label's bytes, rounded up to a multiple of 16.** The root's are 64. A limit
   covers the block that carries it too, so the connection above needs one of at least 128 + 64.
-- A freed block's handle is refused from then on. Use a handle only with the heap that it came from.
+- A freed block's handle is refused from then on.
+- **If your program has several heaps, give each its own id,** from 0 to 4,294,967,295. It's 0 if
+  left out. A handle from a heap with a different id is refused with `:other_heap`, before any other
+  refusal, and equals none of this heap's. Heaps with the same id aren't told apart: one may take
+  the other's handle for its own, and read, change or free the wrong block. That goes for a heap
+  that replaces an earlier one too.
 - An allocation visits every ancestor, so build a very deep chain from the bottom up, by transfers.
   From the top down, 50,000 levels took 12 seconds.
 - Finding room takes constant time, unless no gap is clearly larger than the block. Those of nearly
@@ -73,6 +78,7 @@ proved of the real headers and free lists, down to the region's bytes.
 - A total is the block's own bytes, by the formula above, plus its children's totals.
 - The root's total plus `free_bytes()` is the region's size.
 - No two blocks overlap.
+- Heaps with different ids have no handle in common, live or freed.
 
 **Each call** (ownedheap.stet)
 - `allocate`, `transfer`, `set_limit`, `free` and `free_children` are only refused for a reason
@@ -87,6 +93,8 @@ proved of the real headers and free lists, down to the region's bytes.
   view is as it was when the freeing began.
 - `walk` visits each block of the branch once, after its parent, with its depth, and no other block.
   It may only stop short by failing. `view`, `walk` and `tree` refuse a freed handle.
+- Given a handle from a heap with a different id, those five calls, `bytes`, `view`, `walk` and
+  `tree` fail with `:other_heap`, whatever else is wrong. Nothing is changed, reported or visited.
 - `has` says whether the block is there, and `view` shows the facts that these rules are about.
 - `free_bytes` is the region's size, less what the blocks take of it.
 
@@ -104,8 +112,8 @@ proved of the real headers and free lists, down to the region's bytes.
   about freeing and walking are checked for the functions that this project passes.
 - The claims about `report` and `visit` are about the one-line helpers that call them. Only tests
   would catch a mistake in those, or a call that went round them.
-- A handle from another heap can't corrupt this one, but is easily taken for one of its blocks,
-  which the call then reads, changes or frees.
+- A handle from another heap with the same id can't corrupt this one, but is easily taken for one
+  of its blocks.
 - Running out of memory, in `new` or `tree`, isn't covered. Nor is how long a call takes.
 - `stet add` reports 4 calls of `panic`, and 9 loops that may not terminate, since it doesn't use
   the claims. Three of those panics are never reached, and the fourth is the exception above. To

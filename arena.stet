@@ -170,7 +170,9 @@ fn Arena.free(edit self, top: Offset, keeps_top: Bool, report: fn(View)) {
     is_reported(at) == (old self).tree().is_freed(at, top, keeps_top)
   } except [report]
 
-  claim before report_block(region, at, _) { (old self).may_report(region, at) } except [report]
+  claim before report_block(heap_id, region, at, _) {
+    (old self).may_report(heap_id, region, at)
+  } except [report]
 
   was: ProofOnly<Arena> = proof_only(self)
   proof path_of_freeing(was, top, keeps_top)
@@ -212,7 +214,7 @@ fn Arena.free(edit self, top: Offset, keeps_top: Bool, report: fn(View)) {
 // The links and totals inside the branch aren't kept up, since all of it is going.
 fn Arena.release_descendants(edit self, top: Offset, report: fn(View), began: ProofOnly<Arena>) {
   proved require @is_sound() and @family.is_shown(@region) and @tree().has(top)
-  proved require began.is_valid() and began.tree() == @tree()
+  proved require began.is_valid() and began.tree() == @tree() and began.heap_id == @heap_id
   proved require every at: Offset {
     if @tree().has(at) {
       is_kept(began.region, @region, at)
@@ -226,7 +228,9 @@ fn Arena.release_descendants(edit self, top: Offset, report: fn(View), began: Pr
   }
 
   claim every at: Offset { is_reported(at) == (old self).tree().is_below(at, top) } except [report]
-  claim before report_block(region, at, _) { began.may_report(region, at) } except [report]
+  claim before report_block(heap_id, region, at, _) {
+    began.may_report(heap_id, region, at)
+  } except [report]
 
   spec was = self
   proof family.freeing_starts(@family, @region)
@@ -264,17 +268,17 @@ fn Arena.release(edit self, at: Offset, report: fn(View)) {
   }
 
   spec was = self
-  report_block(@region, at, report)
+  report_block(@heap_id, @region, at, report)
   set_start(edit @starts, at, false)
   @gaps.release(edit @region, at)
   proof contents_stay(was.region, was.gaps, was.starts, @gaps.used, @region)
 }
 
 // A claim can't name a closure's calls, so `report` is only ever called through this.
-fn report_block(region: [u8], at: Offset, report: fn(View)) {
+fn report_block(heap_id: HeapId, region: [u8], at: Offset, report: fn(View)) {
   proved require is_viewable(region, at)
 
-  report(View { region, at })
+  report(View { heap_id, region, at })
 }
 
 // Reserves a chunk, and makes it a block that has no family yet.

@@ -25,13 +25,13 @@ spec fn Arena.facts(self, at: Offset) -> Facts {
   }
 }
 
-pub spec fn View.facts(self) -> Facts { facts_shown(@region, @at) }
+pub spec fn View.facts(self) -> Facts { facts_shown(@heap_id, @region, @at) }
 
-spec fn facts_shown(region: [u8], at: Offset) -> Facts {
+spec fn facts_shown(heap_id: HeapId, region: [u8], at: Offset) -> Facts {
   parent = field_at(region, at, :parent)
   Facts {
     parent: if parent % grain == 0 {
-      Block { at: parent, serial: body_at(region, parent).serial }
+      Block { heap_id, at: parent, serial: body_at(region, parent).serial }
     } else {
       none
     },
@@ -59,9 +59,12 @@ pub spec fn OwnedHeap.is_too_full(self, block: Block, extra: Int) -> Bool {
   @facts(block) is some(facts) and facts.limit is some(limit) and facts.total + extra > limit
 }
 
-// Whether the heap has given out this handle's serial number, and its block is no longer there.
+// Whether the handle is from a heap with another id.
+pub spec fn OwnedHeap.is_foreign(self, block: Block) -> Bool { block.heap_id != @id() }
+
+// Whether the heap could have given out this handle, and its block is no longer there.
 pub spec fn OwnedHeap.has_expired(self, block: Block) -> Bool {
-  block.serial <= @arena.last_serial and not @arena.has(block)
+  not @is_foreign(block) and block.serial <= @arena.last_serial and not @arena.has(block)
 }
 
 // Whether the handle could have come from this heap, be its block live or freed.
@@ -97,9 +100,9 @@ spec fn is_reported(at: Offset) -> Bool { report_block(at: at) called }
 
 // Whether a freeing that began with this arena may now show `report` the block at `at`: it looks as
 // it did then, it hasn't been reported yet, and all its children have.
-spec fn Arena.may_report(self, region: [u8], at: Offset) -> Bool {
-  @block(at) == Block { at, serial: body_at(region, at).serial }
-    and facts_shown(region, at) == @facts(at)
+spec fn Arena.may_report(self, heap_id: HeapId, region: [u8], at: Offset) -> Bool {
+  @block(at) == Block { heap_id, at, serial: body_at(region, at).serial }
+    and facts_shown(heap_id, region, at) == @facts(at)
     and not is_reported(at)
     and every child: Offset {
       if @tree().parent(child) == at { is_reported(child) }

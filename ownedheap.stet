@@ -36,8 +36,8 @@ pub const max_label_size = 255
 const max_indented_depth = 32
 
 // A handle for a block. Once the block is freed, the handle never refers to anything again.
-// Nothing ties it to one heap, so use it only with the heap that it came from.
-pub type Block { at: Offset, serial: u64 }
+// It carries its heap's id, and a heap with any other id refuses it.
+pub type Block { heap_id: HeapId, at: Offset, serial: u64 }
   claim @at % grain == 0
 
 pub Block is Equal
@@ -50,6 +50,7 @@ pub type Refusal =
   | over_limit(Block)  // The nearest block whose limit is in the way.
   | no_room
   | label_too_long
+  | other_heap  // It comes before every other refusal.
 
 Refusal is Shown {
   fn text(self) -> Text {
@@ -60,6 +61,7 @@ Refusal is Shown {
       :over_limit(_) => "a branch would hold more than its limit"
       :no_room => "no gap in the heap is large enough"
       :label_too_long => "a label can't be longer than {max_label_size} bytes"
+      :other_heap => "the block belongs to another heap"
     }
   }
 }
@@ -84,6 +86,7 @@ pub unique type OwnedHeap {
   }
 
 // Makes a heap with a region of `capacity` bytes, rounded down to a multiple of 16. It never grows.
+// A program with several heaps should give each its own id, or they may take each other's handles.
 pub fn OwnedHeap.new(capacity: Capacity, id: HeapId = 0) -> OwnedHeap {
   claim never panics
   claim terminates
@@ -99,7 +102,7 @@ pub fn OwnedHeap.new(capacity: Capacity, id: HeapId = 0) -> OwnedHeap {
 
   (arena, at) = Arena.new(capacity / grain * grain, id)
   proof tree.lone_root_holds_itself(at, root_span)
-  OwnedHeap { arena, root: Block { at, serial: 0 } }
+  OwnedHeap { arena, root: Block { heap_id: id, at, serial: 0 } }
 }
 
 // Returns a new block of `size` zeros under `parent`.
@@ -111,7 +114,8 @@ pub fn OwnedHeap.allocate(edit self, parent: Block, size: Size, label: Str = "")
   // It's only refused for a reason that's true, and then changes nothing.
   claim if fails { identical(self, old self) }
   claim not fails :is_root and not fails :own_ancestor
-  claim (fails :freed) == not was.has(parent)
+  claim (fails :other_heap) == was.is_foreign(parent)
+  claim (fails :other_heap or fails :freed) == not was.has(parent)
   claim (fails :label_too_long) == (was.has(parent) and label.size > max_label_size)
   claim if fails :over_limit(full) { was.is_under(parent, full) and was.is_too_full(full, own) }
   claim if fails :no_room { not was.has_room_for(size, label.size) }
@@ -166,7 +170,7 @@ pub fn OwnedHeap.allocate(edit self, parent: Block, size: Size, label: Str = "")
     }
   }
 
-  Block { at, serial: @arena.last_serial }
+  Block { heap_id: @arena.heap_id, at, serial: @arena.last_serial }
 }
 
 // Makes a block, with everything under it, the newest child of `new_parent`. No bytes move, and
@@ -178,7 +182,8 @@ pub fn OwnedHeap.transfer(edit self, block: Block, new_parent: Block) fails Refu
   // It's only refused for a reason that's true, and then changes nothing.
   claim if fails { identical(self, old self) }
   claim not fails :is_root and not fails :no_room and not fails :label_too_long
-  claim (fails :freed) == not (was.has(block) and was.has(new_parent))
+  claim (fails :other_heap) == (was.is_foreign(block) or was.is_foreign(new_parent))
+  claim (fails :other_heap or fails :freed) == not (was.has(block) and was.has(new_parent))
   claim (fails :own_ancestor) == was.is_under(new_parent, block)
   claim if fails :over_limit(full) {
     was.is_under(new_parent, full)
@@ -212,6 +217,7 @@ pub fn OwnedHeap.transfer(edit self, block: Block, new_parent: Block) fails Refu
   claim never panics
   claim terminates
 
+  @check_heap(new_parent)  // This refusal comes first, even if `block` has been freed.
   top = @locate(block)
   receiver = @locate(new_parent)
   common = family.common_ancestor(@arena.region, top, receiver, proof_only(@arena.tree()))
@@ -231,7 +237,9 @@ pub fn OwnedHeap.set_limit(edit self, block: Block, limit: Size?) fails Refusal 
   spec was = old self
 
   claim if fails { identical(self, old self) }
-  claim if not was.has(block) {
+  claim if was.is_foreign(block) {
+    fails :other_heap
+  } else if not was.has(block) {
     fails :freed
   } else if limit is some(bytes) and bytes < was.total(block) {
     fails :over_limit(full) and full == block
@@ -260,8 +268,9 @@ pub fn OwnedHeap.free(edit self, block: Block, report: fn(View)) fails Refusal {
 
   claim fails == (not (old self).has(block) or block == old @root)
   claim if fails { identical(self, old self) }
+  claim (fails :other_heap) == was.is_foreign(block)
   claim if fails {
-    if was.has(block) { fails :is_root } else { fails :freed }
+    if was.has(block) { fails :is_root } else { fails :other_heap or fails :freed }
   }
 
   // The whole branch goes, and all that changes in the others is its ancestors' totals.
@@ -277,7 +286,10 @@ pub fn OwnedHeap.free(edit self, block: Block, report: fn(View)) fails Refusal {
   }
 
   // Each block that goes is reported once, after its children, and no other is.
-  claim before report_block(region, at, _) { (old @arena).may_report(region, at) } except [report]
+  claim before report_block(heap_id, region, at, _) {
+    (old @arena).may_report(heap_id, region, at)
+  } except [report]
+
   claim every other: Block {
     if was.has(other) { is_reported(other.at) == not @has(other) }
   } except [report]
@@ -295,7 +307,11 @@ pub fn OwnedHeap.free_children(edit self, block: Block, report: fn(View)) fails 
   spec freed = was.total(block) - (was.facts(block)?.own() else 0)
 
   claim fails == not (old self).has(block)
-  claim if fails { fails :freed and identical(self, old self) }
+  claim (fails :other_heap) == was.is_foreign(block)
+  claim if fails {
+    (fails :other_heap or fails :freed) and identical(self, old self)
+  }
+
   claim if succeeds {
     every other: Block {
       if was.is_under(other, block) and other != block {
@@ -307,7 +323,10 @@ pub fn OwnedHeap.free_children(edit self, block: Block, report: fn(View)) fails 
   }
 
   // Each block that goes is reported once, after its children, and no other is.
-  claim before report_block(region, at, _) { (old @arena).may_report(region, at) } except [report]
+  claim before report_block(heap_id, region, at, _) {
+    (old @arena).may_report(heap_id, region, at)
+  } except [report]
+
   claim every other: Block {
     if was.has(other) { is_reported(other.at) == not @has(other) }
   } except [report]
@@ -319,11 +338,13 @@ pub fn OwnedHeap.free_children(edit self, block: Block, report: fn(View)) fails 
   proof facts_after_freeing(before, @arena, top, true)
 }
 
-// Returns false once the block has been freed.
+// Returns false once the block has been freed, or if it's from a heap with another id.
 pub fn OwnedHeap.has(self, block: Block) -> Bool {
   claim result == (@facts(block) is not none)
 
-  is_start(@arena.starts, block.at) and header.serial_of(@arena.region, block.at) == block.serial
+  block.heap_id == @arena.heap_id
+    and is_start(@arena.starts, block.at)
+    and header.serial_of(@arena.region, block.at) == block.serial
 }
 
 // Returns the bytes that were asked for, to read or to change in place.
@@ -338,22 +359,25 @@ pub fn OwnedHeap.bytes(self, block: Block) -> edit [u8] fails Refusal {
 pub fn OwnedHeap.view(self, block: Block) -> View fails Refusal {
   claim if @facts(block) is some(facts) {
     succeeds and result.facts() == facts and result.block() == block
+  } else if @is_foreign(block) {
+    fails :other_heap
   } else {
     fails :freed
   }
 
   at = @locate(block)
-  View { region: @arena.region, at }
+  View { heap_id: @arena.heap_id, region: @arena.region, at }
 }
 
 // Visits each block of a branch with its depth below `block`: parents before their children, and
 // older siblings before newer ones. It stops at the first call that fails.
 pub fn OwnedHeap.walk<E>(self, block: Block, visit: fn(View, Size) fails E) fails Refusal | E {
-  claim if not @has(block) { fails Refusal.freed }
+  claim if @is_foreign(block) { fails Refusal.other_heap }
+  claim if not @is_foreign(block) and not @has(block) { fails Refusal.freed }
 
   // Each block of the branch is visited once, after its parent, and no other is.
-  claim before visit_block(region, at, depth, _) {
-    @has(block) and @arena.may_visit(block.at, region, at, depth)
+  claim before visit_block(heap_id, region, at, depth, _) {
+    @has(block) and heap_id == @id() and @arena.may_visit(block.at, region, at, depth)
   } except [visit]
 
   claim if succeeds {
@@ -375,7 +399,7 @@ pub fn OwnedHeap.walk<E>(self, block: Block, visit: fn(View, Size) fails E) fail
 
     proof can_be_viewed(@arena, at)
     proof family.walk_is_inside(@arena.family, unseen, top, at)
-    visit_block(@arena.region, at, depth, visit)
+    visit_block(@arena.heap_id, @arena.region, at, depth, visit)
     (next, next_depth) = family.next_parents_first(
       @arena.region,
       top,
@@ -390,15 +414,22 @@ pub fn OwnedHeap.walk<E>(self, block: Block, visit: fn(View, Size) fails E) fail
 }
 
 // A claim can't name a closure's calls, so `visit` is only ever called through this.
-fn visit_block<E>(region: [u8], at: Offset, depth: Size, visit: fn(View, Size) fails E) fails E {
+fn visit_block<E>(
+  heap_id: HeapId,
+  region: [u8],
+  at: Offset,
+  depth: Size,
+  visit: fn(View, Size) fails E,
+) fails E {
   proved require is_viewable(region, at)
 
-  visit(View { region, at }, depth)
+  visit(View { heap_id, region, at }, depth)
 }
 
 // Returns who holds what in a branch, with a line for each block.
 pub fn OwnedHeap.tree(self, block: Block) -> Text fails Refusal {
-  claim if @has(block) { succeeds } else { fails :freed }
+  claim (fails :other_heap) == @is_foreign(block)
+  claim if @has(block) { succeeds } else { fails :other_heap or fails :freed }
   claim terminates
 
   var out = ""
@@ -420,8 +451,13 @@ pub fn OwnedHeap.free_bytes(self) -> Size {
 }
 
 fn OwnedHeap.locate(self, block: Block) -> Offset fails Refusal {
+  @check_heap(block)
   if not @has(block) { fail :freed }
   block.at
+}
+
+fn OwnedHeap.check_heap(self, block: Block) fails Refusal {
+  if block.heap_id != @arena.heap_id { fail :other_heap }
 }
 
 fn OwnedHeap.check_limits(self, first: Offset, stop: Offset, extra: Int) fails Refusal {
@@ -430,21 +466,21 @@ fn OwnedHeap.check_limits(self, first: Offset, stop: Offset, extra: Int) fails R
   if totals.first_over_limit(@arena.region, first, stop, extra, proof_only(@arena.tree()))
       is some(at) {
     proof tree.line_of(@arena.tree(), first)
-    fail :over_limit(block_at(@arena.region, at))
+    fail :over_limit(block_at(@arena.heap_id, @arena.region, at))
   }
 }
 
-fn block_at(region: [u8], at: Offset) -> Block {
+fn block_at(heap_id: HeapId, region: [u8], at: Offset) -> Block {
   proved require header.has_header(region, at)
 
-  Block { at, serial: header.serial_of(region, at) }
+  Block { heap_id, at, serial: header.serial_of(region, at) }
 }
 
 // Reads one block. It borrows the heap, and copies nothing.
-pub type View { region: [u8], at: Offset }
+pub type View { heap_id: HeapId, region: [u8], at: Offset }
   claim is_viewable(@region, @at)
 
-pub fn View.block(self) -> Block { block_at(@region, @at) }
+pub fn View.block(self) -> Block { block_at(@heap_id, @region, @at) }
 
 pub fn View.label(self) -> Str {
   claim result.bytes == @facts().label
@@ -483,7 +519,7 @@ pub fn View.parent(self) -> Block? {
   claim result == @facts().parent
 
   parent = header.get(@region, @at, :parent)
-  if parent == nowhere { none } else { block_at(@region, parent) }
+  if parent == nowhere { none } else { block_at(@heap_id, @region, parent) }
 }
 
 fn View.describe(self, edit out: Text) {

@@ -125,6 +125,53 @@ test "a heap doesn't take another heap's block for its own" {
   expect theirs != ours and first.root != second.root
 }
 
+// Gives `theirs` to every call. `ours` is the other handle of each transfer.
+fn expect_other_heap(edit heap: OwnedHeap, ours: Block, theirs: Block) {
+  region = copy heap.arena.region
+  (had_ours, room) = (heap.has(ours), heap.free_bytes())
+
+  expect not heap.has(theirs) and theirs != ours
+  expect heap.allocate(theirs, 4) fails :other_heap
+  expect heap.allocate(theirs, 1 << 40, "x".repeat(256)) fails :other_heap
+  expect heap.bytes(theirs) fails :other_heap
+  expect heap.view(theirs) fails :other_heap
+  expect heap.set_limit(theirs, 4096) fails :other_heap
+  expect heap.set_limit(theirs, 0) fails :other_heap
+  expect heap.transfer(theirs, ours) fails :other_heap
+  expect heap.transfer(ours, theirs) fails :other_heap
+  expect heap.transfer(theirs, theirs) fails :other_heap
+  expect heap.free(theirs, _ => panic("nothing is reported")) fails :other_heap
+  expect heap.free_children(theirs, _ => panic("nothing is reported")) fails :other_heap
+  expect heap.walk(theirs, (_, _) => panic("nothing is visited")) fails :other_heap
+  expect heap.tree(theirs) fails :other_heap
+  expect heap.arena.region == region and heap.has(ours) == had_ours and heap.free_bytes() == room
+}
+
+test "every call refuses another heap's root, or its block, live or freed" {
+  var first = OwnedHeap.new(1024, 1), second = OwnedHeap.new(1024, 2)
+  block = first.allocate(first.root, 4)
+  ours = second.allocate(second.root, 4)
+  theirs = each(block, first.root)
+  expect_other_heap(edit second, ours, theirs)
+  first.free(block, _ => {})
+  expect_other_heap(edit second, ours, theirs)
+}
+
+test "another heap's handle is refused before a freed one" {
+  var heap = OwnedHeap.new(1 << 20), other = OwnedHeap.new(1 << 20, 4_294_967_295)
+  if each(false, true) { swap(edit heap, edit other) }
+  expect heap.view(other.root) fails :other_heap
+
+  block = heap.allocate(heap.root, 0)
+  heap.free(block, _ => {})
+  expect heap.transfer(block, other.root) fails :other_heap
+  expect heap.transfer(block, heap.root) fails :freed
+  expect_other_heap(edit heap, block, other.root)
+}
+
+expect OwnedHeap.new(1024).root == OwnedHeap.new(1024, 0).root
+expect "{Refusal.other_heap}" == "the block belongs to another heap"
+
 test "a limit covers the whole branch, up to its last byte" {
   var heap = OwnedHeap.new(1024)
   connection = heap.allocate(heap.root, 10)
@@ -423,8 +470,8 @@ fn totals_of(heap: OwnedHeap, blocks: [Block]) -> List<Int> {
 // A heap and the model, side by side. The model knows a block by its position in `blocks`.
 type Pair { heap: OwnedHeap, model: Model, blocks: List<Block> }
 
-fn Pair.new(capacity: Capacity) -> Pair {
-  heap = OwnedHeap.new(capacity)
+fn Pair.new(capacity: Capacity, id: HeapId) -> Pair {
+  heap = OwnedHeap.new(capacity, id)
   root = heap.root
   Pair { heap, model: Model {}, blocks: [root] }
 }
@@ -440,6 +487,7 @@ fn Pair.outcome_of(edit self, call: fn(edit OwnedHeap) fails Refusal) -> Outcome
       :over_limit(block) => :over_limit(@id_of(block))
       :no_room => :no_room
       :label_too_long => panic("every label here is short enough")
+      :other_heap => panic("every handle here is from this heap")
     }
   }
 
@@ -600,9 +648,13 @@ fn expect_rules(heap: OwnedHeap, blocks: [Block]) {
   }
 }
 
-test "any calls keep the rules, and agree with a plain model" (seed: u32, is_tight: Bool) {
+test "any calls keep the rules, and agree with a plain model" (
+  seed: u32,
+  is_tight: Bool,
+  id: HeapId,
+) {
   capacity = if is_tight { 2048 } else { 16_384 }
-  var pair = Pair.new(capacity), rng = random.new(seed)
+  var pair = Pair.new(capacity, id), rng = random.new(seed)
   for _ in 0..150 {
     pair.take_random_step(edit rng)
     expect_rules(pair.heap, pair.blocks)

@@ -40,6 +40,8 @@ pub fn overwrite(edit heap: OwnedHeap, block: Block, contents: [u8]) fails Refus
   proved require if was.facts(block) is some(facts) { contents.size == facts.bytes.size }
   claim if was.facts(block) is some(facts) {
     succeeds and heap.facts(block) == Facts { ..facts, bytes: contents }
+  } else if was.is_foreign(block) {
+    fails :other_heap and identical(heap, was)
   } else {
     fails :freed and identical(heap, was)
   }
@@ -58,6 +60,8 @@ pub fn overwrite(edit heap: OwnedHeap, block: Block, contents: [u8]) fails Refus
 pub fn read(heap: OwnedHeap, block: Block) -> List<u8> fails Refusal {
   claim if heap.facts(block) is some(facts) {
     succeeds and result == facts.bytes
+  } else if heap.is_foreign(block) {
+    fails :other_heap
   } else {
     fails :freed
   }

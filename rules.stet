@@ -92,5 +92,5 @@ pub proof fn blocks_never_overlap(heap: OwnedHeap, first: Block, second: Block) 
 // heap doesn't have, so one heap's handle never reads, changes, moves or frees anything in another.
 pub proof fn heaps_share_no_handle(first: OwnedHeap, second: OwnedHeap, block: Block) {
   require first.id() != second.id(), first.knows(block)
-  claim not second.has(block) and not second.knows(block)
+  claim second.is_foreign(block) and not second.has(block) and not second.knows(block)
 }

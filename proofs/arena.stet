@@ -61,7 +61,7 @@ spec fn Arena.has(self, block: Block) -> Bool { @block(block.at) == block }
 
 spec fn Arena.block(self, at: Offset) -> Block? {
   if @tree().has(at) and at % grain == 0 {
-    Block { at, serial: body_at(@region, at).serial }
+    Block { heap_id: @heap_id, at, serial: body_at(@region, at).serial }
   } else {
     none
   }
@@ -423,7 +423,7 @@ proof fn is_due(began: Arena, now: Arena, at: Offset) {
   require began.is_valid(), began.tree().has(at), is_kept_with_total(began.region, now.region, at)
   require has_same(began.region, now.region, at, :parent), is_kept(began.region, now.region, parent)
 
-  claim facts_shown(now.region, at) == began.facts(at)
+  claim facts_shown(began.heap_id, now.region, at) == began.facts(at)
 }
 
 proof fn leaf_is_due(began: Arena, was: Arena, now: Arena, top: Offset, at: Offset) {
@@ -435,7 +435,8 @@ proof fn leaf_is_due(began: Arena, was: Arena, now: Arena, top: Offset, at: Offs
     }
   }
 
-  claim facts_shown(now.region, at) == began.facts(at) and is_kept(began.region, now.region, at)
+  claim facts_shown(began.heap_id, now.region, at) == began.facts(at)
+    and is_kept(began.region, now.region, at)
   claim every child: Offset {
     if began.tree().parent(child) == at { not now.gaps.used.has(child) }
   }
@@ -605,13 +606,13 @@ proof fn no_gap_is_no_room(arena: Arena, size: Size, label_size: Size) {
 
 proof fn shows_its_facts(arena: Arena, at: Offset) {
   require arena.is_valid(), arena.tree().has(at)
-  claim facts_shown(arena.region, at) == arena.facts(at)
+  claim facts_shown(arena.heap_id, arena.region, at) == arena.facts(at)
   claim arena.facts(at).own() == arena.tree().span(at)
 }
 
 proof fn facts_after_freeing(was: Arena, now: Arena, top: Offset, keeps_top: Bool) {
   require was.tree().is_valid(), was.tree().has(top), keeps_top or top != was.tree().root
-  require now.tree() == was.tree().pruned(top, keeps_top)
+  require now.tree() == was.tree().pruned(top, keeps_top), now.heap_id == was.heap_id
   require every at: Offset {
     if now.tree().has(at) { is_kept(was.region, now.region, at) }
   }

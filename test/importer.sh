@@ -38,7 +38,7 @@ fn labels_seen() -> List<Text> {
   })
 
   // What's claimed of one freeing mustn't rule out another, of a second heap, inside its `report`.
-  var other = OwnedHeap.new(4096)
+  var other = OwnedHeap.new(4096, id: 1)
   heap.free_children(connection, gone => {
     labels.push(gone.label())
     other.free_children(other.root, _ => {}) catch _ {}
