@@ -1,15 +1,5 @@
 # Notes
 
-## Open questions
-- **May a limit be set below what a branch already holds?** It's refused, so that a total is never
-  over its limit. To stop a branch from growing, set its limit to its total.
-- **Should finding room always be quick?** Nothing that fits is refused, so when no gap is clearly
-  large enough, those of nearly the right size are searched. With a million of them, in a 1 GiB
-  heap, each refusal took 70 ms. Skipping that search would take constant time, but could refuse a
-  block of over 1 KiB that only a gap of up to 3% more would hold.
-- **Should depth be limited?** It isn't. An allocation or a transfer visits every ancestor, so a
-  service that lets a peer nest blocks has to bound that itself.
-
 ## Rules that must always hold
 1. No block ever becomes its own ancestor.
 2. A branch never takes more of the region than its limit, whatever its blocks' sizes and labels.
@@ -29,11 +19,14 @@
 ## Other rules
 - The root is the one block with no parent. It can be limited or emptied, but not freed or moved.
 - A limit covers the block's own bytes too, and a total may equal it.
+- A limit below a branch's total is refused. To stop a branch from growing, limit it to its total.
 - A transfer isn't checked against the limits that the branch is already under.
 - `:over_limit` names the nearest limit that's in the way, and comes before `:no_room`, even for a
   size that no region could hold.
 - `:no_room` means that no one gap is large enough. The region never grows, and blocks never move.
-- A capacity is rounded down to a multiple of 16. One that's out of range panics.
+- Nothing that fits a gap is refused for lack of room, even where the search is slow.
+- Depth isn't limited. A service that lets a peer nest blocks has to bound that itself.
+- A capacity is rounded down to a multiple of 16. A capacity or an id that's out of range panics.
 - A transferred block becomes its parent's newest child, even if the parent is the same.
 - Siblings are printed from the oldest, and freed from the newest.
 - `report` sees each block as it was when the freeing began. It can't fail or call the heap.
