@@ -192,7 +192,6 @@ fn Arena.free(edit self, top: Offset, keeps_top: Bool, report: fn(View)) {
   proof tree.is_ordered(was.tree())
 
   @release_descendants(top, report, was)
-  proof tree.pruning(was.tree(), top, true)
   if keeps_top { return }
 
   spec emptied = self
@@ -202,6 +201,8 @@ fn Arena.free(edit self, top: Offset, keeps_top: Bool, report: fn(View)) {
   proof was_relinked(emptied, unlinked, top)
   proof leaf_can_be_viewed(unlinked, top)
   proof is_due(was, unlinked, top)
+
+  // Its children were all below it, so they've been reported.
   prove every child: Offset {
     if was.tree().parent(child) == top { was.tree().is_below(child, top) }
   }

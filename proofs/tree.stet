@@ -377,6 +377,4 @@ pub proof fn held_adds_up(tree: Tree, top: Offset, children: [Offset]) {
 pub proof fn lone_root_holds_itself(root: Offset, span: Span) {
   require root != nowhere
   claim Tree.new(root, span).held(root) == span
-
-  held_adds_up(Tree.new(root, span), root, [])
 }
