@@ -119,7 +119,7 @@ proved of the real headers and free lists, down to the region's bytes.
   the claims. Three of those panics are never reached, and the fourth is the exception above. To
   have your own release prove that the loops end, write `claim terminates` on your function.
   `must terminate` doesn't use the claims either, and so rejects the package.
-- Your first release takes some seconds longer, since it proves the package's offsets again.
+- Your first release takes over a minute longer, since it proves the package's offsets again.
 
 ## What's only tested
 These are checked after each of thousands of random calls, against a plain model:
@@ -130,7 +130,8 @@ These are checked after each of thousands of random calls, against a plain model
 The model also checks the proved rules, in case a claim is wrong. Examples check the text of `tree`,
 and generated labels try to change a line's depth. gaps.tests puts a gap in every size class, and
 reserves random chunks in the largest region. test/large.stet frees a chain two million deep, and
-test/importer.sh releases a program that has added the package.
+slow/importer.sh releases a program that has added the package. `stet test --scripts` doesn't run
+that one, so run it from this folder after a change.
 
 ## Changing it
 The proofs rest on two models that are never compiled. tree.stet says who owns whom, and
