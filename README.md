@@ -72,7 +72,7 @@ transfer 16 ns. A chain 89 million deep, which fills the largest region, was fre
 These hold for a heap of any size, after any calls, and whatever you write in your blocks. They're
 proved of the real headers and free lists, down to the region's bytes.
 
-**The spec's rules** (rules.stet)
+**The rules** (rules.stet)
 - No block is its own ancestor, and every block is under the root.
 - No total is over its limit, and no branch takes more of the region than its limit.
 - A total is the block's own bytes, by the formula above, plus its children's totals.
@@ -127,11 +127,13 @@ These are checked after each of thousands of random calls, against a plain model
 - `walk` takes older siblings first, and finishes each one's branch before the next. A transferred
   block becomes the newest.
 
-The model also checks the proved rules, in case a claim is wrong. Examples check the text of `tree`,
-and generated labels try to change a line's depth. gaps.tests puts a gap in every size class, and
-reserves random chunks in the largest region. test/large.stet frees a chain two million deep, and
-slow/importer.sh releases a program that has added the package. `stet test --scripts` doesn't run
-that one, so run it from this folder after a change.
+The model also checks the proved rules about one heap, in case a claim is wrong, and examples give
+each call another heap's handles.
+
+Examples check the text of `tree`, and generated labels try to change a line's depth. gaps.tests
+puts a gap in every size class, and reserves random chunks in the largest region. test/large.stet
+frees a chain two million deep, and slow/importer.sh releases a program that has added the package.
+`stet test --scripts` doesn't run that one, so run it from this folder after a change.
 
 ## Changing it
 The proofs rest on two models that are never compiled. tree.stet says who owns whom, and
