@@ -9,21 +9,33 @@
    that it takes of the region.
 5. Freeing a block frees its whole branch and nothing else. Each block is reported once, after its
    children, and it takes no more memory however deep the branch is.
-6. My bytes are mine alone: no other block overlaps them, no handle that their heap has freed
-   reaches them, and whoever gets the space next can't read them. A handle never reads, changes,
-   moves or frees anything in a heap with a different id.
+6. My bytes are mine alone: no other block overlaps them, no handle that their heap has freed or
+   replaced reaches them, and whoever gets the space next can't read them. A handle never reads,
+   changes, moves or frees anything in a heap with a different id.
 7. Space that's freed can all be used again.
 8. A printed tree shows each block under its real owner, whatever the labels are.
 9. The root's total plus `free_bytes()` is always the region's size.
+10. A resize never loses or changes a byte that the block keeps. It changes nothing of another block
+    but its ancestors' totals and its children's handle for their parent.
+11. A resize is refused only if the result wouldn't fit, or the handle is dead, another heap's or
+    the root's.
 
 ## Other rules
-- The root is the one block with no parent. It can be limited or emptied, but not freed or moved.
+- The root is the one block with no parent. It can be limited or emptied, but not freed, moved or
+  resized.
 - A limit covers the block's own bytes too, and a total may equal it.
 - A limit below a branch's total is refused. To stop a branch from growing, limit it to its total.
 - A transfer isn't checked against the limits that the branch is already under.
 - `:over_limit` names the nearest limit that's in the way, and comes before `:no_room`, even for a
   size that no region could hold.
-- `:no_room` means that no one gap is large enough. The region never grows, and blocks never move.
+- `:no_room` means that no one gap is large enough. For a resize, the block's space and the gaps on
+  both sides of it count as one. The region never grows.
+- A block only moves when it's resized, its own bytes grow, and the gap after it is too small. It
+  then gets a new handle, and the old one is dead for good.
+- A resize checks only its growth against the limits, starting with the block's own. If the block's
+  own bytes don't grow, it's never refused for a limit or for room.
+- A resized block keeps its label, limit, parent, children and place among its siblings. Its new
+  bytes are zeros, and space that it gives up is free at once. The same size changes nothing.
 - Nothing that fits a gap is refused for lack of room, even where the search is slow.
 - Depth isn't limited. A service that lets a peer nest blocks has to bound that itself.
 - A capacity is rounded down to a multiple of 16. A capacity or an id that's out of range panics.
