@@ -69,6 +69,17 @@ pub fn Gaps.reserve(edit self, edit region: [u8], span: Span) -> Offset? {
   claim keeps_contents(old @used, old region, region)
 
   gap = try @find(region, span)
+  @cut(edit region, gap, span)
+}
+
+// Reserves `span` bytes of a gap, and returns their offset.
+inline fn Gaps.cut(edit self, edit region: [u8], gap: Offset, span: Span) -> Offset {
+  proved require @is_valid(region) and @free.has(gap)
+  proved require grain <= span <= @free[gap] and span % grain == 0
+  claim @is_valid(region) and result == gap + (old @free)[gap] - span
+  claim not (old @used).has(result) and identical(@used, (old @used).with_entry(result, span))
+  claim keeps_contents(old @used, old region, region)
+
   proof chunk_facts(self, region, gap)
   proof covered_without(@free, gap)
   spec was = self
@@ -150,6 +161,34 @@ pub fn Gaps.release(edit self, edit region: [u8], at: Offset) {
     @add(edit region, at, end - at)
     proof merging_is_valid(was, before, self, region, at, at, end)
   }
+}
+
+// Adds to a chunk the whole of the gap that follows it.
+pub fn Gaps.extend(edit self, edit region: [u8], at: Offset) {
+  gap = at + span_at(region, at)
+  _ = @cut(edit region, gap, span_at(region, gap))
+  @join(edit region, at, gap)
+}
+
+// Keeps the first `span` bytes of a chunk, and turns the rest into free space.
+pub fn Gaps.trim(edit self, edit region: [u8], at: Offset, span: Span) {
+  if span == span_at(region, at) { return }
+  @split(edit region, at, span)
+  @release(edit region, at + span)
+}
+
+// Makes one reserved chunk of two that are neighbors.
+fn Gaps.join(edit self, edit region: [u8], first: Offset, second: Offset) {
+  store(edit region, first, load(region, first) + span_at(region, second))
+  @used = proof_only(@used.without(second).with_entry(first, @used[first] + @used[second]))
+}
+
+// Makes two reserved chunks of one. The first has `span` bytes.
+fn Gaps.split(edit self, edit region: [u8], at: Offset, span: Span) {
+  rest = span_at(region, at) - span
+  store(edit region, at, load(region, at) - rest)
+  store(edit region, at + span, rest)
+  @used = proof_only(@used.with_entry(at, span).with_entry(at + span, rest))
 }
 
 fn span_at(region: [u8], at: Offset) -> Span {

@@ -24,6 +24,33 @@ test "a gap that fits is found behind a smaller one of its class" {
   expect gaps.reserve(edit region, 1040) is none
 }
 
+test "what's trimmed from a chunk is free, and merges with the gap after it" {
+  var region = List.filled(96, u8(0))
+  var gaps = Gaps.new(edit region)
+  at = try gaps.reserve(edit region, 96)
+  region[4..].fill(7)
+  for span in [96, 80, 32] {
+    gaps.trim(edit region, at, span)
+    expect gaps.free_bytes == 96 - span and region[4..span].all(byte => byte == 7)
+  }
+
+  expect gaps.reserve(edit region, 64) == 32
+}
+
+test "an extended chunk takes the gap after it, and still merges with the one before" {
+  var region = List.filled(96, u8(0))
+  var gaps = Gaps.new(edit region)
+  last = try gaps.reserve(edit region, 32)
+  at = try gaps.reserve(edit region, 32)
+  gaps.release(edit region, last)
+  region[at + 4..at + 32].fill(7)
+
+  gaps.extend(edit region, at)
+  expect gaps.free_bytes == 32 and region[at + 4..at + 32] == [7; 28]
+  gaps.release(edit region, at)
+  expect gaps.reserve(edit region, 96) == 0
+}
+
 data Chunk { at: Int, span: Int, filler: u8 }
 
 // The distance between each chunk and the next, which is negative if they overlap.
