@@ -143,6 +143,18 @@ fn Arena.move(edit self, top: Offset, receiver: Offset, common: Offset) {
   @family = proof_only(Family { ..@family, tree: @tree().moved(top, receiver) })
 }
 
+// Gives a block `size` bytes, which it has room for where it is.
+fn Arena.resize(edit self, at: Offset, size: Span) {
+  span = header.span_for(size, header.get(@region, at, :label_size))
+  growth = span - header.span_of(@region, at)
+  totals.add(edit @region, at, nowhere, growth, proof_only(@tree()))
+
+  // The chunk is trimmed last, since until then the label may lie in what's given up.
+  if growth > 0 { @gaps.extend(edit @region, at) }
+  header.resize(edit @region, at, size)
+  @gaps.trim(edit @region, at, span)
+}
+
 fn Arena.set_limit(edit self, at: Offset, limit: Size?) {
   proved require @is_valid() and @tree().has(at)
   proved require if limit is some(bytes) { @tree().held(at) <= bytes }

@@ -191,6 +191,17 @@ fn Gaps.split(edit self, edit region: [u8], at: Offset, span: Span) {
   @used = proof_only(@used.with_entry(at, span).with_entry(at + span, rest))
 }
 
+// How large a chunk could be without moving: its span, and that of any gap after it.
+pub fn room_at(region: [u8], at: Offset) -> Span {
+  span = span_at(region, at)
+  end = at + span
+  if end < region.size and has_flag(region, end, is_gap) {
+    span + span_at(region, end)
+  } else {
+    span
+  }
+}
+
 fn span_at(region: [u8], at: Offset) -> Span {
   proved require at + 4 <= region.size
   claim result == word(region, at) - word(region, at) % 4

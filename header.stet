@@ -86,6 +86,16 @@ pub fn create(edit region: [u8], at: Offset, serial: u64, size: Span, label: Str
   proof words.other_words_stay(before, region, at + header_size, label_start + label.size)
 }
 
+// Gives a block `size` bytes, in a chunk that has room for both sizes. New bytes are zeroed, since
+// they may have been someone else's.
+pub fn resize(edit region: [u8], at: Offset, size: Span) {
+  label_start = at + header_size + get(region, at, :size)
+  new_label_start = at + header_size + size
+  region.copy_items(label_start, new_label_start, get(region, at, :label_size))
+  if new_label_start > label_start { region[label_start..new_label_start].fill(0) }
+  set(edit region, at, :size, size)
+}
+
 pub fn serial_of(region: [u8], at: Offset) -> u64 {
   require at + header_size <= region.size
   proved require has_header(region, at)
@@ -167,7 +177,7 @@ pub spec fn end_of(region: [u8], at: Int) -> Int {
   at + header_size + field_at(region, at, :size) + field_at(region, at, :label_size)
 }
 
-// The parts of a block that the heap never changes once it has made them.
+// The parts of a block that the heap only changes in a resize.
 pub spec data Body { serial: u64, bytes: [u8], label: [u8] }
 
 pub spec fn body_at(region: [u8], at: Offset) -> Body {

@@ -56,7 +56,7 @@ Refusal is Shown {
   fn text(self) -> Text {
     match self {
       :freed => "the block has been freed"
-      :is_root => "the root can't be freed"
+      :is_root => "the root can't be freed or resized"
       :own_ancestor => "a block can't be moved into its own branch"
       :over_limit(_) => "a branch would hold more than its limit"
       :no_room => "no gap in the heap is large enough"
@@ -171,6 +171,19 @@ pub fn OwnedHeap.allocate(edit self, parent: Block, size: Size, label: Str = "")
   }
 
   Block { heap_id: @arena.heap_id, at, serial: @arena.last_serial }
+}
+
+// Gives a block exactly `size` bytes, and returns its handle. Any new bytes are zeros.
+pub fn OwnedHeap.resize(edit self, block: Block, size: Size) -> Block fails Refusal {
+  at = @locate(block)
+  if block == @root { fail :is_root }
+  if size == header.get(@arena.region, at, :size) { return block }
+
+  span = header.span_for(size, header.get(@arena.region, at, :label_size))
+  @check_limits(at, nowhere, span - header.span_of(@arena.region, at))
+  if span > gaps.room_at(@arena.region, at) { fail :no_room }
+  @arena.resize(at, size)
+  block
 }
 
 // Makes a block, with everything under it, the newest child of `new_parent`. No bytes move, and

@@ -133,6 +133,8 @@ fn expect_other_heap(edit heap: OwnedHeap, ours: Block, theirs: Block) {
   expect not heap.has(theirs) and theirs != ours
   expect heap.allocate(theirs, 4) fails :other_heap
   expect heap.allocate(theirs, 1 << 40, "x".repeat(256)) fails :other_heap
+  expect heap.resize(theirs, 0) fails :other_heap
+  expect heap.resize(theirs, 1 << 40) fails :other_heap
   expect heap.bytes(theirs) fails :other_heap
   expect heap.view(theirs) fails :other_heap
   expect heap.set_limit(theirs, 4096) fails :other_heap
@@ -322,6 +324,72 @@ test "a transfer of empty blocks counts their headers" {
   heap.free_children(a, _ => {})
   expect totals_of(heap, [heap.root, a]) == [128, 64]
 }
+
+test "a resized block keeps its label and first bytes, and what was cut off doesn't come back" {
+  var heap = OwnedHeap.new(1 << 20)
+  buffer = heap.allocate(heap.root, 100, "buffer")
+  heap.bytes(buffer)[..3].copy_from("ada")
+
+  for kept in ["ad", "ad\0\0\0\0\0\0\0\0", ""] {
+    expect heap.resize(buffer, kept.size) == buffer
+    expect heap.bytes(buffer) == kept.bytes and heap.view(buffer).label() == "buffer"
+    expect heap.view(buffer).own() == 64 and heap.view(heap.root).total() == 128
+  }
+}
+
+test "a block grows into the space after it, and keeps its handle" {
+  var heap = OwnedHeap.new(1024)
+  secret = heap.allocate(heap.root, 100, "secret")
+  heap.bytes(secret).fill(0xff)
+  block = heap.allocate(heap.root, 0, "séance")
+  heap.free(secret, _ => {})
+
+  expect heap.resize(block, 169) == block
+  expect heap.bytes(block) == [0; 169] and heap.view(block).label() == "séance"
+  expect totals_of(heap, [heap.root, block]) == [288, 224] and heap.free_bytes() == 736
+}
+
+test "a block whose own bytes don't grow is resized in a full heap, under full limits" {
+  var heap = OwnedHeap.new(1024)
+  block = heap.allocate(heap.root, 900)
+  heap.set_limit(block, 960)
+  heap.set_limit(heap.root, 1024)
+  for (size, free_bytes) in [(912, 0), (897, 0), (896, 16), (0, 912)] {
+    expect heap.resize(block, size) == block
+    expect heap.bytes(block).size == size and heap.free_bytes() == free_bytes
+  }
+}
+
+test "a resize to the same size changes nothing" {
+  var heap = OwnedHeap.new(1024)
+  block = heap.allocate(heap.root, 3, "name")
+  heap.bytes(block).copy_from("ada")
+  region = copy heap.arena.region
+  expect heap.resize(block, 3) == block
+  expect heap.arena.region == region
+}
+
+test "a resize is refused for the root, a dead or foreign handle, or a size that can't fit" {
+  var heap = OwnedHeap.new(1 << 20)
+  live = heap.allocate(heap.root, 0)
+  freed = heap.allocate(heap.root, 0)
+  heap.free(freed, _ => {})
+  region = copy heap.arena.region
+
+  for size in [0, 1 << 40] {
+    expect heap.resize(heap.root, size) fails :is_root
+    expect heap.resize(freed, size) fails :freed
+    expect heap.resize(OwnedHeap.new(1 << 20, 1).root, size) fails :other_heap
+  }
+
+  for size in [max_capacity - header_size, max_capacity, 1 << 32, 1 << 40, 1 << 56] {
+    expect heap.resize(live, size) fails :no_room
+  }
+
+  expect heap.has(live) and heap.arena.region == region
+}
+
+expect "{Refusal.is_root}" == "the root can't be freed or resized"
 
 test "the README's example" {
   var heap = OwnedHeap.new(1 << 20)
