@@ -15,6 +15,7 @@ part proofs/gaps
 const is_gap: u32 = 1
 const follows_gap: u32 = 2
 
+const tag_size = 4
 const next_field = 4
 const previous_field = 8
 const footer_size = 4
@@ -163,6 +164,34 @@ pub fn Gaps.release(edit self, edit region: [u8], at: Offset) {
   }
 }
 
+// Returns where a chunk could have `span` bytes, which is where it is or else the start of a gap.
+// Returns none if no stretch between the other chunks is large enough.
+pub fn Gaps.find_room(self, region: [u8], at: Offset, span: Span) -> Offset? {
+  room = room_at(region, at)
+  if room >= span { return at }
+  if has_flag(region, at, follows_gap) {
+    span_before = load(region, at - footer_size)
+    if span_before + room >= span { return at - span_before }
+  }
+
+  @find_roomy(region, span)
+}
+
+// Moves a chunk and its contents to the start of a gap, which leaves it room to grow. The gap has
+// to be large enough, unless it's the one just before the chunk.
+pub fn Gaps.move(edit self, edit region: [u8], at: Offset, gap: Offset) {
+  span = span_at(region, at)
+  gap_span = span_at(region, gap)
+  is_neighbor = gap + gap_span == at
+  _ = @cut(edit region, gap, gap_span)
+  if is_neighbor { @join(edit region, gap, at) }
+
+  // Nothing is released before the copy, since a gap's links and span would overwrite its contents.
+  region.copy_items(at + tag_size, gap + tag_size, span - tag_size)
+  if not is_neighbor { @release(edit region, at) }
+  @trim(edit region, gap, span)
+}
+
 // Adds to a chunk the whole of the gap that follows it.
 pub fn Gaps.extend(edit self, edit region: [u8], at: Offset) {
   gap = at + span_at(region, at)
@@ -270,6 +299,17 @@ fn Gaps.find(self, region: [u8], span: Span) -> Offset? {
   }
 
   none
+}
+
+// Like `find`, but prefers a gap of twice the span, or else one of the largest. In the tightest
+// gap, a chunk that grows in small steps might have to move at every one.
+fn Gaps.find_roomy(self, region: [u8], span: Span) -> Offset? {
+  doubled = min(2 * span, spans.max_span)
+  for wanted in reverse first_sure_class(span)..=first_sure_class(doubled) {
+    if @first_filled_from(wanted) is some(class) { return Int(@heads[class]) }
+  }
+
+  @find(region, span)
 }
 
 fn Gaps.first_filled_from(self, class: Int) -> Class? {

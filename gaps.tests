@@ -51,6 +51,41 @@ test "an extended chunk takes the gap after it, and still merges with the one be
   expect gaps.reserve(edit region, 96) == 0
 }
 
+test "a chunk moves with its contents, into the gap before it or one further off" {
+  var region = List.filled(256, u8(0))
+  var gaps = Gaps.new(edit region)
+  far = try gaps.reserve(edit region, 160)
+  _ = try gaps.reserve(edit region, 16)
+  at = try gaps.reserve(edit region, 64)
+  gaps.release(edit region, far)
+  contents = List.filled_by(60, index => u8(index))
+  region[at + 4..at + 64].copy_from(contents)
+  expect [64, 80, 96, 160, 176].map(span => gaps.find_room(region, at, span))
+    == [some(at), some(0), some(far), some(far), none]
+
+  gap = each(0, far)
+  gaps.move(edit region, at, gap)
+  expect region[gap + 4..gap + 64] == contents and gaps.free_bytes == 176
+  gaps.release(edit region, gap)
+  expect gaps.reserve(edit region, 160) == far
+  expect gaps.reserve(edit region, 80) == 0
+}
+
+test "a chunk that has to move gets room to double, or else the largest gap" {
+  var region = List.filled(64 + 128 + 256 + 4 * 16, u8(0)), holes = List<Offset>()
+  var gaps = Gaps.new(edit region)
+  for span in [64, 128, 256] {
+    holes.push(try gaps.reserve(edit region, span))
+    _ = try gaps.reserve(edit region, 16)
+  }
+
+  at = try gaps.reserve(edit region, 16)
+  for hole in holes { gaps.release(edit region, hole) }
+  for (span, index) in [(32, 0), (48, 1), (64, 1), (128, 2), (144, 2)] {
+    expect gaps.find_room(region, at, span) == holes[index]
+  }
+}
+
 data Chunk { at: Int, span: Int, filler: u8 }
 
 // The distance between each chunk and the next, which is negative if they overlap.
