@@ -155,6 +155,17 @@ fn Arena.resize(edit self, at: Offset, size: Span) {
   @gaps.trim(edit @region, at, span)
 }
 
+// Moves a block to the gap at `to`. It gets a new serial, so that its old handle stays dead even if
+// it comes back.
+fn Arena.relocate(edit self, from: Offset, to: Offset) {
+  @last_serial = @last_serial.checked_add(1) else serials_ran_out()
+  @gaps.move(edit @region, from, to)
+  header.set_serial(edit @region, to, @last_serial)
+  set_start(edit @starts, from, false)
+  set_start(edit @starts, to, true)
+  family.follow(edit @region, to)
+}
+
 fn Arena.set_limit(edit self, at: Offset, limit: Size?) {
   proved require @is_valid() and @tree().has(at)
   proved require if limit is some(bytes) { @tree().held(at) <= bytes }

@@ -49,6 +49,24 @@ pub fn unlink(edit region: [u8], child: Offset, family: ProofOnly<Family>) {
   }
 }
 
+// Points a block's parent, siblings and children at `to`, where its header has been moved.
+pub fn follow(edit region: [u8], to: Offset) {
+  older = get(region, to, :older_sibling)
+  newer = get(region, to, :newer_sibling)
+  if older != nowhere { set(edit region, older, :newer_sibling, to) }
+  if newer != nowhere {
+    set(edit region, newer, :older_sibling, to)
+  } else {
+    set(edit region, get(region, to, :parent), :newest_child, to)
+  }
+
+  var child = get(region, to, :newest_child)
+  while child != nowhere {
+    set(edit region, child, :parent, to)
+    child = get(region, child, :older_sibling)
+  }
+}
+
 // Returns where a children-first walk of a branch starts.
 pub fn newest_leaf(region: [u8], top: Offset, family: ProofOnly<Family>) -> Offset {
   proved require family.is_part_of_tree() and family.has(top)

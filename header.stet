@@ -104,6 +104,10 @@ pub fn serial_of(region: [u8], at: Offset) -> u64 {
   load_double(region, at + serial_position)
 }
 
+pub fn set_serial(edit region: [u8], at: Offset, serial: u64) {
+  store_double(edit region, at + serial_position, serial)
+}
+
 pub fn span_of(region: [u8], at: Offset) -> Span {
   spec body = body_at(region, at)
 

@@ -35,8 +35,8 @@ pub const max_label_size = 255
 // Past this depth a printed tree numbers its levels, or a long chain's text would be quadratic.
 const max_indented_depth = 32
 
-// A handle for a block. Once the block is freed, the handle never refers to anything again.
-// It carries its heap's id, and a heap with any other id refuses it.
+// A handle for a block. Once the block is freed, or a resize replaces the handle, it never refers
+// to anything again. It carries its heap's id, and a heap with any other id refuses it.
 pub type Block { heap_id: HeapId, at: Offset, serial: u64 }
   claim @at % grain == 0
 
@@ -173,7 +173,8 @@ pub fn OwnedHeap.allocate(edit self, parent: Block, size: Size, label: Str = "")
   Block { heap_id: @arena.heap_id, at, serial: @arena.last_serial }
 }
 
-// Gives a block exactly `size` bytes, and returns its handle. Any new bytes are zeros.
+// Gives a block exactly `size` bytes, and returns its handle. Any new bytes are zeros. If its own
+// bytes grow it may move, and then the handle is a new one and `block` is dead.
 pub fn OwnedHeap.resize(edit self, block: Block, size: Size) -> Block fails Refusal {
   at = @locate(block)
   if block == @root { fail :is_root }
@@ -181,9 +182,10 @@ pub fn OwnedHeap.resize(edit self, block: Block, size: Size) -> Block fails Refu
 
   span = header.span_for(size, header.get(@arena.region, at, :label_size))
   @check_limits(at, nowhere, span - header.span_of(@arena.region, at))
-  if span > gaps.room_at(@arena.region, at) { fail :no_room }
-  @arena.resize(at, size)
-  block
+  to = @arena.gaps.find_room(@arena.region, at, Span.of(span) else fail :no_room) else fail :no_room
+  if to != at { @arena.relocate(at, to) }
+  @arena.resize(to, size)
+  block_at(@arena.heap_id, @arena.region, to)
 }
 
 // Makes a block, with everything under it, the newest child of `new_parent`. No bytes move, and

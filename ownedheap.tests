@@ -327,8 +327,13 @@ test "a transfer of empty blocks counts their headers" {
 
 test "a resized block keeps its label and first bytes, and what was cut off doesn't come back" {
   var heap = OwnedHeap.new(1 << 20)
-  buffer = heap.allocate(heap.root, 100, "buffer")
-  heap.bytes(buffer)[..3].copy_from("ada")
+  var buffer = heap.allocate(heap.root, 3, "buffer")
+  heap.bytes(buffer).copy_from("ada")
+
+  buffer = heap.resize(buffer, 100)
+  expect heap.bytes(buffer) == concat(["ada", "\0".repeat(97)])
+  expect heap.view(buffer).label() == "buffer"
+  expect heap.view(buffer).own() == 160 and heap.view(heap.root).total() == 224
 
   for kept in ["ad", "ad\0\0\0\0\0\0\0\0", ""] {
     expect heap.resize(buffer, kept.size) == buffer
@@ -390,6 +395,128 @@ test "a resize is refused for the root, a dead or foreign handle, or a size that
 }
 
 expect "{Refusal.is_root}" == "the root can't be freed or resized"
+
+test "a resize counts only its growth, against the nearest limit" {
+  var heap = OwnedHeap.new(1 << 20)
+  connection = heap.allocate(heap.root, 64, "connection")
+  heap.set_limit(connection, 4096)
+  var block = heap.allocate(connection, 2000)
+  for size in [2001, 3920] { block = heap.resize(block, size) }
+  expect heap.view(connection).total() == 4096
+
+  too_large = each(3921, 1 << 40)
+  expect heap.resize(block, too_large) fails Refusal.over_limit(connection)
+  heap.set_limit(block, 3968)
+  expect heap.resize(block, too_large) fails Refusal.over_limit(block)
+
+  block = heap.resize(block, 0)
+  expect heap.view(connection).total() == 176 and heap.view(block).limit() == 3968
+}
+
+test "a block that moves keeps its children, its limit and its place among its siblings" {
+  var heap = OwnedHeap.new(1 << 20)
+  _ = heap.allocate(heap.root, 0, "a")
+  b = heap.allocate(heap.root, 0, "b")
+  _ = heap.allocate(heap.root, 0, "c")
+  x = heap.allocate(b, 0, "x")
+  y = heap.allocate(b, 0, "y")
+  heap.set_limit(b, 2000)
+
+  moved = heap.resize(b, 1000)
+  expect not heap.has(b) and heap.view(x).parent() == moved and heap.view(y).parent() == moved
+  expect heap.tree(heap.root) == """
+    root: 64 own, 1376 total
+      a: 64 own, 64 total
+      b: 1056 own, 1184 total, limit 2000
+        x: 64 own, 64 total
+        y: 64 own, 64 total
+      c: 64 own, 64 total
+    """
+
+  var reports = List<Text>()
+  heap.free_children(heap.root, gone => reports.push(gone.label()))
+  expect reports == ["c", "y", "x", "b", "a"]
+}
+
+test "a block can grow to fill the region, though two copies of it wouldn't fit" {
+  var heap = OwnedHeap.new(1024)
+  var block = heap.allocate(heap.root, 500)
+  contents = List.filled_by(500, index => u8(index % 251))
+  heap.bytes(block).copy_from(contents)
+
+  expect heap.resize(block, 913) fails :no_room
+  block = heap.resize(block, 912)
+  expect heap.bytes(block) == contents + List.filled(412, u8(0)) and heap.free_bytes() == 0
+
+  for (size, free_bytes) in [(896, 16), (0, 912), (912, 0)] {
+    block = heap.resize(block, size)
+    expect heap.free_bytes() == free_bytes
+  }
+
+  expect heap.bytes(block) == [0; 912]
+}
+
+test "a block's room is its own space and the gaps on both sides of it" {
+  var heap = OwnedHeap.new(1024), blocks = List<Block>()
+  for index in 0..5 {
+    blocks.push(heap.allocate(heap.root, 144))
+    heap.bytes(blocks[index]).fill(u8(index + 1))
+  }
+
+  for index in [1, 3] {
+    heap.free(blocks[index], _ => {})
+  }
+
+  expect heap.free_bytes() == 384
+  expect heap.resize(blocks[0], 337) fails :no_room
+  expect heap.resize(blocks[2], 529) fails :no_room
+
+  third = heap.resize(blocks[2], 528)
+  expect heap.bytes(third) == List.filled(144, u8(3)) + List.filled(384, u8(0))
+  expect heap.bytes(blocks[0]) == [1; 144] and heap.bytes(blocks[4]) == [5; 144]
+}
+
+fn expect_dead(edit heap: OwnedHeap, block: Block) {
+  expect not heap.has(block)
+  expect heap.view(block) fails :freed
+  expect heap.resize(block, 16) fails :freed
+  expect heap.free(block, _ => {}) fails :freed
+}
+
+// Resizes the block whose latest handle is the last of `handles`. All the others have to be dead.
+fn resize_latest(edit heap: OwnedHeap, edit handles: List<Block>, size: Size) {
+  given = handles.pop() else panic("a block has a handle")
+  returned = heap.resize(given, size)
+  if returned != given { handles.push(given) }
+  for replaced in handles { expect_dead(edit heap, replaced) }
+  handles.push(returned)
+}
+
+test "a handle that a resize has replaced stays dead" {
+  var heap = OwnedHeap.new(1 << 20)
+  var handles: List<Block> = [heap.allocate(heap.root, 16)]
+  for _ in 0..1000 {
+    neighbor = heap.allocate(heap.root, 16)
+    resize_latest(edit heap, edit handles, 5000)
+    heap.free(neighbor, _ => {})
+    resize_latest(edit heap, edit handles, 16)
+  }
+
+  expect heap.view(heap.root).total() == 128
+}
+
+test "a block that comes back to where it was doesn't revive its old handle" {
+  var heap = OwnedHeap.new(1024)
+  neighbor = heap.allocate(heap.root, 400)
+  first = heap.allocate(heap.root, 16)
+  _ = heap.allocate(heap.root, 272)
+  second = heap.resize(first, 80)
+  heap.free(neighbor, _ => {})
+
+  third = heap.resize(second, 96)
+  expect second.at != first.at and third.at == first.at
+  expect_dead(edit heap, each(first, second))
+}
 
 test "the README's example" {
   var heap = OwnedHeap.new(1 << 20)
