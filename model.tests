@@ -45,6 +45,19 @@ pub fn Model.allocate(edit self, parent: Int, bytes: [u8], label: Str, has_room:
   :done
 }
 
+pub fn Model.resize(edit self, id: Int, size: Size, has_room: Bool) -> Outcome {
+  if not @nodes[id].is_live { return :freed }
+  if id == root { return :is_root }
+
+  var next = copy self
+  next.nodes[id].bytes.truncate(size)
+  next.nodes[id].bytes.grow_to(size, 0)
+  if next.broken_limit(id) is some(full) { return :over_limit(full) }
+  if not has_room { return :no_room }
+  self = next
+  :done
+}
+
 pub fn Model.transfer(edit self, id: Int, parent: Int) -> Outcome {
   if not @nodes[id].is_live or not @nodes[parent].is_live { return :freed }
   if @branch(id).has(parent) { return :own_ancestor }

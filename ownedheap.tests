@@ -518,6 +518,29 @@ test "a block that comes back to where it was doesn't revive its old handle" {
   expect_dead(edit heap, each(first, second))
 }
 
+test "a block that grows in small steps isn't led from one tight gap to the next" {
+  var heap = OwnedHeap.new(1 << 20), holes = List<Block>()
+  var block = heap.allocate(heap.root, 0)
+  for size in 0..=4096 by 16 {
+    _ = heap.allocate(heap.root, 0)
+    holes.push(heap.allocate(heap.root, size))
+  }
+
+  for hole in holes {
+    heap.free(hole, _ => {})
+  }
+
+  var moves = 0
+  for size in 0..=4096 by 16 {
+    grown = heap.resize(block, size)
+    if grown != block { moves += 1 }
+    block = grown
+  }
+
+  // Its own bytes go from 48 to 4,144, which is under seven doublings.
+  expect moves <= 7
+}
+
 test "the README's example" {
   var heap = OwnedHeap.new(1 << 20)
   connection = heap.allocate(heap.root, 64, "connection")
@@ -663,7 +686,12 @@ fn totals_of(heap: OwnedHeap, blocks: [Block]) -> List<Int> {
 }
 
 // A heap and the model, side by side. The model knows a block by its position in `blocks`.
-type Pair { heap: OwnedHeap, model: Model, blocks: List<Block> }
+type Pair {
+  heap: OwnedHeap,
+  model: Model,
+  blocks: List<Block>,
+  replaced: List<Block> = [],  // The handles that resizes have replaced.
+}
 
 fn Pair.new(capacity: Capacity, id: HeapId) -> Pair {
   heap = OwnedHeap.new(capacity, id)
@@ -690,9 +718,10 @@ fn Pair.outcome_of(edit self, call: fn(edit OwnedHeap) fails Refusal) -> Outcome
 }
 
 // The distance between each live block and the next, which is negative if they overlap.
-fn Pair.spaces(self) -> List<Int> {
+fn Pair.spaces(self, left_out: Int? = none) -> List<Int> {
   var spaces = List<Int>(), end = 0
   for id in @model.branch(model.root).sorted_by(id => @blocks[id].at) {
+    if id == left_out { continue }
     spaces.push(@blocks[id].at - end)
     end = @blocks[id].at + @model.nodes[id].own()
   }
@@ -713,6 +742,26 @@ fn Pair.allocate(edit self, parent: Int, bytes: [u8], label: Str) {
 
   expect outcome == @model.allocate(parent, bytes, label, has_room)
   @blocks.append(made)
+}
+
+// Resizes a block, checks its bytes, and then replaces them with `bytes`.
+fn Pair.resize(edit self, id: Int, bytes: [u8]) {
+  (given, node) = (@blocks[id], copy @model.nodes[id])
+  has_room = @spaces(left_out: id).any(space => space >= 48 + bytes.size + node.label.size)
+  var returned = given
+  outcome = @outcome_of((edit heap) => { returned = heap.resize(given, bytes.size) })
+  expect outcome == @model.resize(id, bytes.size, has_room)
+  if outcome != :done { return }
+
+  if returned != given {
+    expect @model.nodes[id].own() > node.own()
+    @replaced.push(given)
+    @blocks[id] = returned
+  }
+
+  expect @heap.bytes(returned) == @model.nodes[id].bytes
+  @heap.bytes(returned).copy_from(bytes)
+  @model.nodes[id].bytes = bytes
 }
 
 // Picks a live block, or now and then any block that there has been.
@@ -763,7 +812,7 @@ fn Pair.take_random_step(edit self, edit rng: random.Rng) {
   block = @blocks[id]
   before = copy @model
   var reports = List<Snapshot>(), freed = List<Int>()
-  match rng.below(32) {
+  match rng.below(40) {
     0 | 1 => {
       outcome =
         @outcome_of((edit heap) => { heap.free(block, gone => reports.push(snapshot_of(gone))) })
@@ -790,6 +839,19 @@ fn Pair.take_random_step(edit self, edit rng: random.Rng) {
       outcome = @outcome_of((edit heap) => heap.transfer(block, receiver))
       expect outcome == @model.transfer(id, parent)
     }
+    16..=23 => {
+      // A size that nearly fills a stretch is the one whose room could be misjudged.
+      node = @model.nodes[id]
+      spaces = @spaces(left_out: id)
+      size = match rng.below(4) {
+        0 => rng.below(1500)
+        1 => min(spaces[rng.below(spaces.size)], 2048) - 48 - node.label.size + rng.below(3) - 1
+        2 => node.bytes.size + rng.below(65) - 32
+        else => rng.below(6)
+      }
+
+      @resize(id, rng.bytes(max(size, 0)))
+    }
     else => {
       size = rng.below(if rng.chance(0.8) { 6 } else { 1500 })
       label = "x".repeat(rng.below(20))
@@ -815,6 +877,7 @@ fn Pair.expect_agreement(self) {
     }
   }
 
+  expect not @replaced.any(block => @heap.has(block))
   @expect_walk(model.root)
 
   spaces = @spaces()
@@ -850,7 +913,7 @@ test "any calls keep the rules, and agree with a plain model" (
 ) {
   capacity = if is_tight { 2048 } else { 16_384 }
   var pair = Pair.new(capacity, id), rng = random.new(seed)
-  for _ in 0..150 {
+  for _ in 0..190 {
     pair.take_random_step(edit rng)
     expect_rules(pair.heap, pair.blocks)
     pair.expect_agreement()

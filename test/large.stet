@@ -24,11 +24,17 @@ fn check_deep_chain(edit heap: OwnedHeap) {
   heap.walk(heap.root, (_, depth) => { deepest = depth })
   check(deepest == block_count, "a walk reaches the bottom")
 
+  // A resize that visited the whole branch would take minutes here.
+  start = Clock.monotonic()
+  for _ in 0..10_000 { top = heap.resize(heap.resize(top, 1000), 1) }
+  check(Clock.monotonic() - start < 1s, "a resize doesn't visit deeper descendants")
+
   var refusals = 0
   heap.set_limit(top, block_count * link_bytes)
   _ = heap.allocate(bottom, 1) catch :over_limit(_) { refusals += 1 }
+  _ = heap.resize(bottom, 17) catch :over_limit(_) { refusals += 1 }
   heap.transfer(top, bottom) catch :own_ancestor { refusals += 1 }
-  check(refusals == 2, "a limit and a cycle are both seen from the bottom")
+  check(refusals == 3, "a limit and a cycle are both seen from the bottom")
 
   var freed = 0
   heap.free(top, gone => {
@@ -40,22 +46,42 @@ fn check_deep_chain(edit heap: OwnedHeap) {
 }
 
 fn check_wide_family(edit heap: OwnedHeap) {
-  parent = heap.allocate(heap.root, 0)
+  var parent = heap.allocate(heap.root, 0)
   for number in 0..block_count {
     child = heap.allocate(parent, 4)
     heap.bytes(child).store_le32(0, u32(number))
   }
 
+  parent = heap.resize(parent, 1000)
   check(heap.tree(parent).count("\n") == block_count, "every child is printed")
 
   var left = block_count
   heap.free_children(parent, gone => {
     left -= 1
     check(gone.bytes().load_le32(0) == left, "children are freed from the newest")
+    check(gone.parent() == parent, "every child follows a parent that has moved")
   })
 
   check(left == 0, "every child is reported")
   heap.free(parent, _ => {})
+}
+
+fn check_growing_buffer() {
+  start = Clock.monotonic()
+  var heap = OwnedHeap.new(64 << 20)
+  var buffer = heap.allocate(heap.root, 0)
+  for size in 1024..=(16 << 20) by 1024 {
+    buffer = heap.resize(buffer, size)
+    heap.bytes(buffer)[size - 1] = 1
+  }
+
+  check(heap.bytes(buffer).size == 16 << 20, "the buffer has its last size")
+  for index, byte in heap.view(buffer).bytes() {
+    check(byte == if index % 1024 == 1023 { 1 } else { 0 }, "it has its ones, and zeros elsewhere")
+  }
+
+  check(heap.view(heap.root).total() == 16_777_328, "it's counted once")
+  check(Clock.monotonic() - start < 1s, "it isn't copied at every step")
 }
 
 fn main() {
@@ -65,4 +91,5 @@ fn main() {
   check_deep_chain(edit heap)
   check_wide_family(edit heap)
   check(heap.free_bytes() == room, "all the space comes back")
+  check_growing_buffer()
 }
