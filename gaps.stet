@@ -167,11 +167,28 @@ pub fn Gaps.release(edit self, edit region: [u8], at: Offset) {
 // Returns where a chunk could have `span` bytes, which is where it is or else the start of a gap.
 // Returns none if no stretch between the other chunks is large enough.
 pub fn Gaps.find_room(self, region: [u8], at: Offset, span: Span) -> Offset? {
-  room = room_at(region, at)
+  proved require @is_valid(region) and @used.has(at) and span >= grain and span % grain == 0
+  claim if result is some(to) {
+    @has_room(region, at, to, span) and (to == at or @can_move(at, to))
+  }
+
+  claim if span <= @used[at] { result == at }
+  claim if result is none {
+    every start: Offset { not @has_room(region, at, start, span) }
+  }
+
+  proof room_is_clear(self, region, at)
+  room = @room_at(region, at)
   if room >= span { return at }
   if has_flag(region, at, follows_gap) {
     span_before = load(region, at - footer_size)
     if span_before + room >= span { return at - span_before }
+  }
+
+  prove every start: Offset {
+    if @has_room(region, at, start, span) { not @has_no_gap_of(span) }
+  } by {
+    other_room_is_a_gap(self, region, at, start, span)
   }
 
   @find_roomy(region, span)
@@ -180,27 +197,64 @@ pub fn Gaps.find_room(self, region: [u8], at: Offset, span: Span) -> Offset? {
 // Moves a chunk and its contents to the start of a gap, which leaves it room to grow. The gap has
 // to be large enough, unless it's the one just before the chunk.
 pub fn Gaps.move(edit self, edit region: [u8], at: Offset, gap: Offset) {
+  spec others = (old @used).without(at)
+
+  proved require @is_valid(region) and @used.has(at) and @can_move(at, gap)
+  claim @is_valid(region) and not (old @used).has(gap)
+  claim is_with_chunk(@used, others, gap, (old @used)[at])
+  claim keeps_contents(others, old region, region)
+  claim words.were_copied(
+    old region,
+    region,
+    at + tag_size,
+    gap + tag_size,
+    (old @used)[at] - tag_size,
+  )
+
+  spec was = self
+  spec before = region
+  proof chunk_facts(self, region, at)
+  proof chunk_facts(self, region, gap)
   span = span_at(region, at)
   gap_span = span_at(region, gap)
   is_neighbor = gap + gap_span == at
   _ = @cut(edit region, gap, gap_span)
   if is_neighbor { @join(edit region, gap, at) }
+  spec taken = region
+  prove keeps_contents(was.used, before, taken)
 
   // Nothing is released before the copy, since a gap's links and span would overwrite its contents.
-  region.copy_items(at + tag_size, gap + tag_size, span - tag_size)
+  words.copy_within(edit region, at + tag_size, gap + tag_size, span - tag_size)
+  proof chunk_was_written(self, taken, region, gap)
+  prove keeps_contents(others, before, region)
+  prove words.were_copied(before, region, at + tag_size, gap + tag_size, span - tag_size)
   if not is_neighbor { @release(edit region, at) }
+  prove keeps_contents(others, before, region)
+  prove words.were_copied(before, region, at + tag_size, gap + tag_size, span - tag_size)
   @trim(edit region, gap, span)
 }
 
 // Adds to a chunk the whole of the gap that follows it.
 pub fn Gaps.extend(edit self, edit region: [u8], at: Offset) {
+  proved require @is_valid(region) and @used.has(at) and @free.has(at + @used[at])
+  claim @is_valid(region) and is_with_chunk(@used, old @used, at, (old self).end_of_room(at) - at)
+  claim keeps_contents(old @used, old region, region)
+
+  proof chunk_facts(self, region, at)
   gap = at + span_at(region, at)
+  proof chunk_facts(self, region, gap)
   _ = @cut(edit region, gap, span_at(region, gap))
   @join(edit region, at, gap)
 }
 
 // Keeps the first `span` bytes of a chunk, and turns the rest into free space.
 pub fn Gaps.trim(edit self, edit region: [u8], at: Offset, span: Span) {
+  proved require @is_valid(region) and @used.has(at)
+  proved require grain <= span <= @used[at] and span % grain == 0
+  claim @is_valid(region) and is_with_chunk(@used, old @used, at, span)
+  claim keeps_contents(@used, old region, region)
+
+  proof chunk_facts(self, region, at)
   if span == span_at(region, at) { return }
   @split(edit region, at, span)
   @release(edit region, at + span)
@@ -208,20 +262,58 @@ pub fn Gaps.trim(edit self, edit region: [u8], at: Offset, span: Span) {
 
 // Makes one reserved chunk of two that are neighbors.
 fn Gaps.join(edit self, edit region: [u8], first: Offset, second: Offset) {
+  proved require @is_valid(region) and @used.get(first) == second - first and @used.has(second)
+  claim @is_valid(region)
+  claim is_with_chunk(
+    @used,
+    (old @used).without(second),
+    first,
+    second - first + (old @used)[second],
+  )
+  claim keeps_contents(old @used, old region, region)
+
+  spec was = self
+  spec before = region
+  proof chunk_facts(self, region, first)
+  proof chunk_facts(self, region, second)
+  proof covered_without(@used, second)
+  proof covered_with(@used.without(second), first, @used[first] + @used[second])
   store(edit region, first, load(region, first) + span_at(region, second))
+  proof links_stay(self, before, region)
   @used = proof_only(@used.without(second).with_entry(first, @used[first] + @used[second]))
+  proof joining_is_valid(was, before, self, region, first, second)
+  prove @lists_agree(region)
 }
 
 // Makes two reserved chunks of one. The first has `span` bytes.
 fn Gaps.split(edit self, edit region: [u8], at: Offset, span: Span) {
+  proved require @is_valid(region) and @used.has(at)
+  proved require grain <= span < @used[at] and span % grain == 0
+  claim @is_valid(region) and not (old @used).has(at + span) and at + span < region.size
+  claim is_with_chunk(@used, (old @used).with_entry(at, span), at + span, (old @used)[at] - span)
+  claim keeps_contents(@used, old region, region)
+
+  spec was = self
+  spec before = region
+  proof chunk_facts(self, region, at)
   rest = span_at(region, at) - span
+  prove not @used.has(at + span)
+  proof covered_with(@used, at, span)
+  proof covered_with(@used.with_entry(at, span), at + span, rest)
   store(edit region, at, load(region, at) - rest)
   store(edit region, at + span, rest)
+  proof links_stay(self, before, region)
   @used = proof_only(@used.with_entry(at, span).with_entry(at + span, rest))
+  proof splitting_is_valid(was, before, self, region, at, span)
+  prove @lists_agree(region)
 }
 
 // How large a chunk could be without moving: its span, and that of any gap after it.
-pub fn room_at(region: [u8], at: Offset) -> Span {
+fn Gaps.room_at(self, region: [u8], at: Offset) -> Span {
+  proved require @is_valid(region) and @used.has(at)
+  claim result == @end_of_room(at) - at
+
+  proof chunk_facts(self, region, at)
   span = span_at(region, at)
   end = at + span
   if end < region.size and has_flag(region, end, is_gap) {
@@ -304,9 +396,19 @@ fn Gaps.find(self, region: [u8], span: Span) -> Offset? {
 // Like `find`, but prefers a gap of twice the span, or else one of the largest. In the tightest
 // gap, a chunk that grows in small steps might have to move at every one.
 fn Gaps.find_roomy(self, region: [u8], span: Span) -> Offset? {
+  proved require @is_valid(region) and span >= grain and span % grain == 0
+  claim if result is some(gap) {
+    @free.has(gap) and @free[gap] >= span
+  } else {
+    @has_no_gap_of(span)
+  }
+
   doubled = min(2 * span, spans.max_span)
   for wanted in reverse first_sure_class(span)..=first_sure_class(doubled) {
-    if @first_filled_from(wanted) is some(class) { return Int(@heads[class]) }
+    if @first_filled_from(wanted) is some(class) {
+      proof head_is_large_enough(self, region, class, span)
+      return Int(@heads[class])
+    }
   }
 
   @find(region, span)

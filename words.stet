@@ -49,6 +49,25 @@ pub fn store_double(edit region: [u8], at: Int, value: u64) {
   region.store_le64(at, value)
 }
 
+// Copies `count` bytes, to a place that may overlap them.
+pub fn copy_within(edit region: [u8], from: Int, to: Int, count: Span) {
+  proved require 0 <= from <= region.size - count and 0 <= to <= region.size - count
+  claim were_copied(old region, region, from, to, count)
+  claim every at: Int {
+    if at + 4 <= to or to + count <= at { word(region, at) == word(old region, at) }
+  }
+
+  region.copy_items(from, to, count)
+}
+
+pub spec fn were_copied(before: [u8], after: [u8], from: Int, to: Int, count: Int) -> Bool {
+  every at: Int {
+    if at % 4 == 0 and to <= at <= to + count - 4 {
+      word(after, at) == word(before, at - to + from)
+    }
+  }
+}
+
 // Only the bytes from `start` up to `end` differ.
 pub spec fn differ_within(before: [u8], after: [u8], start: Int, end: Int) -> Bool {
   after.size == before.size

@@ -20,6 +20,34 @@ pub spec fn Gaps.has_no_gap_of(self, span: Int) -> Bool {
   }
 }
 
+// Whether the region has `span` bytes from `start` that no chunk covers, but for the one at
+// `chunk`.
+pub spec fn Gaps.has_room(self, region: [u8], chunk: Offset, start: Int, span: Int) -> Bool {
+  start + span <= region.size and every at: Offset {
+    if @used.get(at) is some(taken) and at != chunk { start + span <= at or at + taken <= start }
+  }
+}
+
+// Where a chunk ends, or the gap after it if there is one.
+pub spec fn Gaps.end_of_room(self, chunk: Offset) -> Int {
+  end = chunk + (@used.get(chunk) else 0)
+  end + (@free.get(end) else 0)
+}
+
+// Where a chunk starts, or the gap before it if there is one.
+spec fn start_of_room(region: [u8], chunk: Offset) -> Int {
+  if word(region, chunk) % 4 >= 2 { chunk - word(region, chunk - footer_size) } else { chunk }
+}
+
+pub spec fn Gaps.can_move(self, chunk: Offset, gap: Offset) -> Bool {
+  @free.get(gap) is some(room) and (gap + room == chunk or room >= (@used.get(chunk) else 0))
+}
+
+// `now` has a chunk of that span at `chunk`, and is otherwise the same as `was`.
+pub spec fn is_with_chunk(now: Chunks, was: Chunks, chunk: Int, span: Int) -> Bool {
+  now.get(chunk) == span and every at: Offset { at == chunk or now.get(at) == was.get(at) }
+}
+
 // Nothing but its tag has changed in any of these chunks.
 pub spec fn keeps_contents(chunks: Chunks, before: [u8], after: [u8]) -> Bool {
   every start: Offset {
@@ -236,6 +264,55 @@ proof fn merging_is_valid(
   claim keeps_contents(now.used, before, after)
 }
 
+proof fn joining_is_valid(
+  was: Gaps,
+  before: [u8],
+  now: Gaps,
+  after: [u8],
+  first: Offset,
+  second: Offset,
+) {
+  require is_tiled(was.used, was.free, before.size), are_tagged(was.used, was.free, before)
+  require was.used.get(first) == second - first, was.used.has(second), after.size == before.size
+  require is_with_chunk(
+    now.used,
+    was.used.without(second),
+    first,
+    second - first + was.used[second],
+  )
+  require word(after, first) == word(before, first) + was.used[second]
+  require every at: Int {
+    at % 4 != 0 or at == first or word(after, at) == word(before, at)
+  }
+
+  claim is_tiled(now.used, was.free, after.size)
+  claim are_tagged(now.used, was.free, after)
+  claim keeps_contents(was.used, before, after)
+}
+
+proof fn splitting_is_valid(
+  was: Gaps,
+  before: [u8],
+  now: Gaps,
+  after: [u8],
+  chunk: Offset,
+  span: Span,
+) {
+  spec rest = (was.used.get(chunk) else 0) - span
+
+  require is_tiled(was.used, was.free, before.size), are_tagged(was.used, was.free, before)
+  require span >= grain, span % grain == 0, rest > 0, after.size == before.size
+  require is_with_chunk(now.used, was.used.with_entry(chunk, span), chunk + span, rest)
+  require word(after, chunk) == word(before, chunk) - rest, word(after, chunk + span) == rest
+  require every at: Int {
+    at % 4 != 0 or at == chunk or at == chunk + span or word(after, at) == word(before, at)
+  }
+
+  claim is_tiled(now.used, was.free, after.size)
+  claim are_tagged(now.used, was.free, after)
+  claim keeps_contents(now.used, before, after)
+}
+
 // What a chunk's own words say of it and of its neighbors.
 pub proof fn chunk_facts(gaps: Gaps, region: [u8], at: Offset) {
   require gaps.is_valid(region), gaps.used.has(at) or gaps.free.has(at)
@@ -360,4 +437,51 @@ pub proof fn clear_space_is_one_gap(gaps: Gaps, region: [u8], start: Offset, spa
   claim not gaps.has_no_gap_of(span)
 
   every_place_is_covered(gaps, region.size, 0, start)
+}
+
+// No other chunk is in a chunk's own space, or in the gaps on either side of it.
+proof fn room_is_clear(gaps: Gaps, region: [u8], chunk: Offset) {
+  spec start = start_of_room(region, chunk)
+
+  require gaps.is_valid(region), gaps.used.has(chunk)
+
+  claim gaps.has_room(region, chunk, start, gaps.end_of_room(chunk) - start)
+  claim start == chunk or gaps.free.get(start) == chunk - start
+  claim fits(region, chunk, gaps.used[chunk])
+
+  chunk_facts(gaps, region, chunk)
+}
+
+// A stretch that overlaps a chunk, and no other, goes no further than the gaps on either side of
+// it.
+pub proof fn room_is_bounded(gaps: Gaps, region: [u8], chunk: Offset, start: Offset, span: Int) {
+  require gaps.is_valid(region), gaps.used.has(chunk), gaps.has_room(region, chunk, start, span)
+  require start < chunk + gaps.used[chunk], chunk < start + span
+  claim start_of_room(region, chunk) <= start and start + span <= gaps.end_of_room(chunk)
+
+  chunk_facts(gaps, region, chunk)
+  first = start_of_room(region, chunk)
+  if first > 0 { every_place_is_covered(gaps, region.size, 0, first - 1) }
+}
+
+proof fn other_room_is_a_gap(gaps: Gaps, region: [u8], chunk: Offset, start: Offset, span: Int) {
+  require gaps.is_valid(region), gaps.used.has(chunk), gaps.has_room(region, chunk, start, span)
+  require span > gaps.end_of_room(chunk) - start_of_room(region, chunk)
+  claim not gaps.has_no_gap_of(span)
+
+  if start < chunk + gaps.used[chunk] and chunk < start + span {
+    room_is_bounded(gaps, region, chunk, start, span)
+  } else {
+    clear_space_is_one_gap(gaps, region, start, span)
+  }
+}
+
+proof fn head_is_large_enough(gaps: Gaps, region: [u8], class: Class, span: Span) {
+  require gaps.lists_agree(region), gaps.heads[class] != nowhere
+  require span >= grain, span % grain == 0, class >= first_sure_class(span)
+  claim gaps.free.get(gaps.heads[class]) is some(room) and room >= span
+
+  prove gaps.lists.starts_well(class)
+
+  spans.classes_are_in_order(span, gaps.free[gaps.heads[class]])
 }
