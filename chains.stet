@@ -1,7 +1,7 @@
 // A model of doubly linked lists of offsets, for proofs only. The gaps of a size class are one such
 // chain, and so are the children of a block. Each chain runs from its newest member to its oldest.
 
-import ./spans { Offset, nowhere }
+import ./spans { Offset, nowhere, swapped }
 
 // A member's age says when it joined its chain, so a newer one has a larger age.
 pub spec data Link { chain: Offset, age: Int, older: Offset, newer: Offset }
@@ -94,6 +94,34 @@ pub spec fn Chains.without(self, at: Offset) -> Chains {
   Chains { links, heads: @heads.with_item_at(gone.chain, head), clock: @clock }
 }
 
+// Exchanges two offsets wherever they stand, as members and as the names of chains.
+pub spec fn Chains.renamed(self, from: Offset, to: Offset) -> Chains {
+  opaque
+
+  claim result.clock == @clock
+  claim every at: Offset { result.link(at) == @renamed_link(at, from, to) }
+  claim every chain: Offset {
+    result.newest(chain) == swapped(@newest(swapped(chain, from, to)), from, to)
+  }
+
+  offsets = range_list(0, 1 << 32)
+  Chains {
+    links: offsets.map(at => @renamed_link(at, from, to)),
+    heads: offsets.map(chain => swapped(@newest(swapped(chain, from, to)), from, to)),
+    clock: @clock,
+  }
+}
+
+pub spec fn Chains.renamed_link(self, at: Offset, from: Offset, to: Offset) -> Link {
+  link = @link(swapped(at, from, to))
+  Link {
+    chain: swapped(link.chain, from, to),
+    age: link.age,
+    older: swapped(link.older, from, to),
+    newer: swapped(link.newer, from, to),
+  }
+}
+
 pub proof fn joining_is_valid(chains: Chains, at: Offset, chain: Offset) {
   require chains.is_valid(), not chains.has(at), at != nowhere, chain != nowhere
   claim chains.with_newest(at, chain).is_valid()
@@ -102,4 +130,26 @@ pub proof fn joining_is_valid(chains: Chains, at: Offset, chain: Offset) {
 pub proof fn leaving_is_valid(chains: Chains, at: Offset) {
   require chains.is_valid(), chains.has(at)
   claim chains.without(at).is_valid()
+}
+
+pub proof fn renaming_is_valid(chains: Chains, from: Offset, to: Offset) {
+  require chains.is_valid(), from != nowhere, to != nowhere
+  claim chains.renamed(from, to).is_valid()
+
+  now = chains.renamed(from, to)
+  prove every chain: Offset { now.starts_well(chain) } by {
+    prove chains.starts_well(swapped(chain, from, to))
+  }
+
+  prove every at: Offset {
+    if now.has(at) { now.links_well(at) }
+  } by {
+    prove chains.links_well(swapped(at, from, to))
+  }
+
+  prove every first: Offset {
+    every second: Offset { now.skips_neither(first, second) }
+  } by {
+    prove chains.skips_neither(swapped(first, from, to), swapped(second, from, to))
+  }
 }

@@ -13,6 +13,11 @@ pub type Offset = Int where 0 <= it < 1 << 32
 // The link that leads nowhere. No chunk can start here.
 pub const nowhere: Offset = 0xffff_ffff
 
+// What an offset becomes when two places are exchanged, as they are when a block moves.
+pub spec fn swapped(at: Offset, first: Offset, second: Offset) -> Offset {
+  if at == first { second } else if at == second { first } else { at }
+}
+
 pub const class_count = 768
 
 pub type Class = Int where 0 <= it < class_count

@@ -2,7 +2,7 @@
 // holds is defined as the spans of all the blocks in it.
 
 import ./gaps { Chunks, covered, covered_without }
-import ./spans { Offset, Span, nowhere }
+import ./spans { Offset, Span, nowhere, swapped }
 
 part proofs/tree
 
@@ -148,6 +148,33 @@ pub spec fn Tree.moved_node(self, at: Offset, top: Offset, receiver: Offset) -> 
     depth: @depth(at) - @depth(top) + @depth(receiver) + 1,
     span: @span(at),
   }
+}
+
+// The block at `from` is now at `to`, which may be the same place, and has that span.
+pub spec fn Tree.resized(self, from: Offset, to: Offset, span: Span) -> Tree {
+  opaque
+
+  claim result.root == @root and result.nodes.size == offset_count
+  claim every at: Offset { result.node(at) == @resized_node(at, from, to, span) }
+
+  Tree { ..self, nodes: range_list(0, offset_count).map(at => @resized_node(at, from, to, span)) }
+}
+
+pub spec fn Tree.resized_node(self, at: Offset, from: Offset, to: Offset, span: Span) -> Node? {
+  if at == to {
+    return Node { parent: @parent(from), depth: @depth(from), span }
+  }
+
+  if at == from or not @has(at) { return none }
+  Node {
+    parent: if @parent(at) == from { to } else { @parent(at) },
+    depth: @depth(at),
+    span: @span(at),
+  }
+}
+
+pub spec fn Tree.can_resize(self, from: Offset, to: Offset) -> Bool {
+  @is_valid() and @has(from) and from != @root and to != nowhere and (to == from or not @has(to))
 }
 
 // The bytes that leave with the branch of `top`, or with what's below it.
