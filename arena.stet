@@ -163,7 +163,8 @@ fn Arena.relocate(edit self, from: Offset, to: Offset) {
   header.set_serial(edit @region, to, @last_serial)
   set_start(edit @starts, from, false)
   set_start(edit @starts, to, true)
-  family.follow(edit @region, to)
+  @family = proof_only(@family.relocated(from, to))
+  family.follow(edit @region, to, @family)
 }
 
 fn Arena.set_limit(edit self, at: Offset, limit: Size?) {

@@ -50,7 +50,12 @@ pub fn unlink(edit region: [u8], child: Offset, family: ProofOnly<Family>) {
 }
 
 // Points a block's parent, siblings and children at `to`, where its header has been moved.
-pub fn follow(edit region: [u8], to: Offset) {
+pub fn follow(edit region: [u8], to: Offset, family: ProofOnly<Family>) {
+  proved require family.is_shown_but_for(region, to)
+  claim family.is_shown(region)
+  claim every place: Int { is_kept_or_relative(family.tree, old region, region, place) }
+
+  prove family.siblings.links_well(to)
   older = get(region, to, :older_sibling)
   newer = get(region, to, :newer_sibling)
   if older != nowhere { set(edit region, older, :newer_sibling, to) }
@@ -62,6 +67,22 @@ pub fn follow(edit region: [u8], to: Offset) {
 
   var child = get(region, to, :newest_child)
   while child != nowhere {
+    invariant family.is_linked(region)
+    invariant child == nowhere or family.siblings.link(child).chain == to
+
+    // Only this child and the older ones still name the old place.
+    invariant every at: Offset {
+      if family.tree.has(at) and field_at(region, at, :parent) != family.tree.parent(at) {
+        family.tree.parent(at) == to
+          and child != nowhere
+          and family.siblings.link(at).age <= family.siblings.link(child).age
+      }
+    }
+
+    invariant every place: Int { is_kept_or_relative(family.tree, old region, region, place) }
+    decreases if child == nowhere { 0 } else { family.siblings.link(child).age + 1 }
+
+    prove family.siblings.links_well(child)
     set(edit region, child, :parent, to)
     child = get(region, child, :older_sibling)
   }

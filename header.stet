@@ -89,11 +89,32 @@ pub fn create(edit region: [u8], at: Offset, serial: u64, size: Span, label: Str
 // Gives a block `size` bytes, in a chunk that has room for both sizes. New bytes are zeroed, since
 // they may have been someone else's.
 pub fn resize(edit region: [u8], at: Offset, size: Span) {
+  spec body = body_at(old region, at)
+  spec end = at + header_size + size + body.label.size
+
+  proved require has_body(region, at) and end <= region.size
+  claim body_at(region, at) == Body { ..body, bytes: resized(body.bytes, size) }
+  claim end_of(region, at) == end
+  claim every other: Int {
+    if other % 4 == 0
+        and other != at + Field.size.position
+        and not at + header_size <= other < end {
+      word(region, other) == word(old region, other)
+    }
+  }
+
   label_start = at + header_size + get(region, at, :size)
   new_label_start = at + header_size + size
-  region.copy_items(label_start, new_label_start, get(region, at, :label_size))
-  if new_label_start > label_start { region[label_start..new_label_start].fill(0) }
+  label_size = get(region, at, :label_size)
   set(edit region, at, :size, size)
+
+  spec before = region
+  prove words.differ_within(old region, before, at, at + header_size)
+  region.copy_items(label_start, new_label_start, label_size)
+  if new_label_start > label_start { region[label_start..new_label_start].fill(0) }
+  proof words.other_words_stay(before, region, at + header_size, end)
+  prove region[new_label_start..end] == body.label
+  prove region[at + header_size..new_label_start] == resized(body.bytes, size)
 }
 
 pub fn serial_of(region: [u8], at: Offset) -> u64 {
@@ -105,6 +126,14 @@ pub fn serial_of(region: [u8], at: Offset) -> u64 {
 }
 
 pub fn set_serial(edit region: [u8], at: Offset, serial: u64) {
+  proved require has_body(region, at)
+  claim body_at(region, at) == Body { ..body_at(old region, at), serial }
+  claim every other: Int {
+    if other % 4 == 0 and other != at + serial_position and other != at + serial_position + 4 {
+      word(region, other) == word(old region, other)
+    }
+  }
+
   store_double(edit region, at + serial_position, serial)
 }
 
@@ -200,6 +229,10 @@ pub spec fn has_body(region: [u8], at: Offset) -> Bool {
     and is_utf8(body_at(region, at).label)
 }
 
+pub spec fn resized(bytes: [u8], size: Size) -> [u8] {
+  if size <= bytes.size { bytes[..size] } else { bytes + repeated_byte(0, size - bytes.size) }
+}
+
 pub proof fn body_stays(before: [u8], after: [u8], at: Offset) {
   require has_body(before, at), after.size == before.size, before.size % 4 == 0
   require field_at(after, at, :size) == field_at(before, at, :size)
@@ -213,6 +246,49 @@ pub proof fn body_stays(before: [u8], after: [u8], at: Offset) {
 
   label_start = at + header_size + field_at(before, at, :size)
   words.bytes_stay(before, after, label_start, end_of(before, at))
+}
+
+pub proof fn body_moves(before: [u8], after: [u8], from: Offset, to: Offset, span: Span) {
+  require has_body(before, from), end_of(before, from) <= from + span <= before.size
+  require after.size == before.size, to % grain == 0, span % grain == 0, to + span <= after.size
+  require words.were_copied(before, after, from + 4, to + 4, span - 4)
+
+  claim body_at(after, to) == body_at(before, from)
+    and end_of(after, to) - to == end_of(before, from) - from
+  claim is_same_header(before, from, after, to)
+
+  prove field_at(after, to, :size) == field_at(before, from, :size)
+  prove field_at(after, to, :label_size) == field_at(before, from, :label_size)
+
+  size = field_at(before, from, :size)
+  words.bytes_were_copied(
+    before,
+    after,
+    from + 4,
+    to + 4,
+    span - 4,
+    header_size - 4,
+    header_size - 4 + size,
+  )
+  words.bytes_were_copied(
+    before,
+    after,
+    from + 4,
+    to + 4,
+    span - 4,
+    header_size - 4 + size,
+    end_of(before, from) - from - 4,
+  )
+}
+
+// The two headers have the same links, total and limit.
+pub spec fn is_same_header(before: [u8], from: Offset, after: [u8], to: Offset) -> Bool {
+  field_at(after, to, :parent) == field_at(before, from, :parent)
+    and field_at(after, to, :newest_child) == field_at(before, from, :newest_child)
+    and field_at(after, to, :older_sibling) == field_at(before, from, :older_sibling)
+    and field_at(after, to, :newer_sibling) == field_at(before, from, :newer_sibling)
+    and field_at(after, to, :total) == field_at(before, from, :total)
+    and limit_at(after, to) == limit_at(before, from)
 }
 
 // Each of the tree's blocks has a header, and no two headers overlap.

@@ -91,3 +91,25 @@ pub proof fn bytes_stay(before: [u8], after: [u8], start: Int, end: Int) {
 
   claim after[start..end] == before[start..end]
 }
+
+// `start` and `end` are counted from the first byte that was copied.
+pub proof fn bytes_were_copied(
+  before: [u8],
+  after: [u8],
+  from: Span,
+  to: Span,
+  count: Span,
+  start: Span,
+  end: Span,
+) {
+  require from % 4 == 0, to % 4 == 0, count % 4 == 0, start <= end <= count
+  require from + count <= before.size <= 1 << 32, to + count <= after.size <= 1 << 32
+  require were_copied(before, after, from, to, count)
+
+  claim after[to + start..to + end] == before[from + start..from + end]
+
+  prove every index in 0..count { after[to + index] == before[from + index] } by {
+    prove word(after, to + index / 4 * 4) == word(before, from + index / 4 * 4)
+    cases index % 4
+  }
+}

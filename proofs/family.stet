@@ -36,6 +36,36 @@ pub spec fn is_kept_or_link(tree: Tree, before: [u8], after: [u8], place: Int) -
     or tree.has(place - Field.newer_sibling.position)
 }
 
+// The same, or it's a link to a parent.
+pub spec fn is_kept_or_relative(tree: Tree, before: [u8], after: [u8], place: Int) -> Bool {
+  is_kept_or_link(tree, before, after, place) or tree.has(place - Field.parent.position)
+}
+
+// A block has just been moved, and the only stale links are those that should lead to it.
+pub spec fn Family.is_shown_but_for(self, region: [u8], moved: Offset) -> Bool {
+  @tree.is_valid()
+    and @siblings.is_valid()
+    and @is_whole()
+    and are_apart(@tree, region.size)
+    and @siblings.has(moved)
+    and every at: Offset {
+      link = @siblings.link(at)
+      if @tree.has(at) {
+        (@tree.parent(at) == moved or field_at(region, at, :parent) == @tree.parent(at))
+          and (@siblings.newest(at) == moved
+            or field_at(region, at, :newest_child) == @siblings.newest(at))
+          and if @siblings.has(at) {
+            (link.older == moved or field_at(region, at, :older_sibling) == link.older)
+              and (link.newer == moved or field_at(region, at, :newer_sibling) == link.newer)
+          }
+      }
+    }
+}
+
+pub spec fn Family.relocated(self, from: Offset, to: Offset) -> Family {
+  Family { tree: @tree.resized(from, to, @tree.span(from)), siblings: @siblings.renamed(from, to) }
+}
+
 // The ancestors that `left` and `right` share are those that `first` and `second` do.
 pub spec fn have_ancestors_of(
   tree: Tree,
