@@ -145,26 +145,53 @@ fn Arena.move(edit self, top: Offset, receiver: Offset, common: Offset) {
 
 // Gives a block `size` bytes, which it has room for where it is.
 fn Arena.resize(edit self, at: Offset, size: Span) {
+  spec body = body_at(old @region, at)
+  spec wanted = header.exact_span(size, body.label.size)
+
+  proved require @is_valid() and @tree().has(at) and at != @tree().root
+  proved require @gaps.has_room(@region, at, at, wanted)
+  proved require every above: Offset {
+    if @tree().is_under(at, above) { @can_take(above, wanted - @tree().span(at)) }
+  }
+
+  claim @is_valid() and wanted < 1 << 32 and @tree() == (old self).tree().resized(at, at, wanted)
+  claim is_resized(old @region, @region, at, size)
+  claim every other: Offset {
+    if @tree().has(other) and other != at { is_kept(old @region, @region, other) }
+  }
+
+  spec was = self
+  proof shows_its_facts(was, at)
   span = header.span_for(size, header.get(@region, at, :label_size))
   growth = span - header.span_of(@region, at)
-  totals.add(edit @region, at, nowhere, growth, proof_only(@tree()))
+  resize_block(edit @region, edit @gaps, proof_only(@starts), at, size, span)
+  @family = proof_only(Family { ..@family, tree: @tree().resized(at, at, span) })
+  spec resized = self
+  proof was_resized(was, resized, at, size, span)
+  proof path_of_resize(was, resized, at, span)
 
-  // The chunk is trimmed last, since until then the label may lie in what's given up.
-  if growth > 0 { @gaps.extend(edit @region, at) }
-  header.resize(edit @region, at, size)
-  @gaps.trim(edit @region, at, span)
+  totals.add(edit @region, at, nowhere, growth, proof_only(@tree()))
+  proof was_recounted(resized, self)
 }
 
 // Moves a block to the gap at `to`. It gets a new serial, so that its old handle stays dead even if
 // it comes back.
 fn Arena.relocate(edit self, from: Offset, to: Offset) {
+  proved require @is_valid()
+    and @tree().has(from)
+    and from != @tree().root
+    and @gaps.can_move(from, to)
+  claim @is_valid() and was_relocated(old self, self, from, to)
+
+  spec was = self
   @last_serial = @last_serial.checked_add(1) else serials_ran_out()
-  @gaps.move(edit @region, from, to)
-  header.set_serial(edit @region, to, @last_serial)
-  set_start(edit @starts, from, false)
-  set_start(edit @starts, to, true)
+  move_block(edit @region, edit @gaps, edit @starts, from, to, @last_serial)
   @family = proof_only(@family.relocated(from, to))
+  spec moved = self
+  proof was_moved(was, moved, from, to)
+
   family.follow(edit @region, to, @family)
+  proof was_followed(moved, self)
 }
 
 fn Arena.set_limit(edit self, at: Offset, limit: Size?) {
@@ -349,6 +376,79 @@ fn place_block(
   proof contents_stay(first_region, first_gaps, starts, first_gaps.used, region)
   set_start(edit starts, at, true)
   at
+}
+
+// Changes a block's size and its chunk's span, but no total.
+fn resize_block(
+  edit region: [u8],
+  edit gaps: Gaps,
+  starts: ProofOnly<List<u8>>,
+  at: Offset,
+  size: Span,
+  span: Span,
+) {
+  proved require is_laid_out(region, gaps, starts) and gaps.used.has(at)
+  proved require span == header.exact_span(size, body_at(region, at).label.size)
+  proved require gaps.has_room(region, at, at, span)
+  claim is_laid_out(region, gaps, starts) and is_with_chunk(gaps.used, old gaps.used, at, span)
+  claim is_resized(old region, region, at, size)
+    and header.is_same_header(old region, at, region, at)
+  claim every other: Offset {
+    if gaps.used.has(other) and other != at { is_untouched(old region, region, other) }
+  }
+
+  spec first_region = region
+  spec first_gaps = gaps
+  proof chunk_facts(gaps, region, at)
+  proof room_is_bounded(gaps, region, at, at, span)
+  if span > header.span_of(region, at) { gaps.extend(edit region, at) }
+  spec extended = region
+  proof chunk_facts(gaps, region, at)
+  prove gaps.used[at] >= span
+  proof block_stays(first_region, extended, at, first_gaps.used[at])
+  header.resize(edit region, at, size)
+  spec written = region
+  proof chunk_was_written(gaps, extended, written, at)
+
+  // The chunk is trimmed last, since until now the label may have been in what's given up.
+  gaps.trim(edit region, at, span)
+  proof block_stays(written, region, at, span)
+  proof contents_stay(first_region, first_gaps, starts, first_gaps.used.without(at), region)
+}
+
+// Moves a block's chunk, and gives the block a new serial. No link is changed.
+fn move_block(
+  edit region: [u8],
+  edit gaps: Gaps,
+  edit starts: [u8],
+  from: Offset,
+  to: Offset,
+  serial: u64,
+) {
+  proved require is_laid_out(region, gaps, starts)
+    and gaps.used.has(from)
+    and gaps.can_move(from, to)
+  claim is_laid_out(region, gaps, starts) and not (old gaps.used).has(to)
+  claim is_with_chunk(gaps.used, (old gaps.used).without(from), to, (old gaps.used)[from])
+  claim body_at(region, to) == Body { ..body_at(old region, from), serial }
+  claim header.is_same_header(old region, from, region, to)
+  claim every other: Offset {
+    if gaps.used.has(other) and other != to { is_untouched(old region, region, other) }
+  }
+
+  spec first_region = region
+  spec first_gaps = gaps
+  gaps.move(edit region, from, to)
+  spec moved = region
+  proof chunk_facts(first_gaps, first_region, from)
+  proof chunk_facts(gaps, region, to)
+  proof header.body_moves(first_region, moved, from, to, gaps.used[to])
+  header.set_serial(edit region, to, serial)
+  proof chunk_was_written(gaps, moved, region, to)
+  proof contents_stay(first_region, first_gaps, starts, first_gaps.used.without(from), region)
+  prove fills_chunk(region, to, gaps.used[to])
+  set_start(edit starts, from, false)
+  set_start(edit starts, to, true)
 }
 
 // Returns where a block's bytes start and end. Whatever is written there breaks no rule.

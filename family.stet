@@ -2,8 +2,8 @@
 
 import ./chains { Chains }
 import ./header { Field, are_apart, field_at, get, has_header, set, shows_parents }
-import ./spans { Offset, Span, nowhere }
-import ./tree { Tree, depth_is_bounded, is_ordered, line_of, line_through, step_up }
+import ./spans { Offset, Span, nowhere, swapped }
+import ./tree { Tree, depth_is_bounded, is_ordered, line_of, line_through, resizing, step_up }
 import ./words { word }
 
 part proofs/family

@@ -11,10 +11,10 @@ import ./chains { Chains }
 import ./family { Family }
 import ./gaps {
   Chunks, Gaps, chunk_facts, chunk_was_written, chunks_are_apart, chunks_were_written,
-  clear_space_is_one_gap, keeps_contents,
+  clear_space_is_one_gap, is_with_chunk, keeps_contents, room_is_bounded,
 }
 import ./header { Body, Field, body_at, field_at, header_size, limit_at }
-import ./spans { Offset, Span, grain, nowhere }
+import ./spans { Offset, Span, grain, nowhere, swapped }
 import ./totals
 import ./tree { Tree }
 import ./words { word }

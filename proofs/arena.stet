@@ -367,6 +367,120 @@ proof fn same_blocks_are_linked(family: Family, region: [u8], tree: Tree) {
   claim Family { ..family, tree }.is_linked(region)
 }
 
+// The block has `size` bytes now, and the same serial, label and limit.
+spec fn is_resized(before: [u8], after: [u8], at: Offset, size: Size) -> Bool {
+  body = body_at(before, at)
+  body_at(after, at) == Body { ..body, bytes: header.resized(body.bytes, size) }
+    and limit_at(after, at) == limit_at(before, at)
+}
+
+// A block that has just been resized is ready to be counted.
+proof fn was_resized(was: Arena, now: Arena, at: Offset, size: Size, span: Span) {
+  require was.is_valid(), now.is_laid_out(), was.tree().has(at), at != was.tree().root
+  require now.family == Family { ..was.family, tree: was.tree().resized(at, at, span) }
+  require now.last_serial == was.last_serial, is_with_chunk(now.gaps.used, was.gaps.used, at, span)
+  require is_resized(was.region, now.region, at, size),
+    header.is_same_header(was.region, at, now.region, at)
+  require every other: Offset {
+    if now.gaps.used.has(other) and other != at { is_untouched(was.region, now.region, other) }
+  }
+
+  claim now.is_sound() and now.family.is_shown(now.region)
+  claim every other: Offset {
+    now.tree().has(other) == was.tree().has(other)
+      and if was.tree().has(other) {
+        field_at(now.region, other, :total) == was.tree().held(other)
+          and limit_at(now.region, other) == limit_at(was.region, other)
+      }
+  }
+
+  tree.resizing(was.tree(), at, at, span)
+  prove every other: Offset {
+    now.tree().has(other) == was.tree().has(other)
+      and now.tree().parent(other) == was.tree().parent(other)
+  }
+
+  blocks_are_apart(now)
+  prove now.family.is_linked(now.region)
+}
+
+// A block's growth is added to the totals from its own up.
+proof fn path_of_resize(before: Arena, after: Arena, at: Offset, span: Span) {
+  spec was = before.tree()
+  spec now = after.tree()
+
+  require was.can_resize(at, at), after.is_sound(), now == was.resized(at, at, span)
+
+  claim every above: Offset {
+    now.is_under(at, above) == was.is_under(at, above)
+      and not now.is_under(nowhere, above)
+      and (was.has(above) or not was.is_under(at, above))
+      and now.held(above) < 1 << 32
+      and now.held(above)
+        == was.held(above) + if was.is_under(at, above) { span - was.span(at) } else { 0 }
+  }
+
+  tree.resizing(before.tree(), at, at, span)
+  tree.resized_line(before.tree(), at, at, span, at)
+  tree.line_of(before.tree(), at)
+  totals_fit(after)
+}
+
+// Once a block has been moved, all that's wrong is the links to it.
+proof fn was_moved(was: Arena, now: Arena, from: Offset, to: Offset) {
+  require was.is_valid(), now.is_laid_out(), was.tree().has(from), from != was.tree().root
+  require now.family == was.family.relocated(from, to), not was.gaps.used.has(to)
+  require is_with_chunk(now.gaps.used, was.gaps.used.without(from), to, was.tree().span(from))
+  require body_at(now.region, to).serial == now.last_serial, now.last_serial > was.last_serial
+  require header.is_same_header(was.region, from, now.region, to)
+  require every other: Offset {
+    if now.gaps.used.has(other) and other != to { is_untouched(was.region, now.region, other) }
+  }
+
+  claim now.is_sound() and now.counts(now.tree()) and was.tree().can_resize(from, to)
+  claim now.family.is_shown_but_for(now.region, to)
+
+  tree.resizing(was.tree(), from, to, was.tree().span(from))
+  blocks_are_apart(now)
+  prove every at: Offset {
+    if now.tree().has(at) {
+      header.is_same_header(was.region, swapped(at, from, to), now.region, at)
+    }
+  }
+
+  family.relocating(was.family, was.region, now.region, from, to)
+}
+
+proof fn was_followed(was: Arena, now: Arena) {
+  require was.is_sound(), was.counts(was.tree()), now.has_chunks_of(was), now.family == was.family
+  require every place: Int {
+    family.is_kept_or_relative(was.tree(), was.region, now.region, place)
+  }
+
+  claim now.is_sound() and now.counts(now.tree())
+  claim every at: Offset {
+    if was.tree().has(at) { is_kept(was.region, now.region, at) }
+  }
+
+  blocks_are_apart(was)
+  headers_were_edited(was, now)
+  prove every at: Offset {
+    if was.tree().has(at) { is_kept_with_total(was.region, now.region, at) }
+  }
+}
+
+// The block at `from` is at `to` now, with a new serial.
+spec fn was_relocated(was: Arena, now: Arena, from: Offset, to: Offset) -> Bool {
+  was.tree().can_resize(from, to)
+    and now.tree() == was.tree().resized(from, to, was.tree().span(from))
+    and now.last_serial > was.last_serial
+    and body_at(now.region, to) == Body { ..body_at(was.region, from), serial: now.last_serial }
+    and limit_at(now.region, to) == limit_at(was.region, from)
+    and every other: Offset {
+      if was.tree().has(other) and other != from { is_kept(was.region, now.region, other) }
+    }
+}
+
 // What's freed comes off the totals from the lowest block that stays.
 proof fn path_of_freeing(arena: Arena, top: Offset, keeps_top: Bool) {
   spec was = arena.tree()

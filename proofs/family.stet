@@ -66,6 +66,23 @@ pub spec fn Family.relocated(self, from: Offset, to: Offset) -> Family {
   Family { tree: @tree.resized(from, to, @tree.span(from)), siblings: @siblings.renamed(from, to) }
 }
 
+pub proof fn relocating(family: Family, before: [u8], after: [u8], from: Offset, to: Offset) {
+  spec now = family.relocated(from, to)
+
+  require family.is_shown(before), family.tree.can_resize(from, to), are_apart(now.tree, after.size)
+  require every at: Offset {
+    if now.tree.has(at) {
+      header.is_same_header(before, swapped(at, from, to), after, at)
+    }
+  }
+
+  claim now.is_shown_but_for(after, to)
+
+  resizing(family.tree, from, to, family.tree.span(from))
+  chains.renaming_is_valid(family.siblings, from, to)
+  prove family.relocated(from, to).is_whole()
+}
+
 // The ancestors that `left` and `right` share are those that `first` and `second` do.
 pub spec fn have_ancestors_of(
   tree: Tree,

@@ -316,7 +316,7 @@ pub proof fn moving(tree: Tree, top: Offset, receiver: Offset) {
   is_ordered(tree)
 }
 
-proof fn resized_line(tree: Tree, from: Offset, to: Offset, span: Span, at: Offset) {
+pub proof fn resized_line(tree: Tree, from: Offset, to: Offset, span: Span, at: Offset) {
   require tree.can_resize(from, to), tree.resized(from, to, span).is_valid()
   decreases max(tree.resized(from, to, span).depth(at) + 1, 0)
   claim every top: Offset {
