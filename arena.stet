@@ -143,8 +143,42 @@ fn Arena.move(edit self, top: Offset, receiver: Offset, common: Offset) {
   @family = proof_only(Family { ..@family, tree: @tree().moved(top, receiver) })
 }
 
+// Gives a block `size` bytes, and returns where it is now, or none if there's no room.
+fn Arena.resize(edit self, at: Offset, size: Size) -> Offset? {
+  spec wanted = header.exact_span(size, body_at(old @region, at).label.size)
+  spec growth = wanted - (old self).tree().span(at)
+
+  proved require @is_valid() and @tree().has(at) and at != @tree().root
+  proved require every above: Offset {
+    if @tree().is_under(at, above) { @can_take(above, growth) }
+  }
+
+  claim @is_valid() and @tree().root == (old self).tree().root
+  claim if growth <= 0 { result == at }
+  claim if result is none {
+    identical(self, old self)
+      and every start: Offset { not @gaps.has_room(@region, at, start, wanted) }
+  }
+
+  claim if result is some(to) {
+    @has_handles_of(old self, at, to) and @is_resize_of(old self, at, to, size, growth)
+  }
+
+  spec was = self
+  span = try Span.of(header.span_for(size, header.get(@region, at, :label_size)))
+  prove span == wanted
+  to = try @gaps.find_room(@region, at, span)
+  if to != at { @relocate(at, to) }
+  spec placed = self
+  proof facts_after_relocating(was, placed, at, to)
+
+  @resize_in_place(to, size)
+  proof facts_after_resizing(placed, self, to, size, span)
+  to
+}
+
 // Gives a block `size` bytes, which it has room for where it is.
-fn Arena.resize(edit self, at: Offset, size: Span) {
+fn Arena.resize_in_place(edit self, at: Offset, size: Span) {
   spec body = body_at(old @region, at)
   spec wanted = header.exact_span(size, body.label.size)
 

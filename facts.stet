@@ -47,6 +47,15 @@ pub spec fn plus(facts: Facts?, change: Int) -> Facts? {
   if facts is some(known) { Facts { ..known, total: known.total + change } } else { none }
 }
 
+// The same facts, once a resize has replaced one handle with another.
+pub spec fn with_parent_replaced(facts: Facts?, given: Block, returned: Block) -> Facts? {
+  if facts is some(known) and known.parent == given {
+    Facts { ..known, parent: returned }
+  } else {
+    facts
+  }
+}
+
 pub spec fn OwnedHeap.total(self, block: Block) -> Int { @facts(block)?.total else 0 }
 
 // Whether `block` is in the branch of `top`, which includes `top` itself.
@@ -85,13 +94,21 @@ spec fn Arena.chunks_under(self, top: Offset) -> Chunks {
 // Whether the region has a stretch that no block covers, and that such a block would fit in.
 pub spec fn OwnedHeap.has_room_for(self, size: Int, label_size: Int) -> Bool {
   any start: Offset {
-    @arena.is_clear(start, start + header_size + size + label_size)
+    @arena.is_clear(start, start + header_size + size + label_size, nowhere)
   }
 }
 
-spec fn Arena.is_clear(self, start: Int, end: Int) -> Bool {
+// The same for a block that's there already, whose own space counts as room.
+pub spec fn OwnedHeap.has_room_to_resize(self, block: Block, size: Int) -> Bool {
+  label_size = @facts(block)?.label.size else 0
+  any start: Offset {
+    @arena.is_clear(start, start + header_size + size + label_size, block.at)
+  }
+}
+
+spec fn Arena.is_clear(self, start: Int, end: Int, left_out: Offset) -> Bool {
   start % grain == 0 and end <= @region.size and every at: Offset {
-    if @tree().has(at) { end <= at or header.end_of(@region, at) <= start }
+    if @tree().has(at) and at != left_out { end <= at or header.end_of(@region, at) <= start }
   }
 }
 

@@ -176,15 +176,73 @@ pub fn OwnedHeap.allocate(edit self, parent: Block, size: Size, label: Str = "")
 // Gives a block exactly `size` bytes, and returns its handle. Any new bytes are zeros. If its own
 // bytes grow it may move, and then the handle is a new one and `block` is dead.
 pub fn OwnedHeap.resize(edit self, block: Block, size: Size) -> Block fails Refusal {
+  spec was = old self
+  spec label_size = was.facts(block)?.label.size else 0
+  spec growth = own_bytes(size, label_size) - (was.facts(block)?.own() else 0)
+  spec is_resizable = was.has(block) and block != was.root
+
+  // It's only refused for a reason that's true, and then changes nothing.
+  claim if fails { identical(self, old self) }
+  claim not fails :own_ancestor and not fails :label_too_long
+  claim (fails :other_heap) == was.is_foreign(block)
+  claim (fails :other_heap or fails :freed) == not was.has(block)
+  claim (fails :is_root) == (block == was.root)
+  claim if fails :over_limit(full) { was.is_under(block, full) and was.is_too_full(full, growth) }
+  claim if fails :no_room { not was.has_room_to_resize(block, size) }
+
+  // A limit that's in the way refuses it, unless a nearer one does.
+  claim every above: Block {
+    if is_resizable and was.is_under(block, above) and was.is_too_full(above, growth) {
+      fails :over_limit(full) and was.is_under(full, above)
+    }
+  }
+
+  // Only growth can be refused or replace the handle, and a handle that's replaced is dead.
+  claim if is_resizable and growth <= 0 { succeeds and result == block }
+  claim if was.facts(block)?.bytes.size == size { identical(self, old self) }
+  claim if succeeds {
+    result == block or (@has_expired(block) and not was.knows(result))
+  }
+
+  // Only its bytes and its total change.
+  claim if succeeds {
+    was.facts(block) is some(facts)
+      and @facts(result)
+        == Facts { ..facts, bytes: header.resized(facts.bytes, size), total: facts.total + growth }
+  }
+
+  // All that changes in the others is its ancestors' totals, and its children's handle for it.
+  claim if succeeds {
+    every other: Block {
+      change = if was.is_under(block, other) { growth } else { 0 }
+      other == block
+        or other == result
+        or @facts(other) == with_parent_replaced(plus(was.facts(other), change), block, result)
+    }
+  }
+
+  claim never allocates
+  claim never panics except [serials_ran_out]
+  claim terminates
+
   at = @locate(block)
   if block == @root { fail :is_root }
-  if size == header.get(@arena.region, at, :size) { return block }
+  proof shows_its_facts(@arena, at)
+  prove was.facts(block) == @arena.facts(at)
+  prove label_size == field_at(@arena.region, at, :label_size)
+  prove growth == header.exact_span(size, label_size) - @arena.tree().span(at)
+  if size == header.get(@arena.region, at, :size) {
+    prove growth == 0
+    return block
+  }
 
   span = header.span_for(size, header.get(@arena.region, at, :label_size))
-  @check_limits(at, nowhere, span - header.span_of(@arena.region, at))
-  to = @arena.gaps.find_room(@arena.region, at, Span.of(span) else fail :no_room) else fail :no_room
-  if to != at { @arena.relocate(at, to) }
-  @arena.resize(to, size)
+  extra = span - header.span_of(@arena.region, at)
+  prove extra == growth
+  @check_limits(at, nowhere, extra)
+  proof clear_space_is_room(@arena, at, size, label_size)
+  spec before = @arena
+  to = @arena.resize(at, size) else fail :no_room
   block_at(@arena.heap_id, @arena.region, to)
 }
 

@@ -710,11 +710,21 @@ proof fn writing_is_safe(arena: Arena, written: List<u8>, at: Offset) {
 
 // If no gap is large enough, then nor is any stretch between the blocks.
 proof fn no_gap_is_no_room(arena: Arena, size: Size, label_size: Size) {
-  require arena.is_sound(), arena.gaps.has_no_gap_of(header.exact_span(size, label_size))
+  require arena.is_valid(), arena.gaps.has_no_gap_of(header.exact_span(size, label_size))
   claim every start: Offset {
-    not arena.is_clear(start, start + header_size + size + label_size)
+    not arena.is_clear(start, start + header_size + size + label_size, nowhere)
   } by {
     clear_space_is_one_gap(arena.gaps, arena.region, start, header.exact_span(size, label_size))
+  }
+}
+
+// A stretch between the other blocks is also one between their chunks, which have padding.
+proof fn clear_space_is_room(arena: Arena, at: Offset, size: Size, label_size: Int) {
+  require arena.is_sound(), label_size >= 0
+  claim every start: Offset {
+    if arena.is_clear(start, start + header_size + size + label_size, at) {
+      arena.gaps.has_room(arena.region, at, start, header.exact_span(size, label_size))
+    }
   }
 }
 
@@ -743,6 +753,104 @@ proof fn facts_after_freeing(was: Arena, now: Arena, top: Offset, keeps_top: Boo
   claim now.tree().has(was.tree().root)
 
   tree.pruning(was.tree(), top, keeps_top)
+}
+
+// Each handle is as it was, unless its block has moved from `from` to `to`, and has a new one.
+spec fn Arena.has_handles_of(self, was: Arena, from: Offset, to: Offset) -> Bool {
+  @last_serial >= was.last_serial
+    and (every at: Offset { at == from or at == to or @block(at) == was.block(at) })
+    and if to == from {
+      @block(to) == was.block(from)
+    } else {
+      @block(from) is none
+        and was.block(to) is none
+        and @block(to) is some(block)
+        and block.serial > was.last_serial
+    }
+}
+
+// The facts are those of `was`, but for a resize that took the block at `from` to `to`.
+spec fn Arena.is_resize_of(
+  self,
+  was: Arena,
+  from: Offset,
+  to: Offset,
+  size: Size,
+  growth: Int,
+) -> Bool {
+  facts = was.facts(from)
+  @facts(to)
+      == Facts { ..facts, bytes: header.resized(facts.bytes, size), total: facts.total + growth }
+    and every at: Offset {
+      other = was.facts(at)
+      if was.tree().has(at) and at != from {
+        @facts(at) == Facts {
+          ..other,
+          parent: if was.tree().parent(at) == from { @block(to) } else { other.parent },
+          total: other.total + if was.tree().is_under(from, at) { growth } else { 0 },
+        }
+      }
+    }
+}
+
+// A block that has moved has a new handle, and that's the only change that a caller can see.
+proof fn facts_after_relocating(was: Arena, now: Arena, from: Offset, to: Offset) {
+  require was.is_valid(), now.is_valid(), was.tree().has(from), now.heap_id == was.heap_id
+  require if to == from { identical(now, was) } else { was_relocated(was, now, from, to) }
+
+  claim now.tree().has(to)
+    and now.tree().span(to) == was.tree().span(from)
+    and now.tree().root == was.tree().root
+  claim now.facts(to) == was.facts(from)
+  claim every at: Offset {
+    old_at = swapped(at, from, to)
+    now.tree().is_under(to, at) == was.tree().is_under(from, old_at)
+      and now.tree().has(at) == was.tree().has(old_at)
+      and if now.tree().is_under(to, at) {
+        field_at(now.region, at, :total) == field_at(was.region, old_at, :total)
+          and limit_at(now.region, at) == limit_at(was.region, old_at)
+      }
+  }
+
+  claim now.has_handles_of(was, from, to)
+  claim every at: Offset {
+    if now.tree().has(at) and at != to {
+      now.facts(at)
+        == if was.tree().parent(at) == from {
+          Facts { ..was.facts(at), parent: now.block(to) }
+        } else {
+          was.facts(at)
+        }
+    }
+  }
+
+  if to != from {
+    tree.resizing(was.tree(), from, to, was.tree().span(from))
+    tree.resized_line(was.tree(), from, to, was.tree().span(from), to)
+    tree.line_of(now.tree(), to)
+  }
+}
+
+proof fn facts_after_resizing(was: Arena, now: Arena, resized: Offset, size: Size, span: Span) {
+  spec facts = was.facts(resized)
+  spec growth = span - was.tree().span(resized)
+
+  require was.tree().can_resize(resized, resized), now.heap_id == was.heap_id
+  require now.tree() == was.tree().resized(resized, resized, span)
+  require is_resized(was.region, now.region, resized, size)
+  require every at: Offset {
+    if now.tree().has(at) and at != resized { is_kept(was.region, now.region, at) }
+  }
+
+  claim every at: Offset { now.block(at) == was.block(at) }
+  claim now.facts(resized)
+    == Facts { ..facts, bytes: header.resized(facts.bytes, size), total: facts.total + growth }
+  claim every at: Offset {
+    change = if was.tree().is_under(resized, at) { growth } else { 0 }
+    if was.tree().has(at) and at != resized { plus(was.facts(at), change) == now.facts(at) }
+  }
+
+  tree.resizing(was.tree(), resized, resized, span)
 }
 
 proof fn counts_by_offset(arena: Arena, blocks: [Block], at: Offset) {
