@@ -69,8 +69,21 @@ pub fn read(heap: OwnedHeap, block: Block) -> List<u8> fails Refusal {
   copy heap.bytes(block)
 }
 
+// A resize loses no byte that the block keeps, and shows nothing that the region held before.
+pub fn resize_then_read(edit heap: OwnedHeap, block: Block, size: Size) -> List<u8> fails Refusal {
+  claim if succeeds {
+    (old heap).facts(block) is some(facts)
+      and result.size == size
+      and every index in 0..size { result[index] == (facts.bytes.get(index) else 0) }
+  }
+
+  resized = heap.resize(block, size)
+  read(heap, resized)
+}
+
 pub type Call =
   | allocate(Block, Size, Text)
+  | resize(Block, Size)
   | transfer(Block, Block)
   | set_limit(Block, Size?)
   | free(Block)
@@ -96,6 +109,21 @@ pub fn free_then_call(edit heap: OwnedHeap, block: Block, calls: [Call]) fails R
   }
 }
 
+// Nor do any bring back a handle that a resize has replaced.
+pub fn resize_then_call(edit heap: OwnedHeap, block: Block, size: Size, calls: [Call]) -> Block
+    fails Refusal {
+  claim if succeeds { result == block or not heap.has(block) }
+
+  resized = heap.resize(block, size)
+  for call in calls {
+    invariant resized == block or heap.has_expired(block)
+
+    make_call(edit heap, call) catch _ {}
+  }
+
+  resized
+}
+
 fn make_call(edit heap: OwnedHeap, call: Call) fails Refusal {
   claim every block: Block {
     if (old heap).has_expired(block) { heap.has_expired(block) }
@@ -103,6 +131,7 @@ fn make_call(edit heap: OwnedHeap, call: Call) fails Refusal {
 
   match call {
     :allocate(parent, size, label) => _ = heap.allocate(parent, size, label)
+    :resize(block, size) => _ = heap.resize(block, size)
     :transfer(block, parent) => heap.transfer(block, parent)
     :set_limit(block, limit) => heap.set_limit(block, limit)
     :free(block) => heap.free(block, _ => {})
