@@ -438,7 +438,6 @@ fn resize_block(
   if span > header.span_of(region, at) { gaps.extend(edit region, at) }
   spec extended = region
   proof chunk_facts(gaps, region, at)
-  prove gaps.used[at] >= span
   proof block_stays(first_region, extended, at, first_gaps.used[at])
   header.resize(edit region, at, size)
   spec written = region
@@ -474,7 +473,6 @@ fn move_block(
   spec first_gaps = gaps
   gaps.move(edit region, from, to)
   spec moved = region
-  proof chunk_facts(first_gaps, first_region, from)
   proof chunk_facts(gaps, region, to)
   proof header.body_moves(first_region, moved, from, to, gaps.used[to])
   header.set_serial(edit region, to, serial)

@@ -211,8 +211,6 @@ pub fn Gaps.move(edit self, edit region: [u8], at: Offset, gap: Offset) {
     (old @used)[at] - tag_size,
   )
 
-  spec was = self
-  spec before = region
   proof chunk_facts(self, region, at)
   proof chunk_facts(self, region, gap)
   span = span_at(region, at)
@@ -221,16 +219,11 @@ pub fn Gaps.move(edit self, edit region: [u8], at: Offset, gap: Offset) {
   _ = @cut(edit region, gap, gap_span)
   if is_neighbor { @join(edit region, gap, at) }
   spec taken = region
-  prove keeps_contents(was.used, before, taken)
 
   // Nothing is released before the copy, since a gap's links and span would overwrite its contents.
   words.copy_within(edit region, at + tag_size, gap + tag_size, span - tag_size)
   proof chunk_was_written(self, taken, region, gap)
-  prove keeps_contents(others, before, region)
-  prove words.were_copied(before, region, at + tag_size, gap + tag_size, span - tag_size)
   if not is_neighbor { @release(edit region, at) }
-  prove keeps_contents(others, before, region)
-  prove words.were_copied(before, region, at + tag_size, gap + tag_size, span - tag_size)
   @trim(edit region, gap, span)
 }
 
@@ -240,7 +233,6 @@ pub fn Gaps.extend(edit self, edit region: [u8], at: Offset) {
   claim @is_valid(region) and is_with_chunk(@used, old @used, at, (old self).end_of_room(at) - at)
   claim keeps_contents(old @used, old region, region)
 
-  proof chunk_facts(self, region, at)
   gap = at + span_at(region, at)
   proof chunk_facts(self, region, gap)
   _ = @cut(edit region, gap, span_at(region, gap))
@@ -277,9 +269,7 @@ fn Gaps.join(edit self, edit region: [u8], first: Offset, second: Offset) {
   proof chunk_facts(self, region, first)
   proof chunk_facts(self, region, second)
   proof covered_without(@used, second)
-  proof covered_with(@used.without(second), first, @used[first] + @used[second])
   store(edit region, first, load(region, first) + span_at(region, second))
-  proof links_stay(self, before, region)
   @used = proof_only(@used.without(second).with_entry(first, @used[first] + @used[second]))
   proof joining_is_valid(was, before, self, region, first, second)
   prove @lists_agree(region)
@@ -297,9 +287,7 @@ fn Gaps.split(edit self, edit region: [u8], at: Offset, span: Span) {
   spec before = region
   proof chunk_facts(self, region, at)
   rest = span_at(region, at) - span
-  prove not @used.has(at + span)
   proof covered_with(@used, at, span)
-  proof covered_with(@used.with_entry(at, span), at + span, rest)
   store(edit region, at, load(region, at) - rest)
   store(edit region, at + span, rest)
   proof links_stay(self, before, region)

@@ -109,12 +109,9 @@ pub fn resize(edit region: [u8], at: Offset, size: Span) {
   set(edit region, at, :size, size)
 
   spec before = region
-  prove words.differ_within(old region, before, at, at + header_size)
   region.copy_items(label_start, new_label_start, label_size)
   if new_label_start > label_start { region[label_start..new_label_start].fill(0) }
   proof words.other_words_stay(before, region, at + header_size, end)
-  prove region[new_label_start..end] == body.label
-  prove region[at + header_size..new_label_start] == resized(body.bytes, size)
 }
 
 pub fn serial_of(region: [u8], at: Offset) -> u64 {
@@ -256,9 +253,6 @@ pub proof fn body_moves(before: [u8], after: [u8], from: Offset, to: Offset, spa
   claim body_at(after, to) == body_at(before, from)
     and end_of(after, to) - to == end_of(before, from) - from
   claim is_same_header(before, from, after, to)
-
-  prove field_at(after, to, :size) == field_at(before, from, :size)
-  prove field_at(after, to, :label_size) == field_at(before, from, :label_size)
 
   size = field_at(before, from, :size)
   words.bytes_were_copied(

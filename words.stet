@@ -108,8 +108,5 @@ pub proof fn bytes_were_copied(
 
   claim after[to + start..to + end] == before[from + start..from + end]
 
-  prove every index in 0..count { after[to + index] == before[from + index] } by {
-    prove word(after, to + index / 4 * 4) == word(before, from + index / 4 * 4)
-    cases index % 4
-  }
+  prove every index in 0..count { after[to + index] == before[from + index] }
 }

@@ -481,7 +481,5 @@ proof fn head_is_large_enough(gaps: Gaps, region: [u8], class: Class, span: Span
   require span >= grain, span % grain == 0, class >= first_sure_class(span)
   claim gaps.free.get(gaps.heads[class]) is some(room) and room >= span
 
-  prove gaps.lists.starts_well(class)
-
   spans.classes_are_in_order(span, gaps.free[gaps.heads[class]])
 }

@@ -325,8 +325,6 @@ pub proof fn resized_line(tree: Tree, from: Offset, to: Offset, span: Span, at: 
   }
 
   now = tree.resized(from, to, span)
-  step_up(now, at)
-  step_up(tree, swapped(at, from, to))
   if now.has(at) { resized_line(tree, from, to, span, now.parent(at)) }
 }
 
