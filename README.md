@@ -32,14 +32,41 @@ freed connection
 demo/main.stet also hands a session from one connection to another. Build and run it with
 `stet build demo/main.stet -o tmp/demo && tmp/demo`.
 
+## Growing a buffer
+**Always keep the handle that `resize` returns.** A block whose own bytes grow may move, and its old
+handle is then dead for good, like a freed block's. Update every copy of it that you've stored.
+
+```stet
+fn main() {
+  var heap = OwnedHeap.new(1 << 20)
+  var buffer = heap.allocate(heap.root, 0, "buffer")
+  for packet in ["GET /index.html", " HTTP/1.1"] {
+    filled = heap.bytes(buffer).size
+    buffer = heap.resize(buffer, filled + packet.size)
+    heap.bytes(buffer)[filled..].copy_from(packet)
+  }
+
+  Console.print(heap.view(buffer).bytes().utf8_lossy())  // GET /index.html HTTP/1.1
+  buffer = heap.resize(buffer, 0)
+  Console.print(heap.tree(buffer))  // buffer: 64 own, 64 total
+}
+```
+
+The block keeps its bytes up to the smaller size, and any new ones are zeros. It also keeps its
+label, limit, parent, children and place among its siblings. Only its growth counts against a limit,
+and the space that it has counts as room. If its own bytes don't grow, it keeps its handle, and is
+never refused for a limit or for room. No other block moves, and every other handle stays valid. The
+root can't be resized.
+
 ## Calls
 | Call | What it does | Its time grows with |
 |-|-|-|
 | `OwnedHeap.new(capacity, id)` | Makes a region of 64 bytes to just under 4 GiB, with a `root` block. The id is optional | |
 | `allocate(parent, size, label)` | Returns a `Block` of zeros. The label is optional | Depth and size |
+| `resize(block, size)` | Gives the block exactly `size` bytes, and returns its handle, which may be new | Depth, size and direct children |
 | `bytes(block)` | The block's `size` bytes, to read or change in place | |
 | `view(block)` | Has `block()`, `parent()`, `label()`, `bytes()`, `own()`, `total()` and `limit()` | |
-| `has(block)` | Says whether the block is in this heap, and not freed | |
+| `has(block)` | Says whether the block is in this heap, and the handle isn't dead | |
 | `set_limit(block, limit)` | Limits the branch's total. `none` lifts the limit | |
 | `transfer(block, new_parent)` | Hands a branch over. Its handles stay valid | Depth |
 | `free(block, report)` | Frees a branch, and shows `report` each block's view, children first | Depth and blocks |
@@ -54,7 +81,9 @@ A call that can't be done fails with a `Refusal`: `:over_limit(block)`, `:own_an
 - Totals and limits count each block's *own bytes*, which are all that it takes of the region:
   **48 + its size + its label's bytes, rounded up to a multiple of 16.** The root's are 64. A limit
   covers the block that carries it too, so the connection above needs one of at least 128 + 64.
-- A freed block's handle is refused from then on.
+- A freed block's handle is refused from then on, with `:freed`. So is one that a resize has
+  replaced.
+- A block never moves, except when it's resized.
 - **If your program has several heaps, give each its own id,** from 0 to 4,294,967,295. It's 0 if
   left out. A handle from a heap with a different id is refused with `:other_heap`, before any other
   refusal, and equals none of this heap's. Heaps with the same id aren't told apart: one may take
@@ -64,6 +93,9 @@ A call that can't be done fails with a `Refusal`: `:over_limit(block)`, `:own_an
   From the top down, 50,000 levels took 12 seconds.
 - Finding room takes constant time, unless no gap is clearly larger than the block. Those of nearly
   its size are then searched one by one. That can happen in a fragmented heap that's mostly free.
+- A block grows where it is if it can. Otherwise it slides into the gap before it, or else moves to
+  a gap where it could double, or one of the largest. So growing in small steps seldom copies it.
+  From 0 to 16 MiB, 1,024 bytes at a time, took 6 ms and one move.
 
 In bench/main.stet, among 1,000 connections, allocating and freeing a block took about 70 ns, and a
 transfer 16 ns. A chain 89 million deep, which fills the largest region, was freed in 2 seconds.
@@ -81,30 +113,39 @@ proved of the real headers and free lists, down to the region's bytes.
 - Heaps with different ids have no handle in common, live or freed.
 
 **Each call** (ownedheap.stet)
-- `allocate`, `transfer`, `set_limit`, `free` and `free_children` are only refused for a reason
-  that's true, and then leave every byte of the heap as it was. `:over_limit` names the nearest
-  limit in the way. `:no_room` means that no stretch between the blocks is large enough, so freed
-  space can all be used again.
+- `allocate`, `resize`, `transfer`, `set_limit`, `free` and `free_children` are only refused for a
+  reason that's true, and then leave every byte of the heap as it was. `:over_limit` names the
+  nearest limit in the way. `:no_room` means that no stretch between the blocks is large enough, so
+  freed space can all be used again. For a resize, only the growth counts against a limit, and the
+  block's own space counts as room.
 - A new block is all zeros, and has the parent, size and label that were asked for. A transfer sets
   the block's parent, and `set_limit` its limit. Freeing frees the whole branch, and nothing else.
-- None of them changes another block's parent, label, bytes or limit. The only totals that change
-  are those above what came, moved or went.
+- A resized block has the size that was asked for: its old bytes, as far as they go, and then zeros.
+  It keeps its label, limit and parent, and its total changes as its own bytes do. The same size
+  changes nothing.
+- If a block's own bytes don't grow, its resize isn't refused for a limit or for room, and returns
+  the same handle. If another is returned, it's one that the heap has never given out, and the
+  block's children have it as their parent. Every other handle stays valid.
+- Apart from that, none of them changes another block's parent, label, bytes or limit. The only
+  other totals that change are those above what came, was resized, moved or went.
 - `report` is called once for each block that's freed, after its children, and for no other. Each
   view is as it was when the freeing began.
 - `walk` visits each block of the branch once, after its parent, with its depth, and no other block.
   It may only stop short by failing. `view`, `walk` and `tree` refuse a freed handle.
-- Given a handle from a heap with a different id, those five calls, `bytes`, `view`, `walk` and
+- Given a handle from a heap with a different id, those six calls, `bytes`, `view`, `walk` and
   `tree` fail with `:other_heap`, whatever else is wrong. Nothing is changed, reported or visited.
 - `has` says whether the block is there, and `view` shows the facts that these rules are about.
 - `free_bytes` is the region's size, less what the blocks take of it.
 
 **Handles and bytes** (proved.stet)
-- A freed block's handle stays dead, whatever is called or written afterward.
+- A freed block's handle stays dead, whatever is called or written afterward. So does one that a
+  resize has replaced.
 - What you write by `bytes` is read back, and changes no other block.
 
 **Running**
-- Those five calls, `walk` and `view` always end, allocate nothing outside the region, and don't
-  recurse or panic. The one exception is that a heap's 2^64th allocation panics.
+- Those six calls, `walk` and `view` always end, allocate nothing outside the region, and don't
+  recurse or panic. The one exception is that a heap's 2^64th new handle, from `allocate` or
+  `resize`, panics.
 - `tree` always ends. Every offset, index and sum in the package is in range.
 
 ### Where the proofs stop
@@ -115,17 +156,17 @@ proved of the real headers and free lists, down to the region's bytes.
 - A handle from another heap with the same id can't corrupt this one, but is easily taken for one
   of its blocks.
 - Running out of memory, in `new` or `tree`, isn't covered. Nor is how long a call takes.
-- `stet add` reports 4 calls of `panic`, and 9 loops that may not terminate, since it doesn't use
+- `stet add` reports 4 calls of `panic`, and 10 loops that may not terminate, since it doesn't use
   the claims. Three of those panics are never reached, and the fourth is the exception above. To
   have your own release prove that the loops end, write `claim terminates` on your function.
   `must terminate` doesn't use the claims either, and so rejects the package.
-- Your first release takes over a minute longer, since it proves the package's offsets again.
+- Your first release takes two or three minutes longer, since it proves the package's offsets again.
 
 ## What's only tested
 These are checked after each of thousands of random calls, against a plain model:
 - Newer siblings are reported before older ones.
 - `walk` takes older siblings first, and finishes each one's branch before the next. A transferred
-  block becomes the newest.
+  block becomes the newest, and a resized one keeps its place.
 
 The model also checks the proved rules about one heap, in case a claim is wrong, and examples give
 each call another heap's handles.
@@ -134,6 +175,10 @@ Examples check the text of `tree`, and generated labels try to change a line's d
 puts a gap in every size class, and reserves random chunks in the largest region. test/large.stet
 frees a chain two million deep, and slow/importer.sh releases a program that has added the package.
 `stet test --scripts` doesn't run that one, so run it from this folder after a change.
+
+What a resize costs, and when a growing block moves, are only tested. An example counts a block's
+moves among many tight gaps. test/large.stet times a buffer that grows in small steps, and resizes
+at the top of its chain.
 
 ## Changing it
 The proofs rest on two models that are never compiled. tree.stet says who owns whom, and

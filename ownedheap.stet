@@ -75,7 +75,7 @@ pub unique type OwnedHeap {
 }
   claim @arena.is_valid() and @arena.block(@arena.tree().root) == @root
 
-  // A freed block's handle never refers to anything again. proved.stet covers writes by `bytes`.
+  // A dead handle never refers to anything again. proved.stet covers writes by `bytes`.
   claim every pub method except [bytes] {
     @root == old @root
       and @id() == (old self).id()
@@ -411,7 +411,7 @@ pub fn OwnedHeap.free_children(edit self, block: Block, report: fn(View)) fails 
   proof facts_after_freeing(before, @arena, top, true)
 }
 
-// Returns false once the block has been freed, or if it's from a heap with another id.
+// Returns false once the handle has been freed or replaced, or if it's from a heap with another id.
 pub fn OwnedHeap.has(self, block: Block) -> Bool {
   claim result == (@facts(block) is not none)
 

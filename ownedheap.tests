@@ -560,6 +560,20 @@ test "the README's example" {
   expect reports == ["name 64 64", "connection 128 192"] and heap.view(heap.root).total() == 64
 }
 
+test "the README's growing buffer" {
+  var heap = OwnedHeap.new(1 << 20)
+  var buffer = heap.allocate(heap.root, 0, "buffer")
+  for packet in ["GET /index.html", " HTTP/1.1"] {
+    filled = heap.bytes(buffer).size
+    buffer = heap.resize(buffer, filled + packet.size)
+    heap.bytes(buffer)[filled..].copy_from(packet)
+  }
+
+  expect heap.view(buffer).bytes().utf8_lossy() == "GET /index.html HTTP/1.1"
+  buffer = heap.resize(buffer, 0)
+  expect heap.tree(buffer) == "buffer: 64 own, 64 total"
+}
+
 test "a tree shows who holds what, in the order that they joined" {
   var heap = OwnedHeap.new(1024)
   buffer = heap.allocate(heap.root, 64, "buffer")
