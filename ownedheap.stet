@@ -241,7 +241,6 @@ pub fn OwnedHeap.resize(edit self, block: Block, size: Size) -> Block fails Refu
   prove extra == growth
   @check_limits(at, nowhere, extra)
   proof clear_space_is_room(@arena, at, size, label_size)
-  spec before = @arena
   to = @arena.resize(at, size) else fail :no_room
   block_at(@arena.heap_id, @arena.region, to)
 }
