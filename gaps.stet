@@ -166,7 +166,8 @@ pub fn Gaps.release(edit self, edit region: [u8], at: Offset) {
 
 // Returns where a chunk could have `span` bytes, which is where it is or else the start of a gap.
 // Returns none if no stretch between the other chunks is large enough.
-pub fn Gaps.find_room(self, region: [u8], at: Offset, span: Span) -> Offset? {
+// The region is a List because a thorough test takes a slice for outside input, and damages it.
+pub fn Gaps.find_room(self, region: List<u8>, at: Offset, span: Span) -> Offset? {
   proved require @is_valid(region) and @used.has(at) and span >= grain and span % grain == 0
   claim if result is some(to) {
     @has_room(region, at, to, span) and (to == at or @can_move(at, to))
