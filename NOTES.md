@@ -1,5 +1,11 @@
 # Notes
 
+## Open question
+Should a longer label be refused when it doesn't fit? The ticket for `rename` lists only the checks
+of its arguments. But a label is part of a block's own bytes, so always accepting one would break
+rule 2, 4 or 9. For now a rename grows a block just as a resize does: it may be refused with
+`:over_limit` or `:no_room`, and it may move the block and replace its handle.
+
 ## Rules that must always hold
 1. No block ever becomes its own ancestor.
 2. A branch never takes more of the region than its limit, whatever its blocks' sizes and labels.
@@ -19,23 +25,30 @@
     but its ancestors' totals and its children's handle for their parent.
 11. A resize is refused only if the result wouldn't fit, or the handle is dead, another heap's or
     the root's.
+12. A block's label is exactly the last one that the heap accepted for it, whatever I then write in
+    the block, and however it's resized or transferred.
+13. A rename never changes the bytes that I've stored in any block, nor another block's label.
 
 ## Other rules
-- The root is the one block with no parent. It can be limited or emptied, but not freed, moved or
-  resized.
+- The root is the one block with no parent. It can be limited or emptied, but not freed, moved,
+  resized or renamed. It's always called "root".
 - A limit covers the block's own bytes too, and a total may equal it.
 - A limit below a branch's total is refused. To stop a branch from growing, limit it to its total.
 - A transfer isn't checked against the limits that the branch is already under.
 - `:over_limit` names the nearest limit that's in the way, and comes before `:no_room`, even for a
   size that no region could hold.
-- `:no_room` means that no one gap is large enough. For a resize, the block's space and the gaps on
-  both sides of it count as one. The region never grows.
-- A block only moves when it's resized, its own bytes grow, and the gap after it is too small. It
-  then gets a new handle, and the old one is dead for good.
-- A resize checks only its growth against the limits, starting with the block's own. If the block's
-  own bytes don't grow, it's never refused for a limit or for room.
+- `:no_room` means that no one gap is large enough. For a resize or a rename, the block's space and
+  the gaps on both sides of it count as one. The region never grows.
+- A block only moves when it's resized or renamed, its own bytes grow, and the gap after it is too
+  small. It then gets a new handle, and the old one is dead for good.
+- A resize or a rename checks only its growth against the limits, starting with the block's own. If
+  the block's own bytes don't grow, it's never refused for a limit or for room.
 - A resized block keeps its label, limit, parent, children and place among its siblings. Its new
   bytes are zeros, and space that it gives up is free at once. The same size changes nothing.
+- A renamed block keeps its size, bytes, limit, parent, children and place among its siblings. Space
+  that it gives up is free at once. The same label changes nothing.
+- A rename's refusals come in this order: `:other_heap`, `:freed`, `:is_root`, `:label_too_long`,
+  `:over_limit` and `:no_room`.
 - Nothing that fits a gap is refused for lack of room, even where the search is slow.
 - Depth isn't limited. A service that lets a peer nest blocks has to bound that itself.
 - A capacity is rounded down to a multiple of 16. A capacity or an id that's out of range panics.
