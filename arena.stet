@@ -143,9 +143,9 @@ fn Arena.move(edit self, top: Offset, receiver: Offset, common: Offset) {
   @family = proof_only(Family { ..@family, tree: @tree().moved(top, receiver) })
 }
 
-// Gives a block `size` bytes, and returns where it is now, or none if there's no room.
-fn Arena.resize(edit self, at: Offset, size: Size) -> Offset? {
-  spec wanted = header.exact_span(size, body_at(old @region, at).label.size)
+// Changes a block, and returns where it is now, or none if there's no room.
+fn Arena.reshape(edit self, at: Offset, change: Change) -> Offset? {
+  spec wanted = body_at(old @region, at).reshaped(change).span()
   spec growth = wanted - (old self).tree().span(at)
 
   proved require @is_valid() and @tree().has(at) and at != @tree().root
@@ -161,26 +161,25 @@ fn Arena.resize(edit self, at: Offset, size: Size) -> Offset? {
   }
 
   claim if result is some(to) {
-    @has_handles_of(old self, at, to) and @is_resize_of(old self, at, to, size, growth)
+    @has_handles_of(old self, at, to) and @is_reshaping_of(old self, at, to, change, growth)
   }
 
   spec was = self
-  span = try Span.of(header.span_for(size, header.get(@region, at, :label_size)))
+  span = try Span.of(header.span_after(@region, at, change))
   prove span == wanted
   to = try @gaps.find_room(@region, at, span)
   if to != at { @relocate(at, to) }
   spec placed = self
   proof facts_after_relocating(was, placed, at, to)
 
-  @resize_in_place(to, size)
-  proof facts_after_resizing(placed, self, to, size, span)
+  @reshape_in_place(to, change)
+  proof facts_after_reshaping(placed, self, to, change, span)
   to
 }
 
-// Gives a block `size` bytes, which it has room for where it is.
-fn Arena.resize_in_place(edit self, at: Offset, size: Span) {
-  spec body = body_at(old @region, at)
-  spec wanted = header.exact_span(size, body.label.size)
+// Makes a change that the block has room for where it is.
+fn Arena.reshape_in_place(edit self, at: Offset, change: Change) {
+  spec wanted = body_at(old @region, at).reshaped(change).span()
 
   proved require @is_valid() and @tree().has(at) and at != @tree().root
   proved require @gaps.has_room(@region, at, at, wanted)
@@ -189,19 +188,19 @@ fn Arena.resize_in_place(edit self, at: Offset, size: Span) {
   }
 
   claim @is_valid() and wanted < 1 << 32 and @tree() == (old self).tree().resized(at, at, wanted)
-  claim is_resized(old @region, @region, at, size)
+  claim is_reshaped(old @region, @region, at, change)
   claim every other: Offset {
     if @tree().has(other) and other != at { is_kept(old @region, @region, other) }
   }
 
   spec was = self
   proof shows_its_facts(was, at)
-  span = header.span_for(size, header.get(@region, at, :label_size))
+  span = header.span_after(@region, at, change)
   growth = span - header.span_of(@region, at)
-  resize_block(edit @region, edit @gaps, proof_only(@starts), at, size, span)
+  reshape_block(edit @region, edit @gaps, proof_only(@starts), at, change, span)
   @family = proof_only(Family { ..@family, tree: @tree().resized(at, at, span) })
   spec resized = self
-  proof was_resized(was, resized, at, size, span)
+  proof was_reshaped(was, resized, at, change, span)
   proof path_of_resize(was, resized, at, span)
 
   totals.add(edit @region, at, nowhere, growth, proof_only(@tree()))
@@ -412,20 +411,20 @@ fn place_block(
   at
 }
 
-// Changes a block's size and its chunk's span, but no total.
-fn resize_block(
+// Changes a block and its chunk's span, but no total.
+fn reshape_block(
   edit region: [u8],
   edit gaps: Gaps,
   starts: ProofOnly<List<u8>>,
   at: Offset,
-  size: Span,
+  change: Change,
   span: Span,
 ) {
   proved require is_laid_out(region, gaps, starts) and gaps.used.has(at)
-  proved require span == header.exact_span(size, body_at(region, at).label.size)
+  proved require span == body_at(region, at).reshaped(change).span()
   proved require gaps.has_room(region, at, at, span)
   claim is_laid_out(region, gaps, starts) and is_with_chunk(gaps.used, old gaps.used, at, span)
-  claim is_resized(old region, region, at, size)
+  claim is_reshaped(old region, region, at, change)
     and header.is_same_header(old region, at, region, at)
   claim every other: Offset {
     if gaps.used.has(other) and other != at { is_untouched(old region, region, other) }
@@ -439,7 +438,7 @@ fn resize_block(
   spec extended = region
   proof chunk_facts(gaps, region, at)
   proof block_stays(first_region, extended, at, first_gaps.used[at])
-  header.resize(edit region, at, size)
+  header.reshape(edit region, at, change)
   spec written = region
   proof chunk_was_written(gaps, extended, written, at)
 

@@ -27,6 +27,9 @@ const serial_position = 40
 // It's larger than any Size.
 const no_limit = u64.max_value()
 
+// A change to a block that may alter its span. Making one is called reshaping the block.
+pub type Change = | resize(Size)
+
 pub fn get(region: [u8], at: Offset, field: Field) -> Span {
   proved require has_header(region, at)
   claim result == field_at(region, at, field)
@@ -52,6 +55,16 @@ pub fn span_for(size: Size, label_size: Size) -> Int {
   claim result == exact_span(size, label_size)
 
   (header_size + size + label_size).round_up(grain)
+}
+
+// Returns all that a block would take after a change.
+pub fn span_after(region: [u8], at: Offset, change: Change) -> Int {
+  proved require has_body(region, at)
+  claim result == body_at(region, at).reshaped(change).span()
+
+  match change {
+    :resize(size) => span_for(size, get(region, at, :label_size))
+  }
 }
 
 // Makes a chunk into a block that has no family yet. Its bytes are zeroed, since they may have
@@ -86,9 +99,25 @@ pub fn create(edit region: [u8], at: Offset, serial: u64, size: Span, label: Str
   proof words.other_words_stay(before, region, at + header_size, label_start + label.size)
 }
 
-// Gives a block `size` bytes, in a chunk that has room for both sizes. New bytes are zeroed, since
-// they may have been someone else's.
-pub fn resize(edit region: [u8], at: Offset, size: Span) {
+// Changes a block, in a chunk that has room for it both before and after.
+pub fn reshape(edit region: [u8], at: Offset, change: Change) {
+  spec body = body_at(old region, at).reshaped(change)
+  spec end = at + header_size + body.bytes.size + body.label.size
+
+  proved require has_body(region, at) and end <= region.size
+  claim has_body(region, at) and body_at(region, at) == body and end_of(region, at) == end
+  claim is_same_header(old region, at, region, at)
+  claim every other: Int {
+    if other % 4 == 0 and not at < other < end { word(region, other) == word(old region, other) }
+  }
+
+  match change {
+    :resize(size) => resize(edit region, at, size)
+  }
+}
+
+// New bytes are zeroed, since they may have been someone else's.
+fn resize(edit region: [u8], at: Offset, size: Span) {
   spec body = body_at(old region, at)
   spec end = at + header_size + size + body.label.size
 
@@ -207,8 +236,16 @@ pub spec fn end_of(region: [u8], at: Int) -> Int {
   at + header_size + field_at(region, at, :size) + field_at(region, at, :label_size)
 }
 
-// The parts of a block that the heap only changes in a resize.
+// The parts of a block that the heap only changes by reshaping it.
 pub spec data Body { serial: u64, bytes: [u8], label: [u8] }
+
+pub spec fn Body.span(self) -> Int { exact_span(@bytes.size, @label.size) }
+
+pub spec fn Body.reshaped(self, change: Change) -> Body {
+  match change {
+    :resize(size) => Body { ..self, bytes: resized(@bytes, size) }
+  }
+}
 
 pub spec fn body_at(region: [u8], at: Offset) -> Body {
   opaque

@@ -13,7 +13,7 @@ import ./gaps {
   Chunks, Gaps, chunk_facts, chunk_was_written, chunks_are_apart, chunks_were_written,
   clear_space_is_one_gap, is_with_chunk, keeps_contents, room_is_bounded,
 }
-import ./header { Body, Field, body_at, field_at, header_size, limit_at }
+import ./header { Body, Change, Field, body_at, field_at, header_size, limit_at }
 import ./spans { Offset, Span, grain, nowhere, swapped }
 import ./totals
 import ./tree { Tree }
@@ -241,7 +241,7 @@ pub fn OwnedHeap.resize(edit self, block: Block, size: Size) -> Block fails Refu
   prove extra == growth
   @check_limits(at, nowhere, extra)
   proof clear_space_is_room(@arena, at, size, label_size)
-  to = @arena.resize(at, size) else fail :no_room
+  to = @arena.reshape(at, :resize(size)) else fail :no_room
   block_at(@arena.heap_id, @arena.region, to)
 }
 

@@ -367,19 +367,18 @@ proof fn same_blocks_are_linked(family: Family, region: [u8], tree: Tree) {
   claim Family { ..family, tree }.is_linked(region)
 }
 
-// The block has `size` bytes now, and the same serial, label and limit.
-spec fn is_resized(before: [u8], after: [u8], at: Offset, size: Size) -> Bool {
-  body = body_at(before, at)
-  body_at(after, at) == Body { ..body, bytes: header.resized(body.bytes, size) }
+// The block's body has had just this change, and its limit is the same.
+spec fn is_reshaped(before: [u8], after: [u8], at: Offset, change: Change) -> Bool {
+  body_at(after, at) == body_at(before, at).reshaped(change)
     and limit_at(after, at) == limit_at(before, at)
 }
 
-// A block that has just been resized is ready to be counted.
-proof fn was_resized(was: Arena, now: Arena, at: Offset, size: Size, span: Span) {
+// A block that has just been reshaped is ready to be counted.
+proof fn was_reshaped(was: Arena, now: Arena, at: Offset, change: Change, span: Span) {
   require was.is_valid(), now.is_laid_out(), was.tree().has(at), at != was.tree().root
   require now.family == Family { ..was.family, tree: was.tree().resized(at, at, span) }
   require now.last_serial == was.last_serial, is_with_chunk(now.gaps.used, was.gaps.used, at, span)
-  require is_resized(was.region, now.region, at, size),
+  require is_reshaped(was.region, now.region, at, change),
     header.is_same_header(was.region, at, now.region, at)
   require every other: Offset {
     if now.gaps.used.has(other) and other != at { is_untouched(was.region, now.region, other) }
@@ -769,18 +768,18 @@ spec fn Arena.has_handles_of(self, was: Arena, from: Offset, to: Offset) -> Bool
     }
 }
 
-// The facts are those of `was`, but for a resize that took the block at `from` to `to`.
-spec fn Arena.is_resize_of(
+// The facts are those of `was`, but for a change that took the block at `from` to `to`.
+spec fn Arena.is_reshaping_of(
   self,
   was: Arena,
   from: Offset,
   to: Offset,
-  size: Size,
+  change: Change,
   growth: Int,
 ) -> Bool {
   facts = was.facts(from)
-  @facts(to)
-      == Facts { ..facts, bytes: header.resized(facts.bytes, size), total: facts.total + growth }
+  body = body_at(was.region, from).reshaped(change)
+  @facts(to) == Facts { ..facts, bytes: body.bytes, label: body.label, total: facts.total + growth }
     and every at: Offset {
       other = was.facts(at)
       if was.tree().has(at) and at != from {
@@ -831,23 +830,30 @@ proof fn facts_after_relocating(was: Arena, now: Arena, from: Offset, to: Offset
   }
 }
 
-proof fn facts_after_resizing(was: Arena, now: Arena, resized: Offset, size: Size, span: Span) {
+proof fn facts_after_reshaping(
+  was: Arena,
+  now: Arena,
+  resized: Offset,
+  change: Change,
+  span: Span,
+) {
   spec facts = was.facts(resized)
+  spec body = body_at(was.region, resized).reshaped(change)
   spec growth = span - was.tree().span(resized)
 
   require was.tree().can_resize(resized, resized), now.heap_id == was.heap_id
   require now.tree() == was.tree().resized(resized, resized, span)
-  require is_resized(was.region, now.region, resized, size)
+  require is_reshaped(was.region, now.region, resized, change)
   require every at: Offset {
     if now.tree().has(at) and at != resized { is_kept(was.region, now.region, at) }
   }
 
   claim every at: Offset { now.block(at) == was.block(at) }
   claim now.facts(resized)
-    == Facts { ..facts, bytes: header.resized(facts.bytes, size), total: facts.total + growth }
+    == Facts { ..facts, bytes: body.bytes, label: body.label, total: facts.total + growth }
   claim every at: Offset {
-    change = if was.tree().is_under(resized, at) { growth } else { 0 }
-    if was.tree().has(at) and at != resized { plus(was.facts(at), change) == now.facts(at) }
+    gained = if was.tree().is_under(resized, at) { growth } else { 0 }
+    if was.tree().has(at) and at != resized { plus(was.facts(at), gained) == now.facts(at) }
   }
 
   tree.resizing(was.tree(), resized, resized, span)
