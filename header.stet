@@ -28,7 +28,7 @@ const serial_position = 40
 const no_limit = u64.max_value()
 
 // A change to a block that may alter its span. Making one is called reshaping the block.
-pub type Change = | resize(Size)
+pub type Change = resize(Size) | rename(Str)
 
 pub fn get(region: [u8], at: Offset, field: Field) -> Span {
   proved require has_header(region, at)
@@ -64,6 +64,7 @@ pub fn span_after(region: [u8], at: Offset, change: Change) -> Int {
 
   match change {
     :resize(size) => span_for(size, get(region, at, :label_size))
+    :rename(label) => span_for(get(region, at, :size), label.size)
   }
 }
 
@@ -113,6 +114,7 @@ pub fn reshape(edit region: [u8], at: Offset, change: Change) {
 
   match change {
     :resize(size) => resize(edit region, at, size)
+    :rename(label) => rename(edit region, at, label)
   }
 }
 
@@ -140,6 +142,29 @@ fn resize(edit region: [u8], at: Offset, size: Span) {
   spec before = region
   region.copy_items(label_start, new_label_start, label_size)
   if new_label_start > label_start { region[label_start..new_label_start].fill(0) }
+  proof words.other_words_stay(before, region, at + header_size, end)
+}
+
+fn rename(edit region: [u8], at: Offset, label: Str) {
+  spec body = body_at(old region, at)
+  spec end = at + header_size + body.bytes.size + label.size
+
+  proved require has_body(region, at) and end <= region.size
+  claim body_at(region, at) == Body { ..body, label: label.bytes }
+  claim end_of(region, at) == end
+  claim every other: Int {
+    if other % 4 == 0
+        and other != at + Field.label_size.position
+        and not at + header_size <= other < end {
+      word(region, other) == word(old region, other)
+    }
+  }
+
+  label_start = at + header_size + get(region, at, :size)
+  set(edit region, at, :label_size, label.size)
+
+  spec before = region
+  region[label_start..label_start + label.size].copy_from(label)
   proof words.other_words_stay(before, region, at + header_size, end)
 }
 
@@ -244,6 +269,7 @@ pub spec fn Body.span(self) -> Int { exact_span(@bytes.size, @label.size) }
 pub spec fn Body.reshaped(self, change: Change) -> Body {
   match change {
     :resize(size) => Body { ..self, bytes: resized(@bytes, size) }
+    :rename(label) => Body { ..self, label: label.bytes }
   }
 }
 

@@ -35,8 +35,8 @@ pub const max_label_size = 255
 // Past this depth a printed tree numbers its levels, or a long chain's text would be quadratic.
 const max_indented_depth = 32
 
-// A handle for a block. Once the block is freed, or a resize replaces the handle, it never refers
-// to anything again. It carries its heap's id, and a heap with any other id refuses it.
+// A handle for a block. Once the block is freed, or a resize or a rename replaces the handle, it
+// never refers to anything again. It carries its heap's id, and a heap with another id refuses it.
 pub type Block { heap_id: HeapId, at: Offset, serial: u64 }
   claim @at % grain == 0
 
@@ -56,7 +56,7 @@ Refusal is Shown {
   fn text(self) -> Text {
     match self {
       :freed => "the block has been freed"
-      :is_root => "the root can't be freed or resized"
+      :is_root => "the root can't be freed, resized or renamed"
       :own_ancestor => "a block can't be moved into its own branch"
       :over_limit(_) => "a branch would hold more than its limit"
       :no_room => "no gap in the heap is large enough"
@@ -242,6 +242,21 @@ pub fn OwnedHeap.resize(edit self, block: Block, size: Size) -> Block fails Refu
   @check_limits(at, nowhere, extra)
   proof clear_space_is_room(@arena, at, size, label_size)
   to = @arena.reshape(at, :resize(size)) else fail :no_room
+  block_at(@arena.heap_id, @arena.region, to)
+}
+
+// Gives a block exactly this label, and returns its handle. A label is part of the block's own
+// bytes. If those grow it may move, and then the handle is a new one and `block` is dead.
+pub fn OwnedHeap.rename(edit self, block: Block, label: Str) -> Block fails Refusal {
+  at = @locate(block)
+  if block == @root { fail :is_root }
+  if label.size > max_label_size { fail :label_too_long }
+  if label == header.label_of(@arena.region, at) { return block }
+
+  span = header.span_after(@arena.region, at, :rename(label))
+  extra = span - header.span_of(@arena.region, at)
+  @check_limits(at, nowhere, extra)
+  to = @arena.reshape(at, :rename(label)) else fail :no_room
   block_at(@arena.heap_id, @arena.region, to)
 }
 

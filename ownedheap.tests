@@ -135,6 +135,7 @@ fn expect_other_heap(edit heap: OwnedHeap, ours: Block, theirs: Block) {
   expect heap.allocate(theirs, 1 << 40, "x".repeat(256)) fails :other_heap
   expect heap.resize(theirs, 0) fails :other_heap
   expect heap.resize(theirs, 1 << 40) fails :other_heap
+  expect heap.rename(theirs, "") fails :other_heap
   expect heap.bytes(theirs) fails :other_heap
   expect heap.view(theirs) fails :other_heap
   expect heap.set_limit(theirs, 4096) fails :other_heap
@@ -394,7 +395,7 @@ test "a resize is refused for the root, a dead or foreign handle, or a size that
   expect heap.has(live) and heap.arena.region == region
 }
 
-expect "{Refusal.is_root}" == "the root can't be freed or resized"
+expect "{Refusal.is_root}" == "the root can't be freed, resized or renamed"
 
 test "a resize counts only its growth, against the nearest limit" {
   var heap = OwnedHeap.new(1 << 20)
@@ -480,6 +481,7 @@ fn expect_dead(edit heap: OwnedHeap, block: Block) {
   expect not heap.has(block)
   expect heap.view(block) fails :freed
   expect heap.resize(block, 16) fails :freed
+  expect heap.rename(block, "") fails :freed
   expect heap.free(block, _ => {}) fails :freed
 }
 
@@ -539,6 +541,132 @@ test "a block that grows in small steps isn't led from one tight gap to the next
 
   // Its own bytes go from 48 to 4,144, which is under seven doublings.
   expect moves <= 7
+}
+
+test "a renamed block keeps its bytes, its limit and its children" {
+  var heap = OwnedHeap.new(1 << 20)
+  var connection = heap.allocate(heap.root, 64, "connection")
+  heap.bytes(connection).fill(7)
+  heap.set_limit(connection, 4096)
+  _ = heap.allocate(connection, 3, "name")
+
+  connection = heap.rename(connection, "peer 1042")
+  expect heap.bytes(connection) == [7; 64]
+  expect heap.tree(heap.root) == """
+    root: 64 own, 256 total
+      peer 1042: 128 own, 192 total, limit 4096
+        name: 64 own, 64 total
+    """
+}
+
+test "a renamed block is walked and reported by its new label, in its old place" {
+  var heap = OwnedHeap.new(1 << 20)
+  _ = heap.allocate(heap.root, 0, "a")
+  b = heap.allocate(heap.root, 0, "b")
+  _ = heap.allocate(heap.root, 0, "c")
+  x = heap.allocate(b, 0, "x")
+  _ = heap.allocate(b, 0, "y")
+
+  label = each("session", "a label that makes it move")
+  _ = heap.rename(b, label)
+  _ = heap.rename(x, "a")
+
+  var visits = List<Text>(), reports = List<Text>()
+  heap.walk(heap.root, (view, _) => visits.push(view.label()))
+  expect visits == ["root", "a", label, "a", "y", "c"]
+  heap.free_children(heap.root, gone => reports.push(gone.label()))
+  expect reports == ["c", "y", "a", label, "a"]
+}
+
+test "a tree prints a new label as it would an allocated one" {
+  var heap = OwnedHeap.new(1 << 20)
+  var buffer = heap.allocate(heap.root, 3, "buffer")
+  heap.bytes(buffer).copy_from("abc")
+  for (label, printed) in [("", "(block)"), ("/index", "\"/index\""), ("a\nb", "a\u{fffd}b")] {
+    buffer = heap.rename(buffer, label)
+    expect heap.view(buffer).label() == label and heap.bytes(buffer) == "abc".bytes
+    expect heap.tree(buffer) == "{printed}: 64 own, 64 total"
+  }
+}
+
+test "a rename to a label that's too long, or to the same one, changes nothing" {
+  var heap = OwnedHeap.new(1 << 20)
+  label = "é".repeat(127)
+  block = heap.rename(heap.allocate(heap.root, 0, "x".repeat(255)), label)
+  region = copy heap.arena.region
+
+  expect heap.rename(block, "é".repeat(128)) fails :label_too_long
+  expect heap.view(block).label() == label
+  expect heap.rename(block, label) == block
+  expect heap.arena.region == region
+}
+
+test "a new label outlasts resizes, writes and transfers" {
+  var heap = OwnedHeap.new(1 << 20)
+  var buffer = heap.allocate(heap.root, 3, "buffer")
+  heap.bytes(buffer).copy_from("abc")
+  buffer = heap.rename(buffer, "upload")
+  buffer = heap.resize(buffer, 5000)
+  expect heap.view(buffer).label() == "upload"
+
+  buffer = heap.rename(buffer, "reply")
+  expect heap.bytes(buffer) == concat(["abc", "\0".repeat(4997)])
+  heap.bytes(buffer).fill(255)
+  queue = heap.allocate(heap.root, 0, "queue")
+  heap.transfer(buffer, queue)
+
+  var reports = List<Text>()
+  heap.free(queue, gone => reports.push(gone.label()))
+  expect reports == ["reply", "queue"] and heap.view(heap.root).total() == 64
+}
+
+test "a rename checks its handle before its label" {
+  var heap = OwnedHeap.new(1 << 20)
+  freed = heap.allocate(heap.root, 0)
+  heap.free(freed, _ => {})
+
+  label = "x".repeat(256)
+  expect heap.rename(OwnedHeap.new(1 << 20, 1).root, label) fails :other_heap
+  expect heap.rename(freed, label) fails :freed
+  expect heap.rename(heap.root, label) fails :is_root
+  expect heap.rename(heap.root, "root") fails :is_root
+}
+
+test "a rename counts only its growth, against the nearest limit" {
+  var heap = OwnedHeap.new(1 << 20)
+  connection = heap.allocate(heap.root, 64, "connection")
+  heap.set_limit(connection, 208)
+  block = heap.rename(heap.allocate(connection, 0, "name"), "x".repeat(32))
+  expect totals_of(heap, [heap.root, connection, block]) == [272, 208, 80]
+
+  expect heap.rename(block, "y".repeat(33)) fails Refusal.over_limit(connection)
+  heap.set_limit(block, 80)
+  region = copy heap.arena.region
+  expect heap.rename(block, "y".repeat(33)) fails Refusal.over_limit(block)
+  expect heap.rename(block, "y".repeat(256)) fails :label_too_long
+  expect heap.arena.region == region
+
+  expect heap.rename(block, "y".repeat(32)) == block
+  expect heap.rename(block, "") == block
+  expect totals_of(heap, [heap.root, connection, block]) == [240, 176, 48]
+}
+
+test "a label can fill the region's last bytes, and a shorter one frees them" {
+  var heap = OwnedHeap.new(1024)
+  first = heap.allocate(heap.root, 880)
+  contents = List.filled_by(880, index => u8(index % 251))
+  heap.bytes(first).copy_from(contents)
+
+  expect heap.rename(first, "x".repeat(33)) fails :no_room
+  moved = heap.rename(first, "x".repeat(32))
+  expect_dead(edit heap, first)
+  heap.set_limit(moved, 960)
+  expect heap.rename(moved, "x".repeat(33)) fails Refusal.over_limit(moved)
+
+  for (label_size, free_bytes) in [(17, 0), (32, 0), (16, 16), (0, 32), (32, 0)] {
+    expect heap.rename(moved, "y".repeat(label_size)) == moved
+    expect heap.bytes(moved) == contents and heap.free_bytes() == free_bytes
+  }
 }
 
 test "the README's example" {
