@@ -14,7 +14,15 @@ pub data Node {
 }
 
 pub data Model { nodes: List<Node> = [Node { parent: none, label: "root" }] }
-pub type Outcome = done | freed | is_root | own_ancestor | over_limit(Int) | no_room
+
+pub type Outcome =
+  | done
+  | freed
+  | is_root
+  | own_ancestor
+  | over_limit(Int)
+  | no_room
+  | label_too_long
 
 pub fn Node.own(self) -> Int { (48 + @bytes.size + @label.size).round_up(16) }
 
@@ -52,6 +60,19 @@ pub fn Model.resize(edit self, id: Int, size: Size, has_room: Bool) -> Outcome {
   var next = copy self
   next.nodes[id].bytes.truncate(size)
   next.nodes[id].bytes.grow_to(size, 0)
+  if next.broken_limit(id) is some(full) { return :over_limit(full) }
+  if not has_room { return :no_room }
+  self = next
+  :done
+}
+
+pub fn Model.rename(edit self, id: Int, label: Str, has_room: Bool) -> Outcome {
+  if not @nodes[id].is_live { return :freed }
+  if id == root { return :is_root }
+  if label.size > 255 { return :label_too_long }
+
+  var next = copy self
+  next.nodes[id].label = label
   if next.broken_limit(id) is some(full) { return :over_limit(full) }
   if not has_room { return :no_room }
   self = next

@@ -832,7 +832,7 @@ type Pair {
   heap: OwnedHeap,
   model: Model,
   blocks: List<Block>,
-  replaced: List<Block> = [],  // The handles that resizes have replaced.
+  replaced: List<Block> = [],  // The handles that resizes and renames have replaced.
 }
 
 fn Pair.new(capacity: Capacity, id: HeapId) -> Pair {
@@ -851,7 +851,7 @@ fn Pair.outcome_of(edit self, call: fn(edit OwnedHeap) fails Refusal) -> Outcome
       :own_ancestor => :own_ancestor
       :over_limit(block) => :over_limit(@id_of(block))
       :no_room => :no_room
-      :label_too_long => panic("every label here is short enough")
+      :label_too_long => :label_too_long
       :other_heap => panic("every handle here is from this heap")
     }
   }
@@ -895,15 +895,27 @@ fn Pair.resize(edit self, id: Int, bytes: [u8]) {
   expect outcome == @model.resize(id, bytes.size, has_room)
   if outcome != :done { return }
 
-  if returned != given {
-    expect @model.nodes[id].own() > node.own()
-    @replaced.push(given)
-    @blocks[id] = returned
-  }
-
+  @keep_handle(id, returned, node.own())
   expect @heap.bytes(returned) == @model.nodes[id].bytes
   @heap.bytes(returned).copy_from(bytes)
   @model.nodes[id].bytes = bytes
+}
+
+fn Pair.rename(edit self, id: Int, label: Str) {
+  (given, node) = (@blocks[id], copy @model.nodes[id])
+  has_room = @spaces(left_out: id).any(space => space >= 48 + node.bytes.size + label.size)
+  var returned = given
+  outcome = @outcome_of((edit heap) => { returned = heap.rename(given, label) })
+  expect outcome == @model.rename(id, label, has_room)
+  @keep_handle(id, returned, node.own())
+}
+
+// A handle may only be replaced if its block has grown.
+fn Pair.keep_handle(edit self, id: Int, returned: Block, own_before: Int) {
+  if returned == @blocks[id] { return }
+  expect @model.nodes[id].own() > own_before
+  @replaced.push(@blocks[id])
+  @blocks[id] = returned
 }
 
 // Picks a live block, or now and then any block that there has been.
@@ -954,7 +966,7 @@ fn Pair.take_random_step(edit self, edit rng: random.Rng) {
   block = @blocks[id]
   before = copy @model
   var reports = List<Snapshot>(), freed = List<Int>()
-  match rng.below(40) {
+  match rng.below(48) {
     0 | 1 => {
       outcome =
         @outcome_of((edit heap) => { heap.free(block, gone => reports.push(snapshot_of(gone))) })
@@ -993,6 +1005,17 @@ fn Pair.take_random_step(edit self, edit rng: random.Rng) {
       }
 
       @resize(id, rng.bytes(max(size, 0)))
+    }
+    24..=31 => {
+      node = @model.nodes[id]
+      size = match rng.below(4) {
+        0 => rng.below(256)
+        1 => 254 + rng.below(4)
+        2 => node.own() - 48 - node.bytes.size + rng.below(2)  // Its padding is full, or overflows.
+        else => rng.below(20)
+      }
+
+      @rename(id, rng.bytes(size).map(byte => "{byte % 10}").join(""))
     }
     else => {
       size = rng.below(if rng.chance(0.8) { 6 } else { 1500 })
@@ -1055,7 +1078,7 @@ test "any calls keep the rules, and agree with a plain model" (
 ) {
   capacity = if is_tight { 2048 } else { 16_384 }
   var pair = Pair.new(capacity, id), rng = random.new(seed)
-  for _ in 0..190 {
+  for _ in 0..228 {
     pair.take_random_step(edit rng)
     expect_rules(pair.heap, pair.blocks)
     pair.expect_agreement()

@@ -6,6 +6,8 @@ const block_count = 2_000_000
 // The own bytes of a block of size 1.
 const link_bytes = 64
 
+const longest_label = "x".repeat(255)
+
 fn check(holds: Bool, rule: Str) {
   if not holds { panic("expected that {rule}") }
 }
@@ -29,12 +31,17 @@ fn check_deep_chain(edit heap: OwnedHeap) {
   for _ in 0..10_000 { top = heap.resize(heap.resize(top, 1000), 1) }
   check(Clock.monotonic() - start < 1s, "a resize doesn't visit deeper descendants")
 
+  renames_start = Clock.monotonic()
+  for _ in 0..10_000 { top = heap.rename(heap.rename(top, longest_label), "") }
+  check(Clock.monotonic() - renames_start < 1s, "a rename doesn't visit deeper descendants")
+
   var refusals = 0
   heap.set_limit(top, block_count * link_bytes)
   _ = heap.allocate(bottom, 1) catch :over_limit(_) { refusals += 1 }
   _ = heap.resize(bottom, 17) catch :over_limit(_) { refusals += 1 }
+  _ = heap.rename(bottom, longest_label) catch :over_limit(_) { refusals += 1 }
   heap.transfer(top, bottom) catch :own_ancestor { refusals += 1 }
-  check(refusals == 3, "a limit and a cycle are both seen from the bottom")
+  check(refusals == 4, "a limit and a cycle are both seen from the bottom")
 
   var freed = 0
   heap.free(top, gone => {
