@@ -143,8 +143,9 @@ fn Arena.move(edit self, top: Offset, receiver: Offset, common: Offset) {
   @family = proof_only(Family { ..@family, tree: @tree().moved(top, receiver) })
 }
 
-// Changes a block, and returns where it is now, or none if there's no room.
-fn Arena.reshape(edit self, at: Offset, change: Change) -> Offset? {
+// Changes a block, and returns where it is now, or none if there's no room. This and its steps are
+// inline, so that a resize and a rename each get code for just their own Change.
+inline fn Arena.reshape(edit self, at: Offset, change: Change) -> Offset? {
   spec wanted = body_at(old @region, at).reshaped(change).span()
   spec growth = wanted - (old self).tree().span(at)
 
@@ -172,22 +173,21 @@ fn Arena.reshape(edit self, at: Offset, change: Change) -> Offset? {
   spec placed = self
   proof facts_after_relocating(was, placed, at, to)
 
-  @reshape_in_place(to, change)
+  @reshape_in_place(to, change, span)
   proof facts_after_reshaping(placed, self, to, change, span)
   to
 }
 
 // Makes a change that the block has room for where it is.
-fn Arena.reshape_in_place(edit self, at: Offset, change: Change) {
-  spec wanted = body_at(old @region, at).reshaped(change).span()
-
+inline fn Arena.reshape_in_place(edit self, at: Offset, change: Change, span: Span) {
   proved require @is_valid() and @tree().has(at) and at != @tree().root
-  proved require @gaps.has_room(@region, at, at, wanted)
+  proved require span == body_at(@region, at).reshaped(change).span()
+  proved require @gaps.has_room(@region, at, at, span)
   proved require every above: Offset {
-    if @tree().is_under(at, above) { @can_take(above, wanted - @tree().span(at)) }
+    if @tree().is_under(at, above) { @can_take(above, span - @tree().span(at)) }
   }
 
-  claim @is_valid() and wanted < 1 << 32 and @tree() == (old self).tree().resized(at, at, wanted)
+  claim @is_valid() and @tree() == (old self).tree().resized(at, at, span)
   claim is_reshaped(old @region, @region, at, change)
   claim every other: Offset {
     if @tree().has(other) and other != at { is_kept(old @region, @region, other) }
@@ -195,7 +195,6 @@ fn Arena.reshape_in_place(edit self, at: Offset, change: Change) {
 
   spec was = self
   proof shows_its_facts(was, at)
-  span = header.span_after(@region, at, change)
   growth = span - header.span_of(@region, at)
   reshape_block(edit @region, edit @gaps, proof_only(@starts), at, change, span)
   @family = proof_only(Family { ..@family, tree: @tree().resized(at, at, span) })
@@ -412,7 +411,7 @@ fn place_block(
 }
 
 // Changes a block and its chunk's span, but no total.
-fn reshape_block(
+inline fn reshape_block(
   edit region: [u8],
   edit gaps: Gaps,
   starts: ProofOnly<List<u8>>,
