@@ -47,7 +47,7 @@ pub spec fn plus(facts: Facts?, change: Int) -> Facts? {
   if facts is some(known) { Facts { ..known, total: known.total + change } } else { none }
 }
 
-// The same facts, once a resize has replaced one handle with another.
+// The same facts, once a resize or a rename has replaced one handle with another.
 pub spec fn with_parent_replaced(facts: Facts?, given: Block, returned: Block) -> Facts? {
   if facts is some(known) and known.parent == given {
     Facts { ..known, parent: returned }
@@ -100,7 +100,14 @@ pub spec fn OwnedHeap.has_room_for(self, size: Int, label_size: Int) -> Bool {
 
 // The same for a block that's there already, whose own space counts as room.
 pub spec fn OwnedHeap.has_room_to_resize(self, block: Block, size: Int) -> Bool {
-  label_size = @facts(block)?.label.size else 0
+  @has_room_to_reshape(block, size, @facts(block)?.label.size else 0)
+}
+
+pub spec fn OwnedHeap.has_room_to_rename(self, block: Block, label_size: Int) -> Bool {
+  @has_room_to_reshape(block, @facts(block)?.bytes.size else 0, label_size)
+}
+
+spec fn OwnedHeap.has_room_to_reshape(self, block: Block, size: Int, label_size: Int) -> Bool {
   any start: Offset {
     @arena.is_clear(start, start + header_size + size + label_size, block.at)
   }

@@ -248,14 +248,70 @@ pub fn OwnedHeap.resize(edit self, block: Block, size: Size) -> Block fails Refu
 // Gives a block exactly this label, and returns its handle. A label is part of the block's own
 // bytes. If those grow it may move, and then the handle is a new one and `block` is dead.
 pub fn OwnedHeap.rename(edit self, block: Block, label: Str) -> Block fails Refusal {
+  spec was = old self
+  spec size = was.facts(block)?.bytes.size else 0
+  spec growth = own_bytes(size, label.size) - (was.facts(block)?.own() else 0)
+  spec is_renamable = was.has(block) and block != was.root
+  spec is_allowed = is_renamable and label.size <= max_label_size
+
+  // It's only refused for a reason that's true, and then changes nothing.
+  claim if fails { identical(self, old self) }
+  claim never fails :own_ancestor
+  claim (fails :other_heap) == was.is_foreign(block)
+  claim (fails :other_heap or fails :freed) == not was.has(block)
+  claim (fails :is_root) == (block == was.root)
+  claim (fails :label_too_long) == (is_renamable and label.size > max_label_size)
+  claim if fails :over_limit(full) { was.is_under(block, full) and was.is_too_full(full, growth) }
+  claim if fails :no_room { not was.has_room_to_rename(block, label.size) }
+
+  // A limit that's in the way refuses it, unless a nearer one does.
+  claim every above: Block {
+    if is_allowed and was.is_under(block, above) and was.is_too_full(above, growth) {
+      fails :over_limit(full) and was.is_under(full, above)
+    }
+  }
+
+  // Only growth can be refused or replace the handle, and a handle that's replaced is dead.
+  claim if is_allowed and growth <= 0 { succeeds and result == block }
+  claim if was.facts(block)?.label == label.bytes { identical(self, old self) }
+  claim if succeeds {
+    result == block or (@has_expired(block) and not was.knows(result))
+  }
+
+  // Only its label and its total change.
+  claim if succeeds {
+    was.facts(block) is some(facts)
+      and @facts(result) == Facts { ..facts, label: label.bytes, total: facts.total + growth }
+  }
+
+  // All that changes in the others is its ancestors' totals, and its children's handle for it.
+  claim if succeeds {
+    every other: Block {
+      change = if was.is_under(block, other) { growth } else { 0 }
+      other == block
+        or other == result
+        or @facts(other) == with_parent_replaced(plus(was.facts(other), change), block, result)
+    }
+  }
+
+  claim never allocates
+  claim never panics except [serials_ran_out]
+  claim terminates
+
   at = @locate(block)
   if block == @root { fail :is_root }
   if label.size > max_label_size { fail :label_too_long }
+  proof shows_its_facts(@arena, at)
+  prove was.facts(block) == @arena.facts(at)
+  prove size == field_at(@arena.region, at, :size)
+  prove growth == header.exact_span(size, label.size) - @arena.tree().span(at)
   if label == header.label_of(@arena.region, at) { return block }
 
   span = header.span_after(@arena.region, at, :rename(label))
   extra = span - header.span_of(@arena.region, at)
+  prove extra == growth
   @check_limits(at, nowhere, extra)
+  proof clear_space_is_room(@arena, at, size, label.size)
   to = @arena.reshape(at, :rename(label)) else fail :no_room
   block_at(@arena.heap_id, @arena.region, to)
 }
