@@ -81,9 +81,25 @@ pub fn resize_then_read(edit heap: OwnedHeap, block: Block, size: Size) -> List<
   read(heap, resized)
 }
 
+// A rename loses no byte of any block, and no other block's label, even if it's refused. This
+// returns the block's handle either way.
+pub fn try_to_rename(edit heap: OwnedHeap, block: Block, label: Str) -> Block {
+  spec was = old heap
+
+  claim heap.facts(result)?.bytes == was.facts(block)?.bytes
+  claim every other: Block {
+    if other != block and was.facts(other) is some(facts) {
+      heap.facts(other) is some(now) and now.bytes == facts.bytes and now.label == facts.label
+    }
+  }
+
+  heap.rename(block, label) catch _ { block }
+}
+
 pub type Call =
   | allocate(Block, Size, Text)
   | resize(Block, Size)
+  | rename(Block, Text)
   | transfer(Block, Block)
   | set_limit(Block, Size?)
   | free(Block)
@@ -124,14 +140,65 @@ pub fn resize_then_call(edit heap: OwnedHeap, block: Block, size: Size, calls: [
   resized
 }
 
+// The same goes for a rename.
+pub fn rename_then_call(edit heap: OwnedHeap, block: Block, label: Str, calls: [Call]) -> Block
+    fails Refusal {
+  claim if succeeds { result == block or not heap.has(block) }
+
+  renamed = heap.rename(block, label)
+  for call in calls {
+    invariant renamed == block or heap.has_expired(block)
+
+    make_call(edit heap, call) catch _ {}
+  }
+
+  renamed
+}
+
+// Until a block is freed, it has the last label that was accepted for it. This follows a block
+// through any calls, and returns its latest handle and that label.
+pub fn follow_label(edit heap: OwnedHeap, block: Block, calls: [Call]) -> (Block, Text)
+    fails Refusal {
+  claim fails == not (old heap).has(block)
+  claim if succeeds {
+    heap.has_expired(result.0) or heap.facts(result.0)?.label == result.1.bytes
+  }
+
+  var latest = block, accepted: Text = heap.view(block).label()
+  for call in calls {
+    invariant heap.has_expired(latest) or heap.facts(latest)?.label == accepted.bytes
+
+    match call {
+      :rename(given, label) if given == latest => {
+        latest = heap.rename(given, label) catch _ { continue }
+        accepted = label
+      }
+      :resize(given, size) if given == latest => {
+        latest = heap.resize(given, size) catch _ { continue }
+      }
+      else => make_call(edit heap, call) catch _ {}
+    }
+  }
+
+  (latest, accepted)
+}
+
 fn make_call(edit heap: OwnedHeap, call: Call) fails Refusal {
   claim every block: Block {
     if (old heap).has_expired(block) { heap.has_expired(block) }
   }
 
+  claim every block: Block {
+    is_renamed = call is :rename(given, _) and given == block
+    if (old heap).facts(block) is some(facts) and not is_renamed {
+      heap.has_expired(block) or heap.facts(block)?.label == facts.label
+    }
+  }
+
   match call {
     :allocate(parent, size, label) => _ = heap.allocate(parent, size, label)
     :resize(block, size) => _ = heap.resize(block, size)
+    :rename(block, label) => _ = heap.rename(block, label)
     :transfer(block, parent) => heap.transfer(block, parent)
     :set_limit(block, limit) => heap.set_limit(block, limit)
     :free(block) => heap.free(block, _ => {})
