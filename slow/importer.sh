@@ -27,7 +27,7 @@ fn labels_seen() -> List<Text> {
   claim terminates
 
   var heap = OwnedHeap.new(4096), labels = List<Text>()
-  connection = heap.allocate(heap.root, 8, "connection")
+  connection = heap.rename(heap.allocate(heap.root, 8), "connection")
   name = heap.resize(heap.allocate(heap.root, 0, "name"), 3)
   heap.bytes(name).copy_from("ada")
   heap.set_limit(connection, 144)
