@@ -58,12 +58,34 @@ and the space that it has counts as room. If its own bytes don't grow, it keeps 
 never refused for a limit or for room. No other block moves, and every other handle stays valid. The
 root can't be resized.
 
+## Naming a connection after its peer
+**Always keep the handle that `rename` returns, too.** A label is part of its block's own bytes, so
+a longer one can grow the block just as a resize does. The block may then move, or the call may be
+refused with `:over_limit` or `:no_room`, which leaves the old label and handle as they were.
+
+```stet
+fn main() {
+  var heap = OwnedHeap.new(1 << 20)
+  var connection = heap.allocate(heap.root, 64, "connection")
+
+  peer = "ada@example.org"  // She has just signed in.
+  connection = heap.rename(connection, "peer {peer}")
+  Console.print(heap.tree(connection))  // peer ada@example.org: 144 own, 144 total
+}
+```
+
+A label has 0 to 255 bytes, and needn't be unique. The block keeps its size, bytes, limit, parent,
+children and place among its siblings. If its own bytes don't grow, it keeps its handle, and is
+never refused for a limit or for room. So to be sure that a name will fit, allocate the block with a
+label that's at least as long. The root can't be renamed.
+
 ## Calls
 | Call | What it does | Its time grows with |
 |-|-|-|
 | `OwnedHeap.new(capacity, id)` | Makes a region of 64 bytes to just under 4 GiB, with a `root` block. The id is optional | |
 | `allocate(parent, size, label)` | Returns a `Block` of zeros. The label is optional | Depth and size |
 | `resize(block, size)` | Gives the block exactly `size` bytes, and returns its handle, which may be new | Depth, size and direct children |
+| `rename(block, label)` | Gives the block exactly that label, and returns its handle, which may be new | Depth, and if it moves, size and direct children |
 | `bytes(block)` | The block's `size` bytes, to read or change in place | |
 | `view(block)` | Has `block()`, `parent()`, `label()`, `bytes()`, `own()`, `total()` and `limit()` | |
 | `has(block)` | Says whether the block is in this heap, and the handle isn't dead | |
@@ -81,9 +103,9 @@ A call that can't be done fails with a `Refusal`: `:over_limit(block)`, `:own_an
 - Totals and limits count each block's *own bytes*, which are all that it takes of the region:
   **48 + its size + its label's bytes, rounded up to a multiple of 16.** The root's are 64. A limit
   covers the block that carries it too, so the connection above needs one of at least 128 + 64.
-- A freed block's handle is refused from then on, with `:freed`. So is one that a resize has
-  replaced.
-- A block never moves, except when it's resized.
+- A freed block's handle is refused from then on, with `:freed`. So is one that a resize or a rename
+  has replaced.
+- A block never moves, except when it's resized or renamed.
 - **If your program has several heaps, give each its own id,** from 0 to 4,294,967,295. It's 0 if
   left out. A handle from a heap with a different id is refused with `:other_heap`, before any other
   refusal, and equals none of this heap's. Heaps with the same id aren't told apart: one may take
@@ -113,39 +135,45 @@ proved of the real headers and free lists, down to the region's bytes.
 - Heaps with different ids have no handle in common, live or freed.
 
 **Each call** (ownedheap.stet)
-- `allocate`, `resize`, `transfer`, `set_limit`, `free` and `free_children` are only refused for a
-  reason that's true, and then leave every byte of the heap as it was. `:over_limit` names the
-  nearest limit in the way. `:no_room` means that no stretch between the blocks is large enough, so
-  freed space can all be used again. For a resize, only the growth counts against a limit, and the
-  block's own space counts as room.
+- `allocate`, `resize`, `rename`, `transfer`, `set_limit`, `free` and `free_children` are only
+  refused for a reason that's true, and then leave every byte of the heap as it was. `:over_limit`
+  names the nearest limit in the way. `:no_room` means that no stretch between the blocks is large
+  enough, so freed space can all be used again. For a resize or a rename, only the growth counts
+  against a limit, and the block's own space counts as room.
 - A new block is all zeros, and has the parent, size and label that were asked for. A transfer sets
   the block's parent, and `set_limit` its limit. Freeing frees the whole branch, and nothing else.
 - A resized block has the size that was asked for: its old bytes, as far as they go, and then zeros.
   It keeps its label, limit and parent, and its total changes as its own bytes do. The same size
   changes nothing.
-- If a block's own bytes don't grow, its resize isn't refused for a limit or for room, and returns
-  the same handle. If another is returned, it's one that the heap has never given out, and the
-  block's children have it as their parent. Every other handle stays valid.
+- A renamed block has the label that was asked for. It keeps its bytes, limit and parent, and its
+  total changes as its own bytes do. The same label changes nothing. The refusals come in this
+  order: `:other_heap`, `:freed`, `:is_root`, `:label_too_long`, `:over_limit` and `:no_room`.
+- If a block's own bytes don't grow, its resize or rename isn't refused for a limit or for room, and
+  returns the same handle. If another is returned, it's one that the heap has never given out, and
+  the block's children have it as their parent. Every other handle stays valid.
 - Apart from that, none of them changes another block's parent, label, bytes or limit. The only
-  other totals that change are those above what came, was resized, moved or went.
+  other totals that change are those above what came, was resized or renamed, moved or went.
 - `report` is called once for each block that's freed, after its children, and for no other. Each
   view is as it was when the freeing began.
 - `walk` visits each block of the branch once, after its parent, with its depth, and no other block.
   It may only stop short by failing. `view`, `walk` and `tree` refuse a freed handle.
-- Given a handle from a heap with a different id, those six calls, `bytes`, `view`, `walk` and
+- Given a handle from a heap with a different id, those seven calls, `bytes`, `view`, `walk` and
   `tree` fail with `:other_heap`, whatever else is wrong. Nothing is changed, reported or visited.
 - `has` says whether the block is there, and `view` shows the facts that these rules are about.
 - `free_bytes` is the region's size, less what the blocks take of it.
 
 **Handles and bytes** (proved.stet)
 - A freed block's handle stays dead, whatever is called or written afterward. So does one that a
-  resize has replaced.
+  resize or a rename has replaced.
 - What you write by `bytes` is read back, and changes no other block.
+- Until a block is freed, its label is the last one that was accepted for it, whatever is called or
+  written afterward.
+- A rename changes no block's bytes, and no other block's label.
 
 **Running**
-- Those six calls, `walk` and `view` always end, allocate nothing outside the region, and don't
-  recurse or panic. The one exception is that a heap's 2^64th new handle, from `allocate` or
-  `resize`, panics.
+- Those seven calls, `walk` and `view` always end, allocate nothing outside the region, and don't
+  recurse or panic. The one exception is that a heap's 2^64th new handle, from `allocate`, `resize`
+  or `rename`, panics.
 - `tree` always ends. Every offset, index and sum in the package is in range.
 
 ### Where the proofs stop
@@ -166,7 +194,7 @@ proved of the real headers and free lists, down to the region's bytes.
 These are checked after each of thousands of random calls, against a plain model:
 - Newer siblings are reported before older ones.
 - `walk` takes older siblings first, and finishes each one's branch before the next. A transferred
-  block becomes the newest, and a resized one keeps its place.
+  block becomes the newest, and a resized or renamed one keeps its place.
 
 The model also checks the proved rules about one heap, in case a claim is wrong, and examples give
 each call another heap's handles.
@@ -176,9 +204,9 @@ puts a gap in every size class, and reserves random chunks in the largest region
 frees a chain two million deep, and slow/importer.sh releases a program that has added the package.
 `stet test --scripts` doesn't run that one, so run it from this folder after a change.
 
-What a resize costs, and when a growing block moves, are only tested. An example counts a block's
-moves among many tight gaps. test/large.stet times a buffer that grows in small steps, and resizes
-at the top of its chain.
+What a resize or a rename costs, when a growing block moves, and how a tree prints a new label are
+only tested. An example counts a block's moves among many tight gaps. test/large.stet times a buffer
+that grows in small steps, and resizes and renames at the top of its chain.
 
 ## Changing it
 The proofs rest on two models that are never compiled. tree.stet says who owns whom, and

@@ -702,6 +702,15 @@ test "the README's growing buffer" {
   expect heap.tree(buffer) == "buffer: 64 own, 64 total"
 }
 
+test "the README's named connection" {
+  var heap = OwnedHeap.new(1 << 20)
+  var connection = heap.allocate(heap.root, 64, "connection")
+
+  peer = "ada@example.org"
+  connection = heap.rename(connection, "peer {peer}")
+  expect heap.tree(connection) == "peer ada@example.org: 144 own, 144 total"
+}
+
 test "a tree shows who holds what, in the order that they joined" {
   var heap = OwnedHeap.new(1024)
   buffer = heap.allocate(heap.root, 64, "buffer")
