@@ -431,11 +431,9 @@ inline fn reshape_block(
 
   spec first_region = region
   spec first_gaps = gaps
-  proof chunk_facts(gaps, region, at)
   proof room_is_bounded(gaps, region, at, at, span)
   if span > header.span_of(region, at) { gaps.extend(edit region, at) }
   spec extended = region
-  proof chunk_facts(gaps, region, at)
   proof block_stays(first_region, extended, at, first_gaps.used[at])
   header.reshape(edit region, at, change)
   spec written = region
@@ -476,7 +474,6 @@ fn move_block(
   header.set_serial(edit region, to, serial)
   proof chunk_was_written(gaps, moved, region, to)
   proof contents_stay(first_region, first_gaps, starts, first_gaps.used.without(from), region)
-  prove fills_chunk(region, to, gaps.used[to])
   set_start(edit starts, from, false)
   set_start(edit starts, to, true)
 }

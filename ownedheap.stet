@@ -303,7 +303,6 @@ pub fn OwnedHeap.rename(edit self, block: Block, label: Str) -> Block fails Refu
   if label.size > max_label_size { fail :label_too_long }
   proof shows_its_facts(@arena, at)
   prove was.facts(block) == @arena.facts(at)
-  prove size == field_at(@arena.region, at, :size)
   prove growth == header.exact_span(size, label.size) - @arena.tree().span(at)
   if label == header.label_of(@arena.region, at) { return block }
 

@@ -166,6 +166,7 @@ pub fn follow_label(edit heap: OwnedHeap, block: Block, calls: [Call]) -> (Block
 
   var latest = block, accepted: Text = heap.view(block).label()
   for call in calls {
+    // It's true after every call, and not just the last.
     invariant heap.has_expired(latest) or heap.facts(latest)?.label == accepted.bytes
 
     match call {
