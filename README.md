@@ -136,10 +136,11 @@ proved of the real headers and free lists, down to the region's bytes.
 
 **Each call** (ownedheap.stet)
 - `allocate`, `resize`, `rename`, `transfer`, `set_limit`, `free` and `free_children` are only
-  refused for a reason that's true, and then leave every byte of the heap as it was. `:over_limit`
-  names the nearest limit in the way. `:no_room` means that no stretch between the blocks is large
-  enough, so freed space can all be used again. For a resize or a rename, only the growth counts
-  against a limit, and the block's own space counts as room.
+  refused for a reason that's true, and then leave every byte of the heap as it was.
+- `:over_limit` names the nearest limit in the way. For a resize or a rename, only the growth
+  counts.
+- `:no_room` means that no one gap is large enough, though `free_bytes()` may be. Freed space counts
+  as room, and for a resize or a rename, so does the block's own.
 - A new block is all zeros, and has the parent, size and label that were asked for. A transfer sets
   the block's parent, and `set_limit` its limit. Freeing frees the whole branch, and nothing else.
 - A resized block has the size that was asked for: its old bytes, as far as they go, and then zeros.
@@ -149,17 +150,18 @@ proved of the real headers and free lists, down to the region's bytes.
   total changes as its own bytes do. The same label changes nothing. The refusals come in this
   order: `:other_heap`, `:freed`, `:is_root`, `:label_too_long`, `:over_limit` and `:no_room`.
 - If a block's own bytes don't grow, its resize or rename isn't refused for a limit or for room, and
-  returns the same handle. If another is returned, it's one that the heap has never given out, and
-  the block's children have it as their parent. Every other handle stays valid.
-- Apart from that, none of them changes another block's parent, label, bytes or limit. The only
-  other totals that change are those above what came, was resized or renamed, moved or went.
+  returns the same handle. If they grow, it may return a handle that the heap has never given out
+  before. The block's children then have that as their parent, and every other handle stays valid.
+- Apart from that, no call changes another block's parent, label, bytes or limit. The only other
+  totals that change are those of the block's ancestors, old and new.
 - `report` is called once for each block that's freed, after its children, and for no other. Each
   view is as it was when the freeing began.
 - `walk` visits each block of the branch once, after its parent, with its depth, and no other block.
-  It may only stop short by failing. `view`, `walk` and `tree` refuse a freed handle.
-- Given a handle from a heap with a different id, those seven calls, `bytes`, `view`, `walk` and
-  `tree` fail with `:other_heap`, whatever else is wrong. Nothing is changed, reported or visited.
-- `has` says whether the block is there, and `view` shows the facts that these rules are about.
+  If it stops early, it fails. `view`, `walk` and `tree` refuse a freed handle.
+- Given a handle from a heap with a different id, `has` is false, and every other call fails with
+  `:other_heap`, whatever else is wrong. Nothing is changed, reported or visited.
+- `has` says whether the block is there. `view` shows its true parent, label, bytes, own bytes,
+  total and limit.
 - `free_bytes` is the region's size, less what the blocks take of it.
 
 **Handles and bytes** (proved.stet)
@@ -171,16 +173,17 @@ proved of the real headers and free lists, down to the region's bytes.
 - A rename changes no block's bytes, and no other block's label.
 
 **Running**
-- Those seven calls, `walk` and `view` always end, allocate nothing outside the region, and don't
-  recurse or panic. The one exception is that a heap's 2^64th new handle, from `allocate`, `resize`
-  or `rename`, panics.
+- `allocate`, `resize`, `rename`, `transfer`, `set_limit`, `free`, `free_children`, `walk` and
+  `view` always end, and allocate nothing outside the region. They don't panic or run out of stack,
+  however deep the branch. The one exception is that making a heap's 2^64th new handle panics.
 - `tree` always ends. Every offset, index and sum in the package is in range.
 
 ### Where the proofs stop
-- They don't cover what your `report` or `visit` does, or a heap whose `report` has panicked. Those
-  about freeing and walking are checked for the functions that this project passes.
-- The claims about `report` and `visit` are about the one-line helpers that call them. Only tests
-  would catch a mistake in those, or a call that went round them.
+- The order of siblings and all that `tree` prints, including its numbers, are only tested.
+- The proofs don't cover what your `report` or `visit` does, or a heap whose `report` has panicked.
+  Freeing and walking are proved with this project's own `report` and `visit` functions.
+- They follow each block as far as a one-line helper that calls `report` or `visit`. That the helper
+  does call it, and that nothing else does, is only tested.
 - A handle from another heap with the same id can't corrupt this one, but is easily taken for one
   of its blocks.
 - Running out of memory, in `new` or `tree`, isn't covered. Nor is how long a call takes.
@@ -205,8 +208,9 @@ frees a chain two million deep, and slow/importer.sh releases a program that has
 `stet test --scripts` doesn't run that one, so run it from this folder after a change.
 
 What a resize or a rename costs, when a growing block moves, and how a tree prints a new label are
-only tested. An example counts a block's moves among many tight gaps. test/large.stet times a buffer
-that grows in small steps, and resizes and renames at the top of its chain.
+only tested. An example counts a block's moves among many tight gaps. test/large.stet times one
+buffer that grows in small steps, and resizes and renames at the top of its chain. No test times
+many buffers that grow in turn, and those can be copied at nearly every step (see REVIEWS.md).
 
 ## Changing it
 The proofs rest on two models that are never compiled. tree.stet says who owns whom, and
