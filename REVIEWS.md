@@ -65,3 +65,9 @@ README.md or NOTES.md names each of these. Each was tried, and could hurt a user
 - One buffer growing to 32 MiB among allocations and renames, which moved it at most 7 times.
 - Keeping bytes or a view across a free, calling the heap from `report`, renaming during a walk,
   forging a handle and copying a heap. The compiler refused each.
+
+### What's called proved
+Each rule that README.md calls proved has claims that cover it. `stet prove --list-claims -v` says
+that those of `free` and `free_children` would hold if the calls changed nothing. That seems to be a
+false alarm: they require the branch to be gone, and their proofs failed in a copy where the calls
+could return without freeing.
