@@ -71,3 +71,74 @@ Each rule that README.md calls proved has claims that cover it. `stet prove --li
 that those of `free` and `free_children` would hold if the calls changed nothing. That seems to be a
 false alarm: they require the branch to be gone, and their proofs failed in a copy where the calls
 could return without freeing.
+
+## 2027-01-07, at d2c1ee8
+The code is the same as above, so that bug stands. This review looked at shrinking, at heaps that
+have been in use for a while, and at the package as an importer sees it. It found one more bug, and
+no wrong byte or total.
+
+### Bug: shrinking new buffers leaves a nearly empty heap with no room, whatever the limits
+**Input.** A service reads each message into a new buffer of 64 KiB, and shrinks it to the 100 bytes
+that arrived. One peer, who is limited to 256 KiB of a 64 MiB heap, has 1,022 messages waiting.
+
+```stet
+import ownedheap { OwnedHeap }
+
+fn main() {
+  var heap = OwnedHeap.new(64 << 20)
+  peer = heap.allocate(heap.root, 64, "peer")
+  heap.set_limit(peer, 256 << 10)
+  for _ in 0..1022 { _ = heap.resize(heap.allocate(peer, 65_536, "message"), 100) }
+
+  Console.print("peer holds {heap.view(peer).total()}, and {heap.free_bytes()} are free")
+  _ = heap.allocate(heap.root, 65_536, "neighbor") catch e { Console.print("refused: {e}") }
+}
+```
+
+**The right answer.** The neighbor gets its buffer. Each message was shrunk before the next was
+allocated, so the heap never held as much as 256 KiB. NOTES.md says that the space a block gives up
+"is free at once", and that freed space "can all be used again" (rule 7). The ticket that mended
+limits says that they're set "so that one connection can't starve the rest". With glibc's `malloc`
+and `realloc`, the same loop takes 200 KiB in all.
+
+**What it did.** It refused the neighbor, with **99.8% of the heap free**:
+
+```text
+peer holds 163648, and 66945152 are free
+refused: no gap in the heap is large enough
+```
+
+No claim is broken, since `:no_room` only promises that no one gap is large enough, and README.md
+says so. But the claims let blocks lie anywhere, and nothing warns that this everyday use spreads
+them over the whole region. It takes no hostile peer, and no limit:
+- In README.md's heap of 1 MiB, the 16th such message is refused. Over 6,000 fit if each is copied
+  to a small block instead, or if its buffer is allocated empty and then grown to 64 KiB.
+- The ticket for `resize` has buffers that shrink when they go idle. In 64 MiB, 1,022 connections
+  each got a buffer of 64 KiB and shrank it to 0. The next one's buffer was refused.
+- A queue of up to 2,000 messages, of 40 to 1,439 bytes, stuck at 1,023 in 64 MiB, with 1.2% of the
+  heap in use. One of up to 500 was never refused, in 100,000 messages.
+
+### Known gaps, for the owner to decide
+- **The slow search also holds up allocations that succeed, and can add up to minutes.** The last
+  review timed only a refusal. I filled 1 GiB with buffers of 4,096 bytes, with a 64-byte block
+  after each. Every other buffer was labeled "read buffer", and the rest had no label. I freed the
+  labeled ones, and then the rest, which left the heap 97% free. Allocating the 125,437 labeled
+  ones again took **372 seconds**. In 256 MiB it took 14 seconds. README.md names this search, and an
+  earlier ticket accepted it. Refilling a half-freed 1 GiB with random sizes took 0.3 seconds or less.
+
+### What else was tried, and held
+- Four cores shared one heap through a locked port, for a million random steps that allocated,
+  resized, renamed and freed. Each block kept its bytes, and all the space came back.
+- A `report` that panics, which README.md leaves out of the proofs. In a shared heap it ended the
+  process, and an isolated task can't edit a heap that it captures. Neither left a half-freed heap
+  in use. A `report` that slept past its task's deadline still saw every block, and all were freed.
+- Freeing 20 million blocks, 10 million deep, changed the process's peak memory by 128 KiB.
+- A block of 3 GiB grew to nearly 4 GiB, by a move that overlapped itself. Every byte was right.
+- Joining 65,536 queued packets into one buffer, freeing each before or after the resize, took at
+  most 145 moves and 0.13 seconds.
+- Passing one block's bytes or label to a call that edits the heap, writing by `bytes` during a walk
+  or after a free, keeping what `report` is shown, printing a view and encoding a handle as JSON.
+  The compiler refused each.
+- `stet add` reports the panics and loops that README.md says, and slow/importer.sh passes.
+
+As its issue asked, this review didn't check README.md's account of what's proved again.
