@@ -543,6 +543,41 @@ test "a block that grows in small steps isn't led from one tight gap to the next
   expect moves <= 7
 }
 
+// Reads a message into a new buffer of 64 KiB, and shrinks that to the size that arrived.
+fn receive(edit heap: OwnedHeap, parent: Block, size: Size) -> Block {
+  heap.resize(heap.allocate(parent, 65_536, "message"), size)
+}
+
+test "a peer's shrunk buffers leave all the rest of the heap to its neighbor" {
+  var heap = OwnedHeap.new(64 << 20)
+  peer = heap.allocate(heap.root, 64, "peer")
+  heap.set_limit(peer, 262_144)
+  for _ in 0..1022 { _ = receive(edit heap, peer, 100) }
+
+  expect heap.view(peer).total() == 163_648 and heap.free_bytes() == 66_945_152
+  _ = heap.allocate(heap.root, 66_945_104)
+  expect heap.free_bytes() == 0
+}
+
+test "shrunk buffers are accepted until there's too little left for a new one" {
+  var heap = OwnedHeap.new(1 << 20)
+  root = heap.root
+  for _ in 0..6144 { _ = receive(edit heap, root, 100) }
+  expect receive(edit heap, root, 100) fails :no_room
+  expect heap.free_bytes() == 65_472
+}
+
+test "a queue of shrunk buffers never runs out of room" {
+  var heap = OwnedHeap.new(64 << 20), queue = Deque<Block>()
+  root = heap.root
+  for number in 0..100_000 {
+    queue.push_back(receive(edit heap, root, 40 + 37 * number % 1400))
+    if queue.size > 2000 {
+      heap.free(try queue.pop_front(), _ => {})
+    }
+  }
+}
+
 test "a renamed block keeps its bytes, its limit and its children" {
   var heap = OwnedHeap.new(1 << 20)
   var connection = heap.allocate(heap.root, 64, "connection")
