@@ -91,6 +91,14 @@ spec fn Arena.chunks_under(self, top: Offset) -> Chunks {
   @gaps.used.filter((at, _) => @tree().is_under(at, top))
 }
 
+// How many pieces the free space is in.
+pub spec fn OwnedHeap.gap_count(self) -> Int { @arena.gaps.free.size() }
+
+// The same, leaving out any gap that's just after the block.
+pub spec fn OwnedHeap.other_gap_count(self, block: Block) -> Int {
+  @arena.gaps.count_besides(block.at)
+}
+
 // Whether the region has a stretch that no block covers, and that such a block would fit in.
 pub spec fn OwnedHeap.has_room_for(self, size: Int, label_size: Int) -> Bool {
   any start: Offset {

@@ -91,6 +91,7 @@ pub fn OwnedHeap.new(capacity: Capacity, id: HeapId = 0) -> OwnedHeap {
   claim never panics
   claim terminates
   claim capacity - grain < result.capacity() <= capacity and result.id() == id
+  claim result.gap_count() <= 1
   claim every block: Block {
     result.facts(block)
       == if block == result.root {
@@ -149,6 +150,9 @@ pub fn OwnedHeap.allocate(edit self, parent: Block, size: Size, label: Str = "")
           == plus(was.facts(other), if was.is_under(parent, other) { own } else { 0 })
     }
   }
+
+  // Nothing is left of its gap but what follows it, which anything that it gives up will join.
+  claim if succeeds { @other_gap_count(result) == was.gap_count() - 1 }
 
   claim never allocates
   claim never panics except [serials_ran_out]
@@ -220,6 +224,9 @@ pub fn OwnedHeap.resize(edit self, block: Block, size: Size) -> Block fails Refu
         or @facts(other) == with_parent_replaced(plus(was.facts(other), change), block, result)
     }
   }
+
+  // What it gives up joins any gap after it.
+  claim if succeeds and growth <= 0 { @other_gap_count(block) == was.other_gap_count(block) }
 
   claim never allocates
   claim never panics except [serials_ran_out]
@@ -293,6 +300,9 @@ pub fn OwnedHeap.rename(edit self, block: Block, label: Str) -> Block fails Refu
         or @facts(other) == with_parent_replaced(plus(was.facts(other), change), block, result)
     }
   }
+
+  // What it gives up joins any gap after it.
+  claim if succeeds and growth <= 0 { @other_gap_count(block) == was.other_gap_count(block) }
 
   claim never allocates
   claim never panics except [serials_ran_out]

@@ -1093,6 +1093,22 @@ fn Pair.expect_agreement(self) {
   expect spaces.all(space => space >= 0) and spaces.sum() == @heap.free_bytes()
 }
 
+fn Pair.gap_count(self) -> Int { @spaces().count(space => space > 0) }
+
+test "in any heap, allocating a block and shrinking it adds no gap" (seed: u32) {
+  var pair = Pair.new(16_384, 0), rng = random.new(seed)
+  for _ in 0..40 {
+    for _ in 0..5 { pair.take_random_step(edit rng) }
+
+    (id, gap_count, size) = (pair.blocks.size, pair.gap_count(), rng.below(1500))
+    pair.allocate(model.root, rng.bytes(size), "a label that may be cut short")
+    if pair.blocks.size == id { continue }
+    pair.resize(id, rng.bytes(rng.below(size + 1)))
+    if rng.chance(0.5) { pair.rename(id, "") }
+    expect pair.gap_count() <= gap_count
+  }
+}
+
 // Checks the spec's rules on the heap alone, in case the model shares a mistake with it.
 fn expect_rules(heap: OwnedHeap, blocks: [Block]) {
   expect heap.view(heap.root).total() + heap.free_bytes() == heap.arena.region.size

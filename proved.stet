@@ -1,5 +1,5 @@
 // This file is only here for its proofs, and the package's users can't import it.
-import ./ownedheap { Block, Facts, OwnedHeap, Refusal, View }
+import ./ownedheap { Block, Capacity, Facts, OwnedHeap, Refusal, View }
 
 // Freeing ends, and doesn't allocate or panic by itself. On `free`, these claims would also bind a
 // caller's `report`.
@@ -94,6 +94,31 @@ pub fn try_to_rename(edit heap: OwnedHeap, block: Block, label: Str) -> Block {
   }
 
   heap.rename(block, label) catch _ { block }
+}
+
+// Allocating a block and shrinking it leaves the free space in no more pieces than before.
+pub fn allocate_then_shrink(edit heap: OwnedHeap, request: Request) fails Refusal {
+  claim heap.gap_count() <= (old heap).gap_count()
+
+  block = heap.allocate(request.parent, request.size, request.label)
+  _ = heap.resize(block, request.smaller_size)
+}
+
+pub data Request { parent: Block, size: Size, label: Text, smaller_size: Size }
+  where smaller_size <= size
+
+// So if that's all that is done to a heap, its free space stays in one piece.
+pub fn only_allocate_and_shrink(capacity: Capacity, requests: [Request]) -> OwnedHeap {
+  claim result.gap_count() <= 1
+
+  var heap = OwnedHeap.new(capacity)
+  for request in requests {
+    invariant heap.gap_count() <= 1
+
+    allocate_then_shrink(edit heap, request) catch _ {}
+  }
+
+  heap
 }
 
 pub type Call =

@@ -34,6 +34,11 @@ pub spec fn Gaps.end_of_room(self, chunk: Offset) -> Int {
   end + (@free.get(end) else 0)
 }
 
+// How many gaps there are, leaving out any that's just after this chunk.
+pub spec fn Gaps.count_besides(self, chunk: Offset) -> Int {
+  @free.size() - if @free.has(chunk + (@used.get(chunk) else 0)) { 1 } else { 0 }
+}
+
 // Where a chunk starts, or the gap before it if there is one.
 spec fn start_of_room(region: [u8], chunk: Offset) -> Int {
   if word(region, chunk) % 4 >= 2 { chunk - word(region, chunk - footer_size) } else { chunk }
