@@ -28,6 +28,8 @@ rule 2, 4 or 9. For now a rename grows a block just as a resize does: it may be 
 12. A block's label is exactly the last one that the heap accepted for it, whatever I then write in
     the block, and however it's resized or transferred.
 13. A rename never changes the bytes that I've stored in any block, nor another block's label.
+14. If I only allocate blocks, and shrink each before I allocate the next, the heap's free space is
+    all in one piece. In any heap, allocating a block and shrinking it at once adds no piece.
 
 ## Other rules
 - The root is the one block with no parent. It can be limited or emptied, but not freed, moved,

@@ -103,6 +103,9 @@ A call that can't be done fails with a `Refusal`: `:over_limit(block)`, `:own_an
 - Totals and limits count each block's *own bytes*, which are all that it takes of the region:
   **48 + its size + its label's bytes, rounded up to a multiple of 16.** The root's are 64. A limit
   covers the block that carries it too, so the connection above needs one of at least 128 + 64.
+- **Limits count bytes, and don't promise anyone a gap.** Blocks stay where they are, so a branch
+  that's well within its limit can still leave the free space in pieces too small for a neighbor.
+  Allocating a block and shrinking it at once never adds a piece.
 - A freed block's handle is refused from then on, with `:freed`. So is one that a resize or a rename
   has replaced.
 - A block never moves, except when it's resized or renamed.

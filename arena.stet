@@ -27,6 +27,7 @@ fn Arena.new(size: Capacity, heap_id: HeapId) -> (Arena, Offset) {
 
   claim arena.is_valid() and arena.region.size == size and arena.tree() == Tree.new(root, root_span)
   claim arena.heap_id == heap_id and root % grain == 0 and limit_at(arena.region, root) is none
+  claim arena.gaps.free.size() <= 1
   claim body_at(arena.region, root) == Body { serial: 0, bytes: [], label: "root".bytes }
 
   var region = List.filled(size, u8(0))
@@ -60,6 +61,7 @@ fn Arena.allocate(edit self, owner: Offset, size: Size, label: Str) -> Offset? {
       and not (old self).tree().has(at)
       and @tree() == (old self).tree().with_leaf(at, owner, span)
       and @last_serial == old @last_serial + 1
+      and @gaps.count_besides(at) == (old @gaps.free).size() - 1
       and limit_at(@region, at) is none
       and body_at(@region, at)
         == Body { serial: @last_serial, bytes: repeated_byte(0, size), label: label.bytes }
@@ -155,7 +157,10 @@ inline fn Arena.reshape(edit self, at: Offset, change: Change) -> Offset? {
   }
 
   claim @is_valid() and @tree().root == (old self).tree().root
-  claim if growth <= 0 { result == at }
+  claim if growth <= 0 {
+    result == at and @gaps.count_besides(at) == (old @gaps).count_besides(at)
+  }
+
   claim if result is none {
     identical(self, old self)
       and every start: Offset { not @gaps.has_room(@region, at, start, wanted) }
@@ -189,6 +194,10 @@ inline fn Arena.reshape_in_place(edit self, at: Offset, change: Change, span: Sp
 
   claim @is_valid() and @tree() == (old self).tree().resized(at, at, span)
   claim is_reshaped(old @region, @region, at, change)
+  claim if span <= (old self).tree().span(at) {
+    @gaps.count_besides(at) == (old @gaps).count_besides(at)
+  }
+
   claim every other: Offset {
     if @tree().has(other) and other != at { is_kept(old @region, @region, other) }
   }
@@ -389,6 +398,7 @@ fn place_block(
     not (old gaps.used).has(at)
       and wanted < 1 << 32
       and identical(gaps.used, (old gaps.used).with_entry(at, wanted))
+      and gaps.count_besides(at) == (old gaps.free).size() - 1
       and is_new(region, at, wanted)
       and body_at(region, at) == Body { serial, bytes: repeated_byte(0, size), label: label.bytes }
   }
@@ -423,6 +433,7 @@ inline fn reshape_block(
   proved require span == body_at(region, at).reshaped(change).span()
   proved require gaps.has_room(region, at, at, span)
   claim is_laid_out(region, gaps, starts) and is_with_chunk(gaps.used, old gaps.used, at, span)
+  claim if span <= (old gaps.used)[at] { gaps.count_besides(at) == (old gaps).count_besides(at) }
   claim is_reshaped(old region, region, at, change)
     and header.is_same_header(old region, at, region, at)
   claim every other: Offset {

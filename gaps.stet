@@ -39,7 +39,7 @@ pub fn Gaps.new(edit region: [u8]) -> Gaps {
   require region.size <= spans.max_span, region.size >= grain, region.size % grain == 0
   claim result.is_valid(region)
   claim every at: Offset { not result.used.has(at) }
-  claim result.free.get(0) == region.size
+  claim result.free.get(0) == region.size and result.free.size() == 1
 
   var gaps = Gaps {
     heads: [u32(nowhere); class_count],
@@ -67,52 +67,49 @@ pub fn Gaps.reserve(edit self, edit region: [u8], span: Span) -> Offset? {
     not (old @used).has(at) and identical(@used, (old @used).with_entry(at, span))
   }
 
+  claim if result is some(at) { @count_besides(at) == (old @free).size() - 1 }
   claim keeps_contents(old @used, old region, region)
 
   gap = try @find(region, span)
   @cut(edit region, gap, span)
+  gap
 }
 
-// Reserves `span` bytes of a gap, and returns their offset.
-inline fn Gaps.cut(edit self, edit region: [u8], gap: Offset, span: Span) -> Offset {
-  proved require @is_valid(region) and @free.has(gap)
-  proved require grain <= span <= @free[gap] and span % grain == 0
-  claim @is_valid(region) and result == gap + (old @free)[gap] - span
-  claim not (old @used).has(result) and identical(@used, (old @used).with_entry(result, span))
+// Reserves the first `span` bytes of a gap. The rest follows the chunk, so if that's then trimmed,
+// the free space is in no more pieces than it was.
+inline fn Gaps.cut(edit self, edit region: [u8], at: Offset, span: Span) {
+  proved require @is_valid(region) and @free.has(at)
+  proved require grain <= span <= @free[at] and span % grain == 0
+  claim @is_valid(region) and @count_besides(at) == (old @free).size() - 1
+  claim not (old @used).has(at) and identical(@used, (old @used).with_entry(at, span))
   claim keeps_contents(old @used, old region, region)
 
-  proof chunk_facts(self, region, gap)
-  proof covered_without(@free, gap)
+  proof chunk_facts(self, region, at)
+  proof covered_without(@free, at)
   spec was = self
   spec before = region
-  gap_span = span_at(region, gap)
-  rest = gap_span - span
-
-  // The chunk is cut from the gap's end, so that a large gap can usually stay in its list.
-  if rest == 0 {
-    @remove(edit region, gap, gap_span)
-  } else {
-    @resize(edit region, gap, gap_span, rest)
-  }
-
-  at = gap + rest
-  spec cut = region
-  store(edit region, at, with_follows_gap(span, rest != 0))
+  gap_span = span_at(region, at)
+  @remove(edit region, at, gap_span)
 
   end = at + span
-  prove word(region, end) == word(before, end)
-  proof if end < region.size { chunk_facts(was, before, end) }
-  if end < region.size {
+  if span < gap_span {
+    proof covered_with(@free, end, gap_span - span)
+    @add(edit region, end, gap_span - span)
+  }
+
+  spec cut = region
+  if span == gap_span and end < region.size {
+    prove word(region, end) == word(before, end)
     store(edit region, end, with_follows_gap(load(region, end), false))
   }
 
+  store(edit region, at, span)
   proof links_stay(self, cut, region)
   @free_bytes -= span
   prove not @used.has(at)
   @used = proof_only(@used.with_entry(at, span))
-  proof cutting_is_valid(was, before, self, region, gap, span)
+  proof cutting_is_valid(was, before, self, region, at, span)
   prove @lists_agree(region)
-  at
 }
 
 // Turns a chunk that `reserve` returned into free space.
@@ -120,6 +117,8 @@ pub fn Gaps.release(edit self, edit region: [u8], at: Offset) {
   proved require @is_valid(region) and @used.has(at)
   claim @is_valid(region)
   claim identical(@used, (old @used).without(at))
+  claim @free.size()
+    == (old self).count_besides(at) + if word(old region, at) % 4 >= 2 { 0 } else { 1 }
   claim keeps_contents(@used, old region, region)
 
   spec was = self
@@ -217,7 +216,7 @@ pub fn Gaps.move(edit self, edit region: [u8], at: Offset, gap: Offset) {
   span = span_at(region, at)
   gap_span = span_at(region, gap)
   is_neighbor = gap + gap_span == at
-  _ = @cut(edit region, gap, gap_span)
+  @cut(edit region, gap, gap_span)
   if is_neighbor { @join(edit region, gap, at) }
   spec taken = region
 
@@ -236,7 +235,7 @@ pub fn Gaps.extend(edit self, edit region: [u8], at: Offset) {
 
   gap = at + span_at(region, at)
   proof chunk_facts(self, region, gap)
-  _ = @cut(edit region, gap, span_at(region, gap))
+  @cut(edit region, gap, span_at(region, gap))
   @join(edit region, at, gap)
 }
 
@@ -245,6 +244,7 @@ pub fn Gaps.trim(edit self, edit region: [u8], at: Offset, span: Span) {
   proved require @is_valid(region) and @used.has(at)
   proved require grain <= span <= @used[at] and span % grain == 0
   claim @is_valid(region) and is_with_chunk(@used, old @used, at, span)
+  claim @count_besides(at) == (old self).count_besides(at)
   claim keeps_contents(@used, old region, region)
 
   proof chunk_facts(self, region, at)
@@ -282,6 +282,7 @@ fn Gaps.split(edit self, edit region: [u8], at: Offset, span: Span) {
   proved require grain <= span < @used[at] and span % grain == 0
   claim @is_valid(region) and not (old @used).has(at + span) and at + span < region.size
   claim is_with_chunk(@used, (old @used).with_entry(at, span), at + span, (old @used)[at] - span)
+  claim word(region, at + span) % 4 == 0
   claim keeps_contents(@used, old region, region)
 
   spec was = self
@@ -428,6 +429,7 @@ fn Gaps.resize(edit self, edit region: [u8], gap: Offset, span: Span, new_span: 
   }
 
   claim covered(@free) == covered(old @free) - span + new_span
+  claim @free.size() == (old @free).size()
   claim every at: Int {
     if at != gap and at != gap + new_span - footer_size {
       is_kept_or_link(@free, old region, region, at)

@@ -40,9 +40,9 @@ test "what's trimmed from a chunk is free, and merges with the gap after it" {
 test "an extended chunk takes the gap after it, and still merges with the one before" {
   var region = List.filled(96, u8(0))
   var gaps = Gaps.new(edit region)
-  last = try gaps.reserve(edit region, 32)
+  first = try gaps.reserve(edit region, 32)
   at = try gaps.reserve(edit region, 32)
-  gaps.release(edit region, last)
+  gaps.release(edit region, first)
   region[at + 4..at + 32].fill(7)
 
   gaps.extend(edit region, at)
@@ -54,32 +54,32 @@ test "an extended chunk takes the gap after it, and still merges with the one be
 test "a chunk moves with its contents, into the gap before it or one further off" {
   var region = List.filled(256, u8(0))
   var gaps = Gaps.new(edit region)
-  far = try gaps.reserve(edit region, 160)
-  _ = try gaps.reserve(edit region, 16)
+  near = try gaps.reserve(edit region, 16)
   at = try gaps.reserve(edit region, 64)
-  gaps.release(edit region, far)
+  far = (try gaps.reserve(edit region, 16)) + 16
+  gaps.release(edit region, near)
   contents = List.filled_by(60, index => u8(index))
   region[at + 4..at + 64].copy_from(contents)
   expect [64, 80, 96, 160, 176].map(span => gaps.find_room(region, at, span))
-    == [some(at), some(0), some(far), some(far), none]
+    == [some(at), some(near), some(far), some(far), none]
 
-  gap = each(0, far)
+  gap = each(near, far)
   gaps.move(edit region, at, gap)
   expect region[gap + 4..gap + 64] == contents and gaps.free_bytes == 176
   gaps.release(edit region, gap)
   expect gaps.reserve(edit region, 160) == far
-  expect gaps.reserve(edit region, 80) == 0
+  expect gaps.reserve(edit region, 80) == near
 }
 
 test "a chunk that has to move gets room to double, or else the largest gap" {
   var region = List.filled(64 + 128 + 256 + 4 * 16, u8(0)), holes = List<Offset>()
   var gaps = Gaps.new(edit region)
+  at = try gaps.reserve(edit region, 16)
   for span in [64, 128, 256] {
-    holes.push(try gaps.reserve(edit region, span))
     _ = try gaps.reserve(edit region, 16)
+    holes.push(try gaps.reserve(edit region, span))
   }
 
-  at = try gaps.reserve(edit region, 16)
   for hole in holes { gaps.release(edit region, hole) }
   for (span, index) in [(32, 0), (48, 1), (64, 1), (128, 2), (144, 2)] {
     expect gaps.find_room(region, at, span) == holes[index]
@@ -151,8 +151,8 @@ test "a gap of any class is found by whatever fits it, and by nothing larger" {
       var gaps = Gaps.new(edit region[..gap])
       if gap < spans.max_span { expect gaps.reserve(edit region[..gap], gap + grain) is none }
       for span in [grain, floor, gap] {
-        expect gaps.reserve(edit region[..gap], span) == gap - span
-        gaps.release(edit region[..gap], gap - span)
+        expect gaps.reserve(edit region[..gap], span) == 0
+        gaps.release(edit region[..gap], 0)
       }
     }
   }

@@ -106,9 +106,10 @@ test "a block that takes a freed one's place gets neither its bytes nor its hand
 
 test "bytes that look like a freed block's header don't revive its handle" {
   var heap = OwnedHeap.new(1024)
+  _ = heap.allocate(heap.root, 16)
   victim = heap.allocate(heap.root, 16)
   forgery = copy heap.arena.region[victim.at..victim.at + header_size]
-  heap.free(victim, _ => {})
+  heap.free_children(heap.root, _ => {})
 
   packet = heap.allocate(heap.root, 256)
   start = victim.at - packet.at - header_size
@@ -345,9 +346,9 @@ test "a resized block keeps its label and first bytes, and what was cut off does
 
 test "a block grows into the space after it, and keeps its handle" {
   var heap = OwnedHeap.new(1024)
+  block = heap.allocate(heap.root, 0, "séance")
   secret = heap.allocate(heap.root, 100, "secret")
   heap.bytes(secret).fill(0xff)
-  block = heap.allocate(heap.root, 0, "séance")
   heap.free(secret, _ => {})
 
   expect heap.resize(block, 169) == block
@@ -439,9 +440,18 @@ test "a block that moves keeps its children, its limit and its place among its s
   expect reports == ["c", "y", "x", "b", "a"]
 }
 
+// Gives an empty heap a block that's at the region's end, so that it has to move to grow.
+fn allocate_at_end(edit heap: OwnedHeap, size: Size) -> Block {
+  own = header.span_for(size, 0)
+  filler = heap.allocate(heap.root, heap.free_bytes() - own - header_size)
+  block = heap.allocate(heap.root, size)
+  heap.free(filler, _ => {})
+  block
+}
+
 test "a block can grow to fill the region, though two copies of it wouldn't fit" {
   var heap = OwnedHeap.new(1024)
-  var block = heap.allocate(heap.root, 500)
+  var block = allocate_at_end(edit heap, 500)
   contents = List.filled_by(500, index => u8(index % 251))
   heap.bytes(block).copy_from(contents)
 
@@ -509,8 +519,8 @@ test "a handle that a resize has replaced stays dead" {
 
 test "a block that comes back to where it was doesn't revive its old handle" {
   var heap = OwnedHeap.new(1024)
-  neighbor = heap.allocate(heap.root, 400)
   first = heap.allocate(heap.root, 16)
+  neighbor = heap.allocate(heap.root, 400)
   _ = heap.allocate(heap.root, 272)
   second = heap.resize(first, 80)
   heap.free(neighbor, _ => {})
@@ -576,6 +586,8 @@ test "a queue of shrunk buffers never runs out of room" {
       heap.free(try queue.pop_front(), _ => {})
     }
   }
+
+  expect queue.size == 2000
 }
 
 test "a renamed block keeps its bytes, its limit and its children" {
@@ -638,7 +650,7 @@ test "a rename to a label that's too long, or to the same one, changes nothing" 
 
 test "a new label outlasts resizes, writes and transfers" {
   var heap = OwnedHeap.new(1 << 20)
-  var buffer = heap.allocate(heap.root, 3, "buffer")
+  var buffer = allocate_at_end(edit heap, 3)
   heap.bytes(buffer).copy_from("abc")
   buffer = heap.rename(buffer, "upload")
   buffer = heap.resize(buffer, 5000)
@@ -688,17 +700,17 @@ test "a rename counts only its growth, against the nearest limit" {
 
 test "a label can fill the region's last bytes, and a shorter one frees them" {
   var heap = OwnedHeap.new(1024)
-  first = heap.allocate(heap.root, 880)
-  contents = List.filled_by(880, index => u8(index % 251))
+  first = allocate_at_end(edit heap, 864)
+  contents = List.filled_by(864, index => u8(index % 251))
   heap.bytes(first).copy_from(contents)
 
-  expect heap.rename(first, "x".repeat(33)) fails :no_room
-  moved = heap.rename(first, "x".repeat(32))
+  expect heap.rename(first, "x".repeat(49)) fails :no_room
+  moved = heap.rename(first, "x".repeat(48))
   expect_dead(edit heap, first)
   heap.set_limit(moved, 960)
-  expect heap.rename(moved, "x".repeat(33)) fails Refusal.over_limit(moved)
+  expect heap.rename(moved, "x".repeat(49)) fails Refusal.over_limit(moved)
 
-  for (label_size, free_bytes) in [(17, 0), (32, 0), (16, 16), (0, 32), (32, 0)] {
+  for (label_size, free_bytes) in [(33, 0), (48, 0), (32, 16), (0, 48), (48, 0)] {
     expect heap.rename(moved, "y".repeat(label_size)) == moved
     expect heap.bytes(moved) == contents and heap.free_bytes() == free_bytes
   }

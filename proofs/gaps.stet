@@ -177,7 +177,7 @@ pub proof fn covered_without(chunks: Chunks, at: Offset) {
   claim covered(chunks) >= (chunks.get(at) else 0)
 }
 
-// What `reserve` does: it cuts `span` bytes from the end of a gap.
+// What `reserve` does: it cuts `span` bytes from the start of a gap.
 spec fn is_cut(was: Gaps, before: [u8], now: Gaps, after: [u8], gap: Offset, span: Span) -> Bool {
   room = was.free.get(gap) else 0
   rest = room - span
@@ -186,19 +186,20 @@ spec fn is_cut(was: Gaps, before: [u8], now: Gaps, after: [u8], gap: Offset, spa
     and span % grain == 0
     and rest >= 0
     and after.size == before.size
+    and is_with_chunk(now.used, was.used, gap, span)
     and (every at: Offset {
-      now.used.get(at) == if at == gap + rest { some(span) } else { was.used.get(at) }
+      if at != gap and at != gap + span { now.free.get(at) == was.free.get(at) }
     })
-    and (every at: Offset {
-      if at != gap { now.free.get(at) == was.free.get(at) }
-    })
+    and not now.free.has(gap)
     and (if rest == 0 {
-      not now.free.has(gap)
+      not now.free.has(end)
     } else {
-      now.free.get(gap) == rest and is_marked(after, gap, rest)
+      now.free.get(gap + span) == rest and is_marked(after, gap + span, rest)
     })
-    and word(after, gap + rest) == span + (if rest == 0 { 0 } else { follows_gap })
-    and (if was.used.get(end) is some(next_span) { word(after, end) == next_span })
+    and word(after, gap) == span
+    and (if was.used.get(end) is some(next_span) {
+      word(after, end) == next_span + if rest == 0 { 0 } else { follows_gap }
+    })
     and every at: Int {
       gap <= at <= end or is_kept_or_link(was.free, before, after, at)
     }

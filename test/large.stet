@@ -92,8 +92,9 @@ fn check_growing_buffer() {
 }
 
 fn main() {
-  // Blocks are cut from the region's end, so these have the largest offsets that there are.
+  // Most of the region is taken first, so that the other blocks have the largest offsets.
   var heap = OwnedHeap.new(ownedheap.max_capacity)
+  _ = heap.allocate(heap.root, ownedheap.max_capacity - (128 << 20))
   room = heap.free_bytes()
   check_deep_chain(edit heap)
   check_wide_family(edit heap)
