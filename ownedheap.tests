@@ -553,6 +553,49 @@ test "a block that grows in small steps isn't led from one tight gap to the next
   expect moves <= 7
 }
 
+type Order = in_turn | backward | at_random
+
+// The other calls that are made between one step of growth and the next.
+data Traffic { largest_size: u16, most_kept: u8?, trims_buffers: Bool }
+
+test "with plenty of room, growing buffers only move a few times as they double" (
+  seed: u32,
+  order: Order,
+  traffic: Traffic?,
+) {
+  var heap = OwnedHeap.new(1 << 28), rng = random.new(seed), others = List<Block>(), moves = 0
+  (count, step) = (1 + rng.below(8), 16 + rng.below(500))
+  var buffers = List<Block>()
+  for _ in 0..count { buffers.push(heap.allocate(heap.root, 0, "buffer")) }
+
+  for turn in 0..100 * count {
+    edit buffer = buffers[
+      match order {
+        :in_turn => turn % count
+        :backward => count - 1 - turn % count
+        :at_random => rng.below(count)
+      }
+    ]
+
+    grown = heap.resize(buffer, heap.bytes(buffer).size + step)
+    if grown != buffer { moves += 1 }
+    buffer = grown
+
+    Traffic { largest_size, most_kept, trims_buffers } = traffic else continue
+    if trims_buffers {
+      buffer = heap.resize(buffer, heap.bytes(buffer).size - step / 2)
+    }
+
+    others.push(heap.allocate(heap.root, rng.below(Int(largest_size) + 1)))
+    if most_kept is some(most) and others.size > most {
+      heap.free(others.swap_remove(rng.below(others.size)), _ => {})
+    }
+  }
+
+  doublings = buffers.sum(buffer => u32(heap.view(buffer).own() / 64).bit_width())
+  expect moves <= 2 * doublings
+}
+
 // Reads a message into a new buffer of 64 KiB, and shrinks that to the size that arrived.
 fn receive(edit heap: OwnedHeap, parent: Block, size: Size) -> Block {
   heap.resize(heap.allocate(parent, 65_536, "message"), size)
