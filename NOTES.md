@@ -43,6 +43,8 @@ rule 2, 4 or 9. For now a rename grows a block just as a resize does: it may be 
   the gaps on both sides of it count as one. The region never grows.
 - A block only moves when it's resized or renamed, its own bytes grow, and the gap after it is too
   small. It then gets a new handle, and the old one is dead for good.
+- The room that a growing block is left to grow into is free. It counts toward no total or limit,
+  and any block may have it rather than be refused.
 - A resize or a rename checks only its growth against the limits, starting with the block's own. If
   the block's own bytes don't grow, it's never refused for a limit or for room.
 - A resized block keeps its label, limit, parent, children and place among its siblings. Its new

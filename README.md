@@ -118,9 +118,15 @@ A call that can't be done fails with a `Refusal`: `:over_limit(block)`, `:own_an
   From the top down, 50,000 levels took 12 seconds.
 - Finding room takes constant time, unless no gap is clearly larger than the block. Those of nearly
   its size are then searched one by one. That can happen in a fragmented heap that's mostly free.
-- A block grows where it is if it can. Otherwise it slides into the gap before it, or else moves to
-  a gap where it could double, or one of the largest. So growing in small steps seldom copies it.
-  From 0 to 16 MiB, 1,024 bytes at a time, took 6 ms and one move.
+- A block grows where it is if it can. If it has to move, and its own bytes less than double, it's
+  left *headroom*: a gap after it of up to twice its size. That's still free, but an allocation only
+  takes it if no other gap is clearly large enough. So **growing in small steps seldom copies a
+  block,** about once each time that it doubles, however many grow, in any order, and among other
+  allocations. Growing 2,000 buffers in turn to 1 MiB, 1,024 bytes at a time, took 3 seconds and 5
+  moves each.
+- That stops being true when the heap is so full, or so fragmented, that no gap is twice the block's
+  size, or that allocations have to take headroom. At worst, every step then copies the block. A
+  step that doubles or halves a block's own bytes also gives up its headroom.
 
 In bench/main.stet, among 1,000 connections, allocating and freeing a block took about 70 ns, and a
 transfer 16 ns. A chain 89 million deep, which fills the largest region, was freed in 2 seconds.

@@ -173,8 +173,9 @@ inline fn Arena.reshape(edit self, at: Offset, change: Change) -> Offset? {
   spec was = self
   span = try Span.of(header.span_after(@region, at, change))
   prove span == wanted
-  to = try @gaps.find_room(@region, at, span)
-  if to != at { @relocate(at, to) }
+  place = try @gaps.find_room(@region, at, span)
+  to = place.at
+  if to != at { @relocate(at, place) }
   spec placed = self
   proof facts_after_relocating(was, placed, at, to)
 
@@ -215,18 +216,19 @@ inline fn Arena.reshape_in_place(edit self, at: Offset, change: Change, span: Sp
   proof was_recounted(resized, self)
 }
 
-// Moves a block to the gap at `to`. It gets a new serial, so that its old handle stays dead even if
-// it comes back.
-fn Arena.relocate(edit self, from: Offset, to: Offset) {
+// Moves a block to a place in a gap. It gets a new serial, so that its old handle stays dead even
+// if it comes back.
+fn Arena.relocate(edit self, from: Offset, place: Place) {
   proved require @is_valid()
     and @tree().has(from)
     and from != @tree().root
-    and @gaps.can_move(from, to)
-  claim @is_valid() and was_relocated(old self, self, from, to)
+    and @gaps.can_move(from, place)
+  claim @is_valid() and was_relocated(old self, self, from, place.at)
 
   spec was = self
+  to = place.at
   @last_serial = @last_serial.checked_add(1) else serials_ran_out()
-  move_block(edit @region, edit @gaps, edit @starts, from, to, @last_serial)
+  move_block(edit @region, edit @gaps, edit @starts, from, place, @last_serial)
   @family = proof_only(@family.relocated(from, to))
   spec moved = self
   proof was_moved(was, moved, from, to)
@@ -443,7 +445,9 @@ inline fn reshape_block(
   spec first_region = region
   spec first_gaps = gaps
   proof room_is_bounded(gaps, region, at, at, span)
-  if span > header.span_of(region, at) { gaps.extend(edit region, at) }
+  old_span = header.span_of(region, at)
+  keeps_headroom = gaps.has_headroom(region, at) and is_small_step(old_span, span)
+  if span > old_span { gaps.extend(edit region, at) }
   spec extended = region
   proof block_stays(first_region, extended, at, first_gaps.used[at])
   header.reshape(edit region, at, change)
@@ -451,7 +455,7 @@ inline fn reshape_block(
   proof chunk_was_written(gaps, extended, written, at)
 
   // The chunk is trimmed last, since until now the label may have been in what's given up.
-  gaps.trim(edit region, at, span)
+  gaps.trim(edit region, at, span, keeps_headroom)
   proof block_stays(written, region, at, span)
   proof contents_stay(first_region, first_gaps, starts, first_gaps.used.without(at), region)
 }
@@ -462,12 +466,14 @@ fn move_block(
   edit gaps: Gaps,
   edit starts: [u8],
   from: Offset,
-  to: Offset,
+  place: Place,
   serial: u64,
 ) {
+  spec to = place.at
+
   proved require is_laid_out(region, gaps, starts)
     and gaps.used.has(from)
-    and gaps.can_move(from, to)
+    and gaps.can_move(from, place)
   claim is_laid_out(region, gaps, starts) and not (old gaps.used).has(to)
   claim is_with_chunk(gaps.used, (old gaps.used).without(from), to, (old gaps.used)[from])
   claim body_at(region, to) == Body { ..body_at(old region, from), serial }
@@ -478,15 +484,15 @@ fn move_block(
 
   spec first_region = region
   spec first_gaps = gaps
-  gaps.move(edit region, from, to)
+  gaps.move(edit region, from, place)
   spec moved = region
   proof chunk_facts(gaps, region, to)
   proof header.body_moves(first_region, moved, from, to, gaps.used[to])
-  header.set_serial(edit region, to, serial)
+  header.set_serial(edit region, place.at, serial)
   proof chunk_was_written(gaps, moved, region, to)
   proof contents_stay(first_region, first_gaps, starts, first_gaps.used.without(from), region)
   set_start(edit starts, from, false)
-  set_start(edit starts, to, true)
+  set_start(edit starts, place.at, true)
 }
 
 // Returns where a block's bytes start and end. Whatever is written there breaks no rule.

@@ -5,6 +5,9 @@
 // also has the links of its list, and ends with its span, so that the next chunk can find it:
 //
 //   | tag | next gap | previous gap | ... | span |
+//
+// A chunk that moves in order to grow is given *headroom*: a gap after it, to grow into. That's as
+// free as any other gap, but has lists of its own, so that it's taken last.
 
 import ./chains { Chains }
 import ./spans { Class, Offset, Span, class_count, class_of, first_sure_class, grain, nowhere }
@@ -14,6 +17,7 @@ part proofs/gaps
 
 const is_gap: u32 = 1
 const follows_gap: u32 = 2
+const is_headroom: u32 = 2  // No gap follows another, so a gap can use the same bit for this.
 
 const tag_size = 4
 const next_field = 4
@@ -23,15 +27,28 @@ const footer_size = 4
 // The span of each chunk of one kind, by its offset.
 pub type Chunks = SpecMap<Offset, Span>
 
+// The ordinary gaps' lists go from the smallest class up, and then headroom's from the largest
+// down. So one search finds the tightest ordinary gap, or else the most headroom, which a chunk is
+// least likely to need all of.
+const list_count = 2 * class_count
+
+type ListId = Int where 0 <= it < list_count
+
+fn headroom_list(class: Class) -> ListId { list_count - 1 - class }
+fn class_of_list(list: ListId) -> Class { min(list, list_count - 1 - list) }
+
+// Where a chunk is to move: an offset, and the start of the gap that it's in.
+pub data Place { gap: Offset, at: Offset }
+
 pub type Gaps {
-  heads: [u32; class_count],
-  filled_classes: [u32; class_count / 32],  // A bit for each class that has a gap.
-  filled_words: u32,                        // A bit for each word of filled_classes that isn't 0.
+  heads: [u32; list_count],
+  filled_lists: [u32; list_count / 32],  // A bit for each list that has a gap.
+  filled_words: u64,                     // A bit for each word of filled_lists that isn't 0.
   pub readonly free_bytes: Span,
 
   pub readonly used: ProofOnly<Chunks>,
   pub readonly free: ProofOnly<Chunks>,
-  lists: ProofOnly<Chains>,  // The gaps of each class.
+  lists: ProofOnly<Chains>,  // The gaps of each list.
 }
 
 // Makes the whole region one gap.
@@ -42,8 +59,8 @@ pub fn Gaps.new(edit region: [u8]) -> Gaps {
   claim result.free.get(0) == region.size and result.free.size() == 1
 
   var gaps = Gaps {
-    heads: [u32(nowhere); class_count],
-    filled_classes: [0; class_count / 32],
+    heads: [u32(nowhere); list_count],
+    filled_lists: [0; list_count / 32],
     filled_words: 0,
     free_bytes: region.size,
     used: proof_only(Chunks()),
@@ -51,7 +68,7 @@ pub fn Gaps.new(edit region: [u8]) -> Gaps {
     lists: proof_only(Chains.new()),
   }
 
-  gaps.add(edit region, 0, region.size)
+  gaps.add(edit region, 0, region.size, as_headroom: false)
   gaps
 }
 
@@ -82,6 +99,7 @@ inline fn Gaps.cut(edit self, edit region: [u8], at: Offset, span: Span) {
   proved require grain <= span <= @free[at] and span % grain == 0
   claim @is_valid(region) and @count_besides(at) == (old @free).size() - 1
   claim not (old @used).has(at) and identical(@used, (old @used).with_entry(at, span))
+  claim if span < (old @free)[at] { @free.get(at + span) == (old @free)[at] - span }
   claim keeps_contents(old @used, old region, region)
 
   proof chunk_facts(self, region, at)
@@ -94,12 +112,16 @@ inline fn Gaps.cut(edit self, edit region: [u8], at: Offset, span: Span) {
   end = at + span
   if span < gap_span {
     proof covered_with(@free, end, gap_span - span)
-    @add(edit region, end, gap_span - span)
+    @add(edit region, end, gap_span - span, as_headroom: false)
   }
 
   spec cut = region
+  prove every place: Int {
+    at <= place <= at + gap_span or is_kept_or_link(was.free, before, region, place)
+  }
+
+  prove word(region, at + gap_span) == word(before, at + gap_span)
   if span == gap_span and end < region.size {
-    prove word(region, end) == word(before, end)
     store(edit region, end, with_follows_gap(load(region, end), false))
   }
 
@@ -112,8 +134,9 @@ inline fn Gaps.cut(edit self, edit region: [u8], at: Offset, span: Span) {
   prove @lists_agree(region)
 }
 
-// Turns a chunk that `reserve` returned into free space.
-pub fn Gaps.release(edit self, edit region: [u8], at: Offset) {
+// Turns a chunk that `reserve` returned into free space. If there's a gap before it, that grows,
+// and stays the kind that it was.
+pub fn Gaps.release(edit self, edit region: [u8], at: Offset, as_headroom: Bool = false) {
   proved require @is_valid(region) and @used.has(at)
   claim @is_valid(region)
   claim identical(@used, (old @used).without(at))
@@ -158,48 +181,108 @@ pub fn Gaps.release(edit self, edit region: [u8], at: Offset) {
     proof merging_is_valid(was, before, self, region, at, start, end)
   } else {
     proof covered_with(@free, at, end - at)
-    @add(edit region, at, end - at)
+    @add(edit region, at, end - at, as_headroom)
     proof merging_is_valid(was, before, self, region, at, at, end)
   }
 }
 
-// Returns where a chunk could have `span` bytes, which is where it is or else the start of a gap.
-// Returns none if no stretch between the other chunks is large enough.
+// Returns where a chunk could have `span` bytes, which is where it is or else in a gap. Returns
+// none if no stretch between the other chunks is large enough.
 // The region is a List because a thorough test takes a slice for outside input, and damages it.
-pub fn Gaps.find_room(self, region: List<u8>, at: Offset, span: Span) -> Offset? {
+pub fn Gaps.find_room(self, region: List<u8>, at: Offset, span: Span) -> Place? {
   proved require @is_valid(region) and @used.has(at) and span >= grain and span % grain == 0
   claim if result is some(to) {
-    @has_room(region, at, to, span) and (to == at or @can_move(at, to))
+    @has_room(region, at, to.at, span) and (to.at == at or @can_move(at, to))
   }
 
-  claim if span <= @used[at] { result == at }
+  claim if span <= @used[at] { result?.at == at }
   claim if result is none {
     every start: Offset { not @has_room(region, at, start, span) }
   }
 
   proof room_is_clear(self, region, at)
   room = @room_at(region, at)
-  if room >= span { return at }
+  if room >= span { return Place { gap: nowhere, at } }
+
+  is_small = is_small_step(span_at(region, at), span)
+  roomy = @find_roomy(region, span)
   if has_flag(region, at, follows_gap) {
-    span_before = load(region, at - footer_size)
-    if span_before + room >= span { return at - span_before }
+    before = at - load(region, at - footer_size)
+    stretch = at + room - before
+    if stretch >= if roomy is some(gap) { span_at(region, gap) } else { span } {
+      proof if roomy is some(gap) { chunk_facts(self, region, gap) }
+      proof chunk_facts(self, region, before)
+      prove span <= stretch and @has_room(region, at, before, stretch)
+      return place_in(region, before, stretch, span, is_small)
+    }
   }
 
   prove every start: Offset {
-    if @has_room(region, at, start, span) { not @has_no_gap_of(span) }
+    if roomy is none and @has_room(region, at, start, span) { not @has_no_gap_of(span) }
   } by {
     other_room_is_a_gap(self, region, at, start, span)
   }
 
-  @find_roomy(region, span)
+  gap = roomy else try @find(region, span)
+  proof chunk_facts(self, region, gap)
+  prove @has_room(region, at, gap, @free[gap])
+  place_in(region, gap, span_at(region, gap), span, is_small)
 }
 
-// Moves a chunk and its contents to the start of a gap, which leaves it room to grow. The gap has
-// to be large enough, unless it's the one just before the chunk.
-pub fn Gaps.move(edit self, edit region: [u8], at: Offset, gap: Offset) {
+// Places a growing chunk in the `stretch` bytes from a gap's start. One that grows by a small step
+// goes toward their end, so that new chunks can have their start without getting in its way. If the
+// gap is another chunk's headroom, the two share what's left over.
+fn place_in(region: [u8], gap: Offset, stretch: Span, span: Span, is_small: Bool) -> Place {
+  proved require gap + 4 <= region.size and span <= stretch and gap + stretch <= spans.max_span
+  proved require span % grain == 0 and stretch % grain == 0
+  claim result.gap == gap and gap <= result.at <= gap + stretch - span
+  claim (result.at - gap) % grain == 0
+
+  is_shared = has_flag(region, gap, is_headroom)
+  if not is_small and not is_shared { return Place { gap, at: gap } }
+
+  // It gets more than `find_roomy` asks for, so that if it shrinks, the next one can use the gap.
+  left_over = stretch - span
+  headroom = min(2 * span, if is_shared { left_over / (2 * grain) * grain } else { left_over })
+  Place { gap, at: gap + left_over - headroom }
+}
+
+// Only a chunk that changes by such steps has headroom. A larger step costs as much as a move.
+pub fn is_small_step(span: Span, new_span: Span) -> Bool {
+  new_span < 2 * span and span < 2 * new_span
+}
+
+// Moves a chunk and its contents to a place that `find_room` returned.
+pub fn Gaps.move(edit self, edit region: [u8], at: Offset, to: Place) {
   spec others = (old @used).without(at)
 
-  proved require @is_valid(region) and @used.has(at) and @can_move(at, gap)
+  proved require @is_valid(region) and @used.has(at) and @can_move(at, to)
+  claim @is_valid(region) and not (old @used).has(to.at)
+  claim is_with_chunk(@used, others, to.at, (old @used)[at])
+  claim keeps_contents(others, old region, region)
+  claim words.were_copied(
+    old region,
+    region,
+    at + tag_size,
+    to.at + tag_size,
+    (old @used)[at] - tag_size,
+  )
+
+  proof chunk_facts(self, region, to.gap)
+  was_headroom = has_flag(region, to.gap, is_headroom)
+
+  // The part of the gap that's before the place is reserved meanwhile.
+  if to.at > to.gap { @cut(edit region, to.gap, to.at - to.gap) }
+  @move_to_gap(edit region, at, to.at)
+  if to.at > to.gap { @release(edit region, to.gap, was_headroom) }
+}
+
+// Moves a chunk to the start of a gap, the rest of which becomes its headroom. The gap has to be
+// large enough, unless it's the one just before the chunk.
+fn Gaps.move_to_gap(edit self, edit region: [u8], at: Offset, gap: Offset) {
+  spec others = (old @used).without(at)
+
+  proved require @is_valid(region) and @used.has(at) and @can_move(at, Place { gap, at: gap })
   claim @is_valid(region) and not (old @used).has(gap)
   claim is_with_chunk(@used, others, gap, (old @used)[at])
   claim keeps_contents(others, old region, region)
@@ -224,7 +307,7 @@ pub fn Gaps.move(edit self, edit region: [u8], at: Offset, gap: Offset) {
   words.copy_within(edit region, at + tag_size, gap + tag_size, span - tag_size)
   proof chunk_was_written(self, taken, region, gap)
   if not is_neighbor { @release(edit region, at) }
-  @trim(edit region, gap, span)
+  @trim(edit region, gap, span, as_headroom: true)
 }
 
 // Adds to a chunk the whole of the gap that follows it.
@@ -240,7 +323,7 @@ pub fn Gaps.extend(edit self, edit region: [u8], at: Offset) {
 }
 
 // Keeps the first `span` bytes of a chunk, and turns the rest into free space.
-pub fn Gaps.trim(edit self, edit region: [u8], at: Offset, span: Span) {
+pub fn Gaps.trim(edit self, edit region: [u8], at: Offset, span: Span, as_headroom: Bool = false) {
   proved require @is_valid(region) and @used.has(at)
   proved require grain <= span <= @used[at] and span % grain == 0
   claim @is_valid(region) and is_with_chunk(@used, old @used, at, span)
@@ -250,7 +333,7 @@ pub fn Gaps.trim(edit self, edit region: [u8], at: Offset, span: Span) {
   proof chunk_facts(self, region, at)
   if span == span_at(region, at) { return }
   @split(edit region, at, span)
-  @release(edit region, at + span)
+  @release(edit region, at + span, as_headroom)
 }
 
 // Makes one reserved chunk of two that are neighbors.
@@ -298,6 +381,15 @@ fn Gaps.split(edit self, edit region: [u8], at: Offset, span: Span) {
   prove @lists_agree(region)
 }
 
+// Whether the gap after a chunk, if there is one, is kept for it.
+pub fn Gaps.has_headroom(self, region: [u8], at: Offset) -> Bool {
+  proved require @is_valid(region) and @used.has(at)
+
+  proof chunk_facts(self, region, at)
+  end = at + span_at(region, at)
+  end < region.size and has_flag(region, end, is_gap) and has_flag(region, end, is_headroom)
+}
+
 // How large a chunk could be without moving: its span, and that of any gap after it.
 fn Gaps.room_at(self, region: [u8], at: Offset) -> Span {
   proved require @is_valid(region) and @used.has(at)
@@ -335,8 +427,7 @@ fn with_follows_gap(tag: Span, is_set: Bool) -> Span {
 }
 
 fn Gaps.find(self, region: [u8], span: Span) -> Offset? {
-  require span >= grain
-  proved require @is_valid(region) and span % grain == 0
+  proved require @is_valid(region) and span >= grain and span % grain == 0
   claim terminates
   claim if result is some(gap) {
     @free.has(gap) and @free[gap] >= span
@@ -355,20 +446,29 @@ fn Gaps.find(self, region: [u8], span: Span) -> Offset? {
 
   prove first_sure_class(span) <= class_of(span) + 1
 
-  if @first_filled_from(first_sure_class(span)) is some(class) { return Int(@heads[class]) }
+  if @first_filled_from(first_sure_class(span)) is some(list) { return Int(@heads[list]) }
 
-  prove every other: Offset {
-    if @free.get(other) is some(room) and room >= span {
-      @lists.link(other).chain == class_of(span)
+  // Only the span's own class is left. It's searched, so that nothing that fits is refused.
+  class = class_of(span)
+  @search(region, class, span) else @search(region, headroom_list(class), span)
+}
+
+fn Gaps.search(self, region: [u8], list: ListId, span: Span) -> Offset? {
+  proved require @is_valid(region)
+  claim terminates
+  claim if result is some(gap) {
+    @free.has(gap) and @free[gap] >= span
+  } else {
+    every other: Offset {
+      if @free.get(other) is some(room) and room >= span { @lists.link(other).chain != list }
     }
   }
 
-  // Only the span's own class is left. It's searched, so that nothing that fits is refused.
-  var gap: Offset = @heads[class_of(span)]
+  var gap: Offset = @heads[list]
   while gap != nowhere {
-    invariant gap == nowhere or @lists.link(gap).chain == class_of(span)
+    invariant gap == nowhere or @lists.link(gap).chain == list
     invariant every other: Offset {
-      if @free.get(other) is some(room) and room >= span {
+      if @free.get(other) is some(room) and room >= span and @lists.link(other).chain == list {
         gap != nowhere and @lists.link(other).age <= @lists.link(gap).age
       }
     }
@@ -383,42 +483,43 @@ fn Gaps.find(self, region: [u8], span: Span) -> Offset? {
   none
 }
 
-// Like `find`, but prefers a gap of twice the span, or else one of the largest. In the tightest
-// gap, a chunk that grows in small steps might have to move at every one.
+// Returns a gap of twice the span, or else one of the largest that are sure to fit it. In the
+// tightest gap, a chunk that grows in small steps might have to move at every one.
 fn Gaps.find_roomy(self, region: [u8], span: Span) -> Offset? {
   proved require @is_valid(region) and span >= grain and span % grain == 0
-  claim if result is some(gap) {
-    @free.has(gap) and @free[gap] >= span
-  } else {
-    @has_no_gap_of(span)
-  }
+  claim if result is some(gap) { @free.has(gap) and @free[gap] >= span }
 
   doubled = min(2 * span, spans.max_span)
   for wanted in reverse first_sure_class(span)..=first_sure_class(doubled) {
-    if @first_filled_from(wanted) is some(class) {
-      proof head_is_large_enough(self, region, class, span)
-      return Int(@heads[class])
+    if @first_filled_from(wanted) is some(list) {
+      proof head_is_large_enough(self, region, list, span)
+      return Int(@heads[list])
     }
   }
 
-  @find(region, span)
+  none
 }
 
-fn Gaps.first_filled_from(self, class: Int) -> Class? {
-  proved require 0 <= class <= class_count and @marks_filled_classes()
-  claim if result is some(found) { found >= class and @heads[found] != nowhere }
+// Returns the first list that has a gap, of those for this class or a larger one.
+fn Gaps.first_filled_from(self, class: Int) -> ListId? {
+  proved require 0 <= class <= class_count and @marks_filled_lists()
+  claim if result is some(found) { class_of_list(found) >= class and @heads[found] != nowhere }
   claim if result is none {
-    every later in class..class_count { @heads[later] == nowhere }
+    every list in class..list_count - class { @heads[list] == nowhere }
   }
 
   index = class / 32
-  classes = (try @filled_classes.get(index)) >> (class % 32)
-  if classes != 0 { return class + classes.trailing_zeros() }
+  lists = @filled_lists[index] >> (class % 32)
+  list = if lists != 0 {
+    class + lists.trailing_zeros()
+  } else {
+    later_words = @filled_words >> (index + 1)
+    if later_words == 0 { return none }
+    later_word = index + 1 + later_words.trailing_zeros()
+    later_word * 32 + @filled_lists[later_word].trailing_zeros()
+  }
 
-  later_words = @filled_words >> (index + 1)
-  if later_words == 0 { return none }
-  later_word = index + 1 + later_words.trailing_zeros()
-  later_word * 32 + @filled_classes[later_word].trailing_zeros()
+  if list < list_count - class { list } else { none }
 }
 
 fn Gaps.resize(edit self, edit region: [u8], gap: Offset, span: Span, new_span: Span) {
@@ -436,18 +537,19 @@ fn Gaps.resize(edit self, edit region: [u8], gap: Offset, span: Span, new_span: 
     }
   }
 
+  as_headroom = has_flag(region, gap, is_headroom)
   if class_of(new_span) == class_of(span) {
-    mark_gap(edit region, gap, new_span)
+    mark_gap(edit region, gap, new_span, as_headroom)
     @free = proof_only(@free.with_entry(gap, new_span))
   } else {
     proof covered_without(@free, gap)
     @remove(edit region, gap, span)
     proof covered_with(@free, gap, new_span)
-    @add(edit region, gap, new_span)
+    @add(edit region, gap, new_span, as_headroom)
   }
 }
 
-fn mark_gap(edit region: [u8], gap: Offset, span: Span) {
+fn mark_gap(edit region: [u8], gap: Offset, span: Span, as_headroom: Bool) {
   proved require fits(region, gap, span)
   claim is_marked(region, gap, span)
   claim every at: Int {
@@ -456,11 +558,11 @@ fn mark_gap(edit region: [u8], gap: Offset, span: Span) {
     }
   }
 
-  store(edit region, gap, u32(span) | is_gap)
+  store(edit region, gap, span + is_gap + if as_headroom { is_headroom } else { 0 })
   store(edit region, gap + span - footer_size, span)
 }
 
-fn Gaps.add(edit self, edit region: [u8], gap: Offset, span: Span) {
+fn Gaps.add(edit self, edit region: [u8], gap: Offset, span: Span, as_headroom: Bool) {
   proved require @lists_agree(region) and not @free.has(gap) and fits(region, gap, span)
   claim @lists_agree(region) and is_marked(region, gap, span)
   claim identical(@free, (old @free).with_entry(gap, span))
@@ -470,17 +572,17 @@ fn Gaps.add(edit self, edit region: [u8], gap: Offset, span: Span) {
     }
   }
 
-  class = class_of(span)
-  next: Offset = @heads[class]
-  mark_gap(edit region, gap, span)
+  list: ListId = if as_headroom { headroom_list(class_of(span)) } else { class_of(span) }
+  next: Offset = @heads[list]
+  mark_gap(edit region, gap, span, as_headroom)
   store(edit region, gap + next_field, next)
   store(edit region, gap + previous_field, nowhere)
   if next != nowhere { store(edit region, next + previous_field, gap) }
 
-  @set_head(class, gap)
-  proof chains.joining_is_valid(@lists, gap, class)
+  @set_head(list, gap)
+  proof chains.joining_is_valid(@lists, gap, list)
   @free = proof_only(@free.with_entry(gap, span))
-  @lists = proof_only(@lists.with_newest(gap, class))
+  @lists = proof_only(@lists.with_newest(gap, list))
 }
 
 fn Gaps.remove(edit self, edit region: [u8], gap: Offset, span: Span) {
@@ -495,7 +597,8 @@ fn Gaps.remove(edit self, edit region: [u8], gap: Offset, span: Span) {
   if previous != nowhere {
     store(edit region, previous + next_field, next)
   } else {
-    @set_head(class_of(span), next)
+    class = class_of(span)
+    @set_head(if @heads[class] == gap { class } else { headroom_list(class) }, next)
   }
 
   proof chains.leaving_is_valid(@lists, gap)
@@ -503,19 +606,19 @@ fn Gaps.remove(edit self, edit region: [u8], gap: Offset, span: Span) {
   @lists = proof_only(@lists.without(gap))
 }
 
-fn Gaps.set_head(edit self, class: Class, gap: Offset) {
-  proved require @marks_filled_classes()
-  claim @marks_filled_classes()
-  claim every other in 0..class_count {
-    @heads[other] == if other == class { gap } else { Int((old @heads)[other]) }
+fn Gaps.set_head(edit self, list: ListId, gap: Offset) {
+  proved require @marks_filled_lists()
+  claim @marks_filled_lists()
+  claim every other in 0..list_count {
+    @heads[other] == if other == list { gap } else { Int((old @heads)[other]) }
   }
 
-  @heads[class] = u32(gap)
+  @heads[list] = u32(gap)
   if gap != nowhere {
-    @filled_classes[class / 32] |= u32(1) << (class % 32)
-    @filled_words |= u32(1) << (class / 32)
+    @filled_lists[list / 32] |= u32(1) << (list % 32)
+    @filled_words |= u64(1) << (list / 32)
   } else {
-    @filled_classes[class / 32] &= ~(u32(1) << (class % 32))
-    if @filled_classes[class / 32] == 0 { @filled_words &= ~(u32(1) << (class / 32)) }
+    @filled_lists[list / 32] &= ~(u32(1) << (list % 32))
+    if @filled_lists[list / 32] == 0 { @filled_words &= ~(u64(1) << (list / 32)) }
   }
 }

@@ -60,13 +60,13 @@ test "a chunk moves with its contents, into the gap before it or one further off
   gaps.release(edit region, near)
   contents = List.filled_by(60, index => u8(index))
   region[at + 4..at + 64].copy_from(contents)
-  expect [64, 80, 96, 160, 176].map(span => gaps.find_room(region, at, span))
-    == [some(at), some(near), some(far), some(far), none]
+  expect [64, 80, 96, 160, 176].map(span => gaps.find_room(region, at, span)?.at)
+    == [some(at), some(far), some(far), some(far), none]
 
-  gap = each(near, far)
-  gaps.move(edit region, at, gap)
-  expect region[gap + 4..gap + 64] == contents and gaps.free_bytes == 176
-  gaps.release(edit region, gap)
+  (gap, to) = each((near, near), (far, far), (far, far + 48), (far, far + 96))
+  gaps.move(edit region, at, Place { gap, at: to })
+  expect region[to + 4..to + 64] == contents and gaps.free_bytes == 176
+  gaps.release(edit region, to)
   expect gaps.reserve(edit region, 160) == far
   expect gaps.reserve(edit region, 80) == near
 }
@@ -82,7 +82,33 @@ test "a chunk that has to move gets room to double, or else the largest gap" {
 
   for hole in holes { gaps.release(edit region, hole) }
   for (span, index) in [(32, 0), (48, 1), (64, 1), (128, 2), (144, 2)] {
-    expect gaps.find_room(region, at, span) == holes[index]
+    expect gaps.find_room(region, at, span) == Place { gap: holes[index], at: holes[index] }
+  }
+}
+
+test "a chunk that grows by a small step goes to a gap's end, and shares any that's headroom" {
+  var region = List.filled(1024, u8(0))
+  var gaps = Gaps.new(edit region)
+  at = try gaps.reserve(edit region, 64)
+  neighbor = try gaps.reserve(edit region, 960)
+
+  (is_shared, gap_span, to) =
+    each((false, 512, 784), (true, 512, 784), (false, 144, 880), (true, 144, 912))
+  gaps.trim(edit region, neighbor, 960 - gap_span, as_headroom: is_shared)
+  expect gaps.find_room(region, at, 80) == Place { gap: 1024 - gap_span, at: to }
+}
+
+test "headroom is reserved last, from the largest, and is still headroom once it has grown" {
+  var region = List.filled(96 + 32 + 160 + 272, u8(0)), chunks = List<Offset>()
+  var gaps = Gaps.new(edit region)
+  for span in [96, 32, 160, 272] { chunks.push(try gaps.reserve(edit region, span)) }
+  gaps.trim(edit region, chunks[0], 64, as_headroom: true)
+  gaps.trim(edit region, chunks[2], 32, as_headroom: true)
+  gaps.trim(edit region, chunks[3], 16)
+  gaps.release(edit region, chunks[1])
+
+  for (span, at) in [(64, 304), (192, 368), (64, 160), (64, 224), (64, 64)] {
+    expect gaps.reserve(edit region, span) == at
   }
 }
 
@@ -116,7 +142,7 @@ test "chunks keep their bytes, and are only refused if there's no space" (seed: 
       chunk = chunks.swap_remove(rng.below(chunks.size))
       expect region[chunk.at + 4..chunk.at + chunk.span]
         == List.filled(chunk.span - 4, chunk.filler)
-      gaps.release(edit region, chunk.at)
+      gaps.release(edit region, chunk.at, as_headroom: rng.chance(0.3))
     }
 
     spaces = spaces_around(chunks, region.size)
@@ -145,14 +171,15 @@ test "a gap of any class is found by whatever fits it, and by nothing larger" {
   expect floors.size == class_count - 1
 
   var region = List.filled(spans.max_span, u8(0))
+  as_headroom = each(false, true)
   for index, floor in floors {
     ceiling = (floors.get(index + 1) else (1 << 32)) - grain
     for gap in [floor, ceiling] {
       var gaps = Gaps.new(edit region[..gap])
-      if gap < spans.max_span { expect gaps.reserve(edit region[..gap], gap + grain) is none }
       for span in [grain, floor, gap] {
         expect gaps.reserve(edit region[..gap], span) == 0
-        gaps.release(edit region[..gap], 0)
+        gaps.release(edit region[..gap], 0, as_headroom)
+        if gap < spans.max_span { expect gaps.reserve(edit region[..gap], gap + grain) is none }
       }
     }
   }
@@ -188,7 +215,7 @@ test "chunks of every size share the largest region" (seed: u32) {
       end = chunk.at + chunk.span
       expect region[chunk.at + 4..chunk.at + grain] == [chunk.filler; 12]
       expect region[end - 12..end] == [chunk.filler; 12]
-      gaps.release(edit region, chunk.at)
+      gaps.release(edit region, chunk.at, as_headroom: rng.chance(0.3))
     }
 
     spaces = spaces_around(chunks, region.size)

@@ -525,7 +525,7 @@ test "a block that comes back to where it was doesn't revive its old handle" {
   second = heap.resize(first, 80)
   heap.free(neighbor, _ => {})
 
-  third = heap.resize(second, 96)
+  third = heap.resize(second, 208)
   expect second.at != first.at and third.at == first.at
   expect_dead(edit heap, each(first, second))
 }
@@ -551,6 +551,22 @@ test "a block that grows in small steps isn't led from one tight gap to the next
 
   // Its own bytes go from 48 to 4,144, which is under seven doublings.
   expect moves <= 7
+}
+
+test "buffers that are grown and then shrunk, one after another, don't scatter over the heap" {
+  var heap = OwnedHeap.new(16 << 20)
+  step = each(65_536, 4096)
+  for _ in 0..500 {
+    var message = heap.allocate(heap.root, 0, "message")
+    for size in step..=65_536 by step {
+      _ = heap.allocate(heap.root, 40, "header")
+      message = heap.resize(message, size)
+    }
+
+    _ = heap.resize(message, 100)
+  }
+
+  expect heap.allocate(heap.root, 14 << 20) succeeds
 }
 
 type Order = in_turn | backward | at_random

@@ -44,8 +44,12 @@ spec fn start_of_room(region: [u8], chunk: Offset) -> Int {
   if word(region, chunk) % 4 >= 2 { chunk - word(region, chunk - footer_size) } else { chunk }
 }
 
-pub spec fn Gaps.can_move(self, chunk: Offset, gap: Offset) -> Bool {
-  @free.get(gap) is some(room) and (gap + room == chunk or room >= (@used.get(chunk) else 0))
+// The place is in its gap, and the rest of that is large enough or leads up to the chunk.
+pub spec fn Gaps.can_move(self, chunk: Offset, to: Place) -> Bool {
+  @free.get(to.gap) is some(room)
+    and to.gap <= to.at < to.gap + room
+    and to.at % grain == 0
+    and (to.gap + room == chunk or to.gap + room - to.at >= (@used.get(chunk) else 0))
 }
 
 // `now` has a chunk of that span at `chunk`, and is otherwise the same as `was`.
@@ -103,7 +107,11 @@ spec fn is_tiled(used: Chunks, free: Chunks, size: Int) -> Bool {
 
 // A gap has its span at both ends.
 spec fn is_marked(region: [u8], gap: Int, span: Int) -> Bool {
-  word(region, gap) == span + is_gap and word(region, gap + span - footer_size) == span
+  is_gap_tag(word(region, gap), span) and word(region, gap + span - footer_size) == span
+}
+
+spec fn is_gap_tag(tag: Int, span: Int) -> Bool {
+  tag == span + is_gap or tag == span + is_gap + is_headroom
 }
 
 // Each tag has its chunk's span, and says `follows_gap` exactly when the chunk does.
@@ -132,13 +140,13 @@ spec fn Gaps.lists_agree(self, region: [u8]) -> Bool {
   opaque
 
   @lists.is_valid()
-    and @marks_filled_classes()
-    and (every class in 0..class_count { @heads[class] == @lists.newest(class) })
+    and @marks_filled_lists()
+    and (every list in 0..list_count { @heads[list] == @lists.newest(list) })
     and every at: Offset {
       link = @lists.link(at)
       if @free.get(at) is some(span) {
         fits(region, at, span)
-          and link.chain == class_of(span)
+          and (link.chain == class_of(span) or link.chain == headroom_list(class_of(span)))
           and word(region, at + next_field) == link.older
           and word(region, at + previous_field) == link.newer
       } else {
@@ -157,14 +165,18 @@ spec fn is_kept_or_link(free: Chunks, before: [u8], after: [u8], at: Int) -> Boo
 
 spec fn has_bit(bits: u32, index: Int) -> Bool { 0 <= index < 32 and ((bits >> index) & 1) == 1 }
 
-spec fn Gaps.marks_filled_classes(self) -> Bool {
+spec fn has_wide_bit(bits: u64, index: Int) -> Bool {
+  0 <= index < 64 and ((bits >> index) & 1) == 1
+}
+
+spec fn Gaps.marks_filled_lists(self) -> Bool {
   opaque
 
-  (every class in 0..class_count {
-    has_bit(@filled_classes[class / 32], class % 32) == (@heads[class] != nowhere)
+  (every list in 0..list_count {
+    has_bit(@filled_lists[list / 32], list % 32) == (@heads[list] != nowhere)
   })
-    and every index in 0..32 {
-      has_bit(@filled_words, index) == (index < class_count / 32 and @filled_classes[index] != 0)
+    and every index in 0..64 {
+      has_wide_bit(@filled_words, index) == (index < list_count / 32 and @filled_lists[index] != 0)
     }
 }
 
@@ -327,7 +339,7 @@ pub proof fn chunk_facts(gaps: Gaps, region: [u8], at: Offset) {
   spec footer = word(region, at - footer_size)
   claim fits(region, at, span)
   claim if gaps.free.has(at) {
-    word(region, at) == span + is_gap
+    is_gap_tag(word(region, at), span)
       and not gaps.used.has(at)
       and not gaps.free.has(at + span)
       and (at + span == region.size
@@ -482,10 +494,10 @@ proof fn other_room_is_a_gap(gaps: Gaps, region: [u8], chunk: Offset, start: Off
   }
 }
 
-proof fn head_is_large_enough(gaps: Gaps, region: [u8], class: Class, span: Span) {
-  require gaps.lists_agree(region), gaps.heads[class] != nowhere
-  require span >= grain, span % grain == 0, class >= first_sure_class(span)
-  claim gaps.free.get(gaps.heads[class]) is some(room) and room >= span
+proof fn head_is_large_enough(gaps: Gaps, region: [u8], list: ListId, span: Span) {
+  require gaps.lists_agree(region), gaps.heads[list] != nowhere
+  require span >= grain, span % grain == 0, class_of_list(list) >= first_sure_class(span)
+  claim gaps.free.get(gaps.heads[list]) is some(room) and room >= span
 
-  spans.classes_are_in_order(span, gaps.free[gaps.heads[class]])
+  spans.classes_are_in_order(span, gaps.free[gaps.heads[list]])
 }

@@ -48,6 +48,9 @@ fn check_growing_in_turn(has_headers: Bool) {
 
   total = 262_208_064 + if has_headers { 256_000 * 96 } else { 0 }
   check(buffers.heap.view(buffers.heap.root).total() == total, "only their own bytes are counted")
+
+  buffers.heap.free_children(buffers.heap.root, _ => {})
+  check(buffers.heap.free_bytes() == (1 << 30) - 64, "all the space comes back")
 }
 
 fn check_growing_at_random() {
