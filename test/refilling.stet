@@ -1,5 +1,6 @@
 // Times runs of allocations among many gaps that are just too small for them.
 import ownedheap { Block, OwnedHeap }
+import random
 
 fn check(holds: Bool, rule: Str) {
   if not holds { panic("expected that {rule}") }
@@ -28,4 +29,75 @@ fn check_refilling_read_buffers() {
   panic("expected that one more is refused")
 }
 
-fn main() { check_refilling_read_buffers() }
+// How many gaps fit in each drawn heap, and how many are too small.
+const gap_count = 20_000
+
+// Which of those gaps are left by growing blocks, and not by freed ones.
+type Headroom = neither | fitting | too_small
+
+// Leaves gaps of `span` bytes, each after a block of half that which has had to move.
+fn leave_headroom(edit heap: OwnedHeap, span: Size) {
+  var blocks = List<Block>()
+  for _ in 0..gap_count { blocks.push(allocate_apart(edit heap, span / 2 - 16)) }
+  for block in blocks { _ = heap.resize(block, span / 2 - 48) }
+}
+
+// Returns a block of `span` own bytes, whose space won't join another's when it's freed.
+fn allocate_apart(edit heap: OwnedHeap, span: Size) -> Block {
+  block = heap.allocate(heap.root, span - 48)
+  _ = heap.allocate(heap.root, 0)
+  block
+}
+
+// However the gaps came to be, a run of calls for one size takes time in step with their number.
+fn check_any_run(edit rng: random.Rng, headroom: Headroom, is_by_resize: Bool) {
+  fitting_span = 4096 + 128 * rng.below(8) + 32 * (1 + rng.below(3))
+  small_span = fitting_span - 32
+  var heap = OwnedHeap.new(512 << 20)
+  var fitting = List<Block>(), small = List<Block>(), empty = List<Block>()
+  for _ in 0..gap_count {
+    empty.push(allocate_apart(edit heap, 48))
+    if headroom != :fitting { fitting.push(allocate_apart(edit heap, fitting_span)) }
+    if headroom != :too_small { small.push(allocate_apart(edit heap, small_span)) }
+  }
+
+  if headroom == :fitting { leave_headroom(edit heap, fitting_span) }
+  if headroom == :too_small { leave_headroom(edit heap, small_span) }
+  loop {
+    _ = heap.allocate(heap.root, 2 * fitting_span) catch :no_room { break }
+  }
+
+  // Most are freed beforehand, with more of the small ones toward the end. The rest are freed
+  // during the run.
+  var doomed = fitting + small
+  for index in 0..doomed.size {
+    if rng.chance(0.1) { doomed.swap(index, rng.below(doomed.size)) }
+  }
+
+  var late = doomed.split_off(doomed.size * 9 / 10)
+  for block in doomed {
+    heap.free(block, _ => {})
+  }
+
+  start = Clock.monotonic()
+  for block in empty {
+    size = fitting_span - 48
+    _ = if is_by_resize { heap.resize(block, size) } else { heap.allocate(heap.root, size) }
+    if rng.chance(0.3) and late.pop() is some(freed) {
+      heap.free(freed, _ => {})
+    }
+
+    check(Clock.monotonic() - start < 1s, "no run is slowed by the same gaps again and again")
+  }
+}
+
+fn main() {
+  var rng = random.new(1)
+  for headroom in Headroom.all {
+    for is_by_resize in [false, true, false, true] {
+      check_any_run(edit rng, headroom, is_by_resize)
+    }
+  }
+
+  check_refilling_read_buffers()
+}
