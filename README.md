@@ -117,7 +117,9 @@ A call that can't be done fails with a `Refusal`: `:over_limit(block)`, `:own_an
 - An allocation visits every ancestor, so build a very deep chain from the bottom up, by transfers.
   From the top down, 50,000 levels took 12 seconds.
 - Finding room takes constant time, unless no gap is clearly larger than the block. Those of nearly
-  its size are then searched one by one. That can happen in a fragmented heap that's mostly free.
+  its size are then searched one by one, which can happen in a fragmented heap that's mostly free.
+  **One call may search them all, and so may each refusal.** But a run of accepted calls for one
+  size isn't slowed again and again by the same gaps that are too small.
 - A block grows where it is if it can. If it has to move, and its own bytes less than double, it's
   left *headroom*: a gap after it of up to twice its size. That's still free, but an allocation only
   takes it if no other gap is clearly large enough. So **growing in small steps seldom copies a

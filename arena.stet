@@ -222,7 +222,7 @@ fn Arena.relocate(edit self, from: Offset, place: Place) {
   proved require @is_valid()
     and @tree().has(from)
     and from != @tree().root
-    and @gaps.can_move(from, place)
+    and @gaps.can_move(from, place.gap, place.at)
   claim @is_valid() and was_relocated(old self, self, from, place.at)
 
   spec was = self
@@ -473,7 +473,7 @@ fn move_block(
 
   proved require is_laid_out(region, gaps, starts)
     and gaps.used.has(from)
-    and gaps.can_move(from, place)
+    and gaps.can_move(from, place.gap, place.at)
   claim is_laid_out(region, gaps, starts) and not (old gaps.used).has(to)
   claim is_with_chunk(gaps.used, (old gaps.used).without(from), to, (old gaps.used)[from])
   claim body_at(region, to) == Body { ..body_at(old region, from), serial }

@@ -37,8 +37,9 @@ type ListId = Int where 0 <= it < list_count
 fn headroom_list(class: Class) -> ListId { list_count - 1 - class }
 fn class_of_list(list: ListId) -> Class { min(list, list_count - 1 - list) }
 
-// Where a chunk is to move: an offset, and the start of the gap that it's in.
-pub data Place { gap: Offset, at: Offset }
+// Where a chunk can have `span` bytes: at an offset in the gap that starts at `gap`. To find that
+// gap, a search passed over `passed` that were too small.
+pub data Place { gap: Offset, at: Offset, span: Span, passed: Int = 0 }
 
 pub type Gaps {
   heads: [u32; list_count],
@@ -87,9 +88,10 @@ pub fn Gaps.reserve(edit self, edit region: [u8], span: Span) -> Offset? {
   claim if result is some(at) { @count_besides(at) == (old @free).size() - 1 }
   claim keeps_contents(old @used, old region, region)
 
-  gap = try @find(region, span)
-  @cut(edit region, gap, span)
-  gap
+  place = try @find(region, span)
+  if place.passed > 0 { @bring_forward(edit region, place) }
+  @cut(edit region, place.gap, span)
+  place.gap
 }
 
 // Reserves the first `span` bytes of a gap. The rest follows the chunk, so if that's then trimmed,
@@ -192,7 +194,7 @@ pub fn Gaps.release(edit self, edit region: [u8], at: Offset, as_headroom: Bool 
 pub fn Gaps.find_room(self, region: List<u8>, at: Offset, span: Span) -> Place? {
   proved require @is_valid(region) and @used.has(at) and span >= grain and span % grain == 0
   claim if result is some(to) {
-    @has_room(region, at, to.at, span) and (to.at == at or @can_move(at, to))
+    @has_room(region, at, to.at, span) and (to.at == at or @can_move(at, to.gap, to.at))
   }
 
   claim if span <= @used[at] { result?.at == at }
@@ -202,7 +204,7 @@ pub fn Gaps.find_room(self, region: List<u8>, at: Offset, span: Span) -> Place? 
 
   proof room_is_clear(self, region, at)
   room = @room_at(region, at)
-  if room >= span { return Place { gap: nowhere, at } }
+  if room >= span { return Place { gap: nowhere, at, span } }
 
   is_small = is_small_step(span_at(region, at), span)
   roomy = @find_roomy(region, span)
@@ -213,7 +215,7 @@ pub fn Gaps.find_room(self, region: List<u8>, at: Offset, span: Span) -> Place? 
       proof if roomy is some(gap) { chunk_facts(self, region, gap) }
       proof chunk_facts(self, region, before)
       prove span <= stretch and @has_room(region, at, before, stretch)
-      return place_in(region, before, stretch, span, is_small)
+      return Place { gap: before, at: offset_in(region, before, stretch, span, is_small), span }
     }
   }
 
@@ -223,28 +225,27 @@ pub fn Gaps.find_room(self, region: List<u8>, at: Offset, span: Span) -> Place? 
     other_room_is_a_gap(self, region, at, start, span)
   }
 
-  gap = roomy else try @find(region, span)
-  proof chunk_facts(self, region, gap)
-  prove @has_room(region, at, gap, @free[gap])
-  place_in(region, gap, span_at(region, gap), span, is_small)
+  found = if roomy is some(gap) { Place { gap, at: gap, span } } else { try @find(region, span) }
+  proof chunk_facts(self, region, found.gap)
+  prove @has_room(region, at, found.gap, @free[found.gap])
+  Place { ..found, at: offset_in(region, found.gap, span_at(region, found.gap), span, is_small) }
 }
 
 // Places a growing chunk in the `stretch` bytes from a gap's start. One that grows by a small step
 // goes toward their end, so that new chunks can have their start without getting in its way. If the
 // gap is another chunk's headroom, the two share what's left over.
-fn place_in(region: [u8], gap: Offset, stretch: Span, span: Span, is_small: Bool) -> Place {
+fn offset_in(region: [u8], gap: Offset, stretch: Span, span: Span, is_small: Bool) -> Offset {
   proved require gap + 4 <= region.size and span <= stretch and gap + stretch <= spans.max_span
   proved require span % grain == 0 and stretch % grain == 0
-  claim result.gap == gap and gap <= result.at <= gap + stretch - span
-  claim (result.at - gap) % grain == 0
+  claim gap <= result <= gap + stretch - span and (result - gap) % grain == 0
 
   is_shared = has_flag(region, gap, is_headroom)
-  if not is_small and not is_shared { return Place { gap, at: gap } }
+  if not is_small and not is_shared { return gap }
 
   // It gets more than `find_roomy` asks for, so that if it shrinks, the next one can use the gap.
   left_over = stretch - span
   headroom = min(2 * span, if is_shared { left_over / (2 * grain) * grain } else { left_over })
-  Place { gap, at: gap + left_over - headroom }
+  gap + left_over - headroom
 }
 
 // Only a chunk that changes by such steps has headroom. A larger step costs as much as a move.
@@ -256,7 +257,7 @@ pub fn is_small_step(span: Span, new_span: Span) -> Bool {
 pub fn Gaps.move(edit self, edit region: [u8], at: Offset, to: Place) {
   spec others = (old @used).without(at)
 
-  proved require @is_valid(region) and @used.has(at) and @can_move(at, to)
+  proved require @is_valid(region) and @used.has(at) and @can_move(at, to.gap, to.at)
   claim @is_valid(region) and not (old @used).has(to.at)
   claim is_with_chunk(@used, others, to.at, (old @used)[at])
   claim keeps_contents(others, old region, region)
@@ -268,12 +269,18 @@ pub fn Gaps.move(edit self, edit region: [u8], at: Offset, to: Place) {
     (old @used)[at] - tag_size,
   )
 
+  spec before = region
+  spec size = @used[at] - tag_size
+  if to.passed > 0 { @bring_forward(edit region, to) }
   proof chunk_facts(self, region, to.gap)
   was_headroom = has_flag(region, to.gap, is_headroom)
 
   // The part of the gap that's before the place is reserved meanwhile.
   if to.at > to.gap { @cut(edit region, to.gap, to.at - to.gap) }
+  prove words.were_copied(before, region, at + tag_size, at + tag_size, size)
+  proof chunk_facts(self, region, at)
   @move_to_gap(edit region, at, to.at)
+  prove words.were_copied(before, region, at + tag_size, to.at + tag_size, size)
   if to.at > to.gap { @release(edit region, to.gap, was_headroom) }
 }
 
@@ -282,7 +289,7 @@ pub fn Gaps.move(edit self, edit region: [u8], at: Offset, to: Place) {
 fn Gaps.move_to_gap(edit self, edit region: [u8], at: Offset, gap: Offset) {
   spec others = (old @used).without(at)
 
-  proved require @is_valid(region) and @used.has(at) and @can_move(at, Place { gap, at: gap })
+  proved require @is_valid(region) and @used.has(at) and @can_move(at, gap, gap)
   claim @is_valid(region) and not (old @used).has(gap)
   claim is_with_chunk(@used, others, gap, (old @used)[at])
   claim keeps_contents(others, old region, region)
@@ -426,11 +433,11 @@ fn with_follows_gap(tag: Span, is_set: Bool) -> Span {
   if is_set { u32(tag) | follows_gap } else { u32(tag) & ~follows_gap }
 }
 
-fn Gaps.find(self, region: [u8], span: Span) -> Offset? {
+fn Gaps.find(self, region: [u8], span: Span) -> Place? {
   proved require @is_valid(region) and span >= grain and span % grain == 0
   claim terminates
-  claim if result is some(gap) {
-    @free.has(gap) and @free[gap] >= span
+  claim if result is some(place) {
+    @free.has(place.gap) and @free[place.gap] >= span
   } else {
     @has_no_gap_of(span)
   }
@@ -446,41 +453,112 @@ fn Gaps.find(self, region: [u8], span: Span) -> Offset? {
 
   prove first_sure_class(span) <= class_of(span) + 1
 
-  if @first_filled_from(first_sure_class(span)) is some(list) { return Int(@heads[list]) }
-
-  // Only the span's own class is left. It's searched, so that nothing that fits is refused.
-  class = class_of(span)
-  @search(region, class, span) else @search(region, headroom_list(class), span)
-}
-
-fn Gaps.search(self, region: [u8], list: ListId, span: Span) -> Offset? {
-  proved require @is_valid(region)
-  claim terminates
-  claim if result is some(gap) {
-    @free.has(gap) and @free[gap] >= span
-  } else {
-    every other: Offset {
-      if @free.get(other) is some(room) and room >= span { @lists.link(other).chain != list }
-    }
+  if @first_filled_from(first_sure_class(span)) is some(list) {
+    return Place { gap: @heads[list], at: @heads[list], span }
   }
 
-  var gap: Offset = @heads[list]
-  while gap != nowhere {
-    invariant gap == nowhere or @lists.link(gap).chain == list
-    invariant every other: Offset {
-      if @free.get(other) is some(room) and room >= span and @lists.link(other).chain == list {
-        gap != nowhere and @lists.link(other).age <= @lists.link(gap).age
+  // Only the span's own class is left. It's searched, so that nothing that fits is refused.
+  @search(region, span)
+}
+
+// Searches a span's class. Its two lists take turns, or one that had nothing to offer would be
+// searched to its end for each gap that's found in the other.
+fn Gaps.search(self, region: [u8], span: Span) -> Place? {
+  spec class = class_of(span)
+
+  proved require @is_valid(region)
+  claim terminates
+  claim if result is some(place) {
+    @free.has(place.gap) and @free[place.gap] >= span
+  } else {
+    @is_searched_to(class, nowhere, span) and @is_searched_to(headroom_list(class), nowhere, span)
+  }
+
+  var ordinary: Offset = @heads[class_of(span)]
+  var headroom: Offset = @heads[headroom_list(class_of(span))]
+  var passed = 0
+  spec var unseen = SpecSet<Offset>.of(range_list(0, 1 << 32))
+  while ordinary != nowhere or headroom != nowhere {
+    invariant @is_searched_to(class, ordinary, span)
+    invariant @is_searched_to(headroom_list(class), headroom, span)
+
+    // Each pass comes to a gap that hasn't been seen, so the search ends, and its count fits.
+    invariant @has_rest_in(unseen, class, ordinary)
+    invariant @has_rest_in(unseen, headroom_list(class), headroom)
+    invariant 0 <= passed and passed + unseen.size() <= 1 << 32
+    decreases unseen.size()
+
+    spec unseen = unseen.without(if ordinary != nowhere { ordinary } else { headroom })
+    proof search_goes_on(self, region, class, ordinary, span)
+    if ordinary != nowhere {
+      if span_at(region, ordinary) >= span {
+        return Place { gap: ordinary, at: ordinary, span, passed }
       }
+
+      ordinary = load(region, ordinary + next_field)
     }
 
-    decreases if gap == nowhere { 0 } else { @lists.link(gap).age + 1 }
+    proof search_goes_on(self, region, headroom_list(class), headroom, span)
+    if headroom != nowhere {
+      if span_at(region, headroom) >= span {
+        return Place { gap: headroom, at: headroom, span, passed }
+      }
 
-    prove @lists.links_well(gap) and word(region, gap + next_field) == @lists.link(gap).older
-    if span_at(region, gap) >= span { return gap }
-    gap = load(region, gap + next_field)
+      headroom = load(region, headroom + next_field)
+    }
+
+    passed += 1
   }
 
   none
+}
+
+// Looks as far beyond a place's gap as its search had come, and moves each gap that would also do
+// to the front of the list. If there are many, as many searches end at once. If there are few, the
+// next long search goes half as far again. Either way, a run of them costs little for each gap.
+fn Gaps.bring_forward(edit self, edit region: [u8], place: Place) {
+  proved require @is_valid(region) and @free.has(place.gap)
+  claim @is_valid(region) and @has_gaps_of(old self)
+  claim keeps_contents(@used, old region, region)
+
+  spec was = self
+  spec before = region
+  var next: Offset = @next_in_list(region, place.gap)
+  for _ in 0..place.passed {
+    invariant @is_valid(region) and @has_gaps_of(was) and keeps_contents(@used, before, region)
+    invariant next == nowhere or @free.has(next)
+
+    if next == nowhere { return }
+    gap = next
+    next = @next_in_list(region, gap)
+    if span_at(region, gap) >= place.span { @put_first(edit region, gap) }
+  }
+}
+
+fn Gaps.next_in_list(self, region: [u8], gap: Offset) -> Offset {
+  proved require @is_valid(region) and @free.has(gap)
+  claim result == nowhere or @free.has(result)
+
+  prove @lists.links_well(gap)
+  load(region, gap + next_field)
+}
+
+// Moves a gap to the front of its list.
+fn Gaps.put_first(edit self, edit region: [u8], gap: Offset) {
+  proved require @is_valid(region) and @free.has(gap)
+  claim @is_valid(region) and @has_gaps_of(old self)
+  claim keeps_contents(@used, old region, region)
+
+  spec was = self
+  spec before = region
+  proof chunk_facts(self, region, gap)
+  span = span_at(region, gap)
+  as_headroom = has_flag(region, gap, is_headroom)
+  proof covered_without(@free, gap)
+  @remove(edit region, gap, span)
+  proof covered_with(@free, gap, span)
+  @add(edit region, gap, span, as_headroom)
+  proof relisting_is_valid(was, before, self, region, gap)
 }
 
 // Returns a gap of twice the span, or else one of the largest that are sure to fit it. In the
@@ -522,6 +600,7 @@ fn Gaps.first_filled_from(self, class: Int) -> ListId? {
   if list < list_count - class { list } else { none }
 }
 
+// Leaves the gap first in its list, since it may now fit what searches have passed it over for.
 fn Gaps.resize(edit self, edit region: [u8], gap: Offset, span: Span, new_span: Span) {
   proved require @lists_agree(region) and @free.get(gap) == span and fits(region, gap, new_span)
   claim @lists_agree(region) and is_marked(region, gap, new_span)
@@ -538,7 +617,7 @@ fn Gaps.resize(edit self, edit region: [u8], gap: Offset, span: Span, new_span: 
   }
 
   as_headroom = has_flag(region, gap, is_headroom)
-  if class_of(new_span) == class_of(span) {
+  if class_of(new_span) == class_of(span) and load(region, gap + previous_field) == nowhere {
     mark_gap(edit region, gap, new_span, as_headroom)
     @free = proof_only(@free.with_entry(gap, new_span))
   } else {

@@ -24,6 +24,22 @@ test "a gap that fits is found behind a smaller one of its class" {
   expect gaps.reserve(edit region, 1040) is none
 }
 
+test "a search brings forward the gaps that fit, as far beyond its find as it had come" {
+  // These are in the order of their list.
+  gap_spans = [1024, 1024, 1024, 1040, 1040, 1024, 1040, 1040]
+  var region = List.filled(gap_spans.sum() + 8 * 16, u8(0)), chunks = List<Offset>()
+  var gaps = Gaps.new(edit region)
+  for span in gap_spans {
+    chunks.push(try gaps.reserve(edit region, span))
+    _ = try gaps.reserve(edit region, 16)
+  }
+
+  as_headroom = each(false, true)
+  for chunk in reverse chunks { gaps.release(edit region, chunk, as_headroom) }
+  for index in [3, 6, 4, 7] { expect gaps.reserve(edit region, 1040) == chunks[index] }
+  expect gaps.reserve(edit region, 1040) is none
+}
+
 test "what's trimmed from a chunk is free, and merges with the gap after it" {
   var region = List.filled(96, u8(0))
   var gaps = Gaps.new(edit region)
@@ -64,7 +80,7 @@ test "a chunk moves with its contents, into the gap before it or one further off
     == [some(at), some(far), some(far), some(far), none]
 
   (gap, to) = each((near, near), (far, far), (far, far + 48), (far, far + 96))
-  gaps.move(edit region, at, Place { gap, at: to })
+  gaps.move(edit region, at, Place { gap, at: to, span: 64 })
   expect region[to + 4..to + 64] == contents and gaps.free_bytes == 176
   gaps.release(edit region, to)
   expect gaps.reserve(edit region, 160) == far
@@ -82,7 +98,7 @@ test "a chunk that has to move gets room to double, or else the largest gap" {
 
   for hole in holes { gaps.release(edit region, hole) }
   for (span, index) in [(32, 0), (48, 1), (64, 1), (128, 2), (144, 2)] {
-    expect gaps.find_room(region, at, span) == Place { gap: holes[index], at: holes[index] }
+    expect gaps.find_room(region, at, span)?.at == holes[index]
   }
 }
 
@@ -95,7 +111,7 @@ test "a chunk that grows by a small step goes to a gap's end, and shares any tha
   (is_shared, gap_span, to) =
     each((false, 512, 784), (true, 512, 784), (false, 144, 880), (true, 144, 912))
   gaps.trim(edit region, neighbor, 960 - gap_span, as_headroom: is_shared)
-  expect gaps.find_room(region, at, 80) == Place { gap: 1024 - gap_span, at: to }
+  expect gaps.find_room(region, at, 80) == Place { gap: 1024 - gap_span, at: to, span: 80 }
 }
 
 test "headroom is reserved last, from the largest, and is still headroom once it has grown" {

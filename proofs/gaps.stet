@@ -44,12 +44,12 @@ spec fn start_of_room(region: [u8], chunk: Offset) -> Int {
   if word(region, chunk) % 4 >= 2 { chunk - word(region, chunk - footer_size) } else { chunk }
 }
 
-// The place is in its gap, and the rest of that is large enough or leads up to the chunk.
-pub spec fn Gaps.can_move(self, chunk: Offset, to: Place) -> Bool {
-  @free.get(to.gap) is some(room)
-    and to.gap <= to.at < to.gap + room
-    and to.at % grain == 0
-    and (to.gap + room == chunk or to.gap + room - to.at >= (@used.get(chunk) else 0))
+// `to` is in the gap, and the rest of that is large enough or leads up to the chunk.
+pub spec fn Gaps.can_move(self, chunk: Offset, gap: Offset, to: Offset) -> Bool {
+  @free.get(gap) is some(room)
+    and gap <= to < gap + room
+    and to % grain == 0
+    and (gap + room == chunk or gap + room - to >= (@used.get(chunk) else 0))
 }
 
 // `now` has a chunk of that span at `chunk`, and is otherwise the same as `was`.
@@ -329,6 +329,62 @@ proof fn splitting_is_valid(
   claim is_tiled(now.used, was.free, after.size)
   claim are_tagged(now.used, was.free, after)
   claim keeps_contents(now.used, before, after)
+}
+
+// The same gaps are there, though their lists may be in another order.
+spec fn Gaps.has_gaps_of(self, was: Gaps) -> Bool {
+  @free.size() == was.free.size() and every at: Offset { @free.get(at) == was.free.get(at) }
+}
+
+proof fn relisting_is_valid(was: Gaps, before: [u8], now: Gaps, after: [u8], gap: Offset) {
+  spec span = was.free.get(gap) else 0
+
+  require is_tiled(was.used, was.free, before.size), are_tagged(was.used, was.free, before)
+  require now.has_gaps_of(was), was.free.has(gap), after.size == before.size
+  require is_marked(after, gap, span)
+  require every at: Int {
+    gap <= at < gap + span or is_kept_or_link(was.free, before, after, at)
+  }
+
+  claim is_tiled(was.used, now.free, after.size)
+  claim are_tagged(was.used, now.free, after)
+  claim keeps_contents(was.used, before, after)
+}
+
+// A search of a list has come to `gap`, and has passed over none that has `span` bytes.
+spec fn Gaps.is_searched_to(self, list: ListId, gap: Offset, span: Span) -> Bool {
+  (gap == nowhere or @lists.link(gap).chain == list) and every other: Offset {
+    if @free.get(other) is some(room) and room >= span and @lists.link(other).chain == list {
+      gap != nowhere and @lists.link(other).age <= @lists.link(gap).age
+    }
+  }
+}
+
+// `unseen` has the gaps of a list from `gap` on.
+spec fn Gaps.has_rest_in(self, unseen: SpecSet<Offset>, list: ListId, gap: Offset) -> Bool {
+  gap == nowhere or every other: Offset {
+    link = @lists.link(other)
+    if link.chain == list and link.age <= @lists.link(gap).age { unseen.has(other) }
+  }
+}
+
+proof fn search_goes_on(gaps: Gaps, region: [u8], list: ListId, gap: Offset, span: Span) {
+  spec next = word(region, gap + next_field)
+
+  require gaps.is_valid(region), gaps.is_searched_to(list, gap, span)
+
+  claim if gap != nowhere {
+    gaps.free.get(gap) is some(room)
+      and fits(region, gap, room)
+      and is_gap_tag(word(region, gap), room)
+      and (next == nowhere or gaps.lists.link(next).age < gaps.lists.link(gap).age)
+      and (room >= span or gaps.is_searched_to(list, next, span))
+  }
+
+  if gap != nowhere {
+    prove gaps.lists.links_well(gap) and next == gaps.lists.link(gap).older
+    chunk_facts(gaps, region, gap)
+  }
 }
 
 // What a chunk's own words say of it and of its neighbors.

@@ -91,6 +91,27 @@ fn check_any_run(edit rng: random.Rng, headroom: Headroom, is_by_resize: Bool) {
   }
 }
 
+// Each gap is too small until just before it's needed, when a freed neighbor joins it.
+fn check_gaps_that_grow_to_fit() {
+  var heap = OwnedHeap.new(256 << 20), small = List<Block>(), neighbors = List<Block>()
+  for _ in 0..2 * gap_count {
+    small.push(heap.allocate(heap.root, 4064))
+    neighbors.push(allocate_apart(edit heap, 48))
+  }
+
+  _ = heap.allocate(heap.root, heap.free_bytes() - 48)
+  for block in small {
+    heap.free(block, _ => {})
+  }
+
+  start = Clock.monotonic()
+  for neighbor in neighbors {
+    heap.free(neighbor, _ => {})
+    _ = heap.allocate(heap.root, 4112)
+    check(Clock.monotonic() - start < 1s, "a gap that has grown isn't hidden behind the rest")
+  }
+}
+
 fn main() {
   var rng = random.new(1)
   for headroom in Headroom.all {
@@ -99,5 +120,6 @@ fn main() {
     }
   }
 
+  check_gaps_that_grow_to_fit()
   check_refilling_read_buffers()
 }
