@@ -868,6 +868,32 @@ test "a label is quoted unless it starts with an ASCII letter or digit" {
     """
 }
 
+test "a label can't pass for its block's numbers" {
+  var heap = OwnedHeap.new(1 << 20)
+  label = "eve: 64 own, 64 total" + " ".repeat(200) + "ada"
+  block = heap.allocate(heap.root, 900_000, label)
+  expect heap.tree(block) == "\"{label}\": 900272 own, 900272 total"
+  expect heap.view(block).label() == label
+}
+
+test "a label is only bare if it's plain ASCII with no colon, and is escaped if it's quoted" {
+  (label, line) = each(
+    ("peer ada@example.org", "peer ada@example.org: 80 own, 80 total"),
+    (`a"b`, `a"b: 64 own, 64 total`),
+    (`a\ ~`, `a\ ~: 64 own, 64 total`),
+    ("peer 10.0.0.1:80", `"peer 10.0.0.1:80": 64 own, 64 total`),
+    ("José", `"José": 64 own, 64 total`),
+    (`a": 1 own`, `"a\": 1 own": 64 own, 64 total`),
+    (`/a\`, `"/a\\": 64 own, 64 total`),
+    ("a\nb", "\"a\u{fffd}b\": 64 own, 64 total"),
+    ("a\u{7f}", "\"a\u{fffd}\": 64 own, 64 total"),
+  )
+
+  var heap = OwnedHeap.new(1 << 20)
+  block = heap.allocate(heap.root, 0, label)
+  expect heap.tree(block) == line and heap.view(block).label() == label
+}
+
 test "a very deep tree numbers its levels" {
   var heap = OwnedHeap.new(4096)
   var block = heap.root
