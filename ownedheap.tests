@@ -920,7 +920,7 @@ fn apparent_depth(line: Str) -> Int? {
   if columns % 2 == 0 { columns / 2 } else { none }
 }
 
-type LabelPart = indent | blank(u32) | depth(u8) | text(Text)
+type LabelPart = indent | blank(u32) | depth(u8) | numbers | quote | backslash | word | text(Text)
 
 const blanks: List<Char> = all_blanks()
 
@@ -933,15 +933,56 @@ fn all_blanks() -> List<Char> {
   found
 }
 
-test "whatever its label, a block is shown at its depth" (parts: List<LabelPart>) {
+fn label_from(parts: [LabelPart]) -> Text {
   texts = parts.map(part => match part {
     :indent => "  "
     :blank(choice) => "{blanks[choice % blanks.size]}"
     :depth(depth) => "[depth {depth}] "
+    :numbers => ": 64 own, 64 total"
+    :quote => `"`
+    :backslash => `\`
+    :word => "eve"
     :text(text) => text
   })
 
-  label = copy texts.join("").first_bytes(max_label_size)
+  copy texts.join("").first_bytes(max_label_size)
+}
+
+// Splits a line with no indent as a person would. The label ends at its closing quote, or if it has
+// none, at the first colon.
+fn apparent_label_and_rest(line: Str) -> (Text, Text) {
+  var label = "", rest = "", is_escaped = false
+  is_quoted = line.starts_with(`"`)
+  for c in line.trim_prefix(`"`).chars {
+    if not rest.is_empty() or (not is_escaped and c == if is_quoted { '"' } else { ':' }) {
+      rest.push_char(c)
+    } else if is_quoted and not is_escaped and c == '\\' {
+      is_escaped = true
+    } else {
+      label.push_char(c)
+      is_escaped = false
+    }
+  }
+
+  (label, rest.trim_prefix(`"`))
+}
+
+test "whatever its label, a line shows where that ends and its real numbers begin" (
+  parts: List<LabelPart>,
+  size: u16,
+) {
+  label = label_from(parts)
+  var heap = OwnedHeap.new(1 << 17)
+  block = heap.allocate(heap.root, size, label)
+  own = heap.view(block).own()
+
+  (shown, rest) = apparent_label_and_rest(heap.tree(block))
+  expect rest == ": {own} own, {own} total"
+  expect shown == if label.is_empty() { "(block)" } else { printf.replace_control_chars(label) }
+}
+
+test "whatever its label, a block is shown at its depth" (parts: List<LabelPart>) {
+  label = label_from(parts)
   var heap = OwnedHeap.new(1 << 14)
   var block = heap.root
   for _ in 0..40 { block = heap.allocate(block, 0, label) }
