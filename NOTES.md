@@ -30,6 +30,8 @@ rule 2, 4 or 9. For now a rename grows a block just as a resize does: it may be 
 13. A rename never changes the bytes that I've stored in any block, nor another block's label.
 14. If I only allocate blocks, and shrink each before I allocate the next, the heap's free space is
     all in one piece. In any heap, allocating a block and shrinking it at once adds no piece.
+15. Whatever the labels are, each line of a tree shows where its label ends and its real numbers
+    begin.
 
 ## Other rules
 - The root is the one block with no parent. It can be limited or emptied, but not freed, moved,
@@ -60,7 +62,4 @@ rule 2, 4 or 9. For now a rename grows a block just as a resize does: it may be 
 - Siblings are printed from the oldest, and freed from the newest.
 - `report` sees each block as it was when the freeing began. It can't fail or call the heap.
 - A label has at most 255 bytes.
-- A tree prints an empty label as `(block)`, and a control character as U+FFFD. Past 32 levels it
-  stops indenting and prints each depth.
-- A tree puts a label in quotes unless it starts with an ASCII letter or digit, so that it can't
-  pass for an indent or a depth.
+- Past 32 levels, a tree stops indenting and prints each depth.

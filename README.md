@@ -108,6 +108,10 @@ A call that can't be done fails with a `Refusal`: `:over_limit(block)`, `:own_an
   Allocating a block and shrinking it at once never adds a piece.
 - A freed block's handle is refused from then on, with `:freed`. So is one that a resize or a rename
   has replaced.
+- A tree prints a label bare only if it starts with an ASCII letter or digit, has only characters
+  from space to `~`, and has no colon. Any other is put in quotes, with a backslash before each `"`
+  or `\` in it. An empty label is `(block)`, and a control character is U+FFFD. `view` gives a label
+  as it was set.
 - A block never moves, except when it's resized or renamed.
 - **If your program has several heaps, give each its own id,** from 0 to 4,294,967,295. It's 0 if
   left out. A handle from a heap with a different id is refused with `:other_heap`, before any other

@@ -680,10 +680,18 @@ fn View.describe(self, edit out: Text) {
   if @limit() is some(limit) { out.add(", limit {limit}") }
 }
 
-// A label may come from a peer, who mustn't be able to add lines, or to change a line's depth. Too
-// many characters look blank to list them, so a label is quoted unless it's sure to start visibly.
+// A label may come from a peer, who mustn't be able to add lines, change a line's depth or imitate
+// its numbers. So a label ends at the line's first colon, or else at a closing quote.
 fn printed_label(label: Str) -> Text {
-  first = label.get(0) else return "(block)"
-  safe = printf.replace_control_chars(label)
-  if first.is_letter() or first.is_digit() { safe } else { "\"{safe}\"" }
+  if label.is_empty() { return "(block)" }
+  if can_be_bare(label) { return label }
+  escaped = printf.replace_control_chars(label).replace(`\`, `\\`).replace(`"`, `\"`)
+  "\"{escaped}\""
+}
+
+// Too many characters look like a blank or a colon to list them, so only ASCII is trusted.
+fn can_be_bare(label: Str) -> Bool {
+  label.get(0) is some(first)
+    and (first.is_letter() or first.is_digit())
+    and label.bytes.all(byte => byte is ' '..='~' and byte != ':')
 }

@@ -688,7 +688,7 @@ test "a tree prints a new label as it would an allocated one" {
   var heap = OwnedHeap.new(1 << 20)
   var buffer = heap.allocate(heap.root, 3, "buffer")
   heap.bytes(buffer).copy_from("abc")
-  for (label, printed) in [("", "(block)"), ("/index", "\"/index\""), ("a\nb", "a\u{fffd}b")] {
+  for (label, printed) in [("", "(block)"), ("/index", "\"/index\""), ("a\nb", "\"a\u{fffd}b\"")] {
     buffer = heap.rename(buffer, label)
     expect heap.view(buffer).label() == label and heap.bytes(buffer) == "abc".bytes
     expect heap.tree(buffer) == "{printed}: 64 own, 64 total"
@@ -852,7 +852,7 @@ test "a label that starts with spaces doesn't pass its block off as a sibling's 
   expect forged.tree(forged.root) != honest.tree(honest.root)
 }
 
-test "a label is quoted unless it starts with an ASCII letter or digit" {
+test "a label is quoted if it doesn't start with a letter or digit, or isn't ASCII" {
   var heap = OwnedHeap.new(1024)
   for label in ["séance", "10.0.0.7", " padded", "(block)", ""] {
     _ = heap.allocate(heap.root, 0, label)
@@ -860,7 +860,7 @@ test "a label is quoted unless it starts with an ASCII letter or digit" {
 
   expect heap.tree(heap.root) == """
     root: 64 own, 368 total
-      séance: 64 own, 64 total
+      "séance": 64 own, 64 total
       10.0.0.7: 64 own, 64 total
       " padded": 64 own, 64 total
       "(block)": 64 own, 64 total
@@ -948,6 +948,10 @@ fn label_from(parts: [LabelPart]) -> Text {
   copy texts.join("").first_bytes(max_label_size)
 }
 
+fn readable(label: Str) -> Text {
+  if label.is_empty() { "(block)" } else { printf.replace_control_chars(label) }
+}
+
 // Splits a line with no indent as a person would. The label ends at its closing quote, or if it has
 // none, at the first colon.
 fn apparent_label_and_rest(line: Str) -> (Text, Text) {
@@ -978,7 +982,7 @@ test "whatever its label, a line shows where that ends and its real numbers begi
 
   (shown, rest) = apparent_label_and_rest(heap.tree(block))
   expect rest == ": {own} own, {own} total"
-  expect shown == if label.is_empty() { "(block)" } else { printf.replace_control_chars(label) }
+  expect shown == readable(label)
 }
 
 test "whatever its label, a block is shown at its depth" (parts: List<LabelPart>) {
@@ -991,7 +995,8 @@ test "whatever its label, a block is shown at its depth" (parts: List<LabelPart>
   expect tree.lines().size == 41
   for depth, line in tree.lines() {
     expect apparent_depth(line) == depth
-    expect depth == 0 or line.contains(printf.replace_control_chars(label))
+    (shown, _) = apparent_label_and_rest(line.trim_start().trim_prefix("[depth {depth}] "))
+    expect depth == 0 or shown == readable(label)
   }
 }
 
