@@ -775,6 +775,21 @@ test "a label can fill the region's last bytes, and a shorter one frees them" {
   }
 }
 
+test "freeing by the handle from before a rename doesn't say that the block is gone" {
+  var heap = OwnedHeap.new(1024), blocks = List<Block>()
+  for _ in 0..5 { blocks.push(heap.allocate(heap.root, 144)) }
+  for block in blocks[3..] {
+    heap.free(block, _ => {})
+  }
+
+  renamed = heap.rename(blocks[0], "peer")
+  expect heap.free(blocks[0], _ => {}) fails :freed
+  expect "{Refusal.freed}" == "the block has been freed, or its handle was replaced"
+  expect heap.has(renamed) and heap.view(heap.root).total() == 656
+  heap.free(renamed, _ => {})
+  expect heap.view(heap.root).total() == 448
+}
+
 test "the README's example" {
   var heap = OwnedHeap.new(1 << 20)
   connection = heap.allocate(heap.root, 64, "connection")
