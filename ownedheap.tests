@@ -790,6 +790,27 @@ test "freeing by the handle from before a rename doesn't say that the block is g
   expect heap.view(heap.root).total() == 448
 }
 
+type Ending = free | free_parent | free_children | resize | rename
+
+test "however a handle dies, its refusal's text says what may have happened" {
+  var heap = OwnedHeap.new(1024)
+  parent = heap.allocate(heap.root, 0)
+  block = heap.allocate(parent, 0)
+  _ = heap.allocate(heap.root, 0)
+  match each(Ending.all) {
+    :free => heap.free(block, _ => {})
+    :free_parent => heap.free(parent, _ => {})
+    :free_children => heap.free_children(parent, _ => {})
+    :resize => _ = heap.resize(block, 100)
+    :rename => _ = heap.rename(block, "peer")
+  }
+
+  is_still_there = heap.has(parent) and heap.view(parent).total() > heap.view(parent).own()
+  expect_dead(edit heap, block)
+  text = heap.tree(block) catch refusal { "{refusal}" }
+  expect text.contains(if is_still_there { "handle was replaced" } else { "has been freed" })
+}
+
 test "the README's example" {
   var heap = OwnedHeap.new(1 << 20)
   connection = heap.allocate(heap.root, 64, "connection")
