@@ -107,7 +107,8 @@ A call that can't be done fails with a `Refusal`: `:over_limit(block)`, `:own_an
   that's well within its limit can still leave the free space in pieces too small for a neighbor.
   Allocating a block and shrinking it at once never adds a piece.
 - A freed block's handle is refused from then on, with `:freed`. So is one that a resize or a rename
-  has replaced.
+  has replaced. **So `:freed` doesn't always mean that the block is gone.** If you take it for
+  "already closed", you may leak a block that's still there under its new handle.
 - A tree prints a label bare only if it starts with an ASCII letter or digit, has only characters
   from space to `~`, and has no colon. Any other is put in quotes, with a backslash before each `"`
   or `\` in it. An empty label is `(block)`, and a control character is U+FFFD. `view` gives a label

@@ -44,7 +44,7 @@ pub Block is Equal
 
 // Why a call was refused. A call that's refused has changed nothing.
 pub type Refusal =
-  | freed
+  | freed  // The handle is dead, but the block may still be there under a newer one.
   | is_root
   | own_ancestor
   | over_limit(Block)  // The nearest block whose limit is in the way.
@@ -55,7 +55,7 @@ pub type Refusal =
 Refusal is Shown {
   fn text(self) -> Text {
     match self {
-      :freed => "the block has been freed"
+      :freed => "the block has been freed, or its handle was replaced"
       :is_root => "the root can't be freed, resized or renamed"
       :own_ancestor => "a block can't be moved into its own branch"
       :over_limit(_) => "a branch would hold more than its limit"
