@@ -37,6 +37,10 @@ type ListId = Int where 0 <= it < list_count
 fn headroom_list(class: Class) -> ListId { list_count - 1 - class }
 fn class_of_list(list: ListId) -> Class { min(list, list_count - 1 - list) }
 
+fn list_for(span: Span, as_headroom: Bool) -> ListId {
+  if as_headroom { headroom_list(class_of(span)) } else { class_of(span) }
+}
+
 // Where a chunk can have `span` bytes: at an offset in the gap that starts at `gap`. To find that
 // gap, a search passed over `passed` that were too small.
 pub data Place { gap: Offset, at: Offset, span: Span, passed: Int = 0 }
@@ -96,7 +100,13 @@ pub fn Gaps.reserve(edit self, edit region: [u8], span: Span) -> Offset? {
 
 // Reserves the first `span` bytes of a gap. The rest follows the chunk, so if that's then trimmed,
 // the free space is in no more pieces than it was.
-inline fn Gaps.cut(edit self, edit region: [u8], at: Offset, span: Span) {
+inline fn Gaps.cut(
+  edit self,
+  edit region: [u8],
+  at: Offset,
+  span: Span,
+  rest_is_headroom: Bool = false,
+) {
   proved require @is_valid(region) and @free.has(at)
   proved require grain <= span <= @free[at] and span % grain == 0
   claim @is_valid(region) and @count_besides(at) == (old @free).size() - 1
@@ -106,15 +116,15 @@ inline fn Gaps.cut(edit self, edit region: [u8], at: Offset, span: Span) {
 
   proof chunk_facts(self, region, at)
   proof covered_without(@free, at)
+  proof covered_with(@free.without(at), at + span, @free[at] - span)
   spec was = self
   spec before = region
   gap_span = span_at(region, at)
-  @remove(edit region, at, gap_span)
-
   end = at + span
   if span < gap_span {
-    proof covered_with(@free, end, gap_span - span)
-    @add(edit region, end, gap_span - span, as_headroom: false)
+    @shift(edit region, at, gap_span, end, gap_span - span, rest_is_headroom)
+  } else {
+    @remove(edit region, at, gap_span)
   }
 
   spec cut = region
@@ -123,11 +133,19 @@ inline fn Gaps.cut(edit self, edit region: [u8], at: Offset, span: Span) {
   }
 
   prove word(region, at + gap_span) == word(before, at + gap_span)
+  prove if was.used.get(at + gap_span) is some(next_span) {
+    word(region, at + gap_span) == next_span + follows_gap and next_span % grain == 0
+  }
+
   if span == gap_span and end < region.size {
     store(edit region, end, with_follows_gap(load(region, end), false))
   }
 
   store(edit region, at, span)
+  prove if was.used.get(at + gap_span) is some(next_span) {
+    word(region, at + gap_span) == next_span + if span == gap_span { 0 } else { follows_gap }
+  }
+
   proof links_stay(self, cut, region)
   @free_bytes -= span
   prove not @used.has(at)
@@ -161,6 +179,13 @@ pub fn Gaps.release(edit self, edit region: [u8], at: Offset, as_headroom: Bool 
     if has_flag(region, end, is_gap) {
       span_after = span_at(region, end)
       proof covered_without(@free, end)
+      if not has_flag(region, at, follows_gap) {
+        proof covered_with(@free.without(end), at, span + span_after)
+        @shift(edit region, end, span_after, at, span + span_after, as_headroom)
+        proof merging_is_valid(was, before, self, region, at, at, end + span_after)
+        return
+      }
+
       @remove(edit region, end, span_after)
       end += span_after
     } else {
@@ -191,7 +216,7 @@ pub fn Gaps.release(edit self, edit region: [u8], at: Offset, as_headroom: Bool 
 // Returns where a chunk could have `span` bytes, which is where it is or else in a gap. Returns
 // none if no stretch between the other chunks is large enough.
 // The region is a List because a thorough test takes a slice for outside input, and damages it.
-pub fn Gaps.find_room(self, region: List<u8>, at: Offset, span: Span) -> Place? {
+pub inline fn Gaps.find_room(self, region: List<u8>, at: Offset, span: Span) -> Place? {
   proved require @is_valid(region) and @used.has(at) and span >= grain and span % grain == 0
   claim if result is some(to) {
     @has_room(region, at, to.at, span) and (to.at == at or @can_move(at, to.gap, to.at))
@@ -317,20 +342,27 @@ fn Gaps.move_to_gap(edit self, edit region: [u8], at: Offset, gap: Offset) {
   @trim(edit region, gap, span, as_headroom: true)
 }
 
-// Adds to a chunk the whole of the gap that follows it.
-pub fn Gaps.extend(edit self, edit region: [u8], at: Offset) {
-  proved require @is_valid(region) and @used.has(at) and @free.has(at + @used[at])
-  claim @is_valid(region) and is_with_chunk(@used, old @used, at, (old self).end_of_room(at) - at)
+// Grows a chunk to `span` bytes, from the gap that follows it.
+pub fn Gaps.extend(edit self, edit region: [u8], at: Offset, span: Span, keeps_headroom: Bool) {
+  proved require @is_valid(region) and @used.has(at)
+  proved require @used[at] < span <= @end_of_room(at) - at and span % grain == 0
+  claim @is_valid(region) and is_with_chunk(@used, old @used, at, span)
   claim keeps_contents(old @used, old region, region)
 
+  proof chunk_facts(self, region, at)
   gap = at + span_at(region, at)
-  proof chunk_facts(self, region, gap)
-  @cut(edit region, gap, span_at(region, gap))
+  @cut(edit region, gap, at + span - gap, keeps_headroom)
   @join(edit region, at, gap)
 }
 
 // Keeps the first `span` bytes of a chunk, and turns the rest into free space.
-pub fn Gaps.trim(edit self, edit region: [u8], at: Offset, span: Span, as_headroom: Bool = false) {
+pub inline fn Gaps.trim(
+  edit self,
+  edit region: [u8],
+  at: Offset,
+  span: Span,
+  as_headroom: Bool = false,
+) {
   proved require @is_valid(region) and @used.has(at)
   proved require grain <= span <= @used[at] and span % grain == 0
   claim @is_valid(region) and is_with_chunk(@used, old @used, at, span)
@@ -367,7 +399,7 @@ fn Gaps.join(edit self, edit region: [u8], first: Offset, second: Offset) {
 }
 
 // Makes two reserved chunks of one. The first has `span` bytes.
-fn Gaps.split(edit self, edit region: [u8], at: Offset, span: Span) {
+inline fn Gaps.split(edit self, edit region: [u8], at: Offset, span: Span) {
   proved require @is_valid(region) and @used.has(at)
   proved require grain <= span < @used[at] and span % grain == 0
   claim @is_valid(region) and not (old @used).has(at + span) and at + span < region.size
@@ -433,7 +465,7 @@ fn with_follows_gap(tag: Span, is_set: Bool) -> Span {
   if is_set { u32(tag) | follows_gap } else { u32(tag) & ~follows_gap }
 }
 
-fn Gaps.find(self, region: [u8], span: Span) -> Place? {
+inline fn Gaps.find(self, region: [u8], span: Span) -> Place? {
   proved require @is_valid(region) and span >= grain and span % grain == 0
   claim terminates
   claim if result is some(place) {
@@ -579,7 +611,7 @@ fn Gaps.find_roomy(self, region: [u8], span: Span) -> Offset? {
 }
 
 // Returns the first list that has a gap, of those for this class or a larger one.
-fn Gaps.first_filled_from(self, class: Int) -> ListId? {
+inline fn Gaps.first_filled_from(self, class: Int) -> ListId? {
   proved require 0 <= class <= class_count and @marks_filled_lists()
   claim if result is some(found) { class_of_list(found) >= class and @heads[found] != nowhere }
   claim if result is none {
@@ -628,6 +660,58 @@ fn Gaps.resize(edit self, edit region: [u8], gap: Offset, span: Span, new_span: 
   }
 }
 
+// Replaces a gap with one that starts elsewhere. A large gap usually stays first in the same list,
+// and then no bit has to change.
+inline fn Gaps.shift(
+  edit self,
+  edit region: [u8],
+  gap: Offset,
+  span: Span,
+  new_gap: Offset,
+  new_span: Span,
+  as_headroom: Bool,
+) {
+  proved require @lists_agree(region) and @free.get(gap) == span
+  proved require not @free.has(new_gap) and fits(region, new_gap, new_span)
+  claim @lists_agree(region) and is_marked(region, new_gap, new_span)
+  claim identical(@free, (old @free).without(gap).with_entry(new_gap, new_span))
+  claim every at: Int {
+    if at != new_gap and at != new_gap + new_span - footer_size {
+      is_kept_or_link(@free, old region, region, at)
+    }
+  }
+
+  list = list_for(new_span, as_headroom)
+  if @heads[list] != gap {
+    @remove(edit region, gap, span)
+    @add(edit region, new_gap, new_span, as_headroom)
+    return
+  }
+
+  spec was = self
+  spec before = region
+  prove @lists.starts_well(list) and @lists.links_well(gap) and @lists.link(gap).newer == nowhere
+  next = load(region, gap + next_field)
+  prove next == @lists.link(gap).older and (next == nowhere or @free.has(next))
+  write_first(edit region, new_gap, new_span, as_headroom, next)
+  @heads[list] = u32(new_gap)
+  @free = proof_only(@free.without(gap).with_entry(new_gap, new_span))
+  @lists = proof_only(@lists.without(gap).with_newest(new_gap, list))
+  proof shifting_is_valid(was, before, self, region, list, new_gap, new_span)
+}
+
+// Writes a gap that's first in its list, and comes before `next`.
+inline fn write_first(edit region: [u8], gap: Offset, span: Span, as_headroom: Bool, next: Offset) {
+  proved require fits(region, gap, span) and (next == nowhere or fits(region, next, grain))
+  proved require next != gap
+  claim is_marked(region, gap, span) and is_written_first(old region, region, gap, span, next)
+
+  mark_gap(edit region, gap, span, as_headroom)
+  store(edit region, gap + next_field, next)
+  store(edit region, gap + previous_field, nowhere)
+  if next != nowhere { store(edit region, next + previous_field, gap) }
+}
+
 fn mark_gap(edit region: [u8], gap: Offset, span: Span, as_headroom: Bool) {
   proved require fits(region, gap, span)
   claim is_marked(region, gap, span)
@@ -651,13 +735,8 @@ fn Gaps.add(edit self, edit region: [u8], gap: Offset, span: Span, as_headroom: 
     }
   }
 
-  list: ListId = if as_headroom { headroom_list(class_of(span)) } else { class_of(span) }
-  next: Offset = @heads[list]
-  mark_gap(edit region, gap, span, as_headroom)
-  store(edit region, gap + next_field, next)
-  store(edit region, gap + previous_field, nowhere)
-  if next != nowhere { store(edit region, next + previous_field, gap) }
-
+  list = list_for(span, as_headroom)
+  write_first(edit region, gap, span, as_headroom, next: @heads[list])
   @set_head(list, gap)
   proof chains.joining_is_valid(@lists, gap, list)
   @free = proof_only(@free.with_entry(gap, span))

@@ -61,8 +61,9 @@ test "an extended chunk takes the gap after it, and still merges with the one be
   gaps.release(edit region, first)
   region[at + 4..at + 32].fill(7)
 
-  gaps.extend(edit region, at)
-  expect gaps.free_bytes == 32 and region[at + 4..at + 32] == [7; 28]
+  span = each(48, 64)
+  gaps.extend(edit region, at, span, keeps_headroom: false)
+  expect gaps.free_bytes == 96 - span and region[at + 4..at + 32] == [7; 28]
   gaps.release(edit region, at)
   expect gaps.reserve(edit region, 96) == 0
 }

@@ -101,7 +101,7 @@ pub fn create(edit region: [u8], at: Offset, serial: u64, size: Span, label: Str
 }
 
 // Changes a block, in a chunk that has room for it both before and after.
-pub fn reshape(edit region: [u8], at: Offset, change: Change) {
+pub inline fn reshape(edit region: [u8], at: Offset, change: Change) {
   spec body = body_at(old region, at).reshaped(change)
   spec end = at + header_size + body.bytes.size + body.label.size
 

@@ -675,18 +675,22 @@ pub fn View.parent(self) -> Block? {
 }
 
 fn View.describe(self, edit out: Text) {
-  out.add(printed_label(@label()))
+  add_label(edit out, @label())
   out.add(": {@own()} own, {@total()} total")
   if @limit() is some(limit) { out.add(", limit {limit}") }
 }
 
 // A label may come from a peer, who mustn't be able to add lines, change a line's depth or imitate
 // its numbers. So a label ends at the line's first colon, or else at a closing quote.
-fn printed_label(label: Str) -> Text {
-  if label.is_empty() { return "(block)" }
-  if can_be_bare(label) { return label }
-  escaped = printf.replace_control_chars(label).replace(`\`, `\\`).replace(`"`, `\"`)
-  "\"{escaped}\""
+fn add_label(edit out: Text, label: Str) {
+  if label.is_empty() {
+    out.add("(block)")
+  } else if can_be_bare(label) {
+    out.add(label)
+  } else {
+    escaped = printf.replace_control_chars(label).replace(`\`, `\\`).replace(`"`, `\"`)
+    out.add("\"{escaped}\"")
+  }
 }
 
 // Too many characters look like a blank or a colon to list them, so only ASCII is trusted.

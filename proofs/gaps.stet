@@ -331,6 +331,52 @@ proof fn splitting_is_valid(
   claim keeps_contents(now.used, before, after)
 }
 
+// The gap is linked ahead of `next`, and nothing else has changed but its tag and footer.
+spec fn is_written_first(before: [u8], after: [u8], gap: Offset, span: Span, next: Offset) -> Bool {
+  word(after, gap + next_field) == next
+    and word(after, gap + previous_field) == nowhere
+    and (next == nowhere or word(after, next + previous_field) == gap)
+    and every at: Int {
+      at % 4 != 0
+        or word(after, at) == word(before, at)
+        or gap <= at <= gap + previous_field
+        or at == gap + span - footer_size
+        or (next != nowhere and at == next + previous_field)
+    }
+}
+
+// A new gap has taken the place of a list's first.
+proof fn shifting_is_valid(
+  was: Gaps,
+  before: [u8],
+  now: Gaps,
+  after: [u8],
+  list: ListId,
+  gap: Offset,
+  span: Span,
+) {
+  spec first = was.lists.newest(list)
+
+  require was.lists_agree(before), was.free.has(first), not was.free.has(gap)
+  require after.size == before.size, fits(before, gap, span)
+  require list == class_of(span) or list == headroom_list(class_of(span))
+  require is_written_first(before, after, gap, span, was.lists.link(first).older)
+  require now.filled_lists == was.filled_lists, now.filled_words == was.filled_words
+  require every other in 0..list_count {
+    now.heads[other] == if other == list { gap } else { Int(was.heads[other]) }
+  }
+
+  require identical(now.free, was.free.without(first).with_entry(gap, span))
+  require now.lists == was.lists.without(first).with_newest(gap, list)
+
+  claim now.lists_agree(after)
+
+  prove was.lists.starts_well(list) and was.lists.links_well(first)
+  chains.leaving_is_valid(was.lists, first)
+  chains.joining_is_valid(was.lists.without(first), gap, list)
+  prove now.marks_filled_lists()
+}
+
 // The same gaps are there, though their lists may be in another order.
 spec fn Gaps.has_gaps_of(self, was: Gaps) -> Bool {
   @free.size() == was.free.size() and every at: Offset { @free.get(at) == was.free.get(at) }
