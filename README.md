@@ -125,12 +125,12 @@ A call that can't be done fails with a `Refusal`: `:over_limit(block)`, `:own_an
   its size are then searched one by one, which can happen in a fragmented heap that's mostly free.
   **One call may search them all, and so may each refusal.** But a run of accepted calls for one
   size isn't slowed again and again by the same gaps that are too small.
-- A block grows where it is if it can. If it has to move, and its own bytes less than double, it's
-  left *headroom*: a gap after it of up to twice its size. That's still free, but an allocation only
-  takes it if no other gap is clearly large enough. So **growing in small steps seldom copies a
-  block,** about once each time that it doubles, however many grow, in any order, and among other
-  allocations. Growing 2,000 buffers in turn to 1 MiB, 1,024 bytes at a time, took 3 seconds and 5
-  moves each.
+- A block grows where it is if it can. If a resize has to move it, and its own bytes less than
+  double, it's left *headroom*: a gap after it of up to twice its size. That's still free, but an
+  allocation only takes it if no other gap is clearly large enough. So **growing in small steps
+  seldom copies a block,** about once each time that it doubles, however many grow, in any order,
+  and among other allocations. Growing 2,000 buffers in turn to 1 MiB, 1,024 bytes at a time, took
+  3 seconds and 5 moves each.
 - That stops being true when the heap is so full, or so fragmented, that no gap is twice the block's
   size, or that allocations have to take headroom. At worst, every step then copies the block. A
   step that doubles or halves a block's own bytes also gives up its headroom.

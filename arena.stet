@@ -173,7 +173,7 @@ inline fn Arena.reshape(edit self, at: Offset, change: Change) -> Offset? {
   spec was = self
   span = try Span.of(header.span_after(@region, at, change))
   prove span == wanted
-  place = try @gaps.find_room(@region, at, span)
+  place = try @gaps.find_room(@region, at, span, may_grow_again: change is :resize(_))
   to = place.at
   if to != at { @relocate(at, place) }
   spec placed = self

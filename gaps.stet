@@ -41,9 +41,14 @@ fn list_for(span: Span, as_headroom: Bool) -> ListId {
   if as_headroom { headroom_list(class_of(span)) } else { class_of(span) }
 }
 
-// Where a chunk can have `span` bytes: at an offset in the gap that starts at `gap`. To find that
-// gap, a search passed over `passed` that were too small.
-pub data Place { gap: Offset, at: Offset, span: Span, passed: Int = 0 }
+// Where a chunk can have `span` bytes.
+pub data Place {
+  gap: Offset,  // The start of the gap that `at` is in.
+  at: Offset,
+  span: Span,
+  passed: Int = 0,  // How many gaps the search for this one passed over, as too small.
+  has_headroom: Bool = false,
+}
 
 pub type Gaps {
   heads: [u32; list_count],
@@ -216,7 +221,13 @@ pub fn Gaps.release(edit self, edit region: [u8], at: Offset, as_headroom: Bool 
 // Returns where a chunk could have `span` bytes, which is where it is or else in a gap. Returns
 // none if no stretch between the other chunks is large enough.
 // The region is a List because a thorough test takes a slice for outside input, and damages it.
-pub inline fn Gaps.find_room(self, region: List<u8>, at: Offset, span: Span) -> Place? {
+pub inline fn Gaps.find_room(
+  self,
+  region: List<u8>,
+  at: Offset,
+  span: Span,
+  may_grow_again: Bool = true,
+) -> Place? {
   proved require @is_valid(region) and @used.has(at) and span >= grain and span % grain == 0
   claim if result is some(to) {
     @has_room(region, at, to.at, span) and (to.at == at or @can_move(at, to.gap, to.at))
@@ -231,7 +242,7 @@ pub inline fn Gaps.find_room(self, region: List<u8>, at: Offset, span: Span) -> 
   room = @room_at(region, at)
   if room >= span { return Place { gap: nowhere, at, span } }
 
-  is_small = is_small_step(span_at(region, at), span)
+  has_headroom = may_grow_again and is_small_step(span_at(region, at), span)
   roomy = @find_roomy(region, span)
   if has_flag(region, at, follows_gap) {
     before = at - load(region, at - footer_size)
@@ -240,7 +251,8 @@ pub inline fn Gaps.find_room(self, region: List<u8>, at: Offset, span: Span) -> 
       proof if roomy is some(gap) { chunk_facts(self, region, gap) }
       proof chunk_facts(self, region, before)
       prove span <= stretch and @has_room(region, at, before, stretch)
-      return Place { gap: before, at: offset_in(region, before, stretch, span, is_small), span }
+      to = offset_in(region, before, stretch, span, has_headroom)
+      return Place { gap: before, at: to, span, has_headroom }
     }
   }
 
@@ -253,19 +265,20 @@ pub inline fn Gaps.find_room(self, region: List<u8>, at: Offset, span: Span) -> 
   found = if roomy is some(gap) { Place { gap, at: gap, span } } else { try @find(region, span) }
   proof chunk_facts(self, region, found.gap)
   prove @has_room(region, at, found.gap, @free[found.gap])
-  Place { ..found, at: offset_in(region, found.gap, span_at(region, found.gap), span, is_small) }
+  to = offset_in(region, found.gap, span_at(region, found.gap), span, has_headroom)
+  Place { ..found, at: to, has_headroom }
 }
 
-// Places a growing chunk in the `stretch` bytes from a gap's start. One that grows by a small step
+// Places a growing chunk in the `stretch` bytes from a gap's start. One that's to have headroom
 // goes toward their end, so that new chunks can have their start without getting in its way. If the
 // gap is another chunk's headroom, the two share what's left over.
-fn offset_in(region: [u8], gap: Offset, stretch: Span, span: Span, is_small: Bool) -> Offset {
+fn offset_in(region: [u8], gap: Offset, stretch: Span, span: Span, has_headroom: Bool) -> Offset {
   proved require gap + 4 <= region.size and span <= stretch and gap + stretch <= spans.max_span
   proved require span % grain == 0 and stretch % grain == 0
   claim gap <= result <= gap + stretch - span and (result - gap) % grain == 0
 
   is_shared = has_flag(region, gap, is_headroom)
-  if not is_small and not is_shared { return gap }
+  if not has_headroom and not is_shared { return gap }
 
   // It gets more than `find_roomy` asks for, so that if it shrinks, the next one can use the gap.
   left_over = stretch - span
@@ -304,14 +317,14 @@ pub fn Gaps.move(edit self, edit region: [u8], at: Offset, to: Place) {
   if to.at > to.gap { @cut(edit region, to.gap, to.at - to.gap) }
   prove words.were_copied(before, region, at + tag_size, at + tag_size, size)
   proof chunk_facts(self, region, at)
-  @move_to_gap(edit region, at, to.at)
+  @move_to_gap(edit region, at, to.at, to.has_headroom)
   prove words.were_copied(before, region, at + tag_size, to.at + tag_size, size)
   if to.at > to.gap { @release(edit region, to.gap, was_headroom) }
 }
 
-// Moves a chunk to the start of a gap, the rest of which becomes its headroom. The gap has to be
-// large enough, unless it's the one just before the chunk.
-fn Gaps.move_to_gap(edit self, edit region: [u8], at: Offset, gap: Offset) {
+// Moves a chunk to the start of a gap. That has to be large enough, unless it's the one just
+// before the chunk.
+fn Gaps.move_to_gap(edit self, edit region: [u8], at: Offset, gap: Offset, has_headroom: Bool) {
   spec others = (old @used).without(at)
 
   proved require @is_valid(region) and @used.has(at) and @can_move(at, gap, gap)
@@ -339,7 +352,7 @@ fn Gaps.move_to_gap(edit self, edit region: [u8], at: Offset, gap: Offset) {
   words.copy_within(edit region, at + tag_size, gap + tag_size, span - tag_size)
   proof chunk_was_written(self, taken, region, gap)
   if not is_neighbor { @release(edit region, at) }
-  @trim(edit region, gap, span, as_headroom: true)
+  @trim(edit region, gap, span, as_headroom: has_headroom)
 }
 
 // Grows a chunk to `span` bytes, from the gap that follows it.

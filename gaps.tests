@@ -112,7 +112,8 @@ test "a chunk that grows by a small step goes to a gap's end, and shares any tha
   (is_shared, gap_span, to) =
     each((false, 512, 784), (true, 512, 784), (false, 144, 880), (true, 144, 912))
   gaps.trim(edit region, neighbor, 960 - gap_span, as_headroom: is_shared)
-  expect gaps.find_room(region, at, 80) == Place { gap: 1024 - gap_span, at: to, span: 80 }
+  expect gaps.find_room(region, at, 80)
+    == Place { gap: 1024 - gap_span, at: to, span: 80, has_headroom: true }
 }
 
 test "headroom is reserved last, from the largest, and is still headroom once it has grown" {

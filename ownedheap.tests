@@ -775,6 +775,13 @@ test "a label can fill the region's last bytes, and a shorter one frees them" {
   }
 }
 
+test "blocks that move to be renamed aren't spread out, as growing buffers are" {
+  var heap = OwnedHeap.new(1 << 20), blocks = List<Block>()
+  for _ in 0..1000 { blocks.push(heap.allocate(heap.root, 64, "connection")) }
+  for block in blocks { _ = heap.rename(block, "peer ada@example.org") }
+  expect heap.allocate(heap.root, (1 << 20) - 64 - 1000 * (128 + 144) - 48) succeeds
+}
+
 test "freeing by the handle from before a rename doesn't say that the block is gone" {
   var heap = OwnedHeap.new(1024), blocks = List<Block>()
   for _ in 0..5 { blocks.push(heap.allocate(heap.root, 144)) }
