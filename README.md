@@ -203,7 +203,7 @@ proved of the real headers and free lists, down to the region's bytes.
 - A handle from another heap with the same id can't corrupt this one, but is easily taken for one
   of its blocks.
 - Running out of memory, in `new` or `tree`, isn't covered. Nor is how long a call takes.
-- `stet add` reports 4 calls of `panic`, and 10 loops that may not terminate, since it doesn't use
+- `stet add` reports 4 calls of `panic`, and 9 loops that may not terminate, since it doesn't use
   the claims. Three of those panics are never reached, and the fourth is the exception above. To
   have your own release prove that the loops end, write `claim terminates` on your function.
   `must terminate` doesn't use the claims either, and so rejects the package.

@@ -521,18 +521,17 @@ fn Gaps.search(self, region: [u8], span: Span) -> Place? {
 
   var ordinary: Offset = @heads[class_of(span)]
   var headroom: Offset = @heads[headroom_list(class_of(span))]
-  var passed = 0
   spec var unseen = SpecSet<Offset>.of(range_list(0, 1 << 32))
-  while ordinary != nowhere or headroom != nowhere {
+  for passed in 0..1 << 32 {
     invariant @is_searched_to(class, ordinary, span)
     invariant @is_searched_to(headroom_list(class), headroom, span)
 
-    // Each pass comes to a gap that hasn't been seen, so the search ends, and its count fits.
+    // Each pass comes to a gap that hasn't been seen, so the lists end before the count does.
     invariant @has_rest_in(unseen, class, ordinary)
     invariant @has_rest_in(unseen, headroom_list(class), headroom)
-    invariant 0 <= passed and passed + unseen.size() <= 1 << 32
-    decreases unseen.size()
+    invariant passed + unseen.size() <= 1 << 32
 
+    if ordinary == nowhere and headroom == nowhere { break }
     spec unseen = unseen.without(if ordinary != nowhere { ordinary } else { headroom })
     proof search_goes_on(self, region, class, ordinary, span)
     if ordinary != nowhere {
@@ -551,8 +550,6 @@ fn Gaps.search(self, region: [u8], span: Span) -> Place? {
 
       headroom = load(region, headroom + next_field)
     }
-
-    passed += 1
   }
 
   none
