@@ -1,10 +1,9 @@
 # Notes
 
 ## Open question
-Should a longer label be refused when it doesn't fit? The ticket for `rename` lists only the checks
-of its arguments. But a label is part of a block's own bytes, so always accepting one would break
-rule 2, 4 or 9. For now a rename grows a block just as a resize does: it may be refused with
-`:over_limit` or `:no_room`, and it may move the block and replace its handle.
+Should a tree also hide right-to-left letters? A label in Hebrew or Arabic is quoted and printed as
+it is, as the ticket says, so the text keeps rule 15. But a screen that reorders such text may draw
+the closing quote and the first number on the label's left.
 
 ## Rules that must always hold
 1. No block ever becomes its own ancestor.
@@ -46,9 +45,11 @@ rule 2, 4 or 9. For now a rename grows a block just as a resize does: it may be 
 - A block only moves when it's resized or renamed, its own bytes grow, and the gap after it is too
   small. It then gets a new handle, and the old one is dead for good.
 - The room that a growing block is left to grow into is free. It counts toward no total or limit,
-  and any block may have it rather than be refused.
+  and any block may have it rather than be refused. A rename leaves no such room.
 - A resize or a rename checks only its growth against the limits, starting with the block's own. If
   the block's own bytes don't grow, it's never refused for a limit or for room.
+- A label is part of its block's own bytes, so a longer one that doesn't fit is refused, and one
+  that fits may move its block.
 - A resized block keeps its label, limit, parent, children and place among its siblings. Its new
   bytes are zeros, and space that it gives up is free at once. The same size changes nothing.
 - A renamed block keeps its size, bytes, limit, parent, children and place among its siblings. Space

@@ -180,13 +180,15 @@ proved of the real headers and free lists, down to the region's bytes.
   total and limit.
 - `free_bytes` is the region's size, less what the blocks take of it.
 
-**Handles and bytes** (proved.stet)
+**Handles, bytes and gaps** (proved.stet)
 - A freed block's handle stays dead, whatever is called or written afterward. So does one that a
   resize or a rename has replaced.
 - What you write by `bytes` is read back, and changes no other block.
 - Until a block is freed, its label is the last one that was accepted for it, whatever is called or
   written afterward.
 - A rename changes no block's bytes, and no other block's label.
+- Allocating a block, and then at once resizing it to no larger a size, leaves the free space in no
+  more pieces than before. If that's all that you do to a new heap, it stays in one piece.
 
 **Running**
 - `allocate`, `resize`, `rename`, `transfer`, `set_limit`, `free`, `free_children`, `walk` and
@@ -218,15 +220,18 @@ These are checked after each of thousands of random calls, against a plain model
 The model also checks the proved rules about one heap, in case a claim is wrong, and examples give
 each call another heap's handles.
 
-Examples check the text of `tree`, and generated labels try to change a line's depth. gaps.tests
-puts a gap in every size class, and reserves random chunks in the largest region. test/large.stet
-frees a chain two million deep, and slow/importer.sh releases a program that has added the package.
-`stet test --scripts` doesn't run that one, so run it from this folder after a change.
+Examples check the text of `tree`, and generated labels try to change a line's depth and to imitate
+its numbers. gaps.tests puts a gap in every size class, and reserves random chunks in the largest
+region. test/large.stet frees a chain two million deep, and slow/importer.sh releases a program that
+has added the package. `stet test --scripts` doesn't run that one, so run it from this folder after
+a change.
 
-What a resize or a rename costs, when a growing block moves, and how a tree prints a new label are
-only tested. An example counts a block's moves among many tight gaps. test/large.stet times one
-buffer that grows in small steps, and resizes and renames at the top of its chain. No test times
-many buffers that grow in turn, and those can be copied at nearly every step (see REVIEWS.md).
+What a call costs, when a growing block moves, and how a tree prints a new label are only tested.
+- Generated tests count the moves of buffers that grow in any order, among other calls.
+  test/growing.stet counts them for thousands of large ones.
+- test/refilling.stet times runs of allocations and resizes among gaps that are just too small.
+- test/large.stet times one buffer that grows in small steps, and resizes and renames at the top of
+  its chain.
 
 ## Changing it
 The proofs rest on two models that are never compiled. tree.stet says who owns whom, and
