@@ -147,16 +147,10 @@ inline fn Gaps.cut(
   }
 
   store(edit region, at, span)
-  prove if was.used.get(at + gap_span) is some(next_span) {
-    word(region, at + gap_span) == next_span + if span == gap_span { 0 } else { follows_gap }
-  }
-
   proof links_stay(self, cut, region)
   @free_bytes -= span
-  prove not @used.has(at)
   @used = proof_only(@used.with_entry(at, span))
   proof cutting_is_valid(was, before, self, region, at, span)
-  prove @lists_agree(region)
 }
 
 // Turns a chunk that `reserve` returned into free space. If there's a gap before it, that grows,
@@ -307,18 +301,13 @@ pub fn Gaps.move(edit self, edit region: [u8], at: Offset, to: Place) {
     (old @used)[at] - tag_size,
   )
 
-  spec before = region
-  spec size = @used[at] - tag_size
   if to.passed > 0 { @bring_forward(edit region, to) }
-  proof chunk_facts(self, region, to.gap)
   was_headroom = has_flag(region, to.gap, is_headroom)
 
   // The part of the gap that's before the place is reserved meanwhile.
   if to.at > to.gap { @cut(edit region, to.gap, to.at - to.gap) }
-  prove words.were_copied(before, region, at + tag_size, at + tag_size, size)
   proof chunk_facts(self, region, at)
   @move_to_gap(edit region, at, to.at, to.has_headroom)
-  prove words.were_copied(before, region, at + tag_size, to.at + tag_size, size)
   if to.at > to.gap { @release(edit region, to.gap, was_headroom) }
 }
 
@@ -563,13 +552,8 @@ fn Gaps.bring_forward(edit self, edit region: [u8], place: Place) {
   claim @is_valid(region) and @has_gaps_of(old self)
   claim keeps_contents(@used, old region, region)
 
-  spec was = self
-  spec before = region
   var next: Offset = @next_in_list(region, place.gap)
   for _ in 0..place.passed {
-    invariant @is_valid(region) and @has_gaps_of(was) and keeps_contents(@used, before, region)
-    invariant next == nowhere or @free.has(next)
-
     if next == nowhere { return }
     gap = next
     next = @next_in_list(region, gap)

@@ -113,6 +113,7 @@ pub fn only_allocate_and_shrink(capacity: Capacity, requests: [Request]) -> Owne
 
   var heap = OwnedHeap.new(capacity)
   for request in requests {
+    // It's true after every request, and not just the last.
     invariant heap.gap_count() <= 1
 
     allocate_then_shrink(edit heap, request) catch _ {}

@@ -429,7 +429,6 @@ proof fn search_goes_on(gaps: Gaps, region: [u8], list: ListId, gap: Offset, spa
 
   if gap != nowhere {
     prove gaps.lists.links_well(gap) and next == gaps.lists.link(gap).older
-    chunk_facts(gaps, region, gap)
   }
 }
 
