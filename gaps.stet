@@ -1,5 +1,5 @@
-// The region's free space, kept in one list for each size class, much as in TLSF. Two gaps are
-// never neighbors, since they're merged as soon as they touch.
+// The region's free space, kept in lists by size class, much as in TLSF. Two gaps are never
+// neighbors, since they're merged as soon as they touch.
 //
 // Every chunk starts with a 32-bit tag, which is its span with two flags in the low bits. A gap
 // also has the links of its list, and ends with its span, so that the next chunk can find it:
@@ -43,7 +43,7 @@ fn list_for(span: Span, as_headroom: Bool) -> ListId {
 
 // Where a chunk can have `span` bytes.
 pub data Place {
-  gap: Offset,  // The start of the gap that `at` is in.
+  gap: Offset,  // The start of the gap that `at` is in, or `nowhere` if the chunk stays put.
   at: Offset,
   span: Span,
   passed: Int = 0,  // How many gaps the search for this one passed over, as too small.
