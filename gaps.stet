@@ -204,6 +204,13 @@ pub fn Gaps.release(edit self, edit region: [u8], at: Offset, as_headroom: Bool 
     start = at - span_before
     proof chunk_facts(was, before, start)
     @resize(edit region, start, span_before, end - start)
+
+    // Without these steps, the proof needs a much longer search.
+    prove if was.used.get(end) is some(next_span) { word(region, end) == next_span + follows_gap }
+    prove every place: Int {
+      start <= place <= end or is_kept_or_link(was.free, before, region, place)
+    }
+
     proof merging_is_valid(was, before, self, region, at, start, end)
   } else {
     proof covered_with(@free, at, end - at)
