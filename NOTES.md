@@ -1,10 +1,5 @@
 # Notes
 
-## Open question
-Should a tree also hide right-to-left letters? A label in Hebrew or Arabic is quoted and printed as
-it is, as the ticket says, so the text keeps rule 15. But a screen that reorders such text may draw
-the closing quote and the first number on the label's left.
-
 ## Rules that must always hold
 1. No block ever becomes its own ancestor.
 2. A branch never takes more of the region than its limit, whatever its blocks' sizes and labels.

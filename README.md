@@ -113,6 +113,7 @@ A call that can't be done fails with a `Refusal`: `:over_limit(block)`, `:own_an
   from space to `~`, and has no colon. Any other is put in quotes, with a backslash before each `"`
   or `\` in it. An empty label is `(block)`, and a control character is U+FFFD. `view` gives a label
   as it was set.
+- A tree prints right-to-left letters as they are, in quotes, and a screen may reorder such a line.
 - A block never moves, except when it's resized or renamed.
 - **If your program has several heaps, give each its own id,** from 0 to 4,294,967,295. It's 0 if
   left out. A handle from a heap with a different id is refused with `:other_heap`, before any other
@@ -134,6 +135,8 @@ A call that can't be done fails with a `Refusal`: `:over_limit(block)`, `:own_an
 - That stops being true when the heap is so full, or so fragmented, that no gap is twice the block's
   size, or that allocations have to take headroom. At worst, every step then copies the block. A
   step that doubles or halves a block's own bytes also gives up its headroom.
+- Buffers that grow side by side can be refused for room well before the heap is full. With 100 to
+  10,000 of them, in heaps of 12 to 64 MiB, the first refusals came at 54% to 87% full.
 
 In bench/main.stet, among 1,000 connections, allocating and freeing a block took about 70 ns, and a
 transfer 16 ns. A chain 89 million deep, which fills the largest region, was freed in 2 seconds.
