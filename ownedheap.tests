@@ -87,6 +87,23 @@ test "the root can be emptied, but not freed" {
   expect heap.free_bytes() == 1024 - min_capacity
 }
 
+test "a block whose children are freed keeps its bytes and its limit, and has their room again" {
+  var heap = OwnedHeap.new(1 << 20)
+  pool = heap.allocate(heap.root, 3, "pool")
+  heap.bytes(pool).copy_from("ada")
+  heap.set_limit(pool, 256)
+  _ = heap.allocate(pool, 144)
+
+  var reports = List<(Int, Block?)>()
+  heap.free_children(pool, gone => reports.push((gone.own(), gone.parent())))
+  expect reports == [(192, some(pool))]
+  heap.free_children(pool, _ => panic("nothing is left to report"))
+
+  expect heap.bytes(pool) == "ada".bytes and heap.tree(pool) == "pool: 64 own, 64 total, limit 256"
+  expect heap.allocate(pool, 145) fails Refusal.over_limit(pool)
+  expect heap.allocate(pool, 144) succeeds
+}
+
 test "a block that takes a freed one's place gets neither its bytes nor its handle" {
   var heap = OwnedHeap.new(1024)
   secret = heap.allocate(heap.root, 6)
@@ -175,6 +192,32 @@ test "another heap's handle is refused before a freed one" {
 
 expect OwnedHeap.new(1024).root == OwnedHeap.new(1024, 0).root
 expect "{Refusal.other_heap}" == "the block belongs to another heap"
+
+fn refusal_text(call: fn() fails Refusal) -> Text? {
+  call() catch refusal { return "{refusal}" }
+  none
+}
+
+test "an allocation is refused for its parent, then its label, then a limit, and then room" {
+  var heap = OwnedHeap.new(128)
+  (root, freed) = (heap.root, heap.allocate(heap.root, 0))
+  heap.free(freed, _ => {})
+  heap.set_limit(root, 64)
+  (longest, too_long) = ("x".repeat(255), "x".repeat(256))
+
+  expect refusal_text(() => { _ = heap.allocate(freed, 1000, too_long) })
+    == "the block has been freed, or its handle was replaced"
+  expect refusal_text(() => { _ = heap.allocate(root, 1000, too_long) })
+    == "a label can't be longer than 255 bytes"
+  expect refusal_text(() => { _ = heap.allocate(root, 1000, longest) })
+    == "a branch would hold more than its limit"
+
+  heap.set_limit(root, none)
+  expect refusal_text(() => { _ = heap.allocate(root, 1000, longest) })
+    == "no gap in the heap is large enough"
+  expect refusal_text(() => heap.transfer(root, root))
+    == "a block can't be moved into its own branch"
+}
 
 test "a limit covers the whole branch, up to its last byte" {
   var heap = OwnedHeap.new(1024)
@@ -292,6 +335,25 @@ test "a block can move up its own line, but never down it" {
     heap.transfer(line[moved], line[target])
     expect heap.view(line[moved]).parent() == line[target]
   }
+}
+
+test "a block that's transferred to its own parent becomes the newest, even under a full limit" {
+  var heap = OwnedHeap.new(1 << 20)
+  a = heap.allocate(heap.root, 0, "a")
+  for label in ["b", "c"] { _ = heap.allocate(heap.root, 0, label) }
+  heap.set_limit(heap.root, 256)
+
+  heap.transfer(a, heap.root)
+  expect heap.tree(heap.root) == """
+    root: 64 own, 256 total, limit 256
+      b: 64 own, 64 total
+      c: 64 own, 64 total
+      a: 64 own, 64 total
+    """
+
+  var reports = List<Text>()
+  heap.free_children(heap.root, gone => reports.push(gone.label()))
+  expect reports == ["a", "c", "b"]
 }
 
 test "a transfer only has to fit the limits that it comes under" {
@@ -528,6 +590,24 @@ test "a block that comes back to where it was doesn't revive its old handle" {
   third = heap.resize(second, 208)
   expect second.at != first.at and third.at == first.at
   expect_dead(edit heap, each(first, second))
+}
+
+test "a block's headroom goes to an allocation that has nowhere else to go" {
+  var heap = OwnedHeap.new(4096)
+  first = heap.allocate(heap.root, 208)
+  _ = heap.allocate(heap.root, 0)
+  moved = heap.resize(first, 224)
+  expect moved != first and heap.free_bytes() == 3712
+
+  expect heap.allocate(heap.root, 2865) fails :no_room
+  _ = heap.allocate(heap.root, 2864)
+  expect heap.allocate(heap.root, 497) fails :no_room
+  in_headroom = heap.allocate(heap.root, 496)
+  expect in_headroom.at == moved.at + heap.view(moved).own()
+
+  _ = heap.allocate(heap.root, 208)
+  expect heap.free_bytes() == 0
+  expect heap.resize(moved, 225) fails :no_room
 }
 
 test "a block that grows in small steps isn't led from one tight gap to the next" {
@@ -930,6 +1010,10 @@ test "a label is only bare if it's plain ASCII with no colon, and is escaped if 
     (`/a\`, `"/a\\": 64 own, 64 total`),
     ("a\nb", "\"a\u{fffd}b\": 64 own, 64 total"),
     ("a\u{7f}", "\"a\u{fffd}\": 64 own, 64 total"),
+    ("\u{5e9}\u{5dc}\u{5d5}\u{5dd}", "\"\u{5e9}\u{5dc}\u{5d5}\u{5dd}\": 64 own, 64 total"),
+    ("a\u{ff1a}b", "\"a\u{ff1a}b\": 64 own, 64 total"),
+    ("~a", `"~a": 64 own, 64 total`),
+    ("a ", "a : 64 own, 64 total"),
   )
 
   var heap = OwnedHeap.new(1 << 20)
@@ -945,6 +1029,21 @@ test "a very deep tree numbers its levels" {
   tree = heap.tree(heap.root)
   expect tree.lines()[32] == " ".repeat(64) + "link: 64 own, 128 total"
   expect tree.lines()[33] == " ".repeat(64) + "[depth 33] link: 64 own, 64 total"
+}
+
+test "a tree's depths count from the block that's asked for" {
+  var heap = OwnedHeap.new(1 << 20)
+  var chain: List<Block> = [heap.root]
+  for depth in 0..40 { chain.push(heap.allocate(chain[depth], 0, "a:b")) }
+  heap.set_limit(chain[40], 100)
+  (indent, last) = (" ".repeat(64), `"a:b": 64 own, 64 total, limit 100`)
+
+  seventh = heap.tree(chain[7])
+  expect seventh.lines().size == 34 and seventh.lines()[0] == `"a:b": 64 own, 2176 total`
+  expect seventh.lines()[33] == "{indent}[depth 33] {last}"
+
+  eighth = heap.tree(chain[8])
+  expect eighth.lines().size == 33 and eighth.lines()[32] == "{indent}{last}"
 }
 
 // Braille and hieroglyphs have blanks that Unicode counts as a symbol and as letters.
