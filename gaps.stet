@@ -1,5 +1,6 @@
-// The region's free space, kept in lists by size class, much as in TLSF. Two gaps are never
-// neighbors, since they're merged as soon as they touch.
+// The region's free space. This file cuts chunks from gaps and merges them back, and gap_lists.stet
+// keeps the gaps where a search can find them. Two gaps are never neighbors, since they're merged
+// as soon as they touch.
 //
 // Every chunk starts with a 32-bit tag, which is its span with two flags in the low bits. A gap
 // also has the links of its list, and ends with its span, so that the next chunk can find it:
@@ -13,7 +14,7 @@ import ./chains { Chains }
 import ./spans { Class, Offset, Span, class_count, class_of, first_sure_class, grain, nowhere }
 import ./words { load, store, word }
 
-part proofs/gaps
+part gap_lists, proofs/gaps
 
 const is_gap: u32 = 1
 const follows_gap: u32 = 2
@@ -26,20 +27,6 @@ const footer_size = 4
 
 // The span of each chunk of one kind, by its offset.
 pub type Chunks = SpecMap<Offset, Span>
-
-// The ordinary gaps' lists go from the smallest class up, and then headroom's from the largest
-// down. So one search finds the tightest ordinary gap, or else the most headroom, which a chunk is
-// least likely to need all of.
-const list_count = 2 * class_count
-
-type ListId = Int where 0 <= it < list_count
-
-fn headroom_list(class: Class) -> ListId { list_count - 1 - class }
-fn class_of_list(list: ListId) -> Class { min(list, list_count - 1 - list) }
-
-fn list_for(span: Span, as_headroom: Bool) -> ListId {
-  if as_headroom { headroom_list(class_of(span)) } else { class_of(span) }
-}
 
 // Where a chunk can have `span` bytes.
 pub data Place {
@@ -474,245 +461,6 @@ fn with_follows_gap(tag: Span, is_set: Bool) -> Span {
   if is_set { u32(tag) | follows_gap } else { u32(tag) & ~follows_gap }
 }
 
-inline fn Gaps.find(self, region: [u8], span: Span) -> Place? {
-  proved require @is_valid(region) and span >= grain and span % grain == 0
-  claim terminates
-  claim if result is some(place) {
-    @free.has(place.gap) and @free[place.gap] >= span
-  } else {
-    @has_no_gap_of(span)
-  }
-
-  prove every room: Span {
-    if room % grain == 0 {
-      (if class_of(room) >= first_sure_class(span) { room >= span })
-        and (if room >= span { class_of(room) >= class_of(span) })
-    }
-  } by {
-    spans.classes_are_in_order(span, room)
-  }
-
-  prove first_sure_class(span) <= class_of(span) + 1
-
-  if @first_filled_from(first_sure_class(span)) is some(list) {
-    return Place { gap: @heads[list], at: @heads[list], span }
-  }
-
-  // Only the span's own class is left. It's searched, so that nothing that fits is refused.
-  @search(region, span)
-}
-
-// Searches a span's class. Its two lists take turns, or one that had nothing to offer would be
-// searched to its end for each gap that's found in the other.
-fn Gaps.search(self, region: [u8], span: Span) -> Place? {
-  spec class = class_of(span)
-
-  proved require @is_valid(region)
-  claim terminates
-  claim if result is some(place) {
-    @free.has(place.gap) and @free[place.gap] >= span
-  } else {
-    @is_searched_to(class, nowhere, span) and @is_searched_to(headroom_list(class), nowhere, span)
-  }
-
-  var ordinary: Offset = @heads[class_of(span)]
-  var headroom: Offset = @heads[headroom_list(class_of(span))]
-  spec var unseen = SpecSet<Offset>.of(range_list(0, 1 << 32))
-  for passed in 0..1 << 32 {
-    invariant @is_searched_to(class, ordinary, span)
-    invariant @is_searched_to(headroom_list(class), headroom, span)
-
-    // Each pass comes to a gap that hasn't been seen, so the lists end before the count does.
-    invariant @has_rest_in(unseen, class, ordinary)
-    invariant @has_rest_in(unseen, headroom_list(class), headroom)
-    invariant passed + unseen.size() <= 1 << 32
-
-    if ordinary == nowhere and headroom == nowhere { break }
-    spec unseen = unseen.without(if ordinary != nowhere { ordinary } else { headroom })
-    proof search_goes_on(self, region, class, ordinary, span)
-    if ordinary != nowhere {
-      if span_at(region, ordinary) >= span {
-        return Place { gap: ordinary, at: ordinary, span, passed }
-      }
-
-      ordinary = load(region, ordinary + next_field)
-    }
-
-    proof search_goes_on(self, region, headroom_list(class), headroom, span)
-    if headroom != nowhere {
-      if span_at(region, headroom) >= span {
-        return Place { gap: headroom, at: headroom, span, passed }
-      }
-
-      headroom = load(region, headroom + next_field)
-    }
-  }
-
-  none
-}
-
-// Looks as far beyond a place's gap as its search had come, and moves each gap that would also do
-// to the front of the list. If there are many, as many searches end at once. If there are few, the
-// next long search goes half as far again. Either way, a run of them costs little for each gap.
-fn Gaps.bring_forward(edit self, edit region: [u8], place: Place) {
-  proved require @is_valid(region) and @free.has(place.gap)
-  claim @is_valid(region) and @has_gaps_of(old self)
-  claim keeps_contents(@used, old region, region)
-
-  var next: Offset = @next_in_list(region, place.gap)
-  for _ in 0..place.passed {
-    if next == nowhere { return }
-    gap = next
-    next = @next_in_list(region, gap)
-    if span_at(region, gap) >= place.span { @put_first(edit region, gap) }
-  }
-}
-
-fn Gaps.next_in_list(self, region: [u8], gap: Offset) -> Offset {
-  proved require @is_valid(region) and @free.has(gap)
-  claim result == nowhere or @free.has(result)
-
-  prove @lists.links_well(gap)
-  load(region, gap + next_field)
-}
-
-// Moves a gap to the front of its list.
-fn Gaps.put_first(edit self, edit region: [u8], gap: Offset) {
-  proved require @is_valid(region) and @free.has(gap)
-  claim @is_valid(region) and @has_gaps_of(old self)
-  claim keeps_contents(@used, old region, region)
-
-  spec was = self
-  spec before = region
-  proof chunk_facts(self, region, gap)
-  span = span_at(region, gap)
-  as_headroom = has_flag(region, gap, is_headroom)
-  proof covered_without(@free, gap)
-  @remove(edit region, gap, span)
-  proof covered_with(@free, gap, span)
-  @add(edit region, gap, span, as_headroom)
-  proof relisting_is_valid(was, before, self, region, gap)
-}
-
-// Returns a gap of twice the span, or else one of the largest that are sure to fit it. In the
-// tightest gap, a chunk that grows in small steps might have to move at every one.
-fn Gaps.find_roomy(self, region: [u8], span: Span) -> Offset? {
-  proved require @is_valid(region) and span >= grain and span % grain == 0
-  claim if result is some(gap) { @free.has(gap) and @free[gap] >= span }
-
-  doubled = min(2 * span, spans.max_span)
-  for wanted in reverse first_sure_class(span)..=first_sure_class(doubled) {
-    if @first_filled_from(wanted) is some(list) {
-      proof head_is_large_enough(self, region, list, span)
-      return Int(@heads[list])
-    }
-  }
-
-  none
-}
-
-// Returns the first list that has a gap, of those for this class or a larger one.
-inline fn Gaps.first_filled_from(self, class: Int) -> ListId? {
-  proved require 0 <= class <= class_count and @marks_filled_lists()
-  claim if result is some(found) { class_of_list(found) >= class and @heads[found] != nowhere }
-  claim if result is none {
-    every list in class..list_count - class { @heads[list] == nowhere }
-  }
-
-  index = class / 32
-  lists = @filled_lists[index] >> (class % 32)
-  list = if lists != 0 {
-    class + lists.trailing_zeros()
-  } else {
-    later_words = @filled_words >> (index + 1)
-    if later_words == 0 { return none }
-    later_word = index + 1 + later_words.trailing_zeros()
-    later_word * 32 + @filled_lists[later_word].trailing_zeros()
-  }
-
-  if list < list_count - class { list } else { none }
-}
-
-// Leaves the gap first in its list, since it may now fit what searches have passed it over for.
-fn Gaps.resize(edit self, edit region: [u8], gap: Offset, span: Span, new_span: Span) {
-  proved require @lists_agree(region) and @free.get(gap) == span and fits(region, gap, new_span)
-  claim @lists_agree(region) and is_marked(region, gap, new_span)
-  claim every at: Offset {
-    @free.get(at) == if at == gap { some(new_span) } else { (old @free).get(at) }
-  }
-
-  claim covered(@free) == covered(old @free) - span + new_span
-  claim @free.size() == (old @free).size()
-  claim every at: Int {
-    if at != gap and at != gap + new_span - footer_size {
-      is_kept_or_link(@free, old region, region, at)
-    }
-  }
-
-  as_headroom = has_flag(region, gap, is_headroom)
-  if class_of(new_span) == class_of(span) and load(region, gap + previous_field) == nowhere {
-    mark_gap(edit region, gap, new_span, as_headroom)
-    @free = proof_only(@free.with_entry(gap, new_span))
-  } else {
-    proof covered_without(@free, gap)
-    @remove(edit region, gap, span)
-    proof covered_with(@free, gap, new_span)
-    @add(edit region, gap, new_span, as_headroom)
-  }
-}
-
-// Replaces a gap with one that starts elsewhere. A large gap usually stays first in the same list,
-// and then no bit has to change.
-inline fn Gaps.shift(
-  edit self,
-  edit region: [u8],
-  gap: Offset,
-  span: Span,
-  new_gap: Offset,
-  new_span: Span,
-  as_headroom: Bool,
-) {
-  proved require @lists_agree(region) and @free.get(gap) == span
-  proved require not @free.has(new_gap) and fits(region, new_gap, new_span)
-  claim @lists_agree(region) and is_marked(region, new_gap, new_span)
-  claim identical(@free, (old @free).without(gap).with_entry(new_gap, new_span))
-  claim every at: Int {
-    if at != new_gap and at != new_gap + new_span - footer_size {
-      is_kept_or_link(@free, old region, region, at)
-    }
-  }
-
-  list = list_for(new_span, as_headroom)
-  if @heads[list] != gap {
-    @remove(edit region, gap, span)
-    @add(edit region, new_gap, new_span, as_headroom)
-    return
-  }
-
-  spec was = self
-  spec before = region
-  prove @lists.starts_well(list) and @lists.links_well(gap) and @lists.link(gap).newer == nowhere
-  next = load(region, gap + next_field)
-  prove next == @lists.link(gap).older and (next == nowhere or @free.has(next))
-  write_first(edit region, new_gap, new_span, as_headroom, next)
-  @heads[list] = u32(new_gap)
-  @free = proof_only(@free.without(gap).with_entry(new_gap, new_span))
-  @lists = proof_only(@lists.without(gap).with_newest(new_gap, list))
-  proof shifting_is_valid(was, before, self, region, list, new_gap, new_span)
-}
-
-// Writes a gap that's first in its list, and comes before `next`.
-inline fn write_first(edit region: [u8], gap: Offset, span: Span, as_headroom: Bool, next: Offset) {
-  proved require fits(region, gap, span) and (next == nowhere or fits(region, next, grain))
-  proved require next != gap
-  claim is_marked(region, gap, span) and is_written_first(old region, region, gap, span, next)
-
-  mark_gap(edit region, gap, span, as_headroom)
-  store(edit region, gap + next_field, next)
-  store(edit region, gap + previous_field, nowhere)
-  if next != nowhere { store(edit region, next + previous_field, gap) }
-}
-
 fn mark_gap(edit region: [u8], gap: Offset, span: Span, as_headroom: Bool) {
   proved require fits(region, gap, span)
   claim is_marked(region, gap, span)
@@ -724,60 +472,4 @@ fn mark_gap(edit region: [u8], gap: Offset, span: Span, as_headroom: Bool) {
 
   store(edit region, gap, span + is_gap + if as_headroom { is_headroom } else { 0 })
   store(edit region, gap + span - footer_size, span)
-}
-
-fn Gaps.add(edit self, edit region: [u8], gap: Offset, span: Span, as_headroom: Bool) {
-  proved require @lists_agree(region) and not @free.has(gap) and fits(region, gap, span)
-  claim @lists_agree(region) and is_marked(region, gap, span)
-  claim identical(@free, (old @free).with_entry(gap, span))
-  claim every at: Int {
-    if at != gap and at != gap + span - footer_size {
-      is_kept_or_link(@free, old region, region, at)
-    }
-  }
-
-  list = list_for(span, as_headroom)
-  write_first(edit region, gap, span, as_headroom, next: @heads[list])
-  @set_head(list, gap)
-  proof chains.joining_is_valid(@lists, gap, list)
-  @free = proof_only(@free.with_entry(gap, span))
-  @lists = proof_only(@lists.with_newest(gap, list))
-}
-
-fn Gaps.remove(edit self, edit region: [u8], gap: Offset, span: Span) {
-  proved require @lists_agree(region) and @free.get(gap) == span
-  claim @lists_agree(region)
-  claim identical(@free, (old @free).without(gap))
-  claim every at: Int { is_kept_or_link(@free, old region, region, at) }
-
-  next = load(region, gap + next_field)
-  previous = load(region, gap + previous_field)
-  if next != nowhere { store(edit region, next + previous_field, previous) }
-  if previous != nowhere {
-    store(edit region, previous + next_field, next)
-  } else {
-    class = class_of(span)
-    @set_head(if @heads[class] == gap { class } else { headroom_list(class) }, next)
-  }
-
-  proof chains.leaving_is_valid(@lists, gap)
-  @free = proof_only(@free.without(gap))
-  @lists = proof_only(@lists.without(gap))
-}
-
-fn Gaps.set_head(edit self, list: ListId, gap: Offset) {
-  proved require @marks_filled_lists()
-  claim @marks_filled_lists()
-  claim every other in 0..list_count {
-    @heads[other] == if other == list { gap } else { Int((old @heads)[other]) }
-  }
-
-  @heads[list] = u32(gap)
-  if gap != nowhere {
-    @filled_lists[list / 32] |= u32(1) << (list % 32)
-    @filled_words |= u64(1) << (list / 32)
-  } else {
-    @filled_lists[list / 32] &= ~(u32(1) << (list % 32))
-    if @filled_lists[list / 32] == 0 { @filled_words &= ~(u64(1) << (list / 32)) }
-  }
 }
