@@ -447,7 +447,8 @@ inline fn reshape_block(
   proof room_is_bounded(gaps, region, at, at, span)
   old_span = header.span_of(region, at)
   keeps_headroom = gaps.has_headroom(region, at) and is_small_step(old_span, span)
-  if span > old_span { gaps.extend(edit region, at, span, keeps_headroom) }
+  kind_after: GapKind = if keeps_headroom { :headroom } else { :ordinary }
+  if span > old_span { gaps.extend(edit region, at, span, kind_after) }
   spec extended = region
   proof block_stays(first_region, extended, at, first_gaps.used[at])
   header.reshape(edit region, at, change)
@@ -455,7 +456,7 @@ inline fn reshape_block(
   proof chunk_was_written(gaps, extended, written, at)
 
   // The chunk is trimmed last, since until now the label may have been in what's given up.
-  if span < old_span { gaps.trim(edit region, at, span, keeps_headroom) }
+  if span < old_span { gaps.trim(edit region, at, span, kind_after) }
   proof block_stays(written, region, at, span)
   proof contents_stay(first_region, first_gaps, starts, first_gaps.used.without(at), region)
 }

@@ -13,8 +13,8 @@ type ListId = Int where 0 <= it < list_count
 fn headroom_list(class: Class) -> ListId { list_count - 1 - class }
 fn class_of_list(list: ListId) -> Class { min(list, list_count - 1 - list) }
 
-fn list_for(span: Span, as_headroom: Bool) -> ListId {
-  if as_headroom { headroom_list(class_of(span)) } else { class_of(span) }
+fn list_for(span: Span, kind: GapKind) -> ListId {
+  if kind == :headroom { headroom_list(class_of(span)) } else { class_of(span) }
 }
 
 inline fn Gaps.find(self, region: [u8], span: Span) -> Place? {
@@ -168,15 +168,15 @@ fn Gaps.put_first(edit self, edit region: [u8], gap: Offset) {
   spec before = region
   proof chunk_facts(self, region, gap)
   span = span_at(region, gap)
-  as_headroom = has_flag(region, gap, is_headroom)
+  kind = kind_of(region, gap)
   proof covered_without(@free, gap)
   @remove(edit region, gap, span)
   proof covered_with(@free, gap, span)
-  @add(edit region, gap, span, as_headroom)
+  @add(edit region, gap, span, kind)
   proof relisting_is_valid(was, before, self, region, gap)
 }
 
-fn Gaps.add(edit self, edit region: [u8], gap: Offset, span: Span, as_headroom: Bool) {
+fn Gaps.add(edit self, edit region: [u8], gap: Offset, span: Span, kind: GapKind) {
   proved require @lists_agree(region) and not @free.has(gap) and fits(region, gap, span)
   claim @lists_agree(region) and is_marked(region, gap, span)
   claim identical(@free, (old @free).with_entry(gap, span))
@@ -186,8 +186,8 @@ fn Gaps.add(edit self, edit region: [u8], gap: Offset, span: Span, as_headroom: 
     }
   }
 
-  list = list_for(span, as_headroom)
-  write_first(edit region, gap, span, as_headroom, next: @heads[list])
+  list = list_for(span, kind)
+  write_first(edit region, gap, span, kind, next: @heads[list])
   @set_head(list, gap)
   proof chains.joining_is_valid(@lists, gap, list)
   @free = proof_only(@free.with_entry(gap, span))
@@ -231,15 +231,15 @@ fn Gaps.resize(edit self, edit region: [u8], gap: Offset, span: Span, new_span: 
     }
   }
 
-  as_headroom = has_flag(region, gap, is_headroom)
+  kind = kind_of(region, gap)
   if class_of(new_span) == class_of(span) and load(region, gap + previous_field) == nowhere {
-    mark_gap(edit region, gap, new_span, as_headroom)
+    mark_gap(edit region, gap, new_span, kind)
     @free = proof_only(@free.with_entry(gap, new_span))
   } else {
     proof covered_without(@free, gap)
     @remove(edit region, gap, span)
     proof covered_with(@free, gap, new_span)
-    @add(edit region, gap, new_span, as_headroom)
+    @add(edit region, gap, new_span, kind)
   }
 }
 
@@ -252,7 +252,7 @@ inline fn Gaps.shift(
   span: Span,
   new_gap: Offset,
   new_span: Span,
-  as_headroom: Bool,
+  kind: GapKind,
 ) {
   proved require @lists_agree(region) and @free.get(gap) == span
   proved require not @free.has(new_gap) and fits(region, new_gap, new_span)
@@ -264,10 +264,10 @@ inline fn Gaps.shift(
     }
   }
 
-  list = list_for(new_span, as_headroom)
+  list = list_for(new_span, kind)
   if @heads[list] != gap {
     @remove(edit region, gap, span)
-    @add(edit region, new_gap, new_span, as_headroom)
+    @add(edit region, new_gap, new_span, kind)
     return
   }
 
@@ -276,7 +276,7 @@ inline fn Gaps.shift(
   prove @lists.starts_well(list) and @lists.links_well(gap) and @lists.link(gap).newer == nowhere
   next = load(region, gap + next_field)
   prove next == @lists.link(gap).older and (next == nowhere or @free.has(next))
-  write_first(edit region, new_gap, new_span, as_headroom, next)
+  write_first(edit region, new_gap, new_span, kind, next)
   @heads[list] = u32(new_gap)
   @free = proof_only(@free.without(gap).with_entry(new_gap, new_span))
   @lists = proof_only(@lists.without(gap).with_newest(new_gap, list))
@@ -284,12 +284,12 @@ inline fn Gaps.shift(
 }
 
 // Writes a gap that's first in its list, and comes before `next`.
-inline fn write_first(edit region: [u8], gap: Offset, span: Span, as_headroom: Bool, next: Offset) {
+inline fn write_first(edit region: [u8], gap: Offset, span: Span, kind: GapKind, next: Offset) {
   proved require fits(region, gap, span) and (next == nowhere or fits(region, next, grain))
   proved require next != gap
   claim is_marked(region, gap, span) and is_written_first(old region, region, gap, span, next)
 
-  mark_gap(edit region, gap, span, as_headroom)
+  mark_gap(edit region, gap, span, kind)
   store(edit region, gap + next_field, next)
   store(edit region, gap + previous_field, nowhere)
   if next != nowhere { store(edit region, next + previous_field, gap) }

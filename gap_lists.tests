@@ -20,8 +20,8 @@ test "a search brings forward the gaps that fit, as far beyond its find as it ha
     _ = try gaps.reserve(edit region, 16)
   }
 
-  as_headroom = each(false, true)
-  for chunk in reverse chunks { gaps.release(edit region, chunk, as_headroom) }
+  kind = each(GapKind.all)
+  for chunk in reverse chunks { gaps.release(edit region, chunk, kind) }
   for index in [3, 6, 4, 7] { expect gaps.reserve(edit region, 1040) == chunks[index] }
   expect gaps.reserve(edit region, 1040) is none
 }
@@ -30,8 +30,8 @@ test "headroom is reserved last, from the largest, and is still headroom once it
   var region = List.filled(96 + 32 + 160 + 272, u8(0)), chunks = List<Offset>()
   var gaps = Gaps.new(edit region)
   for span in [96, 32, 160, 272] { chunks.push(try gaps.reserve(edit region, span)) }
-  gaps.trim(edit region, chunks[0], 64, as_headroom: true)
-  gaps.trim(edit region, chunks[2], 32, as_headroom: true)
+  gaps.trim(edit region, chunks[0], 64, :headroom)
+  gaps.trim(edit region, chunks[2], 32, :headroom)
   gaps.trim(edit region, chunks[3], 16)
   gaps.release(edit region, chunks[1])
 
@@ -57,14 +57,14 @@ test "a gap of any class is found by whatever fits it, and by nothing larger" {
   expect floors.size == class_count - 1
 
   var region = List.filled(spans.max_span, u8(0))
-  as_headroom = each(false, true)
+  kind = each(GapKind.all)
   for index, floor in floors {
     ceiling = (floors.get(index + 1) else (1 << 32)) - grain
     for gap in [floor, ceiling] {
       var gaps = Gaps.new(edit region[..gap])
       for span in [grain, floor, gap] {
         expect gaps.reserve(edit region[..gap], span) == 0
-        gaps.release(edit region[..gap], 0, as_headroom)
+        gaps.release(edit region[..gap], 0, kind)
         if gap < spans.max_span { expect gaps.reserve(edit region[..gap], gap + grain) is none }
       }
     }

@@ -28,13 +28,16 @@ const footer_size = 4
 // The span of each chunk of one kind, by its offset.
 pub type Chunks = SpecMap<Offset, Span>
 
+// A gap's kind only decides how soon it's taken.
+pub type GapKind = ordinary | headroom
+
 // Where a chunk can have `span` bytes.
 pub data Place {
   gap: Offset,  // The start of the gap that `at` is in, or `nowhere` if the chunk stays put.
   at: Offset,
   span: Span,
   passed: Int = 0,  // How many gaps the search for this one passed over, as too small.
-  has_headroom: Bool = false,
+  kind_after: GapKind = :ordinary,  // What the gap after the chunk is to be, once it has moved.
 }
 
 pub type Gaps {
@@ -65,7 +68,7 @@ pub fn Gaps.new(edit region: [u8]) -> Gaps {
     lists: proof_only(Chains.new()),
   }
 
-  gaps.add(edit region, 0, region.size, as_headroom: false)
+  gaps.add(edit region, 0, region.size, :ordinary)
   gaps
 }
 
@@ -97,7 +100,7 @@ inline fn Gaps.cut(
   edit region: [u8],
   at: Offset,
   span: Span,
-  rest_is_headroom: Bool = false,
+  kind_after: GapKind = :ordinary,
 ) {
   proved require @is_valid(region) and @free.has(at)
   proved require grain <= span <= @free[at] and span % grain == 0
@@ -114,7 +117,7 @@ inline fn Gaps.cut(
   gap_span = span_at(region, at)
   end = at + span
   if span < gap_span {
-    @shift(edit region, at, gap_span, end, gap_span - span, rest_is_headroom)
+    @shift(edit region, at, gap_span, end, gap_span - span, kind_after)
   } else {
     @remove(edit region, at, gap_span)
   }
@@ -140,9 +143,9 @@ inline fn Gaps.cut(
   proof cutting_is_valid(was, before, self, region, at, span)
 }
 
-// Turns a chunk that `reserve` returned into free space. If there's a gap before it, that grows,
-// and stays the kind that it was.
-pub fn Gaps.release(edit self, edit region: [u8], at: Offset, as_headroom: Bool = false) {
+// Turns a chunk that `reserve` returned into a gap of this kind. But if there's a gap before it,
+// that grows, and stays the kind that it was.
+pub fn Gaps.release(edit self, edit region: [u8], at: Offset, kind: GapKind = :ordinary) {
   proved require @is_valid(region) and @used.has(at)
   claim @is_valid(region)
   claim identical(@used, (old @used).without(at))
@@ -167,7 +170,7 @@ pub fn Gaps.release(edit self, edit region: [u8], at: Offset, as_headroom: Bool 
       proof covered_without(@free, end)
       if not has_flag(region, at, follows_gap) {
         proof covered_with(@free.without(end), at, span + span_after)
-        @shift(edit region, end, span_after, at, span + span_after, as_headroom)
+        @shift(edit region, end, span_after, at, span + span_after, kind)
         proof merging_is_valid(was, before, self, region, at, at, end + span_after)
         return
       }
@@ -201,7 +204,7 @@ pub fn Gaps.release(edit self, edit region: [u8], at: Offset, as_headroom: Bool 
     proof merging_is_valid(was, before, self, region, at, start, end)
   } else {
     proof covered_with(@free, at, end - at)
-    @add(edit region, at, end - at, as_headroom)
+    @add(edit region, at, end - at, kind)
     proof merging_is_valid(was, before, self, region, at, at, end)
   }
 }
@@ -230,7 +233,12 @@ pub inline fn Gaps.find_room(
   room = @room_at(region, at)
   if room >= span { return Place { gap: nowhere, at, span } }
 
-  has_headroom = may_grow_again and is_small_step(span_at(region, at), span)
+  kind_after: GapKind = if may_grow_again and is_small_step(span_at(region, at), span) {
+    :headroom
+  } else {
+    :ordinary
+  }
+
   roomy = @find_roomy(region, span)
   if has_flag(region, at, follows_gap) {
     before = at - load(region, at - footer_size)
@@ -239,8 +247,8 @@ pub inline fn Gaps.find_room(
       proof if roomy is some(gap) { chunk_facts(self, region, gap) }
       proof chunk_facts(self, region, before)
       prove span <= stretch and @has_room(region, at, before, stretch)
-      to = offset_in(region, before, stretch, span, has_headroom)
-      return Place { gap: before, at: to, span, has_headroom }
+      to = offset_in(region, before, stretch, span, kind_after)
+      return Place { gap: before, at: to, span, kind_after }
     }
   }
 
@@ -253,20 +261,20 @@ pub inline fn Gaps.find_room(
   found = if roomy is some(gap) { Place { gap, at: gap, span } } else { try @find(region, span) }
   proof chunk_facts(self, region, found.gap)
   prove @has_room(region, at, found.gap, @free[found.gap])
-  to = offset_in(region, found.gap, span_at(region, found.gap), span, has_headroom)
-  Place { ..found, at: to, has_headroom }
+  to = offset_in(region, found.gap, span_at(region, found.gap), span, kind_after)
+  Place { ..found, at: to, kind_after }
 }
 
 // Places a growing chunk in the `stretch` bytes from a gap's start. One that's to have headroom
 // goes toward their end, so that new chunks can have their start without getting in its way. If the
 // gap is another chunk's headroom, the two share what's left over.
-fn offset_in(region: [u8], gap: Offset, stretch: Span, span: Span, has_headroom: Bool) -> Offset {
+fn offset_in(region: [u8], gap: Offset, stretch: Span, span: Span, kind_after: GapKind) -> Offset {
   proved require gap + 4 <= region.size and span <= stretch and gap + stretch <= spans.max_span
   proved require span % grain == 0 and stretch % grain == 0
   claim gap <= result <= gap + stretch - span and (result - gap) % grain == 0
 
-  is_shared = has_flag(region, gap, is_headroom)
-  if not has_headroom and not is_shared { return gap }
+  is_shared = kind_of(region, gap) == :headroom
+  if kind_after == :ordinary and not is_shared { return gap }
 
   // It gets more than `find_roomy` asks for, so that if it shrinks, the next one can use the gap.
   left_over = stretch - span
@@ -296,18 +304,18 @@ pub fn Gaps.move(edit self, edit region: [u8], at: Offset, to: Place) {
   )
 
   if to.passed > 0 { @bring_forward(edit region, to) }
-  was_headroom = has_flag(region, to.gap, is_headroom)
+  kind_before = kind_of(region, to.gap)
 
   // The part of the gap that's before the place is reserved meanwhile.
   if to.at > to.gap { @cut(edit region, to.gap, to.at - to.gap) }
   proof chunk_facts(self, region, at)
-  @move_to_gap(edit region, at, to.at, to.has_headroom)
-  if to.at > to.gap { @release(edit region, to.gap, was_headroom) }
+  @move_to_gap(edit region, at, to.at, to.kind_after)
+  if to.at > to.gap { @release(edit region, to.gap, kind_before) }
 }
 
 // Moves a chunk to the start of a gap. That has to be large enough, unless it's the one just
 // before the chunk.
-fn Gaps.move_to_gap(edit self, edit region: [u8], at: Offset, gap: Offset, has_headroom: Bool) {
+fn Gaps.move_to_gap(edit self, edit region: [u8], at: Offset, gap: Offset, kind_after: GapKind) {
   spec others = (old @used).without(at)
 
   proved require @is_valid(region) and @used.has(at) and @can_move(at, gap, gap)
@@ -335,11 +343,11 @@ fn Gaps.move_to_gap(edit self, edit region: [u8], at: Offset, gap: Offset, has_h
   words.copy_within(edit region, at + tag_size, gap + tag_size, span - tag_size)
   proof chunk_was_written(self, taken, region, gap)
   if not is_neighbor { @release(edit region, at) }
-  @trim(edit region, gap, span, as_headroom: has_headroom)
+  @trim(edit region, gap, span, kind_after)
 }
 
 // Grows a chunk to `span` bytes, from the gap that follows it.
-pub fn Gaps.extend(edit self, edit region: [u8], at: Offset, span: Span, keeps_headroom: Bool) {
+pub fn Gaps.extend(edit self, edit region: [u8], at: Offset, span: Span, kind_after: GapKind) {
   proved require @is_valid(region) and @used.has(at)
   proved require @used[at] < span <= @end_of_room(at) - at and span % grain == 0
   claim @is_valid(region) and is_with_chunk(@used, old @used, at, span)
@@ -347,7 +355,7 @@ pub fn Gaps.extend(edit self, edit region: [u8], at: Offset, span: Span, keeps_h
 
   proof chunk_facts(self, region, at)
   gap = at + span_at(region, at)
-  @cut(edit region, gap, at + span - gap, keeps_headroom)
+  @cut(edit region, gap, at + span - gap, kind_after)
   @join(edit region, at, gap)
 }
 
@@ -357,7 +365,7 @@ pub inline fn Gaps.trim(
   edit region: [u8],
   at: Offset,
   span: Span,
-  as_headroom: Bool = false,
+  kind_after: GapKind = :ordinary,
 ) {
   proved require @is_valid(region) and @used.has(at)
   proved require grain <= span <= @used[at] and span % grain == 0
@@ -368,7 +376,7 @@ pub inline fn Gaps.trim(
   proof chunk_facts(self, region, at)
   if span == span_at(region, at) { return }
   @split(edit region, at, span)
-  @release(edit region, at + span, as_headroom)
+  @release(edit region, at + span, kind_after)
 }
 
 // Makes one reserved chunk of two that are neighbors.
@@ -416,13 +424,13 @@ inline fn Gaps.split(edit self, edit region: [u8], at: Offset, span: Span) {
   prove @lists_agree(region)
 }
 
-// Whether the gap after a chunk, if there is one, is kept for it.
+// Whether there's a gap after a chunk, and it's headroom.
 pub fn Gaps.has_headroom(self, region: [u8], at: Offset) -> Bool {
   proved require @is_valid(region) and @used.has(at)
 
   proof chunk_facts(self, region, at)
   end = at + span_at(region, at)
-  end < region.size and has_flag(region, end, is_gap) and has_flag(region, end, is_headroom)
+  end < region.size and has_flag(region, end, is_gap) and kind_of(region, end) == :headroom
 }
 
 // How large a chunk could be without moving: its span, and that of any gap after it.
@@ -447,6 +455,12 @@ fn span_at(region: [u8], at: Offset) -> Span {
   u32(load(region, at)) & ~(is_gap | follows_gap)
 }
 
+fn kind_of(region: [u8], gap: Offset) -> GapKind {
+  proved require gap + 4 <= region.size
+
+  if has_flag(region, gap, is_headroom) { :headroom } else { :ordinary }
+}
+
 fn has_flag(region: [u8], at: Offset, flag: u32) -> Bool {
   proved require at + 4 <= region.size
   claim if flag == is_gap { result == (word(region, at) % 2 == 1) }
@@ -461,7 +475,7 @@ fn with_follows_gap(tag: Span, is_set: Bool) -> Span {
   if is_set { u32(tag) | follows_gap } else { u32(tag) & ~follows_gap }
 }
 
-fn mark_gap(edit region: [u8], gap: Offset, span: Span, as_headroom: Bool) {
+fn mark_gap(edit region: [u8], gap: Offset, span: Span, kind: GapKind) {
   proved require fits(region, gap, span)
   claim is_marked(region, gap, span)
   claim every at: Int {
@@ -470,6 +484,6 @@ fn mark_gap(edit region: [u8], gap: Offset, span: Span, as_headroom: Bool) {
     }
   }
 
-  store(edit region, gap, span + is_gap + if as_headroom { is_headroom } else { 0 })
+  store(edit region, gap, span + is_gap + if kind == :headroom { is_headroom } else { 0 })
   store(edit region, gap + span - footer_size, span)
 }

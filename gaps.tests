@@ -34,7 +34,7 @@ test "an extended chunk takes the gap after it, and still merges with the one be
   region[at + 4..at + 32].fill(7)
 
   span = each(48, 64)
-  gaps.extend(edit region, at, span, keeps_headroom: false)
+  gaps.extend(edit region, at, span, :ordinary)
   expect gaps.free_bytes == 96 - span and region[at + 4..at + 32] == [7; 28]
   gaps.release(edit region, at)
   expect gaps.reserve(edit region, 96) == 0
@@ -81,11 +81,16 @@ test "a chunk that grows by a small step goes to a gap's end, and shares any tha
   at = try gaps.reserve(edit region, 64)
   neighbor = try gaps.reserve(edit region, 960)
 
-  (is_shared, gap_span, to) =
-    each((false, 512, 784), (true, 512, 784), (false, 144, 880), (true, 144, 912))
-  gaps.trim(edit region, neighbor, 960 - gap_span, as_headroom: is_shared)
+  (kind, gap_span, to) = each(
+    (GapKind.ordinary, 512, 784),
+    (GapKind.headroom, 512, 784),
+    (GapKind.ordinary, 144, 880),
+    (GapKind.headroom, 144, 912),
+  )
+
+  gaps.trim(edit region, neighbor, 960 - gap_span, kind)
   expect gaps.find_room(region, at, 80)
-    == Place { gap: 1024 - gap_span, at: to, span: 80, has_headroom: true }
+    == Place { gap: 1024 - gap_span, at: to, span: 80, kind_after: :headroom }
 }
 
 data Chunk { at: Int, span: Int, filler: u8 }
@@ -118,7 +123,7 @@ test "chunks keep their bytes, and are only refused if there's no space" (seed: 
       chunk = chunks.swap_remove(rng.below(chunks.size))
       expect region[chunk.at + 4..chunk.at + chunk.span]
         == List.filled(chunk.span - 4, chunk.filler)
-      gaps.release(edit region, chunk.at, as_headroom: rng.chance(0.3))
+      gaps.release(edit region, chunk.at, if rng.chance(0.3) { :headroom } else { :ordinary })
     }
 
     spaces = spaces_around(chunks, region.size)
@@ -160,7 +165,7 @@ test "chunks of every size share the largest region" (seed: u32) {
       end = chunk.at + chunk.span
       expect region[chunk.at + 4..chunk.at + grain] == [chunk.filler; 12]
       expect region[end - 12..end] == [chunk.filler; 12]
-      gaps.release(edit region, chunk.at, as_headroom: rng.chance(0.3))
+      gaps.release(edit region, chunk.at, if rng.chance(0.3) { :headroom } else { :ordinary })
     }
 
     spaces = spaces_around(chunks, region.size)
