@@ -173,9 +173,15 @@ inline fn Arena.reshape(edit self, at: Offset, change: Change) -> Offset? {
   spec was = self
   span = try Span.of(header.span_after(@region, at, change))
   prove span == wanted
-  place = try @gaps.find_room(@region, at, span, may_grow_again: change is :resize(_))
-  to = place.at
-  if to != at { @relocate(at, place) }
+  to = match @gaps.find_room(@region, at, span, may_grow_again: change is :resize(_)) {
+    :stay => at
+    :move(destination) => {
+      @relocate(at, destination)
+      destination.at
+    }
+    :no_room => return none
+  }
+
   spec placed = self
   proof facts_after_relocating(was, placed, at, to)
 
@@ -218,17 +224,17 @@ inline fn Arena.reshape_in_place(edit self, at: Offset, change: Change, span: Sp
 
 // Moves a block to a place in a gap. It gets a new serial, so that its old handle stays dead even
 // if it comes back.
-fn Arena.relocate(edit self, from: Offset, place: Place) {
+fn Arena.relocate(edit self, from: Offset, destination: Destination) {
   proved require @is_valid()
     and @tree().has(from)
     and from != @tree().root
-    and @gaps.can_move(from, place.gap, place.at)
-  claim @is_valid() and was_relocated(old self, self, from, place.at)
+    and @gaps.can_move(from, destination.fit.gap, destination.at)
+  claim @is_valid() and was_relocated(old self, self, from, destination.at)
 
   spec was = self
-  to = place.at
+  to = destination.at
   @last_serial = @last_serial.checked_add(1) else serials_ran_out()
-  move_block(edit @region, edit @gaps, edit @starts, from, place, @last_serial)
+  move_block(edit @region, edit @gaps, edit @starts, from, destination, @last_serial)
   @family = proof_only(@family.relocated(from, to))
   spec moved = self
   proof was_moved(was, moved, from, to)
@@ -467,14 +473,14 @@ fn move_block(
   edit gaps: Gaps,
   edit starts: [u8],
   from: Offset,
-  place: Place,
+  destination: Destination,
   serial: u64,
 ) {
-  spec to = place.at
+  spec to = destination.at
 
   proved require is_laid_out(region, gaps, starts)
     and gaps.used.has(from)
-    and gaps.can_move(from, place.gap, place.at)
+    and gaps.can_move(from, destination.fit.gap, destination.at)
   claim is_laid_out(region, gaps, starts) and not (old gaps.used).has(to)
   claim is_with_chunk(gaps.used, (old gaps.used).without(from), to, (old gaps.used)[from])
   claim body_at(region, to) == Body { ..body_at(old region, from), serial }
@@ -485,15 +491,15 @@ fn move_block(
 
   spec first_region = region
   spec first_gaps = gaps
-  gaps.move(edit region, from, place)
+  gaps.move(edit region, from, destination)
   spec moved = region
   proof chunk_facts(gaps, region, to)
   proof header.body_moves(first_region, moved, from, to, gaps.used[to])
-  header.set_serial(edit region, place.at, serial)
+  header.set_serial(edit region, destination.at, serial)
   proof chunk_was_written(gaps, moved, region, to)
   proof contents_stay(first_region, first_gaps, starts, first_gaps.used.without(from), region)
   set_start(edit starts, from, false)
-  set_start(edit starts, place.at, true)
+  set_start(edit starts, destination.at, true)
 }
 
 // Returns where a block's bytes start and end. Whatever is written there breaks no rule.

@@ -17,11 +17,18 @@ fn list_for(span: Span, kind: GapKind) -> ListId {
   if kind == :headroom { headroom_list(class_of(span)) } else { class_of(span) }
 }
 
-inline fn Gaps.find(self, region: [u8], span: Span) -> Place? {
+// The gap that's been picked for a chunk of `span` bytes.
+pub data Fit {
+  gap: Offset,
+  span: Span,
+  passed: Int = 0,  // How many gaps the search for it passed over, as too small.
+}
+
+inline fn Gaps.find(self, region: [u8], span: Span) -> Fit? {
   proved require @is_valid(region) and span >= grain and span % grain == 0
   claim terminates
-  claim if result is some(place) {
-    @free.has(place.gap) and @free[place.gap] >= span
+  claim if result is some(fit) {
+    @free.has(fit.gap) and @free[fit.gap] >= span
   } else {
     @has_no_gap_of(span)
   }
@@ -38,7 +45,7 @@ inline fn Gaps.find(self, region: [u8], span: Span) -> Place? {
   prove first_sure_class(span) <= class_of(span) + 1
 
   if @first_filled_from(first_sure_class(span)) is some(list) {
-    return Place { gap: @heads[list], at: @heads[list], span }
+    return Fit { gap: @heads[list], span }
   }
 
   // Only the span's own class is left. It's searched, so that nothing that fits is refused.
@@ -47,13 +54,13 @@ inline fn Gaps.find(self, region: [u8], span: Span) -> Place? {
 
 // Searches a span's class. Its two lists take turns, or one that had nothing to offer would be
 // searched to its end for each gap that's found in the other.
-fn Gaps.search(self, region: [u8], span: Span) -> Place? {
+fn Gaps.search(self, region: [u8], span: Span) -> Fit? {
   spec class = class_of(span)
 
   proved require @is_valid(region)
   claim terminates
-  claim if result is some(place) {
-    @free.has(place.gap) and @free[place.gap] >= span
+  claim if result is some(fit) {
+    @free.has(fit.gap) and @free[fit.gap] >= span
   } else {
     @is_searched_to(class, nowhere, span) and @is_searched_to(headroom_list(class), nowhere, span)
   }
@@ -74,18 +81,14 @@ fn Gaps.search(self, region: [u8], span: Span) -> Place? {
     spec unseen = unseen.without(if ordinary != nowhere { ordinary } else { headroom })
     proof search_goes_on(self, region, class, ordinary, span)
     if ordinary != nowhere {
-      if span_at(region, ordinary) >= span {
-        return Place { gap: ordinary, at: ordinary, span, passed }
-      }
+      if span_at(region, ordinary) >= span { return Fit { gap: ordinary, span, passed } }
 
       ordinary = load(region, ordinary + next_field)
     }
 
     proof search_goes_on(self, region, headroom_list(class), headroom, span)
     if headroom != nowhere {
-      if span_at(region, headroom) >= span {
-        return Place { gap: headroom, at: headroom, span, passed }
-      }
+      if span_at(region, headroom) >= span { return Fit { gap: headroom, span, passed } }
 
       headroom = load(region, headroom + next_field)
     }
@@ -133,20 +136,20 @@ inline fn Gaps.first_filled_from(self, class: Int) -> ListId? {
   if list < list_count - class { list } else { none }
 }
 
-// Looks as far beyond a place's gap as its search had come, and moves each gap that would also do
+// Looks as far beyond a fit's gap as its search had come, and moves each gap that would also do
 // to the front of the list. If there are many, as many searches end at once. If there are few, the
 // next long search goes half as far again. Either way, a run of them costs little for each gap.
-fn Gaps.bring_forward(edit self, edit region: [u8], place: Place) {
-  proved require @is_valid(region) and @free.has(place.gap)
+fn Gaps.bring_forward(edit self, edit region: [u8], fit: Fit) {
+  proved require @is_valid(region) and @free.has(fit.gap)
   claim @is_valid(region) and @has_gaps_of(old self)
   claim keeps_contents(@used, old region, region)
 
-  var next: Offset = @next_in_list(region, place.gap)
-  for _ in 0..place.passed {
+  var next: Offset = @next_in_list(region, fit.gap)
+  for _ in 0..fit.passed {
     if next == nowhere { return }
     gap = next
     next = @next_in_list(region, gap)
-    if span_at(region, gap) >= place.span { @put_first(edit region, gap) }
+    if span_at(region, gap) >= fit.span { @put_first(edit region, gap) }
   }
 }
 

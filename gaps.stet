@@ -31,14 +31,11 @@ pub type Chunks = SpecMap<Offset, Span>
 // A gap's kind only decides how soon it's taken.
 pub type GapKind = ordinary | headroom
 
-// Where a chunk can have `span` bytes.
-pub data Place {
-  gap: Offset,  // The start of the gap that `at` is in, or `nowhere` if the chunk stays put.
-  at: Offset,
-  span: Span,
-  passed: Int = 0,  // How many gaps the search for this one passed over, as too small.
-  kind_after: GapKind = :ordinary,  // What the gap after the chunk is to be, once it has moved.
-}
+// Where a chunk is to move: to `at`, in the gap that was picked for it.
+pub data Destination { fit: Fit, at: Offset, kind_after: GapKind }
+
+// What a chunk has to do to have a new span.
+pub type Placement = stay | move(Destination) | no_room
 
 pub type Gaps {
   heads: [u32; list_count],
@@ -87,10 +84,10 @@ pub fn Gaps.reserve(edit self, edit region: [u8], span: Span) -> Offset? {
   claim if result is some(at) { @count_besides(at) == (old @free).size() - 1 }
   claim keeps_contents(old @used, old region, region)
 
-  place = try @find(region, span)
-  if place.passed > 0 { @bring_forward(edit region, place) }
-  @cut(edit region, place.gap, span)
-  place.gap
+  fit = try @find(region, span)
+  if fit.passed > 0 { @bring_forward(edit region, fit) }
+  @cut(edit region, fit.gap, span)
+  fit.gap
 }
 
 // Reserves the first `span` bytes of a gap. The rest follows the chunk, so if that's then trimmed,
@@ -209,8 +206,8 @@ pub fn Gaps.release(edit self, edit region: [u8], at: Offset, kind: GapKind = :o
   }
 }
 
-// Returns where a chunk could have `span` bytes, which is where it is or else in a gap. Returns
-// none if no stretch between the other chunks is large enough.
+// Says where a chunk could have `span` bytes, which is where it is or else in a gap. There's no
+// room if no stretch between the other chunks is large enough.
 // The region is a List because a thorough test takes a slice for outside input, and damages it.
 pub inline fn Gaps.find_room(
   self,
@@ -218,20 +215,21 @@ pub inline fn Gaps.find_room(
   at: Offset,
   span: Span,
   may_grow_again: Bool = true,
-) -> Place? {
+) -> Placement {
   proved require @is_valid(region) and @used.has(at) and span >= grain and span % grain == 0
-  claim if result is some(to) {
-    @has_room(region, at, to.at, span) and (to.at == at or @can_move(at, to.gap, to.at))
+  claim if span <= @used[at] { result is :stay }
+  claim if result is :stay { @has_room(region, at, at, span) }
+  claim if result is :move(to) {
+    to.at != at and @has_room(region, at, to.at, span) and @can_move(at, to.fit.gap, to.at)
   }
 
-  claim if span <= @used[at] { result?.at == at }
-  claim if result is none {
+  claim if result is :no_room {
     every start: Offset { not @has_room(region, at, start, span) }
   }
 
   proof room_is_clear(self, region, at)
   room = @room_at(region, at)
-  if room >= span { return Place { gap: nowhere, at, span } }
+  if room >= span { return :stay }
 
   kind_after: GapKind = if may_grow_again and is_small_step(span_at(region, at), span) {
     :headroom
@@ -248,7 +246,7 @@ pub inline fn Gaps.find_room(
       proof chunk_facts(self, region, before)
       prove span <= stretch and @has_room(region, at, before, stretch)
       to = offset_in(region, before, stretch, span, kind_after)
-      return Place { gap: before, at: to, span, kind_after }
+      return :move(Destination { fit: Fit { gap: before, span }, at: to, kind_after })
     }
   }
 
@@ -258,11 +256,16 @@ pub inline fn Gaps.find_room(
     other_room_is_a_gap(self, region, at, start, span)
   }
 
-  found = if roomy is some(gap) { Place { gap, at: gap, span } } else { try @find(region, span) }
-  proof chunk_facts(self, region, found.gap)
-  prove @has_room(region, at, found.gap, @free[found.gap])
-  to = offset_in(region, found.gap, span_at(region, found.gap), span, kind_after)
-  Place { ..found, at: to, kind_after }
+  fit = if roomy is some(gap) {
+    Fit { gap, span }
+  } else {
+    @find(region, span) else return :no_room
+  }
+
+  proof chunk_facts(self, region, fit.gap)
+  prove @has_room(region, at, fit.gap, @free[fit.gap])
+  to = offset_in(region, fit.gap, span_at(region, fit.gap), span, kind_after)
+  :move(Destination { fit, at: to, kind_after })
 }
 
 // Places a growing chunk in the `stretch` bytes from a gap's start. One that's to have headroom
@@ -287,11 +290,11 @@ pub fn is_small_step(span: Span, new_span: Span) -> Bool {
   new_span < 2 * span and span < 2 * new_span
 }
 
-// Moves a chunk and its contents to a place that `find_room` returned.
-pub fn Gaps.move(edit self, edit region: [u8], at: Offset, to: Place) {
+// Moves a chunk and its contents to a destination that `find_room` returned.
+pub fn Gaps.move(edit self, edit region: [u8], at: Offset, to: Destination) {
   spec others = (old @used).without(at)
 
-  proved require @is_valid(region) and @used.has(at) and @can_move(at, to.gap, to.at)
+  proved require @is_valid(region) and @used.has(at) and @can_move(at, to.fit.gap, to.at)
   claim @is_valid(region) and not (old @used).has(to.at)
   claim is_with_chunk(@used, others, to.at, (old @used)[at])
   claim keeps_contents(others, old region, region)
@@ -303,14 +306,15 @@ pub fn Gaps.move(edit self, edit region: [u8], at: Offset, to: Place) {
     (old @used)[at] - tag_size,
   )
 
-  if to.passed > 0 { @bring_forward(edit region, to) }
-  kind_before = kind_of(region, to.gap)
+  gap = to.fit.gap
+  if to.fit.passed > 0 { @bring_forward(edit region, to.fit) }
+  kind_before = kind_of(region, gap)
 
-  // The part of the gap that's before the place is reserved meanwhile.
-  if to.at > to.gap { @cut(edit region, to.gap, to.at - to.gap) }
+  // The part of the gap that's before the destination is reserved meanwhile.
+  if to.at > gap { @cut(edit region, gap, to.at - gap) }
   proof chunk_facts(self, region, at)
   @move_to_gap(edit region, at, to.at, to.kind_after)
-  if to.at > to.gap { @release(edit region, to.gap, kind_before) }
+  if to.at > gap { @release(edit region, gap, kind_before) }
 }
 
 // Moves a chunk to the start of a gap. That has to be large enough, unless it's the one just

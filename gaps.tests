@@ -40,6 +40,15 @@ test "an extended chunk takes the gap after it, and still merges with the one be
   expect gaps.reserve(edit region, 96) == 0
 }
 
+// Where the chunk at `at` would be if it were resized to `span` bytes.
+fn offset_for(gaps: Gaps, region: List<u8>, at: Offset, span: Span) -> Offset? {
+  match gaps.find_room(region, at, span) {
+    :stay => at
+    :move(destination) => destination.at
+    :no_room => none
+  }
+}
+
 test "a chunk moves with its contents, into the gap before it or one further off" {
   var region = List.filled(256, u8(0))
   var gaps = Gaps.new(edit region)
@@ -49,11 +58,16 @@ test "a chunk moves with its contents, into the gap before it or one further off
   gaps.release(edit region, near)
   contents = List.filled_by(60, index => u8(index))
   region[at + 4..at + 64].copy_from(contents)
-  expect [64, 80, 96, 160, 176].map(span => gaps.find_room(region, at, span)?.at)
+  expect [64, 80, 96, 160, 176].map(span => offset_for(gaps, region, at, span))
     == [some(at), some(far), some(far), some(far), none]
 
   (gap, to) = each((near, near), (far, far), (far, far + 48), (far, far + 96))
-  gaps.move(edit region, at, Place { gap, at: to, span: 64 })
+  gaps.move(edit region, at, Destination {
+    fit: Fit { gap, span: 64 },
+    at: to,
+    kind_after: :ordinary,
+  })
+
   expect region[to + 4..to + 64] == contents and gaps.free_bytes == 176
   gaps.release(edit region, to)
   expect gaps.reserve(edit region, 160) == far
@@ -71,7 +85,7 @@ test "a chunk that has to move gets room to double, or else the largest gap" {
 
   for hole in holes { gaps.release(edit region, hole) }
   for (span, index) in [(32, 0), (48, 1), (64, 1), (128, 2), (144, 2)] {
-    expect gaps.find_room(region, at, span)?.at == holes[index]
+    expect offset_for(gaps, region, at, span) == holes[index]
   }
 }
 
@@ -89,8 +103,8 @@ test "a chunk that grows by a small step goes to a gap's end, and shares any tha
   )
 
   gaps.trim(edit region, neighbor, 960 - gap_span, kind)
-  expect gaps.find_room(region, at, 80)
-    == Place { gap: 1024 - gap_span, at: to, span: 80, kind_after: :headroom }
+  fit = Fit { gap: 1024 - gap_span, span: 80 }
+  expect gaps.find_room(region, at, 80) == :move(Destination { fit, at: to, kind_after: :headroom })
 }
 
 data Chunk { at: Int, span: Int, filler: u8 }

@@ -10,8 +10,9 @@ import printf
 import ./chains { Chains }
 import ./family { Family }
 import ./gaps {
-  Chunks, GapKind, Gaps, Place, is_small_step, chunk_facts, chunk_was_written, chunks_are_apart,
-  chunks_were_written, clear_space_is_one_gap, is_with_chunk, keeps_contents, room_is_bounded,
+  Chunks, Destination, GapKind, Gaps, is_small_step, chunk_facts, chunk_was_written,
+  chunks_are_apart, chunks_were_written, clear_space_is_one_gap, is_with_chunk, keeps_contents,
+  room_is_bounded,
 }
 import ./header { Body, Change, Field, body_at, field_at, header_size, limit_at }
 import ./spans { Offset, Span, grain, nowhere, swapped }
