@@ -173,7 +173,7 @@ inline fn Arena.reshape(edit self, at: Offset, change: Change) -> Offset? {
   spec was = self
   span = try Span.of(header.span_after(@region, at, change))
   prove span == wanted
-  to = match @gaps.find_room(@region, at, span, may_grow_again: change is :resize(_)) {
+  to = match placement.choose(@gaps, @region, at, change, span) {
     :stay => at
     :move(destination) => {
       @relocate(at, destination)
@@ -452,8 +452,7 @@ inline fn reshape_block(
   spec first_gaps = gaps
   proof room_is_bounded(gaps, region, at, at, span)
   old_span = header.span_of(region, at)
-  keeps_headroom = gaps.has_headroom(region, at) and is_small_step(old_span, span)
-  kind_after: GapKind = if keeps_headroom { :headroom } else { :ordinary }
+  kind_after = placement.kind_after_staying(gaps, region, at, old_span, span)
   if span > old_span { gaps.extend(edit region, at, span, kind_after) }
   spec extended = region
   proof block_stays(first_region, extended, at, first_gaps.used[at])

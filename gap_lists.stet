@@ -24,7 +24,7 @@ pub data Fit {
   passed: Int = 0,  // How many gaps the search for it passed over, as too small.
 }
 
-inline fn Gaps.find(self, region: [u8], span: Span) -> Fit? {
+pub inline fn Gaps.find(self, region: [u8], span: Span) -> Fit? {
   proved require @is_valid(region) and span >= grain and span % grain == 0
   claim terminates
   claim if result is some(fit) {
@@ -97,14 +97,13 @@ fn Gaps.search(self, region: [u8], span: Span) -> Fit? {
   none
 }
 
-// Returns a gap of twice the span, or else one of the largest that are sure to fit it. In the
-// tightest gap, a chunk that grows in small steps might have to move at every one.
-fn Gaps.find_roomy(self, region: [u8], span: Span) -> Offset? {
-  proved require @is_valid(region) and span >= grain and span % grain == 0
+// Returns a gap that's sure to have `preferred` bytes, or else one of the largest that are sure to
+// have `span`. It goes by classes alone, so it may miss a gap that only just fits.
+pub fn Gaps.find_roomy(self, region: [u8], span: Span, preferred: Span) -> Offset? {
+  proved require @is_valid(region) and preferred >= span >= grain and span % grain == 0
   claim if result is some(gap) { @free.has(gap) and @free[gap] >= span }
 
-  doubled = min(2 * span, spans.max_span)
-  for wanted in reverse first_sure_class(span)..=first_sure_class(doubled) {
+  for wanted in reverse first_sure_class(span)..=first_sure_class(preferred) {
     if @first_filled_from(wanted) is some(list) {
       proof head_is_large_enough(self, region, list, span)
       return Int(@heads[list])

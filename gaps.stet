@@ -7,8 +7,8 @@
 //
 //   | tag | next gap | previous gap | ... | span |
 //
-// A chunk that moves in order to grow is given *headroom*: a gap after it, to grow into. That's as
-// free as any other gap, but has lists of its own, so that it's taken last.
+// A gap may be *headroom*, which the chunk before it is expected to grow into. That's as free as
+// any other gap, but is taken last. placement.stet decides which gaps are headroom.
 
 import ./chains { Chains }
 import ./spans { Class, Offset, Span, class_count, class_of, first_sure_class, grain, nowhere }
@@ -33,9 +33,6 @@ pub type GapKind = ordinary | headroom
 
 // Where a chunk is to move: to `at`, in the gap that was picked for it.
 pub data Destination { fit: Fit, at: Offset, kind_after: GapKind }
-
-// What a chunk has to do to have a new span.
-pub type Placement = stay | move(Destination) | no_room
 
 pub type Gaps {
   heads: [u32; list_count],
@@ -206,91 +203,7 @@ pub fn Gaps.release(edit self, edit region: [u8], at: Offset, kind: GapKind = :o
   }
 }
 
-// Says where a chunk could have `span` bytes, which is where it is or else in a gap. There's no
-// room if no stretch between the other chunks is large enough.
-// The region is a List because a thorough test takes a slice for outside input, and damages it.
-pub inline fn Gaps.find_room(
-  self,
-  region: List<u8>,
-  at: Offset,
-  span: Span,
-  may_grow_again: Bool = true,
-) -> Placement {
-  proved require @is_valid(region) and @used.has(at) and span >= grain and span % grain == 0
-  claim if span <= @used[at] { result is :stay }
-  claim if result is :stay { @has_room(region, at, at, span) }
-  claim if result is :move(to) {
-    to.at != at and @has_room(region, at, to.at, span) and @can_move(at, to.fit.gap, to.at)
-  }
-
-  claim if result is :no_room {
-    every start: Offset { not @has_room(region, at, start, span) }
-  }
-
-  proof room_is_clear(self, region, at)
-  room = @room_at(region, at)
-  if room >= span { return :stay }
-
-  kind_after: GapKind = if may_grow_again and is_small_step(span_at(region, at), span) {
-    :headroom
-  } else {
-    :ordinary
-  }
-
-  roomy = @find_roomy(region, span)
-  if has_flag(region, at, follows_gap) {
-    before = at - load(region, at - footer_size)
-    stretch = at + room - before
-    if stretch >= if roomy is some(gap) { span_at(region, gap) } else { span } {
-      proof if roomy is some(gap) { chunk_facts(self, region, gap) }
-      proof chunk_facts(self, region, before)
-      prove span <= stretch and @has_room(region, at, before, stretch)
-      to = offset_in(region, before, stretch, span, kind_after)
-      return :move(Destination { fit: Fit { gap: before, span }, at: to, kind_after })
-    }
-  }
-
-  prove every start: Offset {
-    if roomy is none and @has_room(region, at, start, span) { not @has_no_gap_of(span) }
-  } by {
-    other_room_is_a_gap(self, region, at, start, span)
-  }
-
-  fit = if roomy is some(gap) {
-    Fit { gap, span }
-  } else {
-    @find(region, span) else return :no_room
-  }
-
-  proof chunk_facts(self, region, fit.gap)
-  prove @has_room(region, at, fit.gap, @free[fit.gap])
-  to = offset_in(region, fit.gap, span_at(region, fit.gap), span, kind_after)
-  :move(Destination { fit, at: to, kind_after })
-}
-
-// Places a growing chunk in the `stretch` bytes from a gap's start. One that's to have headroom
-// goes toward their end, so that new chunks can have their start without getting in its way. If the
-// gap is another chunk's headroom, the two share what's left over.
-fn offset_in(region: [u8], gap: Offset, stretch: Span, span: Span, kind_after: GapKind) -> Offset {
-  proved require gap + 4 <= region.size and span <= stretch and gap + stretch <= spans.max_span
-  proved require span % grain == 0 and stretch % grain == 0
-  claim gap <= result <= gap + stretch - span and (result - gap) % grain == 0
-
-  is_shared = kind_of(region, gap) == :headroom
-  if kind_after == :ordinary and not is_shared { return gap }
-
-  // It gets more than `find_roomy` asks for, so that if it shrinks, the next one can use the gap.
-  left_over = stretch - span
-  headroom = min(2 * span, if is_shared { left_over / (2 * grain) * grain } else { left_over })
-  gap + left_over - headroom
-}
-
-// Only a chunk that changes by such steps has headroom. A larger step costs as much as a move.
-pub fn is_small_step(span: Span, new_span: Span) -> Bool {
-  new_span < 2 * span and span < 2 * new_span
-}
-
-// Moves a chunk and its contents to a destination that `find_room` returned.
+// Moves a chunk and its contents. What the destination leaves before it keeps its kind.
 pub fn Gaps.move(edit self, edit region: [u8], at: Offset, to: Destination) {
   spec others = (old @used).without(at)
 
@@ -438,7 +351,7 @@ pub fn Gaps.has_headroom(self, region: [u8], at: Offset) -> Bool {
 }
 
 // How large a chunk could be without moving: its span, and that of any gap after it.
-fn Gaps.room_at(self, region: [u8], at: Offset) -> Span {
+pub fn Gaps.room_at(self, region: [u8], at: Offset) -> Span {
   proved require @is_valid(region) and @used.has(at)
   claim result == @end_of_room(at) - at
 
@@ -452,14 +365,24 @@ fn Gaps.room_at(self, region: [u8], at: Offset) -> Span {
   }
 }
 
-fn span_at(region: [u8], at: Offset) -> Span {
+// Returns the gap that leads up to a chunk, if there is one.
+pub fn Gaps.gap_before(self, region: [u8], at: Offset) -> Offset? {
+  proved require @is_valid(region) and @used.has(at)
+  claim (result else at) == start_of_room(region, at)
+  claim if result is some(gap) { @free.get(gap) == at - gap }
+
+  proof chunk_facts(self, region, at)
+  if has_flag(region, at, follows_gap) { at - load(region, at - footer_size) } else { none }
+}
+
+pub fn span_at(region: [u8], at: Offset) -> Span {
   proved require at + 4 <= region.size
   claim result == word(region, at) - word(region, at) % 4
 
   u32(load(region, at)) & ~(is_gap | follows_gap)
 }
 
-fn kind_of(region: [u8], gap: Offset) -> GapKind {
+pub fn kind_of(region: [u8], gap: Offset) -> GapKind {
   proved require gap + 4 <= region.size
 
   if has_flag(region, gap, is_headroom) { :headroom } else { :ordinary }

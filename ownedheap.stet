@@ -10,11 +10,11 @@ import printf
 import ./chains { Chains }
 import ./family { Family }
 import ./gaps {
-  Chunks, Destination, GapKind, Gaps, is_small_step, chunk_facts, chunk_was_written,
-  chunks_are_apart, chunks_were_written, clear_space_is_one_gap, is_with_chunk, keeps_contents,
-  room_is_bounded,
+  Chunks, Destination, Gaps, chunk_facts, chunk_was_written, chunks_are_apart, chunks_were_written,
+  clear_space_is_one_gap, is_with_chunk, keeps_contents, room_is_bounded,
 }
 import ./header { Body, Change, Field, body_at, field_at, header_size, limit_at }
+import ./placement
 import ./spans { Offset, Span, grain, nowhere, swapped }
 import ./totals
 import ./tree { Tree }

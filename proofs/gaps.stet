@@ -40,7 +40,7 @@ pub spec fn Gaps.count_besides(self, chunk: Offset) -> Int {
 }
 
 // Where a chunk starts, or the gap before it if there is one.
-spec fn start_of_room(region: [u8], chunk: Offset) -> Int {
+pub spec fn start_of_room(region: [u8], chunk: Offset) -> Int {
   if word(region, chunk) % 4 >= 2 { chunk - word(region, chunk - footer_size) } else { chunk }
 }
 
@@ -559,7 +559,7 @@ pub proof fn clear_space_is_one_gap(gaps: Gaps, region: [u8], start: Offset, spa
 }
 
 // No other chunk is in a chunk's own space, or in the gaps on either side of it.
-proof fn room_is_clear(gaps: Gaps, region: [u8], chunk: Offset) {
+pub proof fn room_is_clear(gaps: Gaps, region: [u8], chunk: Offset) {
   spec start = start_of_room(region, chunk)
 
   require gaps.is_valid(region), gaps.used.has(chunk)
@@ -583,7 +583,13 @@ pub proof fn room_is_bounded(gaps: Gaps, region: [u8], chunk: Offset, start: Off
   if first > 0 { every_place_is_covered(gaps, region.size, 0, first - 1) }
 }
 
-proof fn other_room_is_a_gap(gaps: Gaps, region: [u8], chunk: Offset, start: Offset, span: Int) {
+pub proof fn other_room_is_a_gap(
+  gaps: Gaps,
+  region: [u8],
+  chunk: Offset,
+  start: Offset,
+  span: Int,
+) {
   require gaps.is_valid(region), gaps.used.has(chunk), gaps.has_room(region, chunk, start, span)
   require span > gaps.end_of_room(chunk) - start_of_room(region, chunk)
   claim not gaps.has_no_gap_of(span)
