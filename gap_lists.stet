@@ -24,7 +24,9 @@ pub data Fit {
   passed: Int = 0,  // How many gaps the search for it passed over, as too small.
 }
 
-pub inline fn Gaps.find(self, region: [u8], span: Span) -> Fit? {
+// Returns about the tightest ordinary gap that has `span` bytes, or else some headroom that has. It
+// only returns none if no gap is large enough.
+pub inline fn Gaps.find_tight_gap(self, region: [u8], span: Span) -> Fit? {
   proved require @is_valid(region) and span >= grain and span % grain == 0
   claim terminates
   claim if result is some(fit) {
@@ -48,13 +50,14 @@ pub inline fn Gaps.find(self, region: [u8], span: Span) -> Fit? {
     return Fit { gap: @heads[list], span }
   }
 
-  // Only the span's own class is left. It's searched, so that nothing that fits is refused.
-  @search(region, span)
+  // Only the span's own class is left. It's scanned, so that nothing that fits is refused.
+  @scan_own_class(region, span)
 }
 
-// Searches a span's class. Its two lists take turns, or one that had nothing to offer would be
-// searched to its end for each gap that's found in the other.
-fn Gaps.search(self, region: [u8], span: Span) -> Fit? {
+// Goes gap by gap through a span's own class, where some may fit it and others not. The two lists
+// take turns, or one that had nothing to offer would be scanned to its end for each gap that's
+// found in the other.
+fn Gaps.scan_own_class(self, region: [u8], span: Span) -> Fit? {
   spec class = class_of(span)
 
   proved require @is_valid(region)
@@ -99,7 +102,7 @@ fn Gaps.search(self, region: [u8], span: Span) -> Fit? {
 
 // Returns a gap that's sure to have `preferred` bytes, or else one of the largest that are sure to
 // have `span`. It goes by classes alone, so it may miss a gap that only just fits.
-pub fn Gaps.find_roomy(self, region: [u8], span: Span, preferred: Span) -> Offset? {
+pub fn Gaps.find_roomy_gap(self, region: [u8], span: Span, preferred: Span) -> Offset? {
   proved require @is_valid(region) and preferred >= span >= grain and span % grain == 0
   claim if result is some(gap) { @free.has(gap) and @free[gap] >= span }
 
@@ -217,8 +220,9 @@ fn Gaps.remove(edit self, edit region: [u8], gap: Offset, span: Span) {
   @lists = proof_only(@lists.without(gap))
 }
 
-// Leaves the gap first in its list, since it may now fit what searches have passed it over for.
-fn Gaps.resize(edit self, edit region: [u8], gap: Offset, span: Span, new_span: Span) {
+// Moves a gap's end further on, and keeps its kind. It's left first in its list, since it may now
+// fit what searches have passed it over for.
+fn Gaps.lengthen(edit self, edit region: [u8], gap: Offset, span: Span, new_span: Span) {
   proved require @lists_agree(region) and @free.get(gap) == span and fits(region, gap, new_span)
   claim @lists_agree(region) and is_marked(region, gap, new_span)
   claim every at: Offset {

@@ -81,7 +81,7 @@ pub fn Gaps.reserve(edit self, edit region: [u8], span: Span) -> Offset? {
   claim if result is some(at) { @count_besides(at) == (old @free).size() - 1 }
   claim keeps_contents(old @used, old region, region)
 
-  fit = try @find(region, span)
+  fit = try @find_tight_gap(region, span)
   if fit.passed > 0 { @bring_forward(edit region, fit) }
   @cut(edit region, fit.gap, span)
   fit.gap
@@ -187,7 +187,7 @@ pub fn Gaps.release(edit self, edit region: [u8], at: Offset, kind: GapKind = :o
     span_before = load(region, at - footer_size)
     start = at - span_before
     proof chunk_facts(was, before, start)
-    @resize(edit region, start, span_before, end - start)
+    @lengthen(edit region, start, span_before, end - start)
 
     // Without these steps, the proof needs a much longer search.
     prove if was.used.get(end) is some(next_span) { word(region, end) == next_span + follows_gap }

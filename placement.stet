@@ -67,7 +67,7 @@ pub inline fn choose(
   if room >= span { return :stay }
 
   // In the tightest gap, a block that grows in small steps might have to move at every one.
-  roomy = gaps.find_roomy(region, span, preferred: min(2 * span, max_span))
+  roomy = gaps.find_roomy_gap(region, span, preferred: min(2 * span, max_span))
   kind_after = kind_after_moving(change, span_at(region, at), span)
 
   // The gap before it is as good, if that comes to as much with the room that the block has now.
@@ -91,7 +91,7 @@ pub inline fn choose(
   fit = if roomy is some(gap) {
     Fit { gap, span }
   } else {
-    gaps.find(region, span) else return :no_room
+    gaps.find_tight_gap(region, span) else return :no_room
   }
 
   proof chunk_facts(gaps, region, fit.gap)
