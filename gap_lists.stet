@@ -211,6 +211,8 @@ fn Gaps.remove(edit self, edit region: [u8], gap: Offset, span: Span) {
   if previous != nowhere {
     store(edit region, previous + next_field, next)
   } else {
+    // It's first in one of its class's two lists. Its tag would say which, but the proofs don't tie
+    // a gap's kind to its list, and only know that it's the head of one of them.
     class = class_of(span)
     @set_head(if @heads[class] == gap { class } else { headroom_list(class) }, next)
   }

@@ -144,7 +144,7 @@ pub fn Gaps.release(edit self, edit region: [u8], at: Offset, kind: GapKind = :o
   claim @is_valid(region)
   claim identical(@used, (old @used).without(at))
   claim @free.size()
-    == (old self).count_besides(at) + if word(old region, at) % 4 >= 2 { 0 } else { 1 }
+    == (old self).count_besides(at) + if has_gap_before(old region, at) { 0 } else { 1 }
   claim keeps_contents(@used, old region, region)
 
   spec was = self
@@ -391,7 +391,7 @@ pub fn kind_of(region: [u8], gap: Offset) -> GapKind {
 fn has_flag(region: [u8], at: Offset, flag: u32) -> Bool {
   proved require at + 4 <= region.size
   claim if flag == is_gap { result == (word(region, at) % 2 == 1) }
-  claim if flag == follows_gap { result == (word(region, at) % 4 >= 2) }
+  claim if flag == follows_gap { result == has_gap_before(region, at) }
 
   (u32(load(region, at)) & flag) != 0
 }

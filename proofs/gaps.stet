@@ -39,9 +39,12 @@ pub spec fn Gaps.count_besides(self, chunk: Offset) -> Int {
   @free.size() - if @free.has(chunk + (@used.get(chunk) else 0)) { 1 } else { 0 }
 }
 
+// Whether a reserved chunk's tag has the `follows_gap` flag.
+pub spec fn has_gap_before(region: [u8], chunk: Offset) -> Bool { word(region, chunk) % 4 >= 2 }
+
 // Where a chunk starts, or the gap before it if there is one.
 pub spec fn start_of_room(region: [u8], chunk: Offset) -> Int {
-  if word(region, chunk) % 4 >= 2 { chunk - word(region, chunk - footer_size) } else { chunk }
+  if has_gap_before(region, chunk) { chunk - word(region, chunk - footer_size) } else { chunk }
 }
 
 // `to` is in the gap, and the rest of that is large enough or leads up to the chunk.
@@ -245,7 +248,7 @@ spec fn is_merged(
   next = chunk + (was.used.get(chunk) else 0)
   was.used.has(chunk)
     and after.size == before.size
-    and (if word(before, chunk) % 4 >= 2 {
+    and (if has_gap_before(before, chunk) {
       start == chunk - word(before, chunk - footer_size)
     } else {
       start == chunk
