@@ -106,7 +106,7 @@ fn Arena.allocate(edit self, owner: Offset, size: Size, label: Str) -> Offset? {
 fn serials_ran_out() -> never { panic("a heap can't make more than 2^64 blocks") }
 
 // Makes `top` the newest child of `receiver`. `common` is the lowest block that's above both.
-fn Arena.move(edit self, top: Offset, receiver: Offset, common: Offset) {
+fn Arena.transfer(edit self, top: Offset, receiver: Offset, common: Offset) {
   proved require @is_valid()
     and @tree().has(top)
     and @tree().has(receiver)
@@ -117,13 +117,13 @@ fn Arena.move(edit self, top: Offset, receiver: Offset, common: Offset) {
     if totals.is_on_path(@tree(), receiver, common, above) { @can_take(above, @tree().held(top)) }
   }
 
-  claim @is_valid() and @tree() == (old self).tree().moved(top, receiver)
+  claim @is_valid() and @tree() == (old self).tree().transferred(top, receiver)
   claim every at: Offset {
     if @tree().has(at) { is_kept(old @region, @region, at) }
   }
 
   spec was = self
-  proof paths_of_move(was, top, receiver, common)
+  proof paths_of_transfer(was, top, receiver, common)
   total = header.get(@region, top, :total)
   giver = header.get(@region, top, :parent)
   totals.add(edit @region, giver, common, -total, proof_only(@tree()))
@@ -132,7 +132,7 @@ fn Arena.move(edit self, top: Offset, receiver: Offset, common: Offset) {
   totals.add(edit @region, receiver, common, total, proof_only(@tree()))
   spec counted = self
   proof was_recounted(given, counted)
-  prove counted.counts(was.tree().moved(top, receiver))
+  prove counted.counts(was.tree().transferred(top, receiver))
 
   family.unlink(edit @region, top, @family)
   @family = proof_only(@family.without_link(top))
@@ -141,8 +141,8 @@ fn Arena.move(edit self, top: Offset, receiver: Offset, common: Offset) {
   family.link(edit @region, top, receiver, @family)
   @family = proof_only(Family { ..@family, siblings: @family.siblings.with_newest(top, receiver) })
   proof was_relinked(unlinked, self, top)
-  proof same_blocks_are_linked(@family, @region, @tree().moved(top, receiver))
-  @family = proof_only(Family { ..@family, tree: @tree().moved(top, receiver) })
+  proof same_blocks_are_linked(@family, @region, @tree().transferred(top, receiver))
+  @family = proof_only(Family { ..@family, tree: @tree().transferred(top, receiver) })
 }
 
 // Changes a block, and returns where it is now, or none if there's no room. This and its steps are

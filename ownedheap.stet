@@ -330,7 +330,7 @@ pub fn OwnedHeap.rename(edit self, block: Block, label: Str) -> Block fails Refu
 // every handle stays valid.
 pub fn OwnedHeap.transfer(edit self, block: Block, new_parent: Block) fails Refusal {
   spec was = old self
-  spec moving = was.total(block)
+  spec handed_over = was.total(block)
 
   // It's only refused for a reason that's true, and then changes nothing.
   claim if fails { identical(self, old self) }
@@ -341,14 +341,14 @@ pub fn OwnedHeap.transfer(edit self, block: Block, new_parent: Block) fails Refu
   claim if fails :over_limit(full) {
     was.is_under(new_parent, full)
       and not was.is_under(block, full)
-      and was.is_too_full(full, moving)
+      and was.is_too_full(full, handed_over)
   }
 
   // A limit that's in the way refuses it, unless a nearer one does.
   claim every above: Block {
     if was.is_under(new_parent, above)
         and not was.is_under(block, above)
-        and was.is_too_full(above, moving) {
+        and was.is_too_full(above, handed_over) {
       fails :own_ancestor or (fails :over_limit(full) and was.is_under(full, above))
     }
   }
@@ -360,8 +360,8 @@ pub fn OwnedHeap.transfer(edit self, block: Block, new_parent: Block) fails Refu
 
   claim if succeeds {
     every other: Block {
-      lost = if was.is_under(block, other) { moving } else { 0 }
-      gained = if was.is_under(new_parent, other) { moving } else { 0 }
+      lost = if was.is_under(block, other) { handed_over } else { 0 }
+      gained = if was.is_under(new_parent, other) { handed_over } else { 0 }
       other == block or @facts(other) == plus(was.facts(other), gained - lost)
     }
   }
@@ -377,11 +377,11 @@ pub fn OwnedHeap.transfer(edit self, block: Block, new_parent: Block) fails Refu
   proof tree.is_ordered(@arena.tree())
   if common == top { fail :own_ancestor }
 
-  // From `common` up, the totals count the branch already, so a move inside a full one is fine.
+  // From `common` up, the totals count the branch already, so a transfer inside a full one is fine.
   @check_limits(receiver, common, header.get(@arena.region, top, :total))
   spec before = @arena
-  @arena.move(top, receiver, common)
-  proof tree.moving(before.tree(), top, receiver)
+  @arena.transfer(top, receiver, common)
+  proof tree.transferring(before.tree(), top, receiver)
   prove every at: Offset { @arena.block(at) == before.block(at) }
 }
 

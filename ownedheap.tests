@@ -322,18 +322,18 @@ test "a branch that's handed over takes its total along, and outlives its old ow
   expect heap.view(session).parent() == receiver and heap.bytes(name) == "ada".bytes
 }
 
-test "a block can move up its own line, but never down it" {
+test "a block can be transferred up its own line, but never down it" {
   var heap = OwnedHeap.new(1024)
   var line: List<Block> = [heap.root]
   for depth in 0..4 { line.push(heap.allocate(line[depth], 1)) }
 
-  moved = each(0..5)
+  given = each(0..5)
   target = each(0..5)
-  if target >= moved {
-    expect heap.transfer(line[moved], line[target]) fails :own_ancestor
+  if target >= given {
+    expect heap.transfer(line[given], line[target]) fails :own_ancestor
   } else {
-    heap.transfer(line[moved], line[target])
-    expect heap.view(line[moved]).parent() == line[target]
+    heap.transfer(line[given], line[target])
+    expect heap.view(line[given]).parent() == line[target]
   }
 }
 

@@ -89,7 +89,7 @@ pub proof fn blocks_never_overlap(heap: OwnedHeap, first: Block, second: Block) 
 }
 
 // Heaps with different ids have no handle in common. Each call claims to refuse a handle that its
-// heap doesn't have, so one heap's handle never reads, changes, moves or frees anything in another.
+// heap doesn't have, so one heap's handle never reads, changes or frees anything in another.
 pub proof fn heaps_share_no_handle(first: OwnedHeap, second: OwnedHeap, block: Block) {
   require first.id() != second.id(), first.knows(block)
   claim second.is_foreign(block) and not second.has(block) and not second.knows(block)

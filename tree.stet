@@ -132,16 +132,19 @@ pub spec fn Tree.pruned(self, top: Offset, keeps_top: Bool) -> Tree {
   }
 }
 
-pub spec fn Tree.moved(self, top: Offset, receiver: Offset) -> Tree {
+pub spec fn Tree.transferred(self, top: Offset, receiver: Offset) -> Tree {
   opaque
 
   claim result.root == @root and result.nodes.size == offset_count
-  claim every at: Offset { result.node(at) == @moved_node(at, top, receiver) }
+  claim every at: Offset { result.node(at) == @transferred_node(at, top, receiver) }
 
-  Tree { ..self, nodes: range_list(0, offset_count).map(at => @moved_node(at, top, receiver)) }
+  Tree {
+    ..self,
+    nodes: range_list(0, offset_count).map(at => @transferred_node(at, top, receiver)),
+  }
 }
 
-pub spec fn Tree.moved_node(self, at: Offset, top: Offset, receiver: Offset) -> Node? {
+pub spec fn Tree.transferred_node(self, at: Offset, top: Offset, receiver: Offset) -> Node? {
   if not @is_under(at, top) { return @node(at) }
   Node {
     parent: if at == top { receiver } else { @parent(at) },

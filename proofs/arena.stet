@@ -325,10 +325,10 @@ proof fn path_of_leaf(before: Arena, after: Arena, leaf: Offset, owner: Offset, 
   totals_fit(after)
 }
 
-// A move only changes the totals on the two paths that end below `common`.
-proof fn paths_of_move(arena: Arena, top: Offset, receiver: Offset, common: Offset) {
+// A transfer only changes the totals on the two paths that end below `common`.
+proof fn paths_of_transfer(arena: Arena, top: Offset, receiver: Offset, common: Offset) {
   spec was = arena.tree()
-  spec now = was.moved(top, receiver)
+  spec now = was.transferred(top, receiver)
   spec giver = was.parent(top)
 
   require arena.is_valid(), was.has(top), was.has(receiver), was.has(common), common != top
@@ -357,9 +357,9 @@ proof fn paths_of_move(arena: Arena, top: Offset, receiver: Offset, common: Offs
 
   tree.is_ordered(arena.tree())
   tree.step_up(arena.tree(), top)
-  tree.moving(arena.tree(), top, receiver)
+  tree.transferring(arena.tree(), top, receiver)
   blocks_are_apart(arena)
-  tree.held_fits(arena.tree().moved(top, receiver), arena.region.size)
+  tree.held_fits(arena.tree().transferred(top, receiver), arena.region.size)
 }
 
 proof fn same_blocks_are_linked(family: Family, region: [u8], tree: Tree) {

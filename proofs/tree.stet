@@ -242,14 +242,14 @@ pub proof fn pruning(tree: Tree, top: Offset, keeps_top: Bool) {
   }
 }
 
-proof fn moved_line(tree: Tree, top: Offset, receiver: Offset, at: Offset) {
+proof fn transferred_line(tree: Tree, top: Offset, receiver: Offset, at: Offset) {
   require tree.is_valid(),
-    tree.moved(top, receiver).is_valid(),
+    tree.transferred(top, receiver).is_valid(),
     tree.has(receiver),
     not tree.is_under(receiver, top)
-  decreases max(tree.moved(top, receiver).depth(at) + 1, 0)
+  decreases max(tree.transferred(top, receiver).depth(at) + 1, 0)
   claim every above: Offset {
-    tree.moved(top, receiver).is_under(at, above)
+    tree.transferred(top, receiver).is_under(at, above)
       == if tree.is_under(at, top) and not tree.is_under(above, top) {
         tree.is_under(receiver, above)
       } else {
@@ -257,7 +257,7 @@ proof fn moved_line(tree: Tree, top: Offset, receiver: Offset, at: Offset) {
       }
   }
 
-  now = tree.moved(top, receiver)
+  now = tree.transferred(top, receiver)
   is_ordered(tree)
   prove every above: Offset {
     if tree.is_under(receiver, above) { not tree.is_under(above, top) }
@@ -265,37 +265,37 @@ proof fn moved_line(tree: Tree, top: Offset, receiver: Offset, at: Offset) {
     line_through(tree, receiver, above)
   }
 
-  if now.has(at) { moved_line(tree, top, receiver, now.parent(at)) }
+  if now.has(at) { transferred_line(tree, top, receiver, now.parent(at)) }
 }
 
-proof fn moved_held(tree: Tree, top: Offset, receiver: Offset, above: Offset, end: Int) {
+proof fn transferred_held(tree: Tree, top: Offset, receiver: Offset, above: Offset, end: Int) {
   require tree.is_valid(),
-    tree.moved(top, receiver).is_valid(),
+    tree.transferred(top, receiver).is_valid(),
     tree.has(receiver),
     not tree.is_under(receiver, top)
   require 0 <= end <= offset_count
 
-  spec moving = tree.held_before(top, end)
-  claim tree.moved(top, receiver).held_before(above, end)
+  spec handed_over = tree.held_before(top, end)
+  claim tree.transferred(top, receiver).held_before(above, end)
     == tree.held_before(above, end)
-      - (if tree.is_below(top, above) { moving } else { 0 })
-      + (if tree.is_under(receiver, above) { moving } else { 0 })
+      - (if tree.is_below(top, above) { handed_over } else { 0 })
+      + (if tree.is_under(receiver, above) { handed_over } else { 0 })
 
   line_of(tree, top)
   line_of(tree, above)
   if tree.is_under(receiver, above) { line_through(tree, receiver, above) }
   if end > 0 {
-    moved_line(tree, top, receiver, end - 1)
+    transferred_line(tree, top, receiver, end - 1)
     if tree.is_under(end - 1, top) { line_through(tree, end - 1, top) }
-    moved_held(tree, top, receiver, above, end - 1)
+    transferred_held(tree, top, receiver, above, end - 1)
   }
 }
 
 // A branch's bytes leave its old ancestors and come to its new ones.
-pub proof fn moving(tree: Tree, top: Offset, receiver: Offset) {
+pub proof fn transferring(tree: Tree, top: Offset, receiver: Offset) {
   require tree.is_valid(), tree.has(top), tree.has(receiver), not tree.is_under(receiver, top)
 
-  spec now = tree.moved(top, receiver)
+  spec now = tree.transferred(top, receiver)
   claim now.is_valid() and top != tree.root
   claim every at: Offset {
     now.has(at) == tree.has(at)
@@ -309,7 +309,7 @@ pub proof fn moving(tree: Tree, top: Offset, receiver: Offset) {
         - (if tree.is_below(top, above) { tree.held(top) } else { 0 })
         + (if tree.is_under(receiver, above) { tree.held(top) } else { 0 })
   } by {
-    moved_held(tree, top, receiver, above, offset_count)
+    transferred_held(tree, top, receiver, above, offset_count)
   }
 
   line_of(tree, receiver)
