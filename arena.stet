@@ -199,7 +199,7 @@ inline fn Arena.reshape_in_place(edit self, at: Offset, change: Change, span: Sp
     if @tree().is_under(at, above) { @can_take(above, span - @tree().span(at)) }
   }
 
-  claim @is_valid() and @tree() == (old self).tree().resized(at, at, span)
+  claim @is_valid() and @tree() == (old self).tree().with_extent(at, at, span)
   claim is_reshaped(old @region, @region, at, change)
   claim if span <= (old self).tree().span(at) {
     @gaps.count_besides(at) == (old @gaps).count_besides(at)
@@ -213,13 +213,13 @@ inline fn Arena.reshape_in_place(edit self, at: Offset, change: Change, span: Sp
   proof shows_its_facts(was, at)
   growth = span - header.span_of(@region, at)
   reshape_block(edit @region, edit @gaps, proof_only(@starts), at, change, span)
-  @family = proof_only(Family { ..@family, tree: @tree().resized(at, at, span) })
-  spec resized = self
-  proof was_reshaped(was, resized, at, change, span)
-  proof path_of_resize(was, resized, at, span)
+  @family = proof_only(Family { ..@family, tree: @tree().with_extent(at, at, span) })
+  spec reshaped = self
+  proof was_reshaped(was, reshaped, at, change, span)
+  proof path_of_reshaping(was, reshaped, at, span)
 
   totals.add(edit @region, at, nowhere, growth, proof_only(@tree()))
-  proof was_recounted(resized, self)
+  proof was_recounted(reshaped, self)
 }
 
 // Moves a block to a place in a gap. It gets a new serial, so that its old handle stays dead even

@@ -1,5 +1,6 @@
-// A model of doubly linked lists of offsets, for proofs only. The gaps of a size class are one such
-// chain, and so are the children of a block. Each chain runs from its newest member to its oldest.
+// A model of doubly linked lists of offsets, for proofs only. The children of a block are one such
+// chain, and a size class has two, for its ordinary gaps and its headroom. Each chain runs from its
+// newest member to its oldest.
 
 import ./spans { Offset, nowhere, swapped }
 
@@ -95,24 +96,24 @@ pub spec fn Chains.without(self, at: Offset) -> Chains {
 }
 
 // Exchanges two offsets wherever they stand, as members and as the names of chains.
-pub spec fn Chains.renamed(self, from: Offset, to: Offset) -> Chains {
+pub spec fn Chains.with_swap(self, from: Offset, to: Offset) -> Chains {
   opaque
 
   claim result.clock == @clock
-  claim every at: Offset { result.link(at) == @renamed_link(at, from, to) }
+  claim every at: Offset { result.link(at) == @swapped_link(at, from, to) }
   claim every chain: Offset {
     result.newest(chain) == swapped(@newest(swapped(chain, from, to)), from, to)
   }
 
   offsets = range_list(0, 1 << 32)
   Chains {
-    links: offsets.map(at => @renamed_link(at, from, to)),
+    links: offsets.map(at => @swapped_link(at, from, to)),
     heads: offsets.map(chain => swapped(@newest(swapped(chain, from, to)), from, to)),
     clock: @clock,
   }
 }
 
-pub spec fn Chains.renamed_link(self, at: Offset, from: Offset, to: Offset) -> Link {
+pub spec fn Chains.swapped_link(self, at: Offset, from: Offset, to: Offset) -> Link {
   link = @link(swapped(at, from, to))
   Link {
     chain: swapped(link.chain, from, to),
@@ -132,11 +133,11 @@ pub proof fn leaving_is_valid(chains: Chains, at: Offset) {
   claim chains.without(at).is_valid()
 }
 
-pub proof fn renaming_is_valid(chains: Chains, from: Offset, to: Offset) {
+pub proof fn swapping_is_valid(chains: Chains, from: Offset, to: Offset) {
   require chains.is_valid(), from != nowhere, to != nowhere
-  claim chains.renamed(from, to).is_valid()
+  claim chains.with_swap(from, to).is_valid()
 
-  now = chains.renamed(from, to)
+  now = chains.with_swap(from, to)
   prove every chain: Offset { now.starts_well(chain) } by {
     prove chains.starts_well(swapped(chain, from, to))
   }

@@ -3,7 +3,7 @@
 import ./chains { Chains }
 import ./header { Field, are_apart, field_at, get, has_header, set, shows_parents }
 import ./spans { Offset, Span, nowhere, swapped }
-import ./tree { Tree, depth_is_bounded, is_ordered, line_of, line_through, resizing, step_up }
+import ./tree { Tree, depth_is_bounded, is_ordered, line_of, line_through, setting_extent, step_up }
 import ./words { word }
 
 part proofs/family

@@ -3,7 +3,7 @@
 
 import ./header { Field, field_at, get, limit_at, set, shows_parents }
 import ./spans { Offset, nowhere }
-import ./tree { Tree, line_of, line_through, step_up }
+import ./tree { Tree, line_of }
 import ./words { word }
 
 pub fn add(edit region: [u8], first: Offset, stop: Offset, change: Int, tree: ProofOnly<Tree>) {

@@ -153,17 +153,21 @@ pub spec fn Tree.transferred_node(self, at: Offset, top: Offset, receiver: Offse
   }
 }
 
-// The block at `from` is now at `to`, which may be the same place, and has that span.
-pub spec fn Tree.resized(self, from: Offset, to: Offset, span: Span) -> Tree {
+// A block's extent is its offset and its span. The one at `from` is now at `to`, which may be the
+// same place, and has that span.
+pub spec fn Tree.with_extent(self, from: Offset, to: Offset, span: Span) -> Tree {
   opaque
 
   claim result.root == @root and result.nodes.size == offset_count
-  claim every at: Offset { result.node(at) == @resized_node(at, from, to, span) }
+  claim every at: Offset { result.node(at) == @node_with_extent(at, from, to, span) }
 
-  Tree { ..self, nodes: range_list(0, offset_count).map(at => @resized_node(at, from, to, span)) }
+  Tree {
+    ..self,
+    nodes: range_list(0, offset_count).map(at => @node_with_extent(at, from, to, span)),
+  }
 }
 
-pub spec fn Tree.resized_node(self, at: Offset, from: Offset, to: Offset, span: Span) -> Node? {
+pub spec fn Tree.node_with_extent(self, at: Offset, from: Offset, to: Offset, span: Span) -> Node? {
   if at == to {
     return Node { parent: @parent(from), depth: @depth(from), span }
   }
@@ -176,7 +180,7 @@ pub spec fn Tree.resized_node(self, at: Offset, from: Offset, to: Offset, span: 
   }
 }
 
-pub spec fn Tree.can_resize(self, from: Offset, to: Offset) -> Bool {
+pub spec fn Tree.can_set_extent(self, from: Offset, to: Offset) -> Bool {
   @is_valid() and @has(from) and from != @root and to != nowhere and (to == from or not @has(to))
 }
 

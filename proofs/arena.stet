@@ -376,7 +376,7 @@ spec fn is_reshaped(before: [u8], after: [u8], at: Offset, change: Change) -> Bo
 // A block that has just been reshaped is ready to be counted.
 proof fn was_reshaped(was: Arena, now: Arena, at: Offset, change: Change, span: Span) {
   require was.is_valid(), now.is_laid_out(), was.tree().has(at), at != was.tree().root
-  require now.family == Family { ..was.family, tree: was.tree().resized(at, at, span) }
+  require now.family == Family { ..was.family, tree: was.tree().with_extent(at, at, span) }
   require now.last_serial == was.last_serial, is_with_chunk(now.gaps.used, was.gaps.used, at, span)
   require is_reshaped(was.region, now.region, at, change),
     header.is_same_header(was.region, at, now.region, at)
@@ -393,7 +393,7 @@ proof fn was_reshaped(was: Arena, now: Arena, at: Offset, change: Change, span: 
       }
   }
 
-  tree.resizing(was.tree(), at, at, span)
+  tree.setting_extent(was.tree(), at, at, span)
   prove every other: Offset {
     now.tree().has(other) == was.tree().has(other)
       and now.tree().parent(other) == was.tree().parent(other)
@@ -404,11 +404,11 @@ proof fn was_reshaped(was: Arena, now: Arena, at: Offset, change: Change, span: 
 }
 
 // A block's growth is added to the totals from its own up.
-proof fn path_of_resize(before: Arena, after: Arena, at: Offset, span: Span) {
+proof fn path_of_reshaping(before: Arena, after: Arena, at: Offset, span: Span) {
   spec was = before.tree()
   spec now = after.tree()
 
-  require was.can_resize(at, at), after.is_sound(), now == was.resized(at, at, span)
+  require was.can_set_extent(at, at), after.is_sound(), now == was.with_extent(at, at, span)
 
   claim every above: Offset {
     now.is_under(at, above) == was.is_under(at, above)
@@ -419,8 +419,8 @@ proof fn path_of_resize(before: Arena, after: Arena, at: Offset, span: Span) {
         == was.held(above) + if was.is_under(at, above) { span - was.span(at) } else { 0 }
   }
 
-  tree.resizing(before.tree(), at, at, span)
-  tree.resized_line(before.tree(), at, at, span, at)
+  tree.setting_extent(before.tree(), at, at, span)
+  tree.extent_line(before.tree(), at, at, span, at)
   tree.line_of(before.tree(), at)
   totals_fit(after)
 }
@@ -436,10 +436,10 @@ proof fn was_moved(was: Arena, now: Arena, from: Offset, to: Offset) {
     if now.gaps.used.has(other) and other != to { is_untouched(was.region, now.region, other) }
   }
 
-  claim now.is_sound() and now.counts(now.tree()) and was.tree().can_resize(from, to)
+  claim now.is_sound() and now.counts(now.tree()) and was.tree().can_set_extent(from, to)
   claim now.family.is_shown_but_for(now.region, to)
 
-  tree.resizing(was.tree(), from, to, was.tree().span(from))
+  tree.setting_extent(was.tree(), from, to, was.tree().span(from))
   blocks_are_apart(now)
   prove every at: Offset {
     if now.tree().has(at) {
@@ -470,8 +470,8 @@ proof fn was_followed(was: Arena, now: Arena) {
 
 // The block at `from` is at `to` now, with a new serial.
 spec fn was_relocated(was: Arena, now: Arena, from: Offset, to: Offset) -> Bool {
-  was.tree().can_resize(from, to)
-    and now.tree() == was.tree().resized(from, to, was.tree().span(from))
+  was.tree().can_set_extent(from, to)
+    and now.tree() == was.tree().with_extent(from, to, was.tree().span(from))
     and now.last_serial > was.last_serial
     and body_at(now.region, to) == Body { ..body_at(was.region, from), serial: now.last_serial }
     and limit_at(now.region, to) == limit_at(was.region, from)
@@ -824,8 +824,8 @@ proof fn facts_after_relocating(was: Arena, now: Arena, from: Offset, to: Offset
   }
 
   if to != from {
-    tree.resizing(was.tree(), from, to, was.tree().span(from))
-    tree.resized_line(was.tree(), from, to, was.tree().span(from), to)
+    tree.setting_extent(was.tree(), from, to, was.tree().span(from))
+    tree.extent_line(was.tree(), from, to, was.tree().span(from), to)
     tree.line_of(now.tree(), to)
   }
 }
@@ -833,30 +833,30 @@ proof fn facts_after_relocating(was: Arena, now: Arena, from: Offset, to: Offset
 proof fn facts_after_reshaping(
   was: Arena,
   now: Arena,
-  resized: Offset,
+  reshaped: Offset,
   change: Change,
   span: Span,
 ) {
-  spec facts = was.facts(resized)
-  spec body = body_at(was.region, resized).reshaped(change)
-  spec growth = span - was.tree().span(resized)
+  spec facts = was.facts(reshaped)
+  spec body = body_at(was.region, reshaped).reshaped(change)
+  spec growth = span - was.tree().span(reshaped)
 
-  require was.tree().can_resize(resized, resized), now.heap_id == was.heap_id
-  require now.tree() == was.tree().resized(resized, resized, span)
-  require is_reshaped(was.region, now.region, resized, change)
+  require was.tree().can_set_extent(reshaped, reshaped), now.heap_id == was.heap_id
+  require now.tree() == was.tree().with_extent(reshaped, reshaped, span)
+  require is_reshaped(was.region, now.region, reshaped, change)
   require every at: Offset {
-    if now.tree().has(at) and at != resized { is_kept(was.region, now.region, at) }
+    if now.tree().has(at) and at != reshaped { is_kept(was.region, now.region, at) }
   }
 
   claim every at: Offset { now.block(at) == was.block(at) }
-  claim now.facts(resized)
+  claim now.facts(reshaped)
     == Facts { ..facts, bytes: body.bytes, label: body.label, total: facts.total + growth }
   claim every at: Offset {
-    gained = if was.tree().is_under(resized, at) { growth } else { 0 }
-    if was.tree().has(at) and at != resized { plus(was.facts(at), gained) == now.facts(at) }
+    gained = if was.tree().is_under(reshaped, at) { growth } else { 0 }
+    if was.tree().has(at) and at != reshaped { plus(was.facts(at), gained) == now.facts(at) }
   }
 
-  tree.resizing(was.tree(), resized, resized, span)
+  tree.setting_extent(was.tree(), reshaped, reshaped, span)
 }
 
 proof fn counts_by_offset(arena: Arena, blocks: [Block], at: Offset) {

@@ -63,13 +63,18 @@ pub spec fn Family.is_shown_but_for(self, region: [u8], moved: Offset) -> Bool {
 }
 
 pub spec fn Family.relocated(self, from: Offset, to: Offset) -> Family {
-  Family { tree: @tree.resized(from, to, @tree.span(from)), siblings: @siblings.renamed(from, to) }
+  Family {
+    tree: @tree.with_extent(from, to, @tree.span(from)),
+    siblings: @siblings.with_swap(from, to),
+  }
 }
 
 pub proof fn relocating(family: Family, before: [u8], after: [u8], from: Offset, to: Offset) {
   spec now = family.relocated(from, to)
 
-  require family.is_shown(before), family.tree.can_resize(from, to), are_apart(now.tree, after.size)
+  require family.is_shown(before),
+    family.tree.can_set_extent(from, to),
+    are_apart(now.tree, after.size)
   require every at: Offset {
     if now.tree.has(at) {
       header.is_same_header(before, swapped(at, from, to), after, at)
@@ -78,8 +83,8 @@ pub proof fn relocating(family: Family, before: [u8], after: [u8], from: Offset,
 
   claim now.is_shown_but_for(after, to)
 
-  resizing(family.tree, from, to, family.tree.span(from))
-  chains.renaming_is_valid(family.siblings, from, to)
+  setting_extent(family.tree, from, to, family.tree.span(from))
+  chains.swapping_is_valid(family.siblings, from, to)
   prove family.relocated(from, to).is_whole()
 }
 

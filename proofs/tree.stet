@@ -316,45 +316,45 @@ pub proof fn transferring(tree: Tree, top: Offset, receiver: Offset) {
   is_ordered(tree)
 }
 
-pub proof fn resized_line(tree: Tree, from: Offset, to: Offset, span: Span, at: Offset) {
-  require tree.can_resize(from, to), tree.resized(from, to, span).is_valid()
-  decreases max(tree.resized(from, to, span).depth(at) + 1, 0)
+pub proof fn extent_line(tree: Tree, from: Offset, to: Offset, span: Span, at: Offset) {
+  require tree.can_set_extent(from, to), tree.with_extent(from, to, span).is_valid()
+  decreases max(tree.with_extent(from, to, span).depth(at) + 1, 0)
   claim every top: Offset {
-    tree.resized(from, to, span).is_under(at, top)
+    tree.with_extent(from, to, span).is_under(at, top)
       == tree.is_under(swapped(at, from, to), swapped(top, from, to))
   }
 
-  now = tree.resized(from, to, span)
-  if now.has(at) { resized_line(tree, from, to, span, now.parent(at)) }
+  now = tree.with_extent(from, to, span)
+  if now.has(at) { extent_line(tree, from, to, span, now.parent(at)) }
 }
 
-proof fn resized_held(tree: Tree, from: Offset, to: Offset, span: Span, top: Offset, end: Int) {
-  require tree.can_resize(from, to), tree.resized(from, to, span).is_valid()
+proof fn extent_held(tree: Tree, from: Offset, to: Offset, span: Span, top: Offset, end: Int) {
+  require tree.can_set_extent(from, to), tree.with_extent(from, to, span).is_valid()
   require 0 <= end <= offset_count
 
   spec old_top = swapped(top, from, to)
   spec growth = (if to < end { span } else { 0 }) - (if from < end { tree.span(from) } else { 0 })
-  claim tree.resized(from, to, span).held_before(top, end)
+  claim tree.with_extent(from, to, span).held_before(top, end)
     == tree.held_before(old_top, end) + if tree.is_under(from, old_top) { growth } else { 0 }
 
   if end > 0 {
-    resized_line(tree, from, to, span, end - 1)
-    resized_held(tree, from, to, span, top, end - 1)
+    extent_line(tree, from, to, span, end - 1)
+    extent_held(tree, from, to, span, top, end - 1)
   }
 }
 
 // A block's growth is added to its own branch and its ancestors', and to no other.
-pub proof fn resizing(tree: Tree, from: Offset, to: Offset, span: Span) {
-  require tree.can_resize(from, to)
+pub proof fn setting_extent(tree: Tree, from: Offset, to: Offset, span: Span) {
+  require tree.can_set_extent(from, to)
 
-  spec now = tree.resized(from, to, span)
+  spec now = tree.with_extent(from, to, span)
   claim now.is_valid()
   claim every top: Offset {
     old_top = swapped(top, from, to)
     now.held(top)
       == tree.held(old_top) + if tree.is_under(from, old_top) { span - tree.span(from) } else { 0 }
   } by {
-    resized_held(tree, from, to, span, top, offset_count)
+    extent_held(tree, from, to, span, top, offset_count)
   }
 }
 
