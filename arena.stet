@@ -145,13 +145,13 @@ fn Arena.transfer(edit self, top: Offset, receiver: Offset, common: Offset) {
   @family = proof_only(Family { ..@family, tree: @tree().transferred(top, receiver) })
 }
 
-// Changes a block, and returns where it is now, or none if there's no room. This and its steps are
-// inline, so that a resize and a rename each get code for just their own Change.
-inline fn Arena.reshape(edit self, at: Offset, change: Change) -> Offset? {
-  spec wanted = body_at(old @region, at).reshaped(change).span()
+// Changes a block, and returns where it is now, or none if there's no room. `wanted` is the span
+// that the change gives it, which may be more than any region has.
+inline fn Arena.reshape(edit self, at: Offset, change: Change, wanted: Int) -> Offset? {
   spec growth = wanted - (old self).tree().span(at)
 
   proved require @is_valid() and @tree().has(at) and at != @tree().root
+  proved require wanted == body_at(@region, at).reshaped(change).span()
   proved require every above: Offset {
     if @tree().is_under(at, above) { @can_take(above, growth) }
   }
@@ -171,8 +171,7 @@ inline fn Arena.reshape(edit self, at: Offset, change: Change) -> Offset? {
   }
 
   spec was = self
-  span = try Span.of(header.span_after(@region, at, change))
-  prove span == wanted
+  span = try Span.of(wanted)
   to = match placement.choose(@gaps, @region, at, change, span) {
     :stay => at
     :move(destination) => {

@@ -244,13 +244,8 @@ pub fn OwnedHeap.resize(edit self, block: Block, size: Size) -> Block fails Refu
     return block
   }
 
-  span = header.span_for(size, header.get(@arena.region, at, :label_size))
-  extra = span - header.span_of(@arena.region, at)
-  prove extra == growth
-  @check_limits(at, nowhere, extra)
   proof clear_space_is_room(@arena, at, size, label_size)
-  to = @arena.reshape(at, :resize(size)) else fail :no_room
-  block_at(@arena.heap_id, @arena.region, to)
+  @reshape(at, :resize(size))
 }
 
 // Gives a block exactly this label, and returns its handle. A label is part of the block's own
@@ -317,12 +312,19 @@ pub fn OwnedHeap.rename(edit self, block: Block, label: Str) -> Block fails Refu
   prove growth == header.exact_span(size, label.size) - @arena.tree().span(at)
   if label == header.label_of(@arena.region, at) { return block }
 
-  span = header.span_after(@arena.region, at, :rename(label))
-  extra = span - header.span_of(@arena.region, at)
-  prove extra == growth
-  @check_limits(at, nowhere, extra)
   proof clear_space_is_room(@arena, at, size, label.size)
-  to = @arena.reshape(at, :rename(label)) else fail :no_room
+  @reshape(at, :rename(label))
+}
+
+// The steps that end a resize or a rename. This and Arena's steps are inline, so that each of the
+// two gets code for just its own Change.
+inline fn OwnedHeap.reshape(edit self, at: Offset, change: Change) -> Block fails Refusal {
+  proved require @arena.tree().has(at) and at != @arena.tree().root
+
+  proof shows_its_facts(@arena, at)
+  wanted = header.span_after(@arena.region, at, change)
+  @check_limits(at, nowhere, wanted - header.span_of(@arena.region, at))
+  to = @arena.reshape(at, change, wanted) else fail :no_room
   block_at(@arena.heap_id, @arena.region, to)
 }
 
