@@ -210,7 +210,8 @@ inline fn Arena.reshape_in_place(edit self, at: Offset, change: Change, span: Sp
 
   spec was = self
   proof shows_its_facts(was, at)
-  growth = span - header.span_of(@region, at)
+  proof chunk_facts(@gaps, @region, at)
+  growth = span - span_at(@region, at)
   reshape_block(edit @region, edit @gaps, proof_only(@starts), at, change, span)
   @family = proof_only(Family { ..@family, tree: @tree().with_extent(at, at, span) })
   spec reshaped = self
@@ -450,8 +451,9 @@ inline fn reshape_block(
   spec first_region = region
   spec first_gaps = gaps
   proof room_is_bounded(gaps, region, at, at, span)
-  old_span = header.span_of(region, at)
-  kind_after = placement.kind_after_staying(gaps, region, at, old_span, span)
+  proof chunk_facts(gaps, region, at)
+  old_span = span_at(region, at)
+  kind_after = placement.kind_after_staying(gaps, region, at, span)
   if span > old_span { gaps.extend(edit region, at, span, kind_after) }
   spec extended = region
   proof block_stays(first_region, extended, at, first_gaps.used[at])

@@ -264,7 +264,13 @@ fn Gaps.move_to_gap(edit self, edit region: [u8], at: Offset, gap: Offset, kind_
 }
 
 // Grows a chunk to `span` bytes, from the gap that follows it.
-pub fn Gaps.extend(edit self, edit region: [u8], at: Offset, span: Span, kind_after: GapKind) {
+pub inline fn Gaps.extend(
+  edit self,
+  edit region: [u8],
+  at: Offset,
+  span: Span,
+  kind_after: GapKind,
+) {
   proved require @is_valid(region) and @used.has(at)
   proved require @used[at] < span <= @end_of_room(at) - at and span % grain == 0
   claim @is_valid(region) and is_with_chunk(@used, old @used, at, span)

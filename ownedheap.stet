@@ -11,7 +11,7 @@ import ./chains { Chains }
 import ./family { Family }
 import ./gaps {
   Chunks, Destination, Gaps, chunk_facts, chunk_was_written, chunks_are_apart, chunks_were_written,
-  clear_space_is_one_gap, is_with_chunk, keeps_contents, room_is_bounded,
+  clear_space_is_one_gap, is_with_chunk, keeps_contents, room_is_bounded, span_at,
 }
 import ./header { Body, Change, Field, body_at, field_at, header_size, limit_at }
 import ./placement

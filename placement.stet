@@ -21,21 +21,13 @@ fn kind_after_moving(change: Change, old_span: Span, span: Span) -> GapKind {
   if change is :resize(_) and is_small_step(old_span, span) { :headroom } else { :ordinary }
 }
 
-// What the gap after a block is to be, once the block has gone from one span to another in place.
-pub fn kind_after_staying(
-  gaps: Gaps,
-  region: [u8],
-  at: Offset,
-  old_span: Span,
-  span: Span,
-) -> GapKind {
+// What the gap after a block is to be, once the block has changed to `span` where it is.
+pub fn kind_after_staying(gaps: Gaps, region: [u8], at: Offset, span: Span) -> GapKind {
   proved require gaps.is_valid(region) and gaps.used.has(at)
 
-  if gaps.has_headroom(region, at) and is_small_step(old_span, span) {
-    :headroom
-  } else {
-    :ordinary
-  }
+  proof chunk_facts(gaps, region, at)
+  keeps_headroom = gaps.has_headroom(region, at) and is_small_step(span_at(region, at), span)
+  if keeps_headroom { :headroom } else { :ordinary }
 }
 
 // A larger step costs as much as a move, so headroom would save little.
