@@ -319,7 +319,38 @@ pub fn OwnedHeap.rename(edit self, block: Block, label: Str) -> Block fails Refu
 // The steps that end a resize or a rename. This and Arena's steps are inline, so that each of the
 // two gets code for just its own Change.
 inline fn OwnedHeap.reshape(edit self, at: Offset, change: Change) -> Block fails Refusal {
+  spec was = old @arena
+  spec span = body_at(was.region, at).reshaped(change).span()
+  spec growth = span - was.tree().span(at)
+
   proved require @arena.tree().has(at) and at != @arena.tree().root
+  claim if fails {
+    identical(self, old self) and growth > 0 and (fails :over_limit(_) or fails :no_room)
+  }
+
+  claim if fails :no_room {
+    every start: Offset { not was.gaps.has_room(was.region, at, start, span) }
+  }
+
+  claim if fails :over_limit(full) {
+    was.has(full) and was.tree().is_under(at, full.at) and not was.can_take(full.at, growth)
+  }
+
+  claim every above: Offset {
+    if was.tree().is_under(at, above) and not was.can_take(above, growth) {
+      fails :over_limit(full) and was.tree().is_under(full.at, above)
+    }
+  }
+
+  claim if succeeds {
+    @arena.has(result)
+      and @arena.has_handles_of(was, at, result.at)
+      and @arena.is_reshaping_of(was, at, result.at, change, growth)
+  }
+
+  claim if growth <= 0 {
+    succeeds and result.at == at and @arena.gaps.count_besides(at) == was.gaps.count_besides(at)
+  }
 
   proof shows_its_facts(@arena, at)
   wanted = header.span_after(@arena.region, at, change)
