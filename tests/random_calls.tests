@@ -96,10 +96,16 @@ fn Pair.keep_handle(edit self, id: Int, returned: Block, own_before: Int) {
   @blocks[id] = returned
 }
 
-// Picks a live block, or now and then any block that there has been.
-fn Pair.pick(self, edit rng: random.Rng) -> Int {
-  live = @model.branch(model.root)
-  if rng.chance(0.05) { rng.below(@blocks.size) } else { live[rng.below(live.size)] }
+fn Pair.set_limit(edit self, id: Int, limit: Size?) {
+  block = @blocks[id]
+  outcome = @outcome_of((edit heap) => heap.set_limit(block, limit))
+  expect outcome == @model.set_limit(id, limit)
+}
+
+fn Pair.transfer(edit self, id: Int, parent: Int) {
+  (block, receiver) = (@blocks[id], @blocks[parent])
+  outcome = @outcome_of((edit heap) => heap.transfer(block, receiver))
+  expect outcome == @model.transfer(id, parent)
 }
 
 // All that a view shows.
@@ -139,70 +145,94 @@ fn Pair.snapshot_in(self, state: Model, id: Int) -> Snapshot {
   }
 }
 
+fn Pair.free(edit self, id: Int) {
+  (block, before) = (@blocks[id], copy @model)
+  var reports = List<Snapshot>(), freed = List<Int>()
+  outcome = @outcome_of((edit heap) => heap.free(block, gone => reports.push(snapshot_of(gone))))
+  expect outcome == @model.free(id, edit freed)
+  expect reports == freed.map(gone => @snapshot_in(before, gone))
+}
+
+fn Pair.free_children(edit self, id: Int) {
+  (block, before) = (@blocks[id], copy @model)
+  var reports = List<Snapshot>(), freed = List<Int>()
+  outcome = @outcome_of((edit heap) => {
+    heap.free_children(block, gone => reports.push(snapshot_of(gone)))
+  })
+
+  expect outcome == @model.free_children(id, edit freed)
+  expect reports == freed.map(gone => @snapshot_in(before, gone))
+}
+
+// Picks a live block, or now and then any block that there has been.
+fn Pair.pick(self, edit rng: random.Rng) -> Int {
+  live = @model.branch(model.root)
+  if rng.chance(0.05) { rng.below(@blocks.size) } else { live[rng.below(live.size)] }
+}
+
+// Each call is drawn in proportion to its weight.
+table Call      | weight: Int {
+  free          | 2
+  free_children | 1
+  set_limit     | 3
+  transfer      | 10
+  resize        | 8
+  rename        | 8
+  allocate      | 16
+}
+
+const weighted_calls: List<Call> = Call.all.flat_map(call => List.filled(call.weight, call))
+
 fn Pair.take_random_step(edit self, edit rng: random.Rng) {
   id = @pick(edit rng)
-  block = @blocks[id]
-  before = copy @model
-  var reports = List<Snapshot>(), freed = List<Int>()
-  match rng.below(48) {
-    0 | 1 => {
-      outcome =
-        @outcome_of((edit heap) => { heap.free(block, gone => reports.push(snapshot_of(gone))) })
-
-      expect outcome == @model.free(id, edit freed)
+  match weighted_calls[rng.below(weighted_calls.size)] {
+    :free => @free(id)
+    :free_children => @free_children(id)
+    :set_limit => @set_limit(id, @draw_limit(id, edit rng))
+    :transfer => @transfer(id, @pick(edit rng))
+    :resize => {
+      size = @draw_new_size(id, edit rng)
+      @resize(id, rng.bytes(size))
     }
-    2 => {
-      outcome = @outcome_of((edit heap) => {
-        heap.free_children(block, gone => reports.push(snapshot_of(gone)))
-      })
-
-      expect outcome == @model.free_children(id, edit freed)
-    }
-    3..=5 => {
-      // Totals move in steps of 16, so a limit is put on a step or just beside one.
-      slack = 16 * (rng.below(12) - 1) + rng.below(3) - 1
-      limit = if rng.chance(0.4) { none } else { Size.of(@model.total(id) + slack) }
-      outcome = @outcome_of((edit heap) => heap.set_limit(block, limit))
-      expect outcome == @model.set_limit(id, limit)
-    }
-    6..=15 => {
-      parent = @pick(edit rng)
-      receiver = @blocks[parent]
-      outcome = @outcome_of((edit heap) => heap.transfer(block, receiver))
-      expect outcome == @model.transfer(id, parent)
-    }
-    16..=23 => {
-      // A size that nearly fills a stretch is the one whose room could be misjudged.
-      node = @model.nodes[id]
-      spaces = @spaces(left_out: id)
-      size = match rng.below(4) {
-        0 => rng.below(1500)
-        1 => min(spaces[rng.below(spaces.size)], 2048) - 48 - node.label.size + rng.below(3) - 1
-        2 => node.bytes.size + rng.below(65) - 32
-        else => rng.below(6)
-      }
-
-      @resize(id, rng.bytes(max(size, 0)))
-    }
-    24..=31 => {
-      node = @model.nodes[id]
-      size = match rng.below(4) {
-        0 => rng.below(256)
-        1 => 254 + rng.below(4)
-        2 => node.own() - 48 - node.bytes.size + rng.below(2)  // Its padding is full, or overflows.
-        else => rng.below(20)
-      }
-
-      @rename(id, rng.bytes(size).map(byte => "{byte % 10}").join(""))
-    }
-    else => {
+    :rename => @rename(id, @draw_new_label(id, edit rng))
+    :allocate => {
       size = rng.below(if rng.chance(0.8) { 6 } else { 1500 })
       label = "x".repeat(rng.below(20))
       @allocate(id, rng.bytes(size), label)
     }
   }
+}
 
-  expect reports == freed.map(gone => @snapshot_in(before, gone))
+// Totals go in steps of 16, so a limit is put on a step or just beside one.
+fn Pair.draw_limit(self, id: Int, edit rng: random.Rng) -> Size? {
+  slack = 16 * (rng.below(12) - 1) + rng.below(3) - 1
+  if rng.chance(0.4) { none } else { Size.of(@model.total(id) + slack) }
+}
+
+// A size that nearly fills a stretch is the one whose room could be misjudged.
+fn Pair.draw_new_size(self, id: Int, edit rng: random.Rng) -> Size {
+  node = @model.nodes[id]
+  spaces = @spaces(left_out: id)
+  size = match rng.below(4) {
+    0 => rng.below(1500)
+    1 => min(spaces[rng.below(spaces.size)], 2048) - 48 - node.label.size + rng.below(3) - 1
+    2 => node.bytes.size + rng.below(65) - 32
+    else => rng.below(6)
+  }
+
+  max(size, 0)
+}
+
+fn Pair.draw_new_label(self, id: Int, edit rng: random.Rng) -> Text {
+  node = @model.nodes[id]
+  size = match rng.below(4) {
+    0 => rng.below(256)
+    1 => 254 + rng.below(4)
+    2 => node.own() - 48 - node.bytes.size + rng.below(2)  // Its padding is full, or overflows.
+    else => rng.below(20)
+  }
+
+  rng.bytes(size).map(byte => "{byte % 10}").join("")
 }
 
 fn Pair.expect_walk(self, top: Int) {
