@@ -38,20 +38,44 @@ test "a label that starts with spaces doesn't pass its block off as a sibling's 
   expect forged.tree(forged.root) != honest.tree(honest.root)
 }
 
-test "a label is quoted if it doesn't start with a letter or digit, or isn't ASCII" {
-  var heap = OwnedHeap.new(1024)
-  for label in ["séance", "10.0.0.7", " padded", "(block)", ""] {
-    _ = heap.allocate(heap.root, 0, label)
+test "a label is only bare if it's plain ASCII, starts with a letter or digit, and has no colon" {
+  // Each label comes with how it's printed, and its block's own bytes.
+  cases = [
+    ("peer ada@example.org", "peer ada@example.org", 80),
+    ("10.0.0.7", "10.0.0.7", 64),
+    (`a"b`, `a"b`, 64),
+    (`a\ ~`, `a\ ~`, 64),
+    ("a ", "a ", 64),
+    ("", "(block)", 48),
+
+    // These don't start with a letter or digit.
+    (" padded", `" padded"`, 64),
+    ("(block)", `"(block)"`, 64),
+    ("~a", `"~a"`, 64),
+
+    // These have a colon, or aren't ASCII. The last two have a wide colon and Hebrew letters.
+    ("peer 10.0.0.1:80", `"peer 10.0.0.1:80"`, 64),
+    ("séance", `"séance"`, 64),
+    ("José", `"José"`, 64),
+    ("a\u{ff1a}b", "\"a\u{ff1a}b\"", 64),
+    ("\u{5e9}\u{5dc}\u{5d5}\u{5dd}", "\"\u{5e9}\u{5dc}\u{5d5}\u{5dd}\"", 64),
+
+    // Inside quotes, a quote or a backslash is escaped, and a control character is replaced.
+    (`a": 1 own`, `"a\": 1 own"`, 64),
+    (`/a\`, `"/a\\"`, 64),
+    ("a\nb", "\"a\u{fffd}b\"", 64),
+    ("a\u{7f}", "\"a\u{fffd}\"", 64),
+  ]
+
+  var heap = OwnedHeap.new(1 << 20), indented = ""
+  for (label, printed, own) in cases {
+    block = heap.allocate(heap.root, 0, label)
+    line = "{printed}: {own} own, {own} total"
+    expect heap.tree(block) == line and heap.view(block).label() == label
+    indented.add("\n  {line}")
   }
 
-  expect heap.tree(heap.root) == """
-    root: 64 own, 368 total
-      "séance": 64 own, 64 total
-      10.0.0.7: 64 own, 64 total
-      " padded": 64 own, 64 total
-      "(block)": 64 own, 64 total
-      (block): 48 own, 48 total
-    """
+  expect heap.tree(heap.root) == "root: 64 own, 1216 total{indented}"
 }
 
 test "a label can't pass for its block's numbers" {
@@ -60,28 +84,6 @@ test "a label can't pass for its block's numbers" {
   block = heap.allocate(heap.root, 900_000, label)
   expect heap.tree(block) == "\"{label}\": 900272 own, 900272 total"
   expect heap.view(block).label() == label
-}
-
-test "a label is only bare if it's plain ASCII with no colon, and is escaped if it's quoted" {
-  (label, line) = each(
-    ("peer ada@example.org", "peer ada@example.org: 80 own, 80 total"),
-    (`a"b`, `a"b: 64 own, 64 total`),
-    (`a\ ~`, `a\ ~: 64 own, 64 total`),
-    ("peer 10.0.0.1:80", `"peer 10.0.0.1:80": 64 own, 64 total`),
-    ("José", `"José": 64 own, 64 total`),
-    (`a": 1 own`, `"a\": 1 own": 64 own, 64 total`),
-    (`/a\`, `"/a\\": 64 own, 64 total`),
-    ("a\nb", "\"a\u{fffd}b\": 64 own, 64 total"),
-    ("a\u{7f}", "\"a\u{fffd}\": 64 own, 64 total"),
-    ("\u{5e9}\u{5dc}\u{5d5}\u{5dd}", "\"\u{5e9}\u{5dc}\u{5d5}\u{5dd}\": 64 own, 64 total"),
-    ("a\u{ff1a}b", "\"a\u{ff1a}b\": 64 own, 64 total"),
-    ("~a", `"~a": 64 own, 64 total`),
-    ("a ", "a : 64 own, 64 total"),
-  )
-
-  var heap = OwnedHeap.new(1 << 20)
-  block = heap.allocate(heap.root, 0, label)
-  expect heap.tree(block) == line and heap.view(block).label() == label
 }
 
 test "a tree prints a new label as it would an allocated one" {
