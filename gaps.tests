@@ -65,6 +65,12 @@ test "a chunk moves with its contents, into the gap before it or one further off
 
 data Chunk { at: Int, span: Int, filler: u8 }
 
+// The first and the last `size` bytes after a chunk's tag, or all of those if it has fewer.
+fn Chunk.ends(self, size: Size) -> [(Int, Int); 2] {
+  (start, end) = (@at + tag_size, @at + @span)
+  [(start, min(start + size, end)), (max(end - size, start), end)]
+}
+
 // The distance between each chunk and the next, which is negative if they overlap.
 fn spaces_around(chunks: [Chunk], region_size: Int) -> List<Int> {
   var spaces = List<Int>(), end = 0
@@ -76,33 +82,47 @@ fn spaces_around(chunks: [Chunk], region_size: Int) -> List<Int> {
   spaces + [region_size - end]
 }
 
-test "chunks keep their bytes, and are only refused if there's no space" (seed: u32) {
-  var rng = random.new(seed), region = List.filled(1 << 15, u8(0)), chunks = List<Chunk>()
-  var gaps = Gaps.new(edit region)
+// Reserves and releases chunks at random. Each has up to `filled` bytes written at either end,
+// which have to be there when it's released. `draw_span` is given the spaces between the chunks.
+fn expect_random_chunks_fit(
+  seed: u32,
+  region_size: Span,
+  filled: Size,
+  draw_span: fn(edit random.Rng, [Int]) -> Span,
+) {
+  var rng = random.new(seed), region = List.filled(region_size, u8(0)), chunks = List<Chunk>()
+  var gaps = Gaps.new(edit region), spaces = spaces_around(chunks, region_size)
   for _ in 0..300 {
     if chunks.is_empty() or rng.chance(0.6) {
-      span = grain * (1 + rng.below(if rng.chance(0.5) { 4 } else { 200 }))
-      fits = spaces_around(chunks, region.size).any(space => space >= span)
+      span = draw_span(edit rng, spaces)
       reserved = gaps.reserve(edit region, span)
-      expect (reserved is not none) == fits
+      expect (reserved is not none) == spaces.any(space => space >= span)
       at = reserved else continue
-      filler = u8(rng.below(256))
-      region[at + 4..at + span].fill(filler)
-      chunks.push(Chunk { at, span, filler })
+      chunk = Chunk { at, span, filler: u8(rng.below(256)) }
+      for (start, end) in chunk.ends(filled) { region[start..end].fill(chunk.filler) }
+      chunks.push(chunk)
     } else {
       chunk = chunks.swap_remove(rng.below(chunks.size))
-      expect region[chunk.at + 4..chunk.at + chunk.span]
-        == List.filled(chunk.span - 4, chunk.filler)
+      for (start, end) in chunk.ends(filled) {
+        expect region[start..end] == List.filled(end - start, chunk.filler)
+      }
+
       gaps.release(edit region, chunk.at, if rng.chance(0.3) { :headroom } else { :ordinary })
     }
 
-    spaces = spaces_around(chunks, region.size)
-    expect spaces.all(space => space >= 0)
-    expect gaps.free_bytes == spaces.sum()
+    spaces = spaces_around(chunks, region_size)
+    expect spaces.all(space => space >= 0) and gaps.free_bytes == spaces.sum()
   }
 
   for chunk in chunks { gaps.release(edit region, chunk.at) }
-  expect gaps.reserve(edit region, 1 << 15) == 0
+  expect gaps.reserve(edit region, region_size) == 0
+}
+
+test "chunks keep their bytes, and are only refused if there's no space" (seed: u32) {
+  region_size = 1 << 15
+  expect_random_chunks_fit(seed, region_size, filled: region_size, (edit rng, _) => {
+    grain * (1 + rng.below(if rng.chance(0.5) { 4 } else { 200 }))
+  })
 }
 
 // Every doubling is as likely as any other, so that gaps land in all the words of the bitmap.
@@ -112,36 +132,10 @@ fn random_span(edit rng: random.Rng) -> Span {
 }
 
 test "chunks of every size share the largest region" (seed: u32) {
-  var rng = random.new(seed), region = List.filled(spans.max_span, u8(0)), chunks = List<Chunk>()
-  var gaps = Gaps.new(edit region)
-  for _ in 0..300 {
-    if chunks.is_empty() or rng.chance(0.6) {
-      // A span that's close to a gap's is the one that a wrong class would misjudge.
-      spaces = spaces_around(chunks, region.size)
-      near = spaces[rng.below(spaces.size)] + grain * (rng.below(3) - 1)
-      is_near = rng.chance(0.3) and grain <= near <= region.size
-      span = if is_near { near } else { random_span(edit rng) }
-      reserved = gaps.reserve(edit region, span)
-      expect (reserved is not none) == spaces.any(space => space >= span)
-      at = reserved else continue
-
-      // Only its ends are written, since filling gigabytes would be slow.
-      filler = u8(rng.below(256))
-      region[at + 4..at + grain].fill(filler)
-      region[at + span - 12..at + span].fill(filler)
-      chunks.push(Chunk { at, span, filler })
-    } else {
-      chunk = chunks.swap_remove(rng.below(chunks.size))
-      end = chunk.at + chunk.span
-      expect region[chunk.at + 4..chunk.at + grain] == [chunk.filler; 12]
-      expect region[end - 12..end] == [chunk.filler; 12]
-      gaps.release(edit region, chunk.at, if rng.chance(0.3) { :headroom } else { :ordinary })
-    }
-
-    spaces = spaces_around(chunks, region.size)
-    expect spaces.all(space => space >= 0) and gaps.free_bytes == spaces.sum()
-  }
-
-  for chunk in chunks { gaps.release(edit region, chunk.at) }
-  expect gaps.reserve(edit region, spans.max_span) == 0
+  // Only a chunk's ends are written, since filling gigabytes would be slow.
+  expect_random_chunks_fit(seed, spans.max_span, filled: 12, (edit rng, spaces) => {
+    // A span that's close to a gap's is the one that a wrong class would misjudge.
+    near = spaces[rng.below(spaces.size)] + grain * (rng.below(3) - 1)
+    if rng.chance(0.3) and grain <= near <= spans.max_span { near } else { random_span(edit rng) }
+  })
 }
