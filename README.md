@@ -231,10 +231,9 @@ a change.
 
 What a call costs, when a growing block moves, and how a tree prints a new label are only tested.
 - Generated tests count the moves of buffers that grow in any order, among other calls.
-  test/growing.stet counts them for thousands of large ones.
+  test/growing.stet counts them for thousands of large ones, and times one alone.
 - test/refilling.stet times runs of allocations and resizes among gaps that are just too small.
-- test/large.stet times one buffer that grows in small steps, and resizes and renames at the top of
-  its chain.
+- test/large.stet times resizes and renames at the top of its chain.
 
 ## Changing it
 The proofs rest on two models that are never compiled. tree.stet says who owns whom, and

@@ -1,6 +1,7 @@
-// Counts the moves of many large buffers that grow side by side.
+// Times one large buffer that grows in small steps, and counts the moves of many side by side.
 import ownedheap { Block, OwnedHeap }
 import random
+import ./checks { check }
 
 const step = 1024
 
@@ -26,8 +27,25 @@ fn Buffers.check_moves(self, most: Int) {
   check(@moves <= most, "{@blocks.size} buffers move at most {most} times")
 }
 
-fn check(holds: Bool, rule: Str) {
-  if not holds { panic("expected that {rule}") }
+fn check_growing_alone() {
+  start = Clock.monotonic()
+  var heap = OwnedHeap.new(64 << 20)
+  var buffer = heap.allocate(heap.root, 0)
+  for size in step..=(16 << 20) by step {
+    buffer = heap.resize(buffer, size)
+    heap.bytes(buffer)[size - 1] = 1
+  }
+
+  check(heap.bytes(buffer).size == 16 << 20, "the buffer has its last size")
+  for index, byte in heap.view(buffer).bytes() {
+    check(
+      byte == if index % step == step - 1 { 1 } else { 0 },
+      "it has its ones, and zeros elsewhere",
+    )
+  }
+
+  check(heap.view(heap.root).total() == 16_777_328, "it's counted once")
+  check(Clock.monotonic() - start < 1s, "it isn't copied at every step")
 }
 
 fn check_growing_in_turn(has_headers: Bool) {
@@ -70,6 +88,7 @@ fn check_half_filling_the_largest_heap() {
 }
 
 fn main() {
+  check_growing_alone()
   check_growing_in_turn(has_headers: false)
   check_growing_in_turn(has_headers: true)
   check_growing_at_random()

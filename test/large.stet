@@ -1,5 +1,6 @@
 // Runs the shapes and sizes that are too large for the other tests.
 import ownedheap { OwnedHeap }
+import ./checks { check }
 
 const block_count = 2_000_000
 
@@ -7,10 +8,6 @@ const block_count = 2_000_000
 const link_bytes = 64
 
 const longest_label = "x".repeat(255)
-
-fn check(holds: Bool, rule: Str) {
-  if not holds { panic("expected that {rule}") }
-}
 
 // This is far deeper than any stack, so it would crash a call that recursed.
 fn check_deep_chain(edit heap: OwnedHeap) {
@@ -73,24 +70,6 @@ fn check_wide_family(edit heap: OwnedHeap) {
   heap.free(parent, _ => {})
 }
 
-fn check_growing_buffer() {
-  start = Clock.monotonic()
-  var heap = OwnedHeap.new(64 << 20)
-  var buffer = heap.allocate(heap.root, 0)
-  for size in 1024..=(16 << 20) by 1024 {
-    buffer = heap.resize(buffer, size)
-    heap.bytes(buffer)[size - 1] = 1
-  }
-
-  check(heap.bytes(buffer).size == 16 << 20, "the buffer has its last size")
-  for index, byte in heap.view(buffer).bytes() {
-    check(byte == if index % 1024 == 1023 { 1 } else { 0 }, "it has its ones, and zeros elsewhere")
-  }
-
-  check(heap.view(heap.root).total() == 16_777_328, "it's counted once")
-  check(Clock.monotonic() - start < 1s, "it isn't copied at every step")
-}
-
 fn main() {
   // Most of the region is taken first, so that the other blocks have the largest offsets.
   var heap = OwnedHeap.new(ownedheap.max_capacity)
@@ -99,5 +78,4 @@ fn main() {
   check_deep_chain(edit heap)
   check_wide_family(edit heap)
   check(heap.free_bytes() == room, "all the space comes back")
-  check_growing_buffer()
 }

@@ -1,10 +1,7 @@
 // Times runs of allocations among many gaps that are just too small for them.
 import ownedheap { Block, OwnedHeap }
 import random
-
-fn check(holds: Bool, rule: Str) {
-  if not holds { panic("expected that {rule}") }
-}
+import ./checks { check }
 
 fn check_refilling_read_buffers() {
   var heap = OwnedHeap.new(256 << 20), labeled = List<Block>(), unlabeled = List<Block>()
