@@ -161,7 +161,7 @@ pub fn OwnedHeap.allocate(edit self, parent: Block, size: Size, label: Str = "")
 
   owner = @locate(parent)
   if label.size > max_label_size { fail :label_too_long }
-  @check_limits(owner, nowhere, header.span_for(size, label.size))
+  @arena.check_limits(owner, nowhere, header.span_for(size, label.size))
   spec before = @arena
   at = @arena.allocate(owner, size, label) else {
     proof no_gap_is_no_room(@arena, size, label.size)
@@ -245,7 +245,7 @@ pub fn OwnedHeap.resize(edit self, block: Block, size: Size) -> Block fails Refu
   }
 
   proof clear_space_is_room(@arena, at, size, label_size)
-  @reshape(at, :resize(size))
+  @arena.check_and_reshape(at, :resize(size))
 }
 
 // Gives a block exactly this label, and returns its handle. A label is part of the block's own
@@ -313,17 +313,19 @@ pub fn OwnedHeap.rename(edit self, block: Block, label: Str) -> Block fails Refu
   if label == header.label_of(@arena.region, at) { return block }
 
   proof clear_space_is_room(@arena, at, size, label.size)
-  @reshape(at, :rename(label))
+  @arena.check_and_reshape(at, :rename(label))
 }
 
-// The steps that end a resize or a rename. This and Arena's steps are inline, so that each of the
-// two gets code for just its own Change.
-inline fn OwnedHeap.reshape(edit self, at: Offset, change: Change) -> Block fails Refusal {
-  spec was = old @arena
+// Ends a resize or a rename. This and its steps are inline, so that each of the two gets code for
+// just its own Change. As OwnedHeap's method, it would stop an importer's `claim terminates` from
+// being proved.
+inline fn Arena.check_and_reshape(edit self, at: Offset, change: Change) -> Block fails Refusal {
+  spec was = old self
   spec span = body_at(was.region, at).reshaped(change).span()
   spec growth = span - was.tree().span(at)
 
-  proved require @arena.tree().has(at) and at != @arena.tree().root
+  proved require @is_valid() and @tree().has(at) and at != @tree().root
+  claim @is_valid() and @tree().root == was.tree().root
   claim if fails {
     identical(self, old self) and growth > 0 and (fails :over_limit(_) or fails :no_room)
   }
@@ -343,20 +345,20 @@ inline fn OwnedHeap.reshape(edit self, at: Offset, change: Change) -> Block fail
   }
 
   claim if succeeds {
-    @arena.has(result)
-      and @arena.has_handles_of(was, at, result.at)
-      and @arena.is_reshaping_of(was, at, result.at, change, growth)
+    @has(result)
+      and @has_handles_of(was, at, result.at)
+      and @is_reshaping_of(was, at, result.at, change, growth)
   }
 
   claim if growth <= 0 {
-    succeeds and result.at == at and @arena.gaps.count_besides(at) == was.gaps.count_besides(at)
+    succeeds and result.at == at and @gaps.count_besides(at) == was.gaps.count_besides(at)
   }
 
-  proof shows_its_facts(@arena, at)
-  wanted = header.span_after(@arena.region, at, change)
-  @check_limits(at, nowhere, wanted - header.span_of(@arena.region, at))
-  to = @arena.reshape(at, change, wanted) else fail :no_room
-  block_at(@arena.heap_id, @arena.region, to)
+  proof shows_its_facts(self, at)
+  wanted = header.span_after(@region, at, change)
+  @check_limits(at, nowhere, wanted - header.span_of(@region, at))
+  to = @reshape(at, change, wanted) else fail :no_room
+  block_at(@heap_id, @region, to)
 }
 
 // Makes a block, with everything under it, the newest child of `new_parent`. No bytes move, and
@@ -411,7 +413,7 @@ pub fn OwnedHeap.transfer(edit self, block: Block, new_parent: Block) fails Refu
   if common == top { fail :own_ancestor }
 
   // From `common` up, the totals count the branch already, so a transfer inside a full one is fine.
-  @check_limits(receiver, common, header.get(@arena.region, top, :total))
+  @arena.check_limits(receiver, common, header.get(@arena.region, top, :total))
   spec before = @arena
   @arena.transfer(top, receiver, common)
   proof tree.transferring(before.tree(), top, receiver)
@@ -646,13 +648,12 @@ fn OwnedHeap.check_heap(self, block: Block) fails Refusal {
   if block.heap_id != @arena.heap_id { fail :other_heap }
 }
 
-fn OwnedHeap.check_limits(self, first: Offset, stop: Offset, extra: Int) fails Refusal {
-  proved require totals.is_path(@arena.tree(), first, stop)
+fn Arena.check_limits(self, first: Offset, stop: Offset, extra: Int) fails Refusal {
+  proved require @is_valid() and totals.is_path(@tree(), first, stop)
 
-  if totals.first_over_limit(@arena.region, first, stop, extra, proof_only(@arena.tree()))
-      is some(at) {
-    proof tree.line_of(@arena.tree(), first)
-    fail :over_limit(block_at(@arena.heap_id, @arena.region, at))
+  if totals.first_over_limit(@region, first, stop, extra, proof_only(@tree())) is some(at) {
+    proof tree.line_of(@tree(), first)
+    fail :over_limit(block_at(@heap_id, @region, at))
   }
 }
 
