@@ -1,6 +1,7 @@
 #!/bin/sh
 # Adds the package to a new program, and releases that. An importer checks generic and inline code
 # again for its own closures and failures, so a guard that's proved here can still stop its release.
+# README.md's examples are run there too, just as they're shown.
 set -eu
 
 package=$(pwd)
@@ -18,6 +19,20 @@ if grep -q 'unproved guard' added.txt; then
 fi
 
 rm -f src/main.tests
+
+# Each of README.md's examples has to print the text that follows it.
+awk -v folder="$folder" '
+  /^```stet$/ { file = folder "/example" ++count ".stet"; next }
+  /^```text$/ { file = folder "/example" count ".txt"; next }
+  /^```$/ { file = "" }
+  file { print > file }
+' "$package/README.md"
+for example in "$folder"/example*.stet; do
+  cp "$example" src/main.stet
+  stet build --dev src/main.stet -o tmp/example
+  tmp/example | diff "${example%.stet}.txt" -
+done
+
 cat > src/main.stet <<'END'
 import local/ownedheap { OwnedHeap }
 
