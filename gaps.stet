@@ -377,7 +377,6 @@ pub fn Gaps.gap_before(self, region: [u8], at: Offset) -> Offset? {
   claim (result else at) == start_of_room(region, at)
   claim if result is some(gap) { @free.get(gap) == at - gap }
 
-  proof chunk_facts(self, region, at)
   if has_flag(region, at, follows_gap) { at - load(region, at - footer_size) } else { none }
 }
 

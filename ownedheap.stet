@@ -169,12 +169,6 @@ pub fn OwnedHeap.allocate(edit self, parent: Block, size: Size, label: Str = "")
   }
 
   proof tree.adding(before.tree(), at, owner, own)
-  prove every other: Offset {
-    if before.tree().has(other) {
-      @arena.block(@arena.tree().parent(other)) == before.block(before.tree().parent(other))
-    }
-  }
-
   Block { heap_id: @arena.heap_id, at, serial: @arena.last_serial }
 }
 
@@ -652,7 +646,6 @@ fn Arena.check_limits(self, first: Offset, stop: Offset, extra: Int) fails Refus
   proved require @is_valid() and totals.is_path(@tree(), first, stop)
 
   if totals.first_over_limit(@region, first, stop, extra, proof_only(@tree())) is some(at) {
-    proof tree.line_of(@tree(), first)
     fail :over_limit(block_at(@heap_id, @region, at))
   }
 }

@@ -25,7 +25,6 @@ fn kind_after_moving(change: Change, old_span: Span, span: Span) -> GapKind {
 pub fn kind_after_staying(gaps: Gaps, region: [u8], at: Offset, span: Span) -> GapKind {
   proved require gaps.is_valid(region) and gaps.used.has(at)
 
-  proof chunk_facts(gaps, region, at)
   keeps_headroom = gaps.has_headroom(region, at) and is_small_step(span_at(region, at), span)
   if keeps_headroom { :headroom } else { :ordinary }
 }
